@@ -1,0 +1,63 @@
+// Points and straight segments on a flat panel diagram, in whole millimeters. All the arithmetic is
+// exact, so whether two things touch never depends on rounding.
+
+must only panic explicitly
+
+// A kilometer is far beyond any panel, and keeps every product in this module from overflowing.
+pub type Coordinate = Int where -1_000_000 <= it <= 1_000_000
+pub type Millimeters = Int where 0 <= it <= 1_000_000
+
+// Half of a width needn't be whole, so distances that include one are counted in halves.
+pub type HalfMillimeters = Int where 0 <= it <= 4_000_000
+
+pub data Point { x: Coordinate, y: Coordinate }
+
+// In JSON, a point is [x, y].
+pub Point is StandIn {
+  fn stand_in(self) -> (Coordinate, Coordinate) { (@x, @y) }
+  fn from_stand_in(take pair: (Coordinate, Coordinate)) -> Point? { Point { x: pair.0, y: pair.1 } }
+}
+
+pub fn Point.squared_distance(self, other: Point) -> Int {
+  (@x - other.x) * (@x - other.x) + (@y - other.y) * (@y - other.y)
+}
+
+pub fn Point.is_within(self, reach: HalfMillimeters, other: Point) -> Bool {
+  4 * @squared_distance(other) <= reach * reach
+}
+
+// Its ends may be the same point.
+pub data Segment { from: Point, to: Point }
+
+// Positive if the point is to the left of the segment's line, negative if it's to the right, and 0
+// if it's on it. The magnitude is the distance from the line times the segment's length.
+pub fn Segment.side(self, point: Point) -> Int {
+  (@to.x - @from.x) * (point.y - @from.y) - (@to.y - @from.y) * (point.x - @from.x)
+}
+
+// How far along the segment the point is, times the segment's length.
+fn Segment.progress(self, point: Point) -> Int {
+  (@to.x - @from.x) * (point.x - @from.x) + (@to.y - @from.y) * (point.y - @from.y)
+}
+
+fn Segment.passes_within(self, reach: HalfMillimeters, point: Point) -> Bool {
+  squared_length = @from.squared_distance(@to)
+  progress = @progress(point)
+  if progress <= 0 { return @from.is_within(reach, point) }
+  if progress >= squared_length { return @to.is_within(reach, point) }
+  side = i128(@side(point))
+  4 * side * side <= i128(reach * reach) * i128(squared_length)
+}
+
+fn Segment.separates_ends_of(self, other: Segment) -> Bool {
+  @side(other.from).sign() * @side(other.to).sign() < 0
+}
+
+pub fn Segment.is_within(self, reach: HalfMillimeters, other: Segment) -> Bool {
+  // Two segments that don't cross are closest at an end of one of them.
+  (@separates_ends_of(other) and other.separates_ends_of(self))
+    or @passes_within(reach, other.from)
+    or @passes_within(reach, other.to)
+    or other.passes_within(reach, @from)
+    or other.passes_within(reach, @to)
+}

@@ -1,0 +1,109 @@
+// The shapes that people draw on a panel diagram: for damage, for zones and for the panel itself.
+import json { Json }
+import ./geometry { Millimeters, Point, Segment }
+
+must only panic explicitly
+
+pub type Shape =
+  | circle(Circle)
+  | line(Line)
+  | polygon(Corners)  // Filled, and closed from its last corner back to its first.
+
+pub Shape is Json
+
+pub data Circle { center: Point, diameter: Diameter }
+
+// What a round pen of this width leaves as it goes through the points.
+pub data Line { points: Points, width: Millimeters = 0 }
+
+// A shape with no extent would have a size of 0, and so would pass a limit that allows nothing.
+pub type Diameter = Millimeters where it > 0
+pub type Points = List<Point> where has_extent(it), "must have two different points"
+pub type Corners = Points where it.size >= 3, "must have at least three corners"
+
+fn has_extent(points: [Point]) -> Bool { points.any(point => point != points[0]) }
+
+// Every shape is traced by a round pen through these points. A circle is one touch of a wide pen.
+pub fn Shape.points(self) -> List<Point> {
+  claim result.size > 0
+
+  match self {
+    :circle(circle) => [circle.center]
+    :line(line) => line.points
+    :polygon(corners) => corners
+  }
+}
+
+pub fn Shape.pen_width(self) -> Millimeters {
+  match self {
+    :circle(circle) => circle.diameter
+    :line(line) => line.width
+    :polygon(_) => 0
+  }
+}
+
+// Meeting at a single point is enough.
+pub fn Shape.touches(self, other: Shape) -> Bool { @is_within(0, other) }
+
+// Whether some point of this shape is no more than `gap` from some point of the other.
+pub fn Shape.is_within(self, gap: Millimeters, other: Shape) -> Bool {
+  reach = 2 * gap + @pen_width() + other.pen_width()
+  if 2 * @bounds().gap_to(other.bounds()) > reach { return false }  // This only saves time.
+
+  (ours, theirs) = (@edges(), other.edges())
+  if ours.any(edge => theirs.any(their_edge => edge.is_within(reach, their_edge))) { return true }
+
+  // No edges meet, so each shape is wholly inside the other or wholly outside it.
+  @encloses(other.points()[0]) or other.encloses(@points()[0])
+}
+
+fn Shape.edges(self) -> List<Segment> {
+  points = @points()
+  var edges = List<Segment>()
+  for at in 1..points.size { edges.push(Segment { from: points[at - 1], to: points[at] }) }
+
+  // This closes a polygon, and gives a circle an edge of no length.
+  if self is not :line(_) {
+    edges.push(Segment { from: points[points.size - 1], to: points[0] })
+  }
+
+  edges
+}
+
+// Whether this is a polygon that winds around the point, which mustn't be on an edge. Counting
+// turns, and not crossings, keeps an outline that laps itself from leaving a hole.
+fn Shape.encloses(self, point: Point) -> Bool {
+  if self is not :polygon(_) { return false }
+  edges = @edges()
+  upward = edges.count(edge => edge.from.y <= point.y < edge.to.y and edge.side(point) > 0)
+  downward = edges.count(edge => edge.to.y <= point.y < edge.from.y and edge.side(point) < 0)
+  upward != downward
+}
+
+// The smallest upright rectangle around a shape's points.
+data Bounds { low: Point, high: Point }
+
+fn Shape.bounds(self) -> Bounds {
+  match self {
+    :circle(circle) => Bounds { low: circle.center, high: circle.center }
+    :line(line) => Bounds.around(line.points)
+    :polygon(corners) => Bounds.around(corners)
+  }
+}
+
+fn Bounds.around(points: Points) -> Bounds {
+  var low = points[0], high = points[0]
+  for point in points {
+    low = Point { x: min(low.x, point.x), y: min(low.y, point.y) }
+    high = Point { x: max(high.x, point.x), y: max(high.y, point.y) }
+  }
+
+  Bounds { low, high }
+}
+
+// The wider of the horizontal and vertical gaps, which is negative if the rectangles overlap.
+fn Bounds.gap_to(self, other: Bounds) -> Int {
+  across = max(@low.x - other.high.x, other.low.x - @high.x)
+  down = max(@low.y - other.high.y, other.low.y - @high.y)
+  max(across, down)
+}

@@ -1,4 +1,5 @@
-// Short ways for tests to draw shapes.
+// Short ways for tests to draw shapes and marks.
+import ./damage { Depth, Mark }
 import ./geometry { Coordinate, Millimeters, Point }
 import ./shapes { Circle, Diameter, Line, Shape }
 
@@ -22,3 +23,7 @@ pub fn rectangle(
 ) -> Shape {
   polygon([(left, top), (right, top), (right, bottom), (left, bottom)])
 }
+
+pub fn dent(shape: Shape, depth: Depth = 1) -> Mark { Mark { kind: :dent, depth, shape } }
+pub fn crease(shape: Shape, depth: Depth = 1) -> Mark { Mark { kind: :crease, depth, shape } }
+pub fn tear(shape: Shape) -> Mark { Mark { kind: :tear, depth: 0, shape } }

@@ -1,0 +1,142 @@
+// Merges the marks on one panel into pieces of damage, and measures each piece.
+import graph
+import json { Json }
+import ./geometry { Millimeters }
+import ./measure { Span, dots_of, fit_in, span_of }
+import ./shapes { Shape }
+
+must only panic explicitly
+
+pub type Kind = dent | crease | tear
+
+pub type Tenths = Decimal(1)
+pub type Depth = Tenths where 0 <= it <= 1_000_000  // In millimeters.
+
+// What an estimator draws. The depth has no default, since a forgotten one would pass any limit.
+pub data Mark { kind: Kind, depth: Depth, shape: Shape }
+
+pub Mark is Json
+
+// Marks that lie close enough together to be worked on as one.
+pub data Damage {
+  marks: List<Size>,    // Their positions among the panel's marks, from 0.
+  size: Span,           // Across all of them.
+  depth: Depth,         // Of the deepest.
+  crease_length: Span,  // Across just the creases, or 0 if there are none.
+  tear_length: Span,    // Across just the tears, or 0 if there are none.
+}
+
+// Whether it's at most `span` across the two shapes.
+pub spec fn spans(span: Int, a: Shape, b: Shape) -> Bool {
+  every one in dots_of(a) {
+    every other in dots_of(b) { fit_in(span, one, other) }
+  }
+}
+
+// Whether the measurements take in both marks, which may be the same one.
+pub spec fn Damage.takes_in(self, a: Mark, b: Mark) -> Bool {
+  spans(@size, a.shape, b.shape)
+    and @depth >= a.depth
+    and @depth >= b.depth
+    and (a.kind != :crease or b.kind != :crease or spans(@crease_length, a.shape, b.shape))
+    and (a.kind != :tear or b.kind != :tear or spans(@tear_length, a.shape, b.shape))
+}
+
+// Marks belong together if they're within `gap` of each other, or a chain of such marks links them.
+// The pieces come in the order of their first marks.
+pub fn merge(marks: [Mark], gap: Millimeters) -> List<Damage> {
+  // No mark is lost.
+  claim every mark in marks {
+    any damage in result { damage.takes_in(mark, mark) }
+  }
+
+  // Marks that are close are measured together.
+  claim every j in 0..marks.size {
+    every i in 0..j {
+      if marks[i].shape.is_within(gap, marks[j].shape) {
+        any damage in result { damage.takes_in(marks[i], marks[j]) }
+      }
+    }
+  }
+
+  labels = group_labels(marks, gap)
+  positions: List<Size> = List.filled_by(marks.size, at => at)
+  groups = positions.group_by(at => labels[at])
+  prove every at in 0..marks.size { groups.has(labels[at]) and groups[labels[at]].has(at) }
+  pieces = groups.values().map(group => measured(marks, group))
+  prove every j in 0..marks.size {
+    every i in 0..=j {
+      if labels[i] == labels[j] {
+        any damage in pieces { damage.takes_in(marks[i], marks[j]) }
+      }
+    }
+  } by {
+    prove groups.values().has(groups[labels[j]])
+  }
+
+  pieces
+}
+
+// Gives each mark a number, which it shares with just the marks that it belongs with.
+fn group_labels(marks: [Mark], gap: Millimeters) -> List<Size> {
+  claim result.size == marks.size
+  claim every j in 0..marks.size {
+    every i in 0..j {
+      if marks[i].shape.is_within(gap, marks[j].shape) { result[i] == result[j] }
+    }
+  }
+
+  if marks.size > 1 << 32 { panic("a panel has fewer than four billion marks") }
+  var groups = graph.UnionFind.new()
+  for j in 0..marks.size {
+    invariant every later in 0..j { is_linked(groups, marks, gap, later, later) }
+
+    for i in 0..j {
+      invariant every later in 0..j { is_linked(groups, marks, gap, later, later) }
+      invariant is_linked(groups, marks, gap, j, i)
+
+      if marks[i].shape.is_within(gap, marks[j].shape) { _ = groups.union(i, j) }
+    }
+  }
+
+  groups.labels(marks.size)
+}
+
+// Whether the mark at `at` is grouped with all that are close to it among the first `count`.
+spec fn is_linked(
+  groups: graph.UnionFind,
+  marks: [Mark],
+  gap: Millimeters,
+  at: Int,
+  count: Int,
+) -> Bool {
+  0 <= count <= at < marks.size and every i in 0..count {
+    if marks[i].shape.is_within(gap, marks[at].shape) {
+      groups.smallest_in_set(i) == groups.smallest_in_set(at)
+    }
+  }
+}
+
+fn measured(marks: [Mark], group: [Size]) -> Damage {
+  proved require every at in group { at < marks.size }
+  claim every i in group {
+    every j in group { result.takes_in(marks[i], marks[j]) }
+  }
+
+  members = group.map(at => marks[at])
+  Damage {
+    marks: group,
+    size: span_across(members),
+    depth: members.map(mark => mark.depth).max() else 0,
+    crease_length: span_across(members.filter(mark => mark.kind == :crease)),
+    tear_length: span_across(members.filter(mark => mark.kind == :tear)),
+  }
+}
+
+fn span_across(marks: [Mark]) -> Span {
+  claim every a in marks {
+    every b in marks { spans(result, a.shape, b.shape) }
+  }
+
+  span_of(marks.flat_map(mark => dots_of(mark.shape)))
+}

@@ -42,6 +42,18 @@ pub spec fn Damage.takes_in(self, a: Mark, b: Mark) -> Bool {
     and (a.kind != :tear or b.kind != :tear or spans(@tear_length, a.shape, b.shape))
 }
 
+// Whether the measurements take in all of this piece's marks, and no smaller size would.
+pub spec fn Damage.measures(self, marks: [Mark]) -> Bool {
+  opaque
+  (every at in @marks { at < marks.size })
+    and (every i in @marks {
+      every j in @marks { @takes_in(marks[i], marks[j]) }
+    })
+    and (@size == 0 or any i in @marks {
+      any j in @marks { not spans(@size - 1, marks[i].shape, marks[j].shape) }
+    })
+}
+
 // Marks belong together if they're within `gap` of each other, or a chain of such marks links them.
 // The pieces come in the order of their first marks.
 pub fn merge(marks: [Mark], gap: Millimeters) -> List<Damage> {
@@ -50,11 +62,43 @@ pub fn merge(marks: [Mark], gap: Millimeters) -> List<Damage> {
     any damage in result { damage.takes_in(mark, mark) }
   }
 
-  // Marks that are close are measured together.
+  // Marks that are close are in the same piece.
   claim every j in 0..marks.size {
     every i in 0..j {
       if marks[i].shape.is_within(gap, marks[j].shape) {
-        any damage in result { damage.takes_in(marks[i], marks[j]) }
+        any damage in result { damage.marks.has(i) and damage.marks.has(j) }
+      }
+    }
+  }
+
+  claim every damage in result { damage.measures(marks) }
+
+  groups = groups_of(marks, gap)
+  pieces = groups.map(group => measured(marks, group))
+  prove every group in groups {
+    any damage in pieces { damage.marks == group }
+  }
+
+  prove every at in 0..marks.size {
+    any damage in pieces { damage.marks.has(at) }
+  }
+
+  pieces
+}
+
+fn groups_of(marks: [Mark], gap: Millimeters) -> List<List<Size>> {
+  claim every group in result {
+    every at in group { at < marks.size }
+  }
+
+  claim every at in 0..marks.size {
+    any group in result { group.has(at) }
+  }
+
+  claim every j in 0..marks.size {
+    every i in 0..j {
+      if marks[i].shape.is_within(gap, marks[j].shape) {
+        any group in result { group.has(i) and group.has(j) }
       }
     }
   }
@@ -63,18 +107,8 @@ pub fn merge(marks: [Mark], gap: Millimeters) -> List<Damage> {
   positions: List<Size> = List.filled_by(marks.size, at => at)
   groups = positions.group_by(at => labels[at])
   prove every at in 0..marks.size { groups.has(labels[at]) and groups[labels[at]].has(at) }
-  pieces = groups.values().map(group => measured(marks, group))
-  prove every j in 0..marks.size {
-    every i in 0..=j {
-      if labels[i] == labels[j] {
-        any damage in pieces { damage.takes_in(marks[i], marks[j]) }
-      }
-    }
-  } by {
-    prove groups.values().has(groups[labels[j]])
-  }
-
-  pieces
+  prove every at in 0..marks.size { groups.values().has(groups[labels[at]]) }
+  groups.values()
 }
 
 // Gives each mark a number, which it shares with just the marks that it belongs with.
@@ -119,9 +153,7 @@ spec fn is_linked(
 
 fn measured(marks: [Mark], group: [Size]) -> Damage {
   proved require every at in group { at < marks.size }
-  claim every i in group {
-    every j in group { result.takes_in(marks[i], marks[j]) }
-  }
+  claim result.marks == group and result.measures(marks)
 
   members = group.map(at => marks[at])
   Damage {
@@ -136,6 +168,10 @@ fn measured(marks: [Mark], group: [Size]) -> Damage {
 fn span_across(marks: [Mark]) -> Span {
   claim every a in marks {
     every b in marks { spans(result, a.shape, b.shape) }
+  }
+
+  claim result == 0 or any a in marks {
+    any b in marks { not spans(result - 1, a.shape, b.shape) }
   }
 
   span_of(marks.flat_map(mark => dots_of(mark.shape)))

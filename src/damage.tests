@@ -1,4 +1,4 @@
-import ./drawing { circle, crease, dent, line, tear }
+import ./drawing { circle, crease, dent, line, rectangle, tear }
 
 fn groups(marks: [Mark], gap: Millimeters) -> List<List<Size>> {
   merge(marks, gap).map(damage => damage.marks)
@@ -80,4 +80,24 @@ test "round dents are grouped and measured as a simple model does it" (
 
   marks = spots.map(spot => dent(circle(spot.x, spot.y, spot.diameter)))
   expect merge(marks, gap).map(damage => (damage.marks, F64(damage.size))) == expected
+}
+
+test "a round dent that's drawn as two overlapping halves is no smaller" {
+  left = dent(rectangle(-25, -25, 2, 25))
+  right = dent(rectangle(-2, -25, 25, 25))
+  expect merge([dent(circle(0, 0, 50))], 0).map(damage => damage.size) == [50]
+  expect merge([left, right], 0).map(damage => damage.size) == [71]
+}
+
+test "cutting a mark into two that overlap changes no measurement" (
+  kind: Kind,
+  depth: Depth,
+  cut: Small,
+  overlap: Gap,
+  height: Small,
+) {
+  whole = Mark { kind, depth, shape: rectangle(-1, -1, 50, height) }
+  left = Mark { kind, depth, shape: rectangle(-1, -1, cut + overlap, height) }
+  right = Mark { kind, depth: 0, shape: rectangle(cut, -1, 50, height) }
+  expect merge([left, right], 0) == [Damage { ..merge([whole], 0)[0], marks: [0, 1] }]
 }

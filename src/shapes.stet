@@ -1,6 +1,6 @@
 // The shapes that people draw on a panel diagram: for damage, for zones and for the panel itself.
 import json { Json }
-import ./geometry { Millimeters, Point, Segment }
+import ./geometry { Millimeters, Point, Segment, longer_reach_is_within }
 
 must only panic explicitly
 
@@ -55,6 +55,18 @@ pub fn Shape.is_within(self, gap: Millimeters, other: Shape) -> Bool {
 
   // No edges meet, so each shape is wholly inside the other or wholly outside it.
   @encloses(other.points()[0]) or other.encloses(@points()[0])
+}
+
+pub proof fn touching_is_within(a: Shape, b: Shape, gap: Millimeters) {
+  require a.touches(b)
+  claim a.is_within(gap, b)
+
+  widths = a.pen_width() + b.pen_width()
+  prove every ours: Segment, theirs: Segment {
+    if ours.is_within(widths, theirs) { ours.is_within(2 * gap + widths, theirs) }
+  } by {
+    longer_reach_is_within(ours, theirs, widths, 2 * gap + widths)
+  }
 }
 
 fn Shape.edges(self) -> List<Segment> {

@@ -1,0 +1,94 @@
+// What a body shop supplies for one model of car: its limits, its panel diagrams and its prices.
+import json { Json }
+import ./damage { Depth }
+import ./geometry { Millimeters }
+import ./money { Price }
+import ./shapes { Shape }
+
+must only panic explicitly
+
+// Each Map's keys are the names that the rest of the data uses.
+pub data Shop {
+  merge_within: Millimeters,  // Marks with no more than this between them are one piece of damage.
+  materials: Map<Text, Material>,
+  panels: Map<Text, Panel>,
+  parts: Map<Text, Part> = Map(),
+  operations: Map<Text, Price> = Map(),
+}
+
+pub Shop is Json
+
+pub data Material {
+  limits: Limits,
+  repair_base: Price,    // For each piece of damage.
+  repair_per_mm: Price,  // For each millimeter of its size.
+}
+
+// The most that one piece of damage may measure and still be repaired. A length of 0 allows no
+// crease or tear at all.
+pub data Limits {
+  size: Millimeters,
+  depth: Depth,
+  crease_length: Millimeters,
+  tear_length: Millimeters,
+}
+
+pub data Panel {
+  material: Text,
+  outline: Shape,
+  forbidden_zones: Map<Text, Shape>,  // This has no default, so that it can't be forgotten.
+  repair_needs: List<Text> = [],      // Operations.
+  replacement_cost: Price,
+  replacement_needs: List<Text> = [],  // Operations.
+  disturbs: List<Text> = [],           // The parts that have to come off to replace it.
+}
+
+// Something that may have to be removed and refitted. If it has a panel's name, it is that panel.
+pub data Part {
+  refit_cost: Price,
+  needs: List<Text> = [],     // Operations.
+  disturbs: List<Text> = [],  // The parts that have to come off with it.
+}
+
+// The first Text of each case is the panel or the part whose entry has the mistake.
+pub type ShopError =
+  | unknown_material(owner: Text, name: Text)
+  | unknown_part(owner: Text, name: Text)
+  | unknown_operation(owner: Text, name: Text)
+  | zone_off_panel(owner: Text, name: Text)
+
+pub ShopError is Shown {
+  fn text(self) -> Text {
+    match self {
+      :unknown_material(owner, name) => "{owner} is made of {name}, which isn't among the materials"
+      :unknown_part(owner, name) => "{owner} disturbs {name}, which isn't among the parts"
+      :unknown_operation(owner, name) => "{owner} needs {name}, which isn't among the operations"
+      :zone_off_panel(owner, name) => "the zone {name} lies outside the outline of {owner}"
+    }
+  }
+}
+
+// Fails at the first mistake. Once this has passed, every name that the shop uses can be looked up.
+pub fn Shop.check(self) {
+  for name, panel in @panels {
+    if not @materials.has(panel.material) { fail ShopError.unknown_material(name, panel.material) }
+    @check_names(name, panel.disturbs, panel.repair_needs + panel.replacement_needs)
+
+    // A misplaced zone would protect nothing, and nobody would notice.
+    for zone_name, zone in panel.forbidden_zones {
+      if not zone.touches(panel.outline) { fail ShopError.zone_off_panel(name, zone_name) }
+    }
+  }
+
+  for name, part in @parts { @check_names(name, part.disturbs, part.needs) }
+}
+
+fn Shop.check_names(self, owner: Str, parts: [Text], operations: [Text]) {
+  for name in parts {
+    if not @parts.has(name) { fail ShopError.unknown_part(owner, name) }
+  }
+
+  for name in operations {
+    if not @operations.has(name) { fail ShopError.unknown_operation(owner, name) }
+  }
+}

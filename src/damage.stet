@@ -54,24 +54,26 @@ pub spec fn Damage.measures(self, marks: [Mark]) -> Bool {
     })
 }
 
+// Whether no mark is lost, marks that are close are in one piece, and each piece is measured whole.
+pub spec fn is_merged(pieces: [Damage], marks: [Mark], gap: Millimeters) -> Bool {
+  opaque
+  (every at in 0..marks.size {
+    any damage in pieces { damage.marks.has(at) }
+  })
+    and (every j in 0..marks.size {
+      every i in 0..j {
+        if marks[i].shape.is_within(gap, marks[j].shape) {
+          any damage in pieces { damage.marks.has(i) and damage.marks.has(j) }
+        }
+      }
+    })
+    and (every damage in pieces { damage.measures(marks) })
+}
+
 // Marks belong together if they're within `gap` of each other, or a chain of such marks links them.
 // The pieces come in the order of their first marks.
 pub fn merge(marks: [Mark], gap: Millimeters) -> List<Damage> {
-  // No mark is lost.
-  claim every mark in marks {
-    any damage in result { damage.takes_in(mark, mark) }
-  }
-
-  // Marks that are close are in the same piece.
-  claim every j in 0..marks.size {
-    every i in 0..j {
-      if marks[i].shape.is_within(gap, marks[j].shape) {
-        any damage in result { damage.marks.has(i) and damage.marks.has(j) }
-      }
-    }
-  }
-
-  claim every damage in result { damage.measures(marks) }
+  claim is_merged(result, marks, gap)
 
   groups = groups_of(marks, gap)
   pieces = groups.map(group => measured(marks, group))

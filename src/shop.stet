@@ -92,3 +92,11 @@ fn Shop.check_names(self, owner: Str, parts: [Text], operations: [Text]) {
     if not @operations.has(name) { fail ShopError.unknown_operation(owner, name) }
   }
 }
+
+pub fn Shop.panel(self, name: Str) -> read Panel {
+  @panels.get(name) else panic("the panel's name was checked")
+}
+
+pub fn Shop.part(self, name: Str) -> read Part {
+  @parts.get(name) else panic("the part's name was checked")
+}

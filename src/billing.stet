@@ -1,0 +1,144 @@
+// Collects the work that follows from repairing and replacing panels, and prices it.
+import ./money { Money, Price, TooCostly }
+import ./shop { Shop }
+
+must only panic explicitly
+
+// Each case holds a name from the shop's data.
+pub type Task = repair(Text) | replace(Text) | refit(Text) | operation(Text)
+
+pub data Charge { task: Task, cost: Price }
+
+pub type Bill { pub readonly charges: List<Charge>, pub readonly total: Money }
+  // No task is charged twice.
+  claim every j in 0..@charges.size {
+    every i in 0..j { @charges[i].task != @charges[j].task }
+  }
+  claim @total == @charges.sum(charge => charge.cost)
+
+// Whether the shop's data says that one task calls for the other.
+pub spec fn leads_to(shop: Shop, task: Task, next: Task) -> Bool {
+  match task {
+    :repair(name) => shop.panels.get(name) is some(panel) and is_among(next, [], panel.repair_needs)
+    :replace(name) => shop.panels.get(name) is some(panel)
+      and (is_among(next, panel.disturbs, panel.replacement_needs)
+        or (next is :refit(part) and part == name and shop.parts.has(name)))
+    :refit(name) => shop.parts.get(name) is some(part) and is_among(next, part.disturbs, part.needs)
+    :operation(_) => false
+  }
+}
+
+pub spec fn is_among(task: Task, parts: [Text], operations: [Text]) -> Bool {
+  (task is :refit(part) and parts.has(part)) or (task is :operation(name) and operations.has(name))
+}
+
+pub spec fn are_distinct(tasks: [Task]) -> Bool {
+  every j in 0..tasks.size {
+    every i in 0..j { tasks[i] != tasks[j] }
+  }
+}
+
+// Whether the tasks include all that the first `count` of them call for.
+pub spec fn are_followed_up(tasks: [Task], count: Int, shop: Shop) -> Bool {
+  every at in 0..min(count, tasks.size) {
+    every next: Task {
+      if leads_to(shop, tasks[at], next) { tasks.has(next) }
+    }
+  }
+}
+
+// Whether each task is an order, or something that an earlier task calls for.
+pub spec fn are_called_for(tasks: [Task], orders: [Task], shop: Shop) -> Bool {
+  every at, task in tasks {
+    orders.has(task) or any earlier in 0..at { leads_to(shop, tasks[earlier], task) }
+  }
+}
+
+// Whether the bill is for the orders and all that follows from them, and for nothing else.
+pub spec fn Bill.is_for(self, orders: [Task], shop: Shop) -> Bool {
+  tasks = @charges.map(charge => charge.task)
+  (every order in orders { tasks.has(order) })
+    and are_followed_up(tasks, tasks.size, shop)
+    and are_called_for(tasks, orders, shop)
+}
+
+// Prices the orders and all that follows from them. The shop has to have passed its `check`, and
+// `repair_costs` has to have each panel whose repair is ordered.
+pub fn bill_for(shop: Shop, orders: [Task], repair_costs: Map<Text, Price>) -> Bill {
+  claim if succeeds { result.is_for(orders, shop) }
+
+  tasks = work_for(shop, orders)
+  charges = tasks.map(task => Charge { task, cost: price_of(task, shop, orders, repair_costs) })
+  var total: Money = 0
+  for charge in charges {
+    total = total.checked_add(charge.cost) else fail TooCostly {}
+  }
+
+  prove charges.map(charge => charge.task) == tasks
+  Bill { charges, total }
+}
+
+// The orders and all that follows from them, however indirectly. Parts may disturb each other in a
+// circle.
+pub fn work_for(shop: Shop, orders: [Task]) -> List<Task> {
+  claim every order in orders { result.has(order) }
+  claim are_distinct(result)
+  claim are_followed_up(result, result.size, shop)
+  claim are_called_for(result, orders, shop)
+
+  var seen = Set.of(orders), tasks = seen.keys(), done: Size = 0
+  while done < tasks.size {
+    invariant done <= tasks.size and every order in orders { tasks.has(order) }
+    invariant tasks == seen.keys() and are_called_for(tasks, orders, shop)
+    invariant are_followed_up(tasks, done, shop)
+
+    spec before = tasks
+    following = next_tasks(shop, tasks[done])
+    for at, next in following {
+      invariant before.is_prefix_of(tasks) and every task in following[..at] { tasks.has(task) }
+      invariant tasks == seen.keys() and are_called_for(tasks, orders, shop)
+
+      if seen.add(next) { tasks.push(next) }
+    }
+
+    done += 1
+  }
+
+  tasks
+}
+
+fn next_tasks(shop: Shop, task: Task) -> List<Task> {
+  claim every next: Task { result.has(next) == leads_to(shop, task, next) }
+
+  match task {
+    :repair(name) => tasks_for([], shop.panel(name).repair_needs)
+    :replace(name) => {
+      panel = shop.panel(name)
+      var tasks = tasks_for(panel.disturbs, panel.replacement_needs)
+
+      // The old panel comes off, with all that this disturbs.
+      if shop.parts.has(name) { tasks.push(:refit(name)) }
+      tasks
+    }
+    :refit(name) => tasks_for(shop.part(name).disturbs, shop.part(name).needs)
+    :operation(_) => []
+  }
+}
+
+fn tasks_for(parts: [Text], operations: [Text]) -> List<Task> {
+  claim every task: Task { result.has(task) == is_among(task, parts, operations) }
+
+  parts.map(name => Task.refit(name)) + operations.map(name => Task.operation(name))
+}
+
+fn price_of(task: Task, shop: Shop, orders: [Task], repair_costs: Map<Text, Price>) -> Price {
+  match task {
+    :repair(name) => repair_costs.get(name) else panic("each ordered repair has a cost")
+    :replace(name) => shop.panel(name).replacement_cost
+
+    // A replacement's price covers taking the old panel off and putting the new one on.
+    :refit(name) if orders.has(:replace(name)) => 0
+    :refit(name) => shop.part(name).refit_cost
+    :operation(name) => shop.operations.get(name) else panic("the shop's names were checked")
+  }
+}

@@ -1,0 +1,98 @@
+// Chooses by cost between repair and replacement, for the panels that may be repaired. Panels share
+// work, so a choice is judged by the whole bill and not by one panel's prices.
+import ./billing { Task, bill_for }
+import ./money { Money, Price }
+import ./shop { Shop }
+
+must only panic explicitly
+
+pub type Action = repair | replace
+
+pub data Order { panel: Text, action: Action }
+
+pub fn Order.task(self) -> Task {
+  match @action {
+    :repair => :repair(@panel)
+    :replace => :replace(@panel)
+  }
+}
+
+// Whether there's an order for each panel, and only those that have a repair cost are repaired.
+pub spec fn are_permitted(orders: [Order], panels: [Text], repair_costs: Map<Text, Price>) -> Bool {
+  orders.size == panels.size and every at, order in orders {
+    order.panel == panels[at] and (order.action == :replace or repair_costs.has(order.panel))
+  }
+}
+
+// `repair_costs` has just the panels that may be repaired. No change to a single order would lower
+// the bill, though a change to several might.
+pub fn choose(shop: Shop, panels: [Text], repair_costs: Map<Text, Price>) -> List<Order> {
+  claim if succeeds { are_permitted(result, panels, repair_costs) }
+
+  var repairing = panels.map(panel => Order {
+    panel,
+    action: if repair_costs.has(panel) { :repair } else { :replace },
+  })
+
+  repairing_total = improve(edit repairing, shop, panels, repair_costs)
+
+  // Starting from the other end finds replacements that only pay when they share their work.
+  var replacing = panels.map(panel => Order { panel, action: :replace })
+  replacing_total = improve(edit replacing, shop, panels, repair_costs)
+
+  if replacing_total < repairing_total { replacing } else { repairing }
+}
+
+// Changes one order at a time for as long as that helps, and returns the total. It ends because
+// each change lowers the total, or keeps it and makes one more repair.
+fn improve(
+  edit orders: List<Order>,
+  shop: Shop,
+  panels: [Text],
+  repair_costs: Map<Text, Price>,
+) -> Money {
+  proved require are_permitted(orders, panels, repair_costs)
+  claim are_permitted(orders, panels, repair_costs)
+
+  var is_settled = false
+  while not is_settled {
+    is_settled = true
+    for at, panel in panels {
+      if not repair_costs.has(panel) { continue }
+      action = compare(shop, orders, at, repair_costs).cheaper()
+      if action != orders[at].action {
+        orders[at].action = action
+        is_settled = false
+      }
+    }
+  }
+
+  total_of(shop, orders, repair_costs)
+}
+
+// The whole bill with one panel repaired and with it replaced, and the other orders as they are.
+pub data Comparison { bill_if_repaired: Money, bill_if_replaced: Money }
+
+// A tie keeps the car's original panel.
+fn Comparison.cheaper(self) -> Action {
+  if @bill_if_replaced < @bill_if_repaired { :replace } else { :repair }
+}
+
+pub fn compare(
+  shop: Shop,
+  orders: [Order],
+  at: Size,
+  repair_costs: Map<Text, Price>,
+) -> Comparison {
+  require at < orders.size
+
+  var trial = copy orders
+  trial[at].action = :repair
+  bill_if_repaired = total_of(shop, trial, repair_costs)
+  trial[at].action = :replace
+  Comparison { bill_if_repaired, bill_if_replaced: total_of(shop, trial, repair_costs) }
+}
+
+fn total_of(shop: Shop, orders: [Order], repair_costs: Map<Text, Price>) -> Money {
+  bill_for(shop, orders.map(order => order.task()), repair_costs).total
+}

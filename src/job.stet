@@ -1,0 +1,64 @@
+// One damaged car: what the estimator drew, and when its insurer writes it off.
+import json { Json }
+import ./damage { Mark }
+import ./money { Money }
+import ./shop { Shop }
+
+must only panic explicitly
+
+pub type Hundredths = Decimal(2)
+pub type Percent = Hundredths where 0 < it <= 100
+pub type Value = Money where it > 0
+
+pub data Job {
+  vehicle_value: Value,
+  total_loss_percent: Percent,
+  marks: Map<Text, List<Mark>>,  // By the name of their panel.
+}
+
+pub Job is Json
+
+pub type JobError =
+  | unknown_panel(Text)
+  | mark_off_panel(panel: Text, mark: Size)  // The mark's position, from 0.
+
+pub JobError is Shown {
+  fn text(self) -> Text {
+    match self {
+      :unknown_panel(name) => "the shop has no panel called {name}"
+      :mark_off_panel(panel, mark) => "mark {mark + 1} lies outside the outline of {panel}"
+    }
+  }
+}
+
+// Fails at the first mistake. A mark that misses its panel was put on the wrong one, or drawn in
+// the wrong units, so it would miss the zones that the real damage touches.
+pub fn Job.check(self, shop: Shop) {
+  for name, marks in @marks {
+    panel = shop.panels.get(name) else fail JobError.unknown_panel(name)
+    for at, mark in marks {
+      if not mark.shape.touches(panel.outline) { fail JobError.mark_off_panel(name, at) }
+    }
+  }
+}
+
+// They're sorted by name, so that the order in which they were marked decides nothing.
+pub fn Job.damaged_panels(self) -> List<Text> {
+  claim every name, marks in @marks { marks.is_empty() or result.has(name) }
+
+  @marks.keys().filter(name => not @marks_on(name).is_empty()).sorted()
+}
+
+pub fn Job.marks_on(self, panel: Str) -> [Mark] { @marks.get(panel) else [] }
+
+// Whether a cost is at least the insurer's share of the car's value, with no rounding.
+pub spec fn Job.is_written_off_by(self, cost: Money) -> Bool {
+  cost.units * 100 * 100 >= @vehicle_value.units * @total_loss_percent.units
+}
+
+// The lowest bill that makes the car a total loss.
+pub fn Job.threshold(self) -> Money {
+  claim every cost: Money { (cost >= result) == @is_written_off_by(cost) }
+
+  @vehicle_value.mul_div(@total_loss_percent.units, 100 * 100, :up) else never
+}

@@ -100,3 +100,7 @@ pub fn Shop.panel(self, name: Str) -> read Panel {
 pub fn Shop.part(self, name: Str) -> read Part {
   @parts.get(name) else panic("the part's name was checked")
 }
+
+pub fn Shop.material_of(self, panel: Str) -> read Material {
+  @materials.get(@panel(panel).material) else panic("the material's name was checked")
+}

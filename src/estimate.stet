@@ -1,0 +1,140 @@
+// The library's entry point: `estimate` judges each damaged panel of a job, and prices the result.
+import ./billing { Bill, Task, bill_for, work_for }
+import ./choosing { Action, Comparison, Order, choose, compare }
+import ./damage { Damage, is_merged }
+import ./inspection { Excess, Inspection, ZoneContact, inspect, is_clear_of, is_within_limits }
+import ./job { Job }
+import ./money { Money, Price, TooCostly }
+import ./shop { Material, Shop }
+
+must only panic explicitly
+
+pub data Estimate {
+  verdicts: List<Verdict>,  // One for each damaged panel, by name.
+  bill: Bill,
+  threshold: Money,  // The lowest bill that makes the car a total loss.
+  is_total_loss: Bool,
+}
+
+pub data Verdict {
+  panel: Text,
+  action: Action,
+  reasons: List<Reason>,
+  damage: List<Damage>,
+  work: List<Task>,  // All that the action calls for, some of which other panels may share.
+}
+
+// A verdict gives everything that forbids a repair, or else the costs that decided it.
+pub type Reason = forbidden_zone(ZoneContact) | over_limit(Excess) | cost(Comparison)
+
+// Whether this damage is what was marked on the panel, and whether the shop's rules allow repairing
+// it.
+pub spec fn may_repair(shop: Shop, job: Job, name: Text, damage: [Damage]) -> Bool {
+  shop.panels.get(name) is some(panel)
+    and shop.materials.get(panel.material) is some(material)
+    and job.marks.get(name) is some(marks)
+    and is_clear_of(marks, panel.forbidden_zones)
+    and is_merged(damage, marks, shop.merge_within)
+    and every piece in damage { is_within_limits(piece, material.limits) }
+}
+
+// Fails with a ShopError or a JobError if the data has a mistake, or with TooCostly.
+pub fn estimate(shop: Shop, job: Job) -> Estimate {
+  // Whatever the prices, nothing is repaired that touches a zone or is over a limit.
+  claim if succeeds {
+    every verdict in result.verdicts {
+      verdict.action == :replace or may_repair(shop, job, verdict.panel, verdict.damage)
+    }
+  }
+
+  // No damaged panel is overlooked.
+  claim if succeeds {
+    every name, marks in job.marks {
+      marks.is_empty() or any verdict in result.verdicts { verdict.panel == name }
+    }
+  }
+
+  claim if succeeds {
+    result.bill.is_for(result.verdicts.map(verdict => verdict.task()), shop)
+  }
+
+  claim if succeeds {
+    result.is_total_loss == job.is_written_off_by(result.bill.total)
+  }
+
+  shop.check()
+  job.check(shop)
+
+  panels = job.damaged_panels()
+  inspections = panels.map(name => inspect_panel(shop, job, name))
+  repair_costs = price_repairs(shop, panels, inspections)
+  orders = choose(shop, panels, repair_costs)
+
+  var verdicts = List<Verdict>()
+  for at, order in orders {
+    inspection = inspections[at]
+    reasons: List<Reason> = if inspection.allows_repair() {
+      [:cost(compare(shop, orders, at, repair_costs))]
+    } else {
+      objections(inspection)
+    }
+
+    work = work_for(shop, [order.task()])
+    verdicts.push(Verdict {
+      panel: order.panel,
+      action: order.action,
+      reasons,
+      damage: inspection.damage,
+      work,
+    })
+  }
+
+  bill = bill_for(shop, verdicts.map(verdict => verdict.task()), repair_costs)
+  threshold = job.threshold()
+  is_total_loss = bill.total >= threshold
+  Estimate { verdicts, bill, threshold, is_total_loss }
+}
+
+pub fn Verdict.task(self) -> Task { Order { panel: @panel, action: @action }.task() }
+
+fn inspect_panel(shop: Shop, job: Job, name: Text) -> Inspection {
+  claim result.allows_repair() == may_repair(shop, job, name, result.damage)
+
+  marks = job.marks.get(name) else panic("a damaged panel has marks")
+  inspect(marks, shop.merge_within, shop.panel(name).forbidden_zones, shop.material_of(name).limits)
+}
+
+// A panel that may not be repaired gets no cost, and so can't be chosen for repair.
+fn price_repairs(shop: Shop, panels: [Text], inspections: [Inspection]) -> Map<Text, Price> {
+  require inspections.size == panels.size
+  claim if succeeds {
+    every name, _ in result {
+      any at in 0..panels.size { panels[at] == name and inspections[at].allows_repair() }
+    }
+  }
+
+  var costs = Map<Text, Price>()
+  for at, name in panels {
+    if inspections[at].allows_repair() {
+      costs[name] = repair_cost(shop.material_of(name), inspections[at].damage)
+    }
+  }
+
+  costs
+}
+
+fn repair_cost(material: Material, damage: [Damage]) -> Price {
+  var total: Price = 0
+  for piece in damage {
+    by_size = material.repair_per_mm.mul_div(piece.size, 1, :down) else fail TooCostly {}
+    cost = by_size.checked_add(material.repair_base) else fail TooCostly {}
+    total = total.checked_add(cost) else fail TooCostly {}
+  }
+
+  total
+}
+
+fn objections(inspection: Inspection) -> List<Reason> {
+  inspection.zone_contacts.map(contact => Reason.forbidden_zone(contact))
+    + inspection.excesses.map(excess => Reason.over_limit(excess))
+}

@@ -1,0 +1,74 @@
+import ./damage { Mark }
+import ./drawing { circle, dent, line, tear }
+import ./job { JobError, Value }
+import ./sample { sample_shop }
+import ./shop { ShopError }
+
+fn job_with(marks: [(Text, List<Mark>)], vehicle_value: Value = 4000) -> Job {
+  Job { vehicle_value, total_loss_percent: 50, marks: Map.of_pairs(marks) }
+}
+
+fn verdict_on(panel: Str, marks: [Mark]) -> Verdict {
+  estimate(sample_shop(), job_with([(panel, marks)])).verdicts[0]
+}
+
+test "a repair is priced for each piece of damage, by its size" {
+  verdict = verdict_on("left door", [dent(circle(100, 100, 40)), dent(circle(500, 100, 20))])
+  expect verdict.action == :repair
+  expect verdict.reasons
+    == [:cost(Comparison { bill_if_repaired: 120 + 90 + 75, bill_if_replaced: 720 + 30 + 75 })]
+  expect verdict.work == [:repair("left door"), :operation("mix paint")]
+}
+
+test "a tiny dent at the edge of a zone means replacement, even if repair is free" {
+  var shop = sample_shop()
+  shop.materials["plastic"].repair_base = 0
+  shop.materials["plastic"].repair_per_mm = 0
+  result = estimate(shop, job_with([("front bumper", [dent(circle(1021, 250, 2))])]))
+  expect result.verdicts[0].action == :replace
+  expect result.verdicts[0].reasons
+    == [:forbidden_zone(ZoneContact { mark: 0, zone: "radar window" })]
+  expect result.bill.total == 730
+}
+
+test "the same damage is judged by each panel's material" {
+  marks = [tear(line([(300, 200), (310, 200)]))]
+  expect verdict_on("left door", marks).action == :repair
+  expect verdict_on("hood", marks).action == :replace
+}
+
+test "every objection is given" {
+  verdict = verdict_on("hood", [dent(circle(700, 500, 200), depth: 7)])
+  expect verdict.reasons == [
+    :forbidden_zone(ZoneContact { mark: 0, zone: "crush line" }),
+    :over_limit(Excess { marks: [0], measure: :size, found: 200, limit: 150 }),
+    :over_limit(Excess { marks: [0], measure: :depth, found: 7, limit: 6 }),
+  ]
+}
+
+test "a panel with many small dents is replaced when that's cheaper" {
+  verdict = verdict_on("left door", List.filled_by(10, at => dent(circle(50 + 100 * at, 100, 20))))
+  expect verdict.action == :replace
+  expect verdict.reasons == [:cost(Comparison { bill_if_repaired: 975, bill_if_replaced: 825 })]
+}
+
+test "the car is a total loss from the cent at which the bill reaches the threshold" {
+  // This costs 195.
+  marks: List<(Text, List<Mark>)> = [("left door", [dent(circle(100, 100, 40))])]
+  expect estimate(sample_shop(), job_with(marks, vehicle_value: 390)).is_total_loss
+  expect not estimate(sample_shop(), job_with(marks, vehicle_value: 390.01)).is_total_loss
+}
+
+test "a car with no marks costs nothing" {
+  result = estimate(sample_shop(), job_with([("hood", [])], vehicle_value: 0.01))
+  expect result.verdicts.is_empty() and result.bill.total == 0 and not result.is_total_loss
+}
+
+test "a mistake in the shop or the job, or a cost that's too large, is a failure" {
+  var shop = sample_shop()
+  expect estimate(shop, job_with([("roof", [])])) fails JobError.unknown_panel("roof")
+  shop.materials["steel"].repair_per_mm = Money.units(Int.max_value() / 2)
+  expect estimate(shop, job_with([("left door", [dent(circle(9, 9, 3))])])) fails TooCostly {}
+  shop.parts.clear()
+  expect estimate(shop, job_with([])) fails ShopError.unknown_part("hood", "washer jets")
+}

@@ -1,9 +1,15 @@
-// The shop from the README, for tests to share.
+// The shop and the job from the README, for tests to share.
 import json
+import ./job { Job }
 import ./shop { Shop }
 
 pub const shop_json: Str = embed "../examples/shop.json"
+pub const job_json: Str = embed "../examples/job.json"
 
 pub fn sample_shop() -> Shop {
   json.decode_strict<Shop>(shop_json) catch e { panic("the sample can be read: {e}") }
+}
+
+pub fn sample_job() -> Job {
+  json.decode_strict<Job>(job_json) catch e { panic("the sample can be read: {e}") }
 }

@@ -2,9 +2,7 @@ import ./damage { Mark }
 import ./drawing { circle, dent }
 import ./estimate { estimate }
 import ./job { Job, Value }
-import ./sample { sample_job, sample_shop }
-
-const sample_report: Str = embed "../examples/report.txt"
+import ./sample { sample_job, sample_report, sample_shop }
 
 test "the sample job" {
   expect as_text(estimate(sample_shop(), sample_job())) == sample_report

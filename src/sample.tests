@@ -5,6 +5,7 @@ import ./shop { Shop }
 
 pub const shop_json: Str = embed "../examples/shop.json"
 pub const job_json: Str = embed "../examples/job.json"
+pub const sample_report: Str = embed "../examples/report.txt"
 
 pub fn sample_shop() -> Shop {
   json.decode_strict<Shop>(shop_json) catch e { panic("the sample can be read: {e}") }

@@ -1,4 +1,5 @@
 // Collects the work that follows from repairing and replacing panels, and prices it.
+import json { Json }
 import ./money { Money, Price, TooCostly }
 import ./shop { Shop }
 
@@ -11,10 +12,13 @@ pub data Charge { task: Task, cost: Price }
 
 pub type Bill { pub readonly charges: List<Charge>, pub readonly total: Money }
   // No task is charged twice.
+  // allow(slow-guard): only reading a bill back from JSON runs this, and a car has few charges.
   claim every j in 0..@charges.size {
     every i in 0..j { @charges[i].task != @charges[j].task }
   }
   claim @total == @charges.sum(charge => charge.cost)
+
+pub Bill is Json
 
 // Whether the shop's data says that one task calls for the other.
 pub spec fn leads_to(shop: Shop, task: Task, next: Task) -> Bool {

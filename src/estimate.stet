@@ -1,4 +1,5 @@
 // The library's entry point: `estimate` judges each damaged panel of a job, and prices the result.
+import json { Json }
 import ./billing { Bill, Task, bill_for, work_for }
 import ./choosing { Action, Comparison, Order, choose, compare }
 import ./damage { Damage, is_merged }
@@ -16,6 +17,8 @@ pub data Estimate {
   is_total_loss: Bool,
 }
 
+pub Estimate is Json
+
 pub data Verdict {
   panel: Text,
   action: Action,
@@ -26,6 +29,8 @@ pub data Verdict {
 
 // A verdict gives everything that forbids a repair, or else the costs that decided it.
 pub type Reason = forbidden_zone(ZoneContact) | over_limit(Excess) | cost(Comparison)
+
+pub Reason is Json { tag = :member("reason") }
 
 // Whether this damage is what was marked on the panel, and whether the shop's rules allow repairing
 // it.

@@ -1,4 +1,4 @@
-// panels SHOP JOB
+// panels [--json] SHOP JOB
 //
 // Reads the two files, and prints the library's estimate.
 import cli
@@ -17,9 +17,10 @@ must only panic explicitly
 data Options {
   shop: cli.File,  // the shop's limits, panels and prices, as JSON
   job: cli.File,   // the car's value and the marks on its panels, as JSON
+  as_json: Bool,   // print the estimate as JSON
 }
 
-Options is cli.Cli { shop as "SHOP", job as "JOB" }
+Options is cli.Cli { shop as "SHOP", job as "JOB", as_json as "--json" }
 
 data BadInput { message: Text }
 
@@ -42,7 +43,7 @@ fn run(options: Options) -> Text {
     fail BadInput { message }
   }
 
-  report.as_text(result)
+  if options.as_json { "{json.pretty(json.encode(result))}\n" } else { report.as_text(result) }
 }
 
 fn main() -> u8 {

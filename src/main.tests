@@ -1,6 +1,7 @@
 // These tests run the real main on a simulated machine.
 import server/scenarios { CommandResult, run_command, write_file }
-import ./sample { job_json, sample_report, shop_json }
+import ./estimate { Estimate }
+import ./sample { job_json, sample_job, sample_report, sample_shop, shop_json }
 
 fn with_samples(scene: fn()) {
   files = [("shop.json", shop_json.bytes), ("job.json", job_json.bytes)]
@@ -49,5 +50,19 @@ test "a mistake is blamed on the file that has it" with scenarios {
       == refusal("bad.json: front bumper disturbs sonar, which isn't among the parts")
     write_file("bad.json", shop_json.replace("380,\n", "92233720368547758,\n"))
     expect run_command("bad.json job.json") == refusal("the costs are too large to add up")
+  })
+}
+
+test "--json prints the whole estimate" with scenarios {
+  with_samples(() => {
+    printed = run_command("--json shop.json job.json").stdout
+    expect json.decode_strict<Estimate>(printed) == estimate(sample_shop(), sample_job())
+
+    // Other programs rely on these names.
+    doc = json.parse(printed)
+    expect doc.at("is_total_loss").bool() and doc.at("bill").at("total").json() == "1557.50"
+    expect doc.at("verdicts").item(0).at("reasons").json()
+      == `[{"reason":"forbidden_zone","mark":0,"zone":"radar window"}]`
+    expect doc.at("bill").at("charges").item(1).json() == `{"task":{"repair":"hood"},"cost":442.50}`
   })
 }

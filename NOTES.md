@@ -7,6 +7,12 @@
 - **Does the sound metal between two merged marks count as damage?** It counts toward their size, but
   not for zones: a zone that runs between two marks, and touches neither, doesn't forbid the repair.
 - **Is a cost that equals the threshold a total loss?** It's taken to be one.
+- **Should the bill be the lowest possible?** The brief judges each panel, so cost is weighed one panel at
+  a time. Changing one verdict never lowers the bill, and it's never more than for repairing all that may
+  be repaired, or for replacing everything. Changing several verdicts at once might still lower it, which
+  matters for a car that's just over the threshold.
+- **Does the insurer count salvage or tax?** Neither is in the brief. The threshold is a percentage of the
+  car's value, and a fixed amount can be given as 100% of that amount.
 
 ## Rules that must always hold
 1. Damage that touches a forbidden zone is never approved for repair, even when repair is cheaper.
@@ -16,3 +22,21 @@
 5. Nothing is left off the bill: every damaged panel is repaired or replaced, with all the work that
    follows from that.
 6. The car is called a total loss exactly when the bill reaches the insurer's threshold.
+
+## Other rules
+- Shapes that meet at a single point touch.
+- Marks of any kind merge, also through a chain of other marks, but never across panels.
+- A size or a length is rounded up to a whole millimeter, and includes a line's width.
+- A piece's crease length is measured across all its creases, with the gaps between them, and so is its
+  tear length. Its depth is that of its deepest mark.
+- A measurement that equals its limit may be repaired. A length limit of 0 allows no crease or tear.
+- If repair and replacement give the same bill, the panel is repaired.
+- A repair disturbs no parts.
+- A replaced panel that's also a part isn't charged for refitting, but what it needs and disturbs as a
+  part is charged.
+- Two operations are the same if their names are exactly the same.
+- A mark or a zone may hang over the edge of its panel, and counts in full. One that misses the panel is
+  refused, and so is a shape with no extent.
+- A polygon that crosses itself covers all that it winds around.
+- A panel with no marks gets no verdict. Verdicts are sorted by the panel's name.
+- The threshold that's shown is rounded up to the cent.

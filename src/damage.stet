@@ -75,17 +75,7 @@ pub spec fn is_merged(pieces: [Damage], marks: [Mark], gap: Millimeters) -> Bool
 pub fn merge(marks: [Mark], gap: Millimeters) -> List<Damage> {
   claim is_merged(result, marks, gap)
 
-  groups = groups_of(marks, gap)
-  pieces = groups.map(group => measured(marks, group))
-  prove every group in groups {
-    any damage in pieces { damage.marks == group }
-  }
-
-  prove every at in 0..marks.size {
-    any damage in pieces { damage.marks.has(at) }
-  }
-
-  pieces
+  groups_of(marks, gap).map(group => measured(marks, group))
 }
 
 fn groups_of(marks: [Mark], gap: Millimeters) -> List<List<Size>> {
@@ -107,10 +97,7 @@ fn groups_of(marks: [Mark], gap: Millimeters) -> List<List<Size>> {
 
   labels = group_labels(marks, gap)
   positions: List<Size> = List.filled_by(marks.size, at => at)
-  groups = positions.group_by(at => labels[at])
-  prove every at in 0..marks.size { groups.has(labels[at]) and groups[labels[at]].has(at) }
-  prove every at in 0..marks.size { groups.values().has(groups[labels[at]]) }
-  groups.values()
+  positions.group_by(at => labels[at]).values()
 }
 
 // Gives each mark a number, which it shares with just the marks that it belongs with.
@@ -125,8 +112,6 @@ fn group_labels(marks: [Mark], gap: Millimeters) -> List<Size> {
   if marks.size > 1 << 32 { panic("a panel has fewer than four billion marks") }
   var groups = graph.UnionFind.new()
   for j in 0..marks.size {
-    invariant every later in 0..j { is_linked(groups, marks, gap, later, later) }
-
     for i in 0..j {
       invariant every later in 0..j { is_linked(groups, marks, gap, later, later) }
       invariant is_linked(groups, marks, gap, j, i)

@@ -56,8 +56,6 @@ fn zone_contacts(marks: [Mark], zones: Map<Text, Shape>) -> List<ZoneContact> {
 
   var contacts = List<ZoneContact>()
   for at, mark in marks {
-    invariant contacts.is_empty() == is_clear_of(marks[..at], zones)
-
     for name, zone in zones {
       invariant contacts.is_empty()
         == (is_clear_of(marks[..at], zones)

@@ -11,10 +11,10 @@ pub proof fn shadow_is_shorter(ux: Int, uy: Int, x: Int, y: Int, length: Int) {
   claim is_at_most(ux * x + uy * y, length, ux * ux + uy * uy)
 
   (along, across, n) = (ux * x + uy * y, ux * y - uy * x, ux * ux + uy * uy)
+
+  // This is Lagrange's identity.
   prove along * along + across * across == (x * x + y * y) * n
   prove across * across >= 0
-  products_grow(x * x + y * y, length * length, n, n)
-  prove along * along <= length * length * n
 }
 
 pub proof fn bounds_add(x: Int, k: Int, y: Int, m: Int, n: Int) {
@@ -23,24 +23,13 @@ pub proof fn bounds_add(x: Int, k: Int, y: Int, m: Int, n: Int) {
 
   if k >= 0 and m >= 0 {
     upper_bounds_add(max(x, 0), k, max(y, 0), m, n)
-    if x + y > 0 { squares_grow(x + y, max(x, 0) + max(y, 0)) }
   } else if k < 0 and m < 0 {
     lower_bounds_add(-x, -k, -y, -m, n)
   } else if k >= 0 {
     mixed_bounds_add(max(x, 0), k, y, m, n)
-    smaller_is_at_most(x + y, max(x, 0) + y, k + m, n)
   } else {
     mixed_bounds_add(max(y, 0), m, x, k, n)
-    smaller_is_at_most(x + y, max(y, 0) + x, k + m, n)
   }
-}
-
-proof fn smaller_is_at_most(smaller: Int, x: Int, k: Int, n: Int) {
-  require smaller <= x, is_at_most(x, k, n)
-  claim is_at_most(smaller, k, n)
-
-  if smaller > 0 { squares_grow(smaller, x) }
-  if x <= 0 { squares_grow(-x, -smaller) }
 }
 
 proof fn mixed_bounds_add(x: Int, k: Int, y: Int, m: Int, n: Int) {
@@ -51,11 +40,7 @@ proof fn mixed_bounds_add(x: Int, k: Int, y: Int, m: Int, n: Int) {
   (sum, bound) = (x + y, k + m)
   if bound >= 0 {
     if sum > 0 and sum * sum > bound * bound * n { lower_bounds_add(sum, bound, -y, -m, n) }
-  } else if sum > 0 {
-    squares_grow(-y, x)
-    squares_grow(k, -m)
-    products_grow(k * k, m * m, n, n)
-  } else if sum * sum < bound * bound * n {
+  } else if sum <= 0 and sum * sum < bound * bound * n {
     upper_bounds_add(-sum, -bound, x, k, n)
   }
 }
@@ -67,7 +52,6 @@ proof fn upper_bounds_add(x: Int, k: Int, y: Int, m: Int, n: Int) {
 
   products_grow(x * x, k * k * n, y * y, m * m * n)
   if x * y > k * m * n { squares_grow(k * m * n, x * y) }
-  prove x * y <= k * m * n
 }
 
 proof fn lower_bounds_add(x: Int, k: Int, y: Int, m: Int, n: Int) {
@@ -77,7 +61,6 @@ proof fn lower_bounds_add(x: Int, k: Int, y: Int, m: Int, n: Int) {
 
   products_grow(k * k * n, x * x, m * m * n, y * y)
   if x * y < k * m * n { squares_grow(x * y, k * m * n) }
-  prove x * y >= k * m * n
 }
 
 proof fn squares_grow(a: Int, b: Int) {

@@ -61,8 +61,6 @@ pub proof fn splitting_never_shrinks(
 pub proof fn halves_reach_around(a: Shape, b: Shape, whole: Shape) {
   require every dot in dots_of(whole) { dots_of(a).has(dot) or dots_of(b).has(dot) }
   claim reach_around(a, b, whole)
-
-  prove every toward: Direction, dot: Dot { sticks_out_as_far(dot, dot, toward) }
 }
 
 proof fn wider_span_holds(span: Int, wider: Int, shape: Shape) {
@@ -116,6 +114,8 @@ proof fn span_holds_inner_dots(span: Int, p: Dot, q: Dot, past_p: Dot, past_q: D
   (x, y) = (past_p.center.x - past_q.center.x, past_p.center.y - past_q.center.y)
   room = 2 * span - past_p.width - past_q.width
   shadow_is_shorter(u.x, u.y, 2 * x, 2 * y, room)
+
+  // Along u, the way from q to p is the way between the outer dots, plus the two leads.
   bounds_add(2 * lead_p, past_p.width - p.width, 2 * lead_q, past_q.width - q.width, n)
   bounds_add(
     2 * lead_p + 2 * lead_q,

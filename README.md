@@ -103,6 +103,7 @@ These hold for every estimate that the library returns.
 ## What's only tested
 - Whether two shapes touch or are close. The arithmetic is exact, and is compared with a numerical search
   and with simple models.
+- Which points and pen width a shape has. The proofs about sizes start from those.
 - That distant marks stay apart, and that cutting a mark in two leaves its other measurements alone.
 - Each charge's price, the choice by cost and the reasons. The first two are compared with a model, on
   generated shops.

@@ -32,14 +32,12 @@ pub type Reason = forbidden_zone(ZoneContact) | over_limit(Excess) | cost(Compar
 
 pub Reason is Json { tag = :member("reason") }
 
-// Whether this damage is what was marked on the panel, and whether the shop's rules allow repairing
-// it.
+// Whether the panel's marks are clear of its zones, and this damage is within its limits.
 pub spec fn may_repair(shop: Shop, job: Job, name: Text, damage: [Damage]) -> Bool {
   shop.panels.get(name) is some(panel)
     and shop.materials.get(panel.material) is some(material)
     and job.marks.get(name) is some(marks)
     and is_clear_of(marks, panel.forbidden_zones)
-    and is_merged(damage, marks, shop.merge_within)
     and every piece in damage { is_within_limits(piece, material.limits) }
 }
 
@@ -49,6 +47,14 @@ pub fn estimate(shop: Shop, job: Job) -> Estimate {
   claim if succeeds {
     every verdict in result.verdicts {
       verdict.action == :replace or may_repair(shop, job, verdict.panel, verdict.damage)
+    }
+  }
+
+  // Each verdict's damage is its panel's marks, merged and measured.
+  claim if succeeds {
+    every verdict in result.verdicts {
+      job.marks.get(verdict.panel) is some(marks)
+        and is_merged(verdict.damage, marks, shop.merge_within)
     }
   }
 
@@ -103,6 +109,7 @@ pub fn estimate(shop: Shop, job: Job) -> Estimate {
 pub fn Verdict.task(self) -> Task { Order { panel: @panel, action: @action }.task() }
 
 fn inspect_panel(shop: Shop, job: Job, name: Text) -> Inspection {
+  claim job.marks.get(name) is some(marks) and is_merged(result.damage, marks, shop.merge_within)
   claim result.allows_repair() == may_repair(shop, job, name, result.damage)
 
   marks = job.marks.get(name) else panic("a damaged panel has marks")

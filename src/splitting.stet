@@ -1,6 +1,6 @@
 // Proves that drawing one dent as two overlapping marks never makes it count as smaller. Nothing
 // here is built into the program.
-import ./damage { Mark, merge, spans }
+import ./damage { Damage, Mark, is_merged, spans }
 import ./geometry { Millimeters }
 import ./measure { Dot, dots_of, fit_in }
 import ./roots { bounds_add, is_at_most, shadow_is_shorter }
@@ -24,35 +24,35 @@ pub spec fn reach_around(a: Shape, b: Shape, whole: Shape) -> Bool {
   }
 }
 
-// Marks i and j stand for `whole`, among any other marks on the panel.
+// `before` is the damage that `whole` makes by itself. `after` is the damage on a panel where marks
+// i and j stand for it, among any others. Every verdict's damage is proved to meet `is_merged`.
 pub proof fn splitting_never_shrinks(
   whole: Mark,
+  before: [Damage],
   marks: [Mark],
+  after: [Damage],
   i: Size,
   j: Size,
   gap: Millimeters,
 ) {
+  require is_merged(before, [whole], gap), is_merged(after, marks, gap)
   require i < j < marks.size
   require marks[i].shape.touches(marks[j].shape)
   require reach_around(marks[i].shape, marks[j].shape, whole.shape)
-  claim if merge([whole], gap) returns before and merge(marks, gap) returns after {
-    every alone in before {
-      any split in after {
-        split.marks.has(i) and split.marks.has(j) and split.size >= alone.size
-      }
+  claim every alone in before {
+    any split in after {
+      split.marks.has(i) and split.marks.has(j) and split.size >= alone.size
     }
   }
 
   touching_is_within(marks[i].shape, marks[j].shape, gap)
-  if merge([whole], gap) returns before and merge(marks, gap) returns after {
-    prove any piece in after { piece.marks.has(i) and piece.marks.has(j) }
-    if after.first_where(piece => piece.marks.has(i) and piece.marks.has(j)) is some(split) {
-      prove split.measures(marks)
-      span_holds_whole(split.size, marks[i].shape, marks[j].shape, whole.shape)
-      prove every alone in before { split.size >= alone.size } by {
-        prove alone.measures([whole])
-        if alone.size > split.size { wider_span_holds(split.size, alone.size - 1, whole.shape) }
-      }
+  prove any piece in after { piece.marks.has(i) and piece.marks.has(j) }
+  if after.first_where(piece => piece.marks.has(i) and piece.marks.has(j)) is some(split) {
+    prove split.measures(marks)
+    span_holds_whole(split.size, marks[i].shape, marks[j].shape, whole.shape)
+    prove every alone in before { split.size >= alone.size } by {
+      prove alone.measures([whole])
+      if alone.size > split.size { wider_span_holds(split.size, alone.size - 1, whole.shape) }
     }
   }
 }

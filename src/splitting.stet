@@ -46,7 +46,6 @@ pub proof fn splitting_never_shrinks(
   }
 
   touching_is_within(marks[i].shape, marks[j].shape, gap)
-  prove any piece in after { piece.marks.has(i) and piece.marks.has(j) }
   if after.first_where(piece => piece.marks.has(i) and piece.marks.has(j)) is some(split) {
     prove split.measures(marks)
     span_holds_whole(split.size, marks[i].shape, marks[j].shape, whole.shape)

@@ -1,4 +1,5 @@
 import ./drawing { circle, line, polygon, rectangle }
+import ./tracing { Sketch, traced_gap }
 
 test "shapes that meet at one point touch" {
   square = rectangle(0, 0, 100, 100)
@@ -45,6 +46,14 @@ test "an outline that laps itself has no hole" {
   expect star.touches(circle(0, 0, 2))
 }
 
+test "both loops of a figure of eight are filled, and a loop that's wound back is a hole" {
+  eight = polygon([(0, 0), (100, 100), (100, 0), (0, 100)])
+  expect eight.touches(circle(each(10, 90), 50, 2)) and not eight.touches(circle(50, 10, 2))
+
+  frame = polygon([(0, 0), (90, 0), (0, 90), (0, 0), (10, 10), (10, 70), (70, 10), (10, 10)])
+  expect frame.touches(circle(40, 5, 2)) and not frame.touches(circle(30, 30, 2))
+}
+
 type Small = Int where -8 <= it <= 8
 type Extent = Int where 1 <= it <= 8
 
@@ -64,6 +73,57 @@ test "a circle's distance from a rectangle is its distance from the nearest poin
     upright = [(0, 0), (width, 0), (width, height), (0, height)]
     turned = polygon(upright.map(((a, b)) => (4 * a - 3 * b, 3 * a + 4 * b)))
     expect turned.is_within(5 * gap, circle(4 * x - 3 * y, 3 * x + 4 * y, 5 * diameter)) == is_near
+  }
+}
+
+fn expect_gap(a: Shape, b: Shape, gap: Int) {
+  expect a.touches(b) == (gap == 0) and b.touches(a) == (gap == 0)
+  expect a.is_within(gap, b) and b.is_within(gap, a)
+  if gap > 0 {
+    expect not a.is_within(gap - 1, b) and not b.is_within(gap - 1, a)
+  }
+}
+
+test "any two shapes are as far apart as a model says, wherever one is slid" (
+  a: Sketch,
+  b: Sketch,
+) {
+  // When one is much larger, the other fits inside it, in its bays and between its strokes.
+  for (step, stride) in [(1, 1), (12, 7)] {
+    fixed = a.drawn(step: step)
+    for column in -2..8 {
+      for row in -2..8 {
+        slid = b.drawn(column * stride, row * stride)
+        expect_gap(fixed, slid, traced_gap(fixed, slid))
+      }
+    }
+  }
+}
+
+// Generated polygons seldom wind twice around anything, and many of these do.
+test "every polygon with six corners on five points is filled as the model says" {
+  ring: [(geometry.Coordinate, geometry.Coordinate); 5] = [
+    (0, -40),
+    (38, -12),
+    (24, 32),
+    (-24, 32),
+    (-38, -12),
+  ]
+  for route in 0..5.pow(5) {
+    corners = List.filled_by(6, at => ring[route / 5.pow(at) % 5])
+    if route == 0 { continue }  // This one never leaves its first point.
+    for probe in [circle(0, 0, 1), circle(0, -25, 1), circle(-20, -12, 1), circle(20, 10, 1)] {
+      expect_gap(polygon(corners), probe, traced_gap(polygon(corners), probe))
+    }
+  }
+}
+
+test "whether shapes touch doesn't depend on their scale or their place" (a: Sketch, b: Sketch) {
+  (far, step) = (-1_000_000, 160_000)
+  for shift in 0..8 {
+    touches = traced_gap(a.drawn(), b.drawn(shift, shift / 2)) == 0
+    large = b.drawn(far + shift * step, far + shift / 2 * step, step)
+    expect a.drawn(far, far, step).touches(large) == touches
   }
 }
 

@@ -42,24 +42,72 @@ pub spec fn Damage.takes_in(self, a: Mark, b: Mark) -> Bool {
     and (a.kind != :tear or b.kind != :tear or spans(@tear_length, a.shape, b.shape))
 }
 
-// Whether the measurements take in all of this piece's marks, and no smaller size would.
+// Whether the measurements take in all of this piece's marks, and no smaller ones would.
 pub spec fn Damage.measures(self, marks: [Mark]) -> Bool {
   opaque
   (every at in @marks { at < marks.size })
     and (every i in @marks {
       every j in @marks { @takes_in(marks[i], marks[j]) }
     })
-    and (@size == 0 or any i in @marks {
-      any j in @marks { not spans(@size - 1, marks[i].shape, marks[j].shape) }
-    })
+    and (any at in @marks { marks[at].depth == @depth })
+    and is_needed(@size, none, @marks, marks)
+    and is_needed(@crease_length, :crease, @marks, marks)
+    and is_needed(@tear_length, :tear, @marks, marks)
 }
 
-// Whether no mark is lost, marks that are close are in one piece, and each piece is measured whole.
+// Whether a smaller span wouldn't hold the group's marks, or just those of one kind if it's given.
+pub spec fn is_needed(span: Int, kind: Kind?, group: [Size], marks: [Mark]) -> Bool {
+  span == 0 or any i in group {
+    any j in group {
+      0 <= i < marks.size
+        and 0 <= j < marks.size
+        and (kind is none or (kind == marks[i].kind and kind == marks[j].kind))
+        and not spans(span - 1, marks[i].shape, marks[j].shape)
+    }
+  }
+}
+
+// Whether none of the marks at these positions is close to any of the others.
+pub spec fn stands_apart(part: SpecSet<Int>, marks: [Mark], gap: Millimeters) -> Bool {
+  opaque
+  every j in 0..marks.size {
+    every i in 0..j {
+      if marks[i].shape.is_within(gap, marks[j].shape) { part.has(i) == part.has(j) }
+    }
+  }
+}
+
+// Whether a chain of close marks links any two of the group. That's so just if no part that stands
+// apart has one of them without the other.
+pub spec fn is_chained(group: [Size], marks: [Mark], gap: Millimeters) -> Bool {
+  opaque
+  every part: SpecSet<Int> {
+    if stands_apart(part, marks, gap) {
+      every i in group {
+        every j in group { part.has(i) == part.has(j) }
+      }
+    }
+  }
+}
+
+// Whether no mark is in two pieces, or twice in one.
+pub spec fn share_no_mark(pieces: [Damage]) -> Bool {
+  opaque
+  (every piece in pieces { piece.marks.all_distinct(at => at) }) and every j in 0..pieces.size {
+    every i in 0..j {
+      every at in pieces[i].marks { not pieces[j].marks.has(at) }
+    }
+  }
+}
+
+// Whether each mark is in one piece, two marks are in the same one just if a chain of close marks
+// links them, and each piece is measured exactly.
 pub spec fn is_merged(pieces: [Damage], marks: [Mark], gap: Millimeters) -> Bool {
   opaque
   (every at in 0..marks.size {
     any damage in pieces { damage.marks.has(at) }
   })
+    and share_no_mark(pieces)
     and (every j in 0..marks.size {
       every i in 0..j {
         if marks[i].shape.is_within(gap, marks[j].shape) {
@@ -67,6 +115,7 @@ pub spec fn is_merged(pieces: [Damage], marks: [Mark], gap: Millimeters) -> Bool
         }
       }
     })
+    and (every damage in pieces { is_chained(damage.marks, marks, gap) })
     and (every damage in pieces { damage.measures(marks) })
 }
 
@@ -80,7 +129,7 @@ pub fn merge(marks: [Mark], gap: Millimeters) -> List<Damage> {
 
 fn groups_of(marks: [Mark], gap: Millimeters) -> List<List<Size>> {
   claim every group in result {
-    every at in group { at < marks.size }
+    group.size > 0 and every at in group { at < marks.size }
   }
 
   claim every at in 0..marks.size {
@@ -92,6 +141,14 @@ fn groups_of(marks: [Mark], gap: Millimeters) -> List<List<Size>> {
       if marks[i].shape.is_within(gap, marks[j].shape) {
         any group in result { group.has(i) and group.has(j) }
       }
+    }
+  }
+
+  claim every group in result { is_chained(group, marks, gap) }
+  claim every group in result { group.all_distinct(at => at) }
+  claim every j in 0..result.size {
+    every i in 0..j {
+      every at in result[i] { not result[j].has(at) }
     }
   }
 
@@ -109,12 +166,19 @@ fn group_labels(marks: [Mark], gap: Millimeters) -> List<Size> {
     }
   }
 
+  claim every part: SpecSet<Int> {
+    if stands_apart(part, marks, gap) {
+      every at in 0..marks.size { part.has(at) == part.has(result[at]) }
+    }
+  }
+
   if marks.size > 1 << 32 { panic("a panel has fewer than four billion marks") }
   var groups = graph.UnionFind.new()
   for j in 0..marks.size {
     for i in 0..j {
       invariant every later in 0..j { is_linked(groups, marks, gap, later, later) }
       invariant is_linked(groups, marks, gap, j, i)
+      invariant links_only_chains(groups, marks, gap)
 
       if marks[i].shape.is_within(gap, marks[j].shape) { _ = groups.union(i, j) }
     }
@@ -138,8 +202,16 @@ spec fn is_linked(
   }
 }
 
+spec fn links_only_chains(groups: graph.UnionFind, marks: [Mark], gap: Millimeters) -> Bool {
+  every part: SpecSet<Int> {
+    if stands_apart(part, marks, gap) {
+      every at in 0..marks.size { part.has(at) == part.has(groups.smallest_in_set(at)) }
+    }
+  }
+}
+
 fn measured(marks: [Mark], group: [Size]) -> Damage {
-  proved require every at in group { at < marks.size }
+  proved require group.size > 0 and every at in group { at < marks.size }
   claim result.marks == group and result.measures(marks)
 
   members = group.map(at => marks[at])

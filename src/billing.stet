@@ -66,10 +66,39 @@ pub spec fn Bill.is_for(self, orders: [Task], shop: Shop) -> Bool {
     and are_called_for(tasks, orders, shop)
 }
 
+// Whether this is the shop's price for a task. A repair's depends on the damage, so it's given.
+pub spec fn is_price_of(
+  cost: Price,
+  task: Task,
+  shop: Shop,
+  orders: [Task],
+  repair_costs: Map<Text, Price>,
+) -> Bool {
+  match task {
+    :repair(name) => repair_costs.get(name) == cost
+    :replace(name) => shop.panels.get(name) is some(panel) and cost == panel.replacement_cost
+    :refit(name) if orders.has(:replace(name)) => cost == 0
+    :refit(name) => shop.parts.get(name) is some(part) and cost == part.refit_cost
+    :operation(name) => shop.operations.get(name) == cost
+  }
+}
+
+pub spec fn Bill.is_priced(
+  self,
+  orders: [Task],
+  shop: Shop,
+  repair_costs: Map<Text, Price>,
+) -> Bool {
+  every charge in @charges {
+    is_price_of(charge.cost, charge.task, shop, orders, repair_costs)
+  }
+}
+
 // Prices the orders and all that follows from them. The shop has to have passed its `check`, and
 // `repair_costs` has to have each panel whose repair is ordered.
 pub fn bill_for(shop: Shop, orders: [Task], repair_costs: Map<Text, Price>) -> Bill {
   claim if succeeds { result.is_for(orders, shop) }
+  claim if succeeds { result.is_priced(orders, shop, repair_costs) }
 
   tasks = work_for(shop, orders)
   charges = tasks.map(task => Charge { task, cost: price_of(task, shop, orders, repair_costs) })
@@ -136,6 +165,8 @@ fn tasks_for(parts: [Text], operations: [Text]) -> List<Task> {
 }
 
 fn price_of(task: Task, shop: Shop, orders: [Task], repair_costs: Map<Text, Price>) -> Price {
+  claim is_price_of(result, task, shop, orders, repair_costs)
+
   match task {
     :repair(name) => repair_costs.get(name) else panic("each ordered repair has a cost")
     :replace(name) => shop.panel(name).replacement_cost

@@ -41,6 +41,35 @@ pub spec fn may_repair(shop: Shop, job: Job, name: Text, damage: [Damage]) -> Bo
     and every piece in damage { is_within_limits(piece, material.limits) }
 }
 
+// What the shop charges to repair this damage, in cents.
+pub spec fn repair_price(material: Material, damage: [Damage]) -> Int {
+  damage.sum(piece => material.repair_base.units + material.repair_per_mm.units * piece.size)
+}
+
+// Whether this is what the shop charges to repair this damage on the panel.
+pub spec fn is_repair_price(cost: Price, shop: Shop, name: Text, damage: [Damage]) -> Bool {
+  opaque
+  shop.panels.get(name) is some(panel)
+    and shop.materials.get(panel.material) is some(material)
+    and cost.units == repair_price(material, damage)
+}
+
+// Whether the costs are for just the panels that may be repaired, at the shop's prices.
+pub spec fn are_repair_costs(
+  costs: Map<Text, Price>,
+  verdicts: [Verdict],
+  shop: Shop,
+  job: Job,
+) -> Bool {
+  every verdict in verdicts {
+    match costs.get(verdict.panel) {
+      some(cost) => may_repair(shop, job, verdict.panel, verdict.damage)
+        and is_repair_price(cost, shop, verdict.panel, verdict.damage)
+      none => not may_repair(shop, job, verdict.panel, verdict.damage)
+    }
+  }
+}
+
 // Fails with a ShopError or a JobError if the data has a mistake, or with TooCostly.
 pub fn estimate(shop: Shop, job: Job) -> Estimate {
   // Whatever the prices, nothing is repaired that touches a zone or is over a limit.
@@ -58,19 +87,29 @@ pub fn estimate(shop: Shop, job: Job) -> Estimate {
     }
   }
 
-  // No damaged panel is overlooked.
+  // Each damaged panel has one verdict, and no other panel has any.
   claim if succeeds {
-    every name, marks in job.marks {
-      marks.is_empty() or any verdict in result.verdicts { verdict.panel == name }
-    }
+    job.has_damage_on_just(result.verdicts.map(verdict => verdict.panel))
   }
 
   claim if succeeds {
     result.bill.is_for(result.verdicts.map(verdict => verdict.task()), shop)
   }
 
+  // Every charge is at the shop's price.
+  claim if succeeds {
+    any costs: Map<Text, Price> {
+      are_repair_costs(costs, result.verdicts, shop, job)
+        and result.bill.is_priced(result.verdicts.map(verdict => verdict.task()), shop, costs)
+    }
+  }
+
   claim if succeeds {
     result.is_total_loss == job.is_written_off_by(result.bill.total)
+  }
+
+  claim if succeeds {
+    every cost: Money { (cost >= result.threshold) == job.is_written_off_by(cost) }
   }
 
   shop.check()
@@ -119,9 +158,13 @@ fn inspect_panel(shop: Shop, job: Job, name: Text) -> Inspection {
 // A panel that may not be repaired gets no cost, and so can't be chosen for repair.
 fn price_repairs(shop: Shop, panels: [Text], inspections: [Inspection]) -> Map<Text, Price> {
   require inspections.size == panels.size
+  proved require panels.all_distinct(name => name)
   claim if succeeds {
-    every name, _ in result {
-      any at in 0..panels.size { panels[at] == name and inspections[at].allows_repair() }
+    every at, name in panels {
+      result.has(name) == inspections[at].allows_repair()
+        and if result.get(name) is some(cost) {
+          is_repair_price(cost, shop, name, inspections[at].damage)
+        }
     }
   }
 
@@ -136,8 +179,12 @@ fn price_repairs(shop: Shop, panels: [Text], inspections: [Inspection]) -> Map<T
 }
 
 fn repair_cost(material: Material, damage: [Damage]) -> Price {
+  claim if succeeds { result.units == repair_price(material, damage) }
+
   var total: Price = 0
-  for piece in damage {
+  for at, piece in damage {
+    invariant total.units == repair_price(material, damage[..at])
+
     by_size = material.repair_per_mm.mul_div(piece.size, 1, :down) else fail TooCostly {}
     cost = by_size.checked_add(material.repair_base) else fail TooCostly {}
     total = total.checked_add(cost) else fail TooCostly {}

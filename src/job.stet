@@ -42,9 +42,16 @@ pub fn Job.check(self, shop: Shop) {
   }
 }
 
+// Whether these are the panels that have marks, each named once.
+pub spec fn Job.has_damage_on_just(self, panels: [Text]) -> Bool {
+  panels.all_distinct(name => name)
+    and (every name, marks in @marks { marks.is_empty() or panels.has(name) })
+    and every name in panels { @marks.get(name) is some(marks) and not marks.is_empty() }
+}
+
 // They're sorted by name, so that the order in which they were marked decides nothing.
 pub fn Job.damaged_panels(self) -> List<Text> {
-  claim every name, marks in @marks { marks.is_empty() or result.has(name) }
+  claim @has_damage_on_just(result)
 
   @marks.keys().filter(name => not @marks_on(name).is_empty()).sorted()
 }

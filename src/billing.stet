@@ -58,12 +58,17 @@ pub spec fn are_called_for(tasks: [Task], orders: [Task], shop: Shop) -> Bool {
   }
 }
 
-// Whether the bill is for the orders and all that follows from them, and for nothing else.
-pub spec fn Bill.is_for(self, orders: [Task], shop: Shop) -> Bool {
-  tasks = @charges.map(charge => charge.task)
+// Whether the tasks are the orders and all that follows from them, once each, and nothing else.
+pub spec fn is_work_for(tasks: [Task], orders: [Task], shop: Shop) -> Bool {
+  opaque
   (every order in orders { tasks.has(order) })
+    and are_distinct(tasks)
     and are_followed_up(tasks, tasks.size, shop)
     and are_called_for(tasks, orders, shop)
+}
+
+pub spec fn Bill.is_for(self, orders: [Task], shop: Shop) -> Bool {
+  is_work_for(@charges.map(charge => charge.task), orders, shop)
 }
 
 // Whether this is the shop's price for a task. A repair's depends on the damage, so it's given.
@@ -114,10 +119,7 @@ pub fn bill_for(shop: Shop, orders: [Task], repair_costs: Map<Text, Price>) -> B
 // The orders and all that follows from them, however indirectly. Parts may disturb each other in a
 // circle.
 pub fn work_for(shop: Shop, orders: [Task]) -> List<Task> {
-  claim every order in orders { result.has(order) }
-  claim are_distinct(result)
-  claim are_followed_up(result, result.size, shop)
-  claim are_called_for(result, orders, shop)
+  claim is_work_for(result, orders, shop)
 
   var seen = Set.of(orders), tasks = seen.keys(), done: Size = 0
   while done < tasks.size {

@@ -1,6 +1,6 @@
 // The library's entry point: `estimate` judges each damaged panel of a job, and prices the result.
 import json { Json }
-import ./billing { Bill, Task, bill_for, work_for }
+import ./billing { Bill, Task, bill_for, is_work_for, work_for }
 import ./choosing { Action, Comparison, Order, choose, compare }
 import ./damage { Damage, is_merged }
 import ./inspection { Excess, Inspection, ZoneContact, inspect, is_clear_of, is_within_limits }
@@ -39,6 +39,32 @@ pub spec fn may_repair(shop: Shop, job: Job, name: Text, damage: [Damage]) -> Bo
     and job.marks.get(name) is some(marks)
     and is_clear_of(marks, panel.forbidden_zones)
     and every piece in damage { is_within_limits(piece, material.limits) }
+}
+
+// Whether a zone or a limit forbids the panel's repair, just as the reason says.
+pub spec fn Reason.forbids(self, shop: Shop, job: Job, name: Text, damage: [Damage]) -> Bool {
+  shop.panels.get(name) is some(panel)
+    and shop.materials.get(panel.material) is some(material)
+    and job.marks.get(name) is some(marks)
+    and match self {
+      :forbidden_zone(contact) => contact.is_true(marks, panel.forbidden_zones)
+      :over_limit(excess) => any piece in damage { excess.is_true(piece, material.limits) }
+      :cost(_) => false
+    }
+}
+
+// Whether the reasons are all that forbids the panel's repair, and nothing else.
+pub spec fn are_objections(
+  reasons: [Reason],
+  shop: Shop,
+  job: Job,
+  name: Text,
+  damage: [Damage],
+) -> Bool {
+  opaque
+  every reason: Reason {
+    reasons.has(reason) == reason.forbids(shop, job, name, damage)
+  }
 }
 
 // What the shop charges to repair this damage, in cents.
@@ -96,6 +122,18 @@ pub fn estimate(shop: Shop, job: Job) -> Estimate {
     result.bill.is_for(result.verdicts.map(verdict => verdict.task()), shop)
   }
 
+  // A panel that may not be repaired is given all the true reasons, and no others.
+  claim if succeeds {
+    every verdict in result.verdicts {
+      may_repair(shop, job, verdict.panel, verdict.damage)
+        or are_objections(verdict.reasons, shop, job, verdict.panel, verdict.damage)
+    }
+  }
+
+  claim if succeeds {
+    every verdict in result.verdicts { is_work_for(verdict.work, [verdict.task()], shop) }
+  }
+
   // Every charge is at the shop's price.
   claim if succeeds {
     any costs: Map<Text, Price> {
@@ -150,6 +188,9 @@ pub fn Verdict.task(self) -> Task { Order { panel: @panel, action: @action }.tas
 fn inspect_panel(shop: Shop, job: Job, name: Text) -> Inspection {
   claim job.marks.get(name) is some(marks) and is_merged(result.damage, marks, shop.merge_within)
   claim result.allows_repair() == may_repair(shop, job, name, result.damage)
+  claim if objections(result) returns reasons {
+    are_objections(reasons, shop, job, name, result.damage)
+  }
 
   marks = job.marks.get(name) else panic("a damaged panel has marks")
   inspect(marks, shop.merge_within, shop.panel(name).forbidden_zones, shop.material_of(name).limits)
@@ -194,6 +235,14 @@ fn repair_cost(material: Material, damage: [Damage]) -> Price {
 }
 
 fn objections(inspection: Inspection) -> List<Reason> {
+  claim every reason: Reason {
+    result.has(reason) == match reason {
+      :forbidden_zone(contact) => inspection.zone_contacts.has(contact)
+      :over_limit(excess) => inspection.excesses.has(excess)
+      :cost(_) => false
+    }
+  }
+
   inspection.zone_contacts.map(contact => Reason.forbidden_zone(contact))
     + inspection.excesses.map(excess => Reason.over_limit(excess))
 }

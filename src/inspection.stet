@@ -35,6 +35,23 @@ pub spec fn is_within_limits(damage: Damage, limits: Limits) -> Bool {
     and damage.tear_length <= limits.tear_length
 }
 
+// Whether that mark does touch that zone.
+pub spec fn ZoneContact.is_true(self, marks: [Mark], zones: Map<Text, Shape>) -> Bool {
+  @mark < marks.size and zones.get(@zone) is some(zone) and marks[@mark].shape.touches(zone)
+}
+
+// Whether this gives the piece's own measurement and the limit on it, and is over that limit.
+pub spec fn Excess.is_true(self, piece: Damage, limits: Limits) -> Bool {
+  @marks == piece.marks and @found > @limit and match @measure {
+    :size => @found.units == 10 * piece.size and @limit.units == 10 * limits.size
+    :depth => @found == piece.depth and @limit == limits.depth
+    :crease_length =>
+      @found.units == 10 * piece.crease_length and @limit.units == 10 * limits.crease_length
+    :tear_length =>
+      @found.units == 10 * piece.tear_length and @limit.units == 10 * limits.tear_length
+  }
+}
+
 pub fn inspect(
   marks: [Mark],
   gap: Millimeters,
@@ -45,6 +62,13 @@ pub fn inspect(
   claim result.zone_contacts.is_empty() == is_clear_of(marks, zones)
   claim result.excesses.is_empty()
     == every piece in result.damage { is_within_limits(piece, limits) }
+  claim every contact: ZoneContact {
+    result.zone_contacts.has(contact) == contact.is_true(marks, zones)
+  }
+
+  claim every excess: Excess {
+    result.excesses.has(excess) == any piece in result.damage { excess.is_true(piece, limits) }
+  }
 
   damage = merge(marks, gap)
   excesses = damage.flat_map(piece => excesses_of(piece, limits))
@@ -53,6 +77,7 @@ pub fn inspect(
 
 fn zone_contacts(marks: [Mark], zones: Map<Text, Shape>) -> List<ZoneContact> {
   claim result.is_empty() == is_clear_of(marks, zones)
+  claim every contact: ZoneContact { result.has(contact) == contact.is_true(marks, zones) }
 
   var contacts = List<ZoneContact>()
   for at, mark in marks {
@@ -60,6 +85,11 @@ fn zone_contacts(marks: [Mark], zones: Map<Text, Shape>) -> List<ZoneContact> {
       invariant contacts.is_empty()
         == (is_clear_of(marks[..at], zones)
           and every seen, shape in zones { _rest.has(seen) or not mark.shape.touches(shape) })
+      invariant every contact: ZoneContact {
+        contacts.has(contact)
+          == (contact.is_true(marks, zones)
+            and (contact.mark < at or (contact.mark == at and not _rest.has(contact.zone))))
+      }
 
       if mark.shape.touches(zone) { contacts.push(ZoneContact { mark: at, zone: name }) }
     }
@@ -70,6 +100,7 @@ fn zone_contacts(marks: [Mark], zones: Map<Text, Shape>) -> List<ZoneContact> {
 
 fn excesses_of(damage: Damage, limits: Limits) -> List<Excess> {
   claim result.is_empty() == is_within_limits(damage, limits)
+  claim every excess: Excess { result.has(excess) == excess.is_true(damage, limits) }
 
   var excesses = List<Excess>()
   for measure in Measure.all {

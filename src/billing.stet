@@ -99,6 +99,20 @@ pub spec fn Bill.is_priced(
   }
 }
 
+// Whether a bill for these orders, at the shop's prices, comes to this total. Only one
+// total does (proofs/totals.stet).
+pub spec fn is_total_for(
+  total: Money,
+  orders: [Task],
+  shop: Shop,
+  repair_costs: Map<Text, Price>,
+) -> Bool {
+  opaque
+  any bill: Bill {
+    bill.total == total and bill.is_for(orders, shop) and bill.is_priced(orders, shop, repair_costs)
+  }
+}
+
 // Prices the orders and all that follows from them. The shop has to have passed its `check`, and
 // `repair_costs` has to have each panel whose repair is ordered.
 pub fn bill_for(shop: Shop, orders: [Task], repair_costs: Map<Text, Price>) -> Bill {

@@ -1,7 +1,8 @@
 // Chooses by cost between repair and replacement, for the panels that may be repaired. Panels share
 // work, so a choice is judged by the whole bill and not by one panel's prices.
-import ./billing { Task, bill_for }
+import ./billing { Task, bill_for, is_total_for }
 import ./money { Money, Price }
+import ./proofs/totals { totals_agree }
 import ./shop { Shop }
 
 must only panic explicitly
@@ -24,10 +25,28 @@ pub spec fn are_permitted(orders: [Order], panels: [Text], repair_costs: Map<Tex
   }
 }
 
+// Whether the order at this position is the cheaper action, given the others, or its panel may not
+// be repaired.
+pub spec fn is_cheaper_at(
+  at: Int,
+  orders: [Order],
+  shop: Shop,
+  repair_costs: Map<Text, Price>,
+) -> Bool {
+  opaque
+  0 <= at < orders.size
+    and (not repair_costs.has(orders[at].panel) or every comparison: Comparison {
+      if comparison.is_true(at, orders, shop, repair_costs) { comparison.favors(orders[at].action) }
+    })
+}
+
 // `repair_costs` has just the panels that may be repaired. No change to a single order would lower
 // the bill, though a change to several might.
 pub fn choose(shop: Shop, panels: [Text], repair_costs: Map<Text, Price>) -> List<Order> {
   claim if succeeds { are_permitted(result, panels, repair_costs) }
+  claim if succeeds {
+    every at in 0..result.size { is_cheaper_at(at, result, shop, repair_costs) }
+  }
 
   var repairing = panels.map(panel => Order {
     panel,
@@ -53,11 +72,22 @@ fn improve(
 ) -> Money {
   proved require are_permitted(orders, panels, repair_costs)
   claim are_permitted(orders, panels, repair_costs)
+  claim if succeeds {
+    every at in 0..orders.size { is_cheaper_at(at, orders, shop, repair_costs) }
+  }
 
   var is_settled = false
   while not is_settled {
+    invariant if is_settled {
+      every at in 0..orders.size { is_cheaper_at(at, orders, shop, repair_costs) }
+    }
+
     is_settled = true
     for at, panel in panels {
+      invariant if is_settled {
+        every done in 0..at { is_cheaper_at(done, orders, shop, repair_costs) }
+      }
+
       if not repair_costs.has(panel) { continue }
       action = compare(shop, orders, at, repair_costs).cheaper()
       if action != orders[at].action {
@@ -73,6 +103,32 @@ fn improve(
 // The whole bill with one panel repaired and with it replaced, and the other orders as they are.
 pub data Comparison { bill_if_repaired: Money, bill_if_replaced: Money }
 
+// Whether these are the totals with the order at this position changed each way.
+pub spec fn Comparison.is_true(
+  self,
+  at: Int,
+  orders: [Order],
+  shop: Shop,
+  repair_costs: Map<Text, Price>,
+) -> Bool {
+  0 <= at < orders.size
+    and is_total_for(@bill_if_repaired, tasks_with(at, :repair, orders), shop, repair_costs)
+    and is_total_for(@bill_if_replaced, tasks_with(at, :replace, orders), shop, repair_costs)
+}
+
+spec fn tasks_with(at: Int, action: Action, orders: [Order]) -> [Task] {
+  require 0 <= at < orders.size
+
+  orders.map(order => order.task()).with_item_at(at, Order { ..orders[at], action }.task())
+}
+
+pub spec fn Comparison.favors(self, action: Action) -> Bool {
+  match action {
+    :repair => @bill_if_repaired <= @bill_if_replaced
+    :replace => @bill_if_replaced < @bill_if_repaired
+  }
+}
+
 // A tie keeps the car's original panel.
 fn Comparison.cheaper(self) -> Action {
   if @bill_if_replaced < @bill_if_repaired { :replace } else { :repair }
@@ -85,14 +141,41 @@ pub fn compare(
   repair_costs: Map<Text, Price>,
 ) -> Comparison {
   require at < orders.size
+  claim if succeeds { result.is_true(at, orders, shop, repair_costs) }
+  claim if succeeds {
+    every other: Comparison {
+      if other.is_true(at, orders, shop, repair_costs) { other == result }
+    }
+  } by {
+    totals_agree(
+      other.bill_if_repaired,
+      result.bill_if_repaired,
+      tasks_with(at, :repair, orders),
+      shop,
+      repair_costs,
+    )
+    totals_agree(
+      other.bill_if_replaced,
+      result.bill_if_replaced,
+      tasks_with(at, :replace, orders),
+      shop,
+      repair_costs,
+    )
+  }
 
   var trial = copy orders
   trial[at].action = :repair
+  prove trial.map(order => order.task()) == tasks_with(at, :repair, orders)
   bill_if_repaired = total_of(shop, trial, repair_costs)
   trial[at].action = :replace
+  prove trial.map(order => order.task()) == tasks_with(at, :replace, orders)
   Comparison { bill_if_repaired, bill_if_replaced: total_of(shop, trial, repair_costs) }
 }
 
 fn total_of(shop: Shop, orders: [Order], repair_costs: Map<Text, Price>) -> Money {
+  claim if succeeds {
+    is_total_for(result, orders.map(order => order.task()), shop, repair_costs)
+  }
+
   bill_for(shop, orders.map(order => order.task()), repair_costs).total
 }

@@ -96,6 +96,21 @@ pub spec fn are_repair_costs(
   }
 }
 
+// Whether the one reason gives the whole bill each way, with the other orders as they are, and the
+// action is the cheaper.
+pub spec fn Verdict.follows_costs(
+  self,
+  at: Int,
+  orders: [Order],
+  shop: Shop,
+  costs: Map<Text, Price>,
+) -> Bool {
+  opaque
+  @reasons is [:cost(comparison)]
+    and comparison.is_true(at, orders, shop, costs)
+    and comparison.favors(@action)
+}
+
 // Fails with a ShopError or a JobError if the data has a mistake, or with TooCostly.
 pub fn estimate(shop: Shop, job: Job) -> Estimate {
   // Whatever the prices, nothing is repaired that touches a zone or is over a limit.
@@ -134,11 +149,16 @@ pub fn estimate(shop: Shop, job: Job) -> Estimate {
     every verdict in result.verdicts { is_work_for(verdict.work, [verdict.task()], shop) }
   }
 
-  // Every charge is at the shop's price.
+  // Every charge is at the shop's price, and by those prices, a panel that may be repaired is
+  // replaced only if that lowers the bill.
   claim if succeeds {
     any costs: Map<Text, Price> {
       are_repair_costs(costs, result.verdicts, shop, job)
         and result.bill.is_priced(result.verdicts.map(verdict => verdict.task()), shop, costs)
+        and every at, verdict in result.verdicts {
+          not costs.has(verdict.panel)
+            or verdict.follows_costs(at, result.verdicts.map(other => other.order()), shop, costs)
+        }
     }
   }
 
@@ -177,13 +197,15 @@ pub fn estimate(shop: Shop, job: Job) -> Estimate {
     })
   }
 
+  prove verdicts.map(verdict => verdict.order()) == orders
   bill = bill_for(shop, verdicts.map(verdict => verdict.task()), repair_costs)
   threshold = job.threshold()
   is_total_loss = bill.total >= threshold
   Estimate { verdicts, bill, threshold, is_total_loss }
 }
 
-pub fn Verdict.task(self) -> Task { Order { panel: @panel, action: @action }.task() }
+pub fn Verdict.order(self) -> Order { Order { panel: @panel, action: @action } }
+pub fn Verdict.task(self) -> Task { @order().task() }
 
 fn inspect_panel(shop: Shop, job: Job, name: Text) -> Inspection {
   claim job.marks.get(name) is some(marks) and is_merged(result.damage, marks, shop.merge_within)

@@ -43,3 +43,9 @@ test "a total that's too large to hold is refused" {
   shop.operations["mix paint"] = Money.units(Int.max_value())
   expect bill([:repair("hood")], shop) fails TooCostly {}
 }
+
+test "the largest total that can be held is accepted" {
+  var shop = sample_shop()
+  shop.operations["mix paint"] = Money.units(Int.max_value() - 200_00)
+  expect bill([:repair("hood")], shop).total.units == Int.max_value()
+}

@@ -113,6 +113,8 @@ pub spec fn Verdict.follows_costs(
 
 // Fails with a ShopError or a JobError if the data has a mistake, or with TooCostly.
 pub fn estimate(shop: Shop, job: Job) -> Estimate {
+  claim if shop.is_sound() and job.fits(shop) { succeeds or fails TooCostly } else { fails }
+
   // Whatever the prices, nothing is repaired that touches a zone or is over a limit.
   claim if succeeds {
     every verdict in result.verdicts {

@@ -31,9 +31,20 @@ pub JobError is Shown {
   }
 }
 
+// Whether the shop has each of the job's panels, and every mark is on its panel.
+pub spec fn Job.fits(self, shop: Shop) -> Bool {
+  opaque
+  every name, marks in @marks {
+    shop.panels.get(name) is some(panel)
+      and every mark in marks { mark.shape.touches(panel.outline) }
+  }
+}
+
 // Fails at the first mistake. A mark that misses its panel was put on the wrong one, or drawn in
 // the wrong units, so it would miss the zones that the real damage touches.
 pub fn Job.check(self, shop: Shop) {
+  claim succeeds == @fits(shop)
+
   for name, marks in @marks {
     panel = shop.panels.get(name) else fail JobError.unknown_panel(name)
     for at, mark in marks {

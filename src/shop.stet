@@ -68,8 +68,24 @@ pub ShopError is Shown {
   }
 }
 
+// Whether every name that the shop uses is defined, and every zone is on its panel.
+pub spec fn Shop.is_sound(self) -> Bool {
+  opaque
+  (every _, panel in @panels {
+    @materials.has(panel.material)
+      and @defines(panel.disturbs, panel.repair_needs + panel.replacement_needs)
+      and every _, zone in panel.forbidden_zones { zone.touches(panel.outline) }
+  }) and every _, part in @parts { @defines(part.disturbs, part.needs) }
+}
+
+spec fn Shop.defines(self, parts: [Text], operations: [Text]) -> Bool {
+  (every name in parts { @parts.has(name) }) and every name in operations { @operations.has(name) }
+}
+
 // Fails at the first mistake. Once this has passed, every name that the shop uses can be looked up.
 pub fn Shop.check(self) {
+  claim succeeds == @is_sound()
+
   for name, panel in @panels {
     if not @materials.has(panel.material) { fail ShopError.unknown_material(name, panel.material) }
     @check_names(name, panel.disturbs, panel.repair_needs + panel.replacement_needs)
@@ -84,6 +100,8 @@ pub fn Shop.check(self) {
 }
 
 fn Shop.check_names(self, owner: Str, parts: [Text], operations: [Text]) {
+  claim succeeds == @defines(parts, operations)
+
   for name in parts {
     if not @parts.has(name) { fail ShopError.unknown_part(owner, name) }
   }

@@ -79,6 +79,23 @@ pub fn traced_gap(a: Shape, b: Shape) -> Int {
   rounded_up(shortest - first.radius - second.radius)
 }
 
+// The longest distance across the shapes, rounded up.
+pub fn traced_span(drawn: [Shape]) -> Int {
+  var longest = 0.0
+  tracings = drawn.map(shape => tracing_of(shape))
+  for a in tracings {
+    for b in tracings {
+      for from in a.corners {
+        for to in b.corners {
+          longest = max(longest, to.minus(from).length() + a.radius + b.radius)
+        }
+      }
+    }
+  }
+
+  rounded_up(longest)
+}
+
 fn rounded_up(length: F64) -> Int { (length - tolerance).ceil().to_int_clamped(0, 1_000_000) }
 
 // Any shape on a small grid. Most of the polygons are concave or cross themselves, and corners

@@ -1,0 +1,102 @@
+// Makes up shops and jobs that have a little of everything. The panels are small and the names are
+// few, so marks often merge or touch a zone, and panels often share work.
+import random { Rng }
+import ./damage { Kind, Mark, Tenths }
+import ./drawing { rectangle }
+import ./job { Hundredths, Job }
+import ./money { Money, Price }
+import ./shapes { Shape }
+import ./shop { Limits, Material, Panel, Part, Shop }
+import ./tracing { Form, Sketch }
+
+const materials: List<Text> = ["steel", "aluminum", "plastic"]
+const panels: List<Text> = ["wing", "door", "hood", "bumper"]
+
+// Two of the parts are panels too, and an operation shares a part's name.
+const parts: List<Text> = ["bumper", "wing", "lamp", "radar", "trim"]
+const operations: List<Text> = ["paint", "weld", "aim", "radar"]
+
+pub fn one_of<T: Copy>(edit rng: Rng, choices: [T]) -> T { choices[rng.below(choices.size)] }
+
+// A name may be repeated.
+fn some_of(edit rng: Rng, names: [Text]) -> List<Text> {
+  List.filled_by(rng.below(3), _ => one_of(edit rng, names))
+}
+
+fn price_below(edit rng: Rng, cents: Int) -> Price { Money.units(rng.below(cents)) }
+
+pub fn random_shape(edit rng: Rng) -> Shape {
+  var sketch = Sketch {
+    form: one_of(edit rng, Form.all),
+    corners: [(0, 0); 7],
+    count: 3 + rng.below(5),
+    width: rng.below(6),
+  }
+
+  for edit corner in sketch.corners { corner = (rng.below(5), rng.below(5)) }
+  sketch.drawn(rng.below(48), rng.below(48), 1 + rng.below(3))
+}
+
+pub fn random_mark(edit rng: Rng) -> Mark {
+  Mark {
+    kind: one_of(edit rng, Kind.all),
+    depth: Tenths.units(rng.below(20)),
+    shape: random_shape(edit rng),
+  }
+}
+
+pub fn random_shop(edit rng: Rng) -> Shop {
+  var shop = Shop { merge_within: rng.below(12), materials: Map(), panels: Map() }
+  for name in materials {
+    limits = Limits {
+      size: 10 + rng.below(50),
+      depth: Tenths.units(15 + rng.below(10)),
+      crease_length: rng.below(60),
+      tear_length: rng.below(60),
+    }
+
+    shop.materials[name] = Material {
+      limits,
+      repair_base: price_below(edit rng, 20_00),
+      repair_per_mm: price_below(edit rng, 2_00),
+    }
+  }
+
+  for name in panels {
+    var forbidden_zones = Map<Text, Shape>()
+    for at in 0..rng.below(3) { forbidden_zones["zone {at}"] = random_shape(edit rng) }
+    shop.panels[name] = Panel {
+      material: one_of(edit rng, materials),
+      outline: rectangle(0, 0, 60, 60),
+      forbidden_zones,
+      repair_needs: some_of(edit rng, operations),
+      replacement_cost: price_below(edit rng, 90_00),
+      replacement_needs: some_of(edit rng, operations),
+      disturbs: some_of(edit rng, parts),
+    }
+  }
+
+  for name in parts {
+    shop.parts[name] = Part {
+      refit_cost: price_below(edit rng, 15_00),
+      needs: some_of(edit rng, operations),
+      disturbs: some_of(edit rng, parts),
+    }
+  }
+
+  for name in operations { shop.operations[name] = price_below(edit rng, 30_00) }
+  shop
+}
+
+pub fn random_job(edit rng: Rng) -> Job {
+  var marks = Map<Text, List<Mark>>()
+  for name in panels {
+    marks[name] = List.filled_by(rng.below(7), _ => random_mark(edit rng))
+  }
+
+  Job {
+    vehicle_value: Money.units(1 + rng.below(900_00)),
+    total_loss_percent: Hundredths.units(1 + rng.below(100_00)),
+    marks,
+  }
+}

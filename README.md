@@ -94,7 +94,7 @@ These hold for every estimate that the library returns.
   found to be close are in the same one, and a piece's size, depth and lengths take in all its marks.
 - If two marks were found to touch, and between them they stick out as far as a dent does in every
   direction, as any two that cover it do, then their piece's size is at least that dent's
-  (src/splitting.stet).
+  (src/proofs/splitting.stet).
 - No operation or part is on the bill twice, and the total is the sum of the charges.
 - Every panel that has a mark gets a verdict. The bill has each verdict's repair or replacement, all the
   work that follows from those, and nothing else.

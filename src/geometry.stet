@@ -1,5 +1,8 @@
 // Points and straight segments on a flat panel diagram, in whole millimeters. All the arithmetic is
 // exact, so whether two things touch never depends on rounding.
+part proofs/segments
+
+import ./plane { Blend, Place, between, is_near }
 
 must only panic explicitly
 
@@ -18,6 +21,8 @@ pub Point is StandIn {
   fn from_stand_in(take pair: (Coordinate, Coordinate)) -> Point? { Point { x: pair.0, y: pair.1 } }
 }
 
+pub spec fn Point.place(self) -> Place { Place { x: @x, y: @y, per: 1 } }
+
 pub fn Point.squared_distance(self, other: Point) -> Int {
   (@x - other.x) * (@x - other.x) + (@y - other.y) * (@y - other.y)
 }
@@ -28,6 +33,19 @@ pub fn Point.is_within(self, reach: HalfMillimeters, other: Point) -> Bool {
 
 // Its ends may be the same point.
 pub data Segment { from: Point, to: Point }
+
+pub spec fn Segment.at(self, blend: Blend) -> Place { between(@from.place(), @to.place(), blend) }
+
+// Whether some place on the segment is no more than this many half millimeters from the place.
+pub spec fn Segment.reaches(self, place: Place, halves: Int) -> Bool {
+  any blend: Blend { is_near(@at(blend), place, halves) }
+}
+
+// Whether some place on this segment is that near to some place on the other.
+pub spec fn Segment.comes_within(self, halves: Int, other: Segment) -> Bool {
+  opaque
+  any blend: Blend { @reaches(other.at(blend), halves) }
+}
 
 // Positive if the point is to the left of the segment's line, negative if it's to the right, and 0
 // if it's on it. The magnitude is the distance from the line times the segment's length.
@@ -41,6 +59,8 @@ fn Segment.progress(self, point: Point) -> Int {
 }
 
 fn Segment.passes_within(self, reach: HalfMillimeters, point: Point) -> Bool {
+  claim result == @reaches(point.place(), reach) by { nearest_place(self, point, reach) }
+
   squared_length = @from.squared_distance(@to)
   progress = @progress(point)
   if progress <= 0 { return @from.is_within(reach, point) }
@@ -54,6 +74,8 @@ fn Segment.separates_ends_of(self, other: Segment) -> Bool {
 }
 
 pub fn Segment.is_within(self, reach: HalfMillimeters, other: Segment) -> Bool {
+  claim result == @comes_within(reach, other) by { nearest_at_an_end(self, other, reach) }
+
   // Two segments that don't cross are closest at an end of one of them.
   (@separates_ends_of(other) and other.separates_ends_of(self))
     or @passes_within(reach, other.from)

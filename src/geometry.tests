@@ -32,13 +32,13 @@ fn least(f: fn(F64) -> F64) -> F64 {
   f(low)
 }
 
-fn between(from: Int, to: Int, share: F64) -> F64 { F64(from) + F64(to - from) * share }
+fn partway(from: Int, to: Int, share: F64) -> F64 { F64(from) + F64(to - from) * share }
 
 // Searches for the closest pair of points, with none of the code's formulas.
 fn searched_distance(a: Segment, b: Segment) -> F64 {
   least(s => least(t => {
-    x = between(a.from.x, a.to.x, s) - between(b.from.x, b.to.x, t)
-    y = between(a.from.y, a.to.y, s) - between(b.from.y, b.to.y, t)
+    x = partway(a.from.x, a.to.x, s) - partway(b.from.x, b.to.x, t)
+    y = partway(a.from.y, a.to.y, s) - partway(b.from.y, b.to.y, t)
     (x * x + y * y).sqrt()
   }))
 }

@@ -1,4 +1,4 @@
-// Lemmas about bounds that have a square root in them, for the proof in splitting.stet.
+// Lemmas about squares, and about bounds that have a square root in them.
 
 // Whether x <= k * sqrt(n), said without the root.
 pub spec fn is_at_most(x: Int, k: Int, n: Int) -> Bool {
@@ -63,12 +63,12 @@ proof fn lower_bounds_add(x: Int, k: Int, y: Int, m: Int, n: Int) {
   if x * y < k * m * n { squares_grow(x * y, k * m * n) }
 }
 
-proof fn squares_grow(a: Int, b: Int) {
+pub proof fn squares_grow(a: Int, b: Int) {
   require 0 <= a <= b
   claim a * a <= b * b and (a == b or a * a < b * b)
 }
 
-proof fn products_grow(a: Int, b: Int, c: Int, d: Int) {
+pub proof fn products_grow(a: Int, b: Int, c: Int, d: Int) {
   require 0 <= a <= b, 0 <= c <= d
   claim a * c <= b * d
 }

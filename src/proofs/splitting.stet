@@ -1,10 +1,10 @@
 // Proves that drawing one dent as two overlapping marks never makes it count as smaller. Nothing
 // here is built into the program.
-import ./damage { Damage, Mark, is_merged, spans }
-import ./geometry { Millimeters }
-import ./measure { Dot, dots_of, fit_in }
+import ../damage { Damage, Mark, is_merged, spans }
+import ../geometry { Millimeters }
+import ../measure { Dot, dots_of, fit_in }
 import ./roots { bounds_add, is_at_most, shadow_is_shorter }
-import ./shapes { Shape, touching_is_within }
+import ../shapes { Shape, touching_is_within }
 
 pub spec data Direction { x: Int, y: Int }
 

@@ -1,0 +1,126 @@
+// Lemmas about lengths and distances, which all come from the triangle inequality.
+import ../plane { Blend, Place, between, is_near, is_short }
+import ./roots { products_grow, shadow_is_shorter, squares_grow }
+
+pub proof fn short_when_scaled(x: Int, y: Int, length: Int, scale: Int) {
+  require scale >= 0, is_short(x, y, length)
+  claim is_short(scale * x, scale * y, scale * length)
+
+  products_grow(scale * scale, scale * scale, x * x + y * y, length * length)
+}
+
+pub proof fn short_when_unscaled(x: Int, y: Int, length: Int, scale: Int) {
+  require scale > 0, is_short(scale * x, scale * y, scale * length)
+  claim is_short(x, y, length)
+
+  prove scale * scale > 0
+  prove scale * scale * (length * length - x * x - y * y) >= 0
+}
+
+pub proof fn short_when_added(x: Int, y: Int, length: Int, u: Int, v: Int, other: Int) {
+  require is_short(x, y, length), is_short(u, v, other)
+  claim is_short(x + u, y + v, length + other)
+
+  shadow_is_shorter(u, v, x, y, length)
+  products_grow(length * length, length * length, u * u + v * v, other * other)
+  if u * x + v * y > length * other { squares_grow(length * other, u * x + v * y) }
+}
+
+pub proof fn short_when_mixed(
+  x: Int,
+  y: Int,
+  length: Int,
+  u: Int,
+  v: Int,
+  other: Int,
+  blend: Blend,
+) {
+  spec (p, q) = (blend.first, blend.second)
+
+  require is_short(x, y, length), is_short(u, v, other)
+
+  claim is_short(p * x + q * u, p * y + q * v, p * length + q * other)
+
+  short_when_scaled(x, y, length, p)
+  short_when_scaled(u, v, other, q)
+  short_when_added(p * x, p * y, p * length, q * u, q * v, q * other)
+}
+
+pub proof fn near_both_ways(a: Place, b: Place, halves: Int) {
+  claim is_near(a, b, halves) == is_near(b, a, halves)
+}
+
+pub proof fn near_itself(a: Place, halves: Int) {
+  require halves >= 0
+  claim is_near(a, a, halves)
+}
+
+pub proof fn near_through(a: Place, b: Place, c: Place, first: Int, second: Int) {
+  require is_near(a, b, first), is_near(b, c, second)
+  claim is_near(a, c, first + second)
+
+  short_when_mixed(
+    2 * (a.x * b.per - b.x * a.per),
+    2 * (a.y * b.per - b.y * a.per),
+    first * a.per * b.per,
+    2 * (b.x * c.per - c.x * b.per),
+    2 * (b.y * c.per - c.y * b.per),
+    second * b.per * c.per,
+    Blend { first: c.per, second: a.per },
+  )
+  short_when_unscaled(
+    2 * (a.x * c.per - c.x * a.per),
+    2 * (a.y * c.per - c.y * a.per),
+    (first + second) * a.per * c.per,
+    b.per,
+  )
+}
+
+pub proof fn near_with_more_room(a: Place, b: Place, halves: Int, more: Int) {
+  require is_near(a, b, halves), halves <= more
+  claim is_near(a, b, more)
+
+  near_itself(b, more - halves)
+  near_through(a, b, b, halves, more - halves)
+}
+
+// A disk holds all that's between two of its places.
+pub proof fn near_in_between(a: Place, b: Place, blend: Blend, c: Place, halves: Int) {
+  require is_near(a, c, halves), is_near(b, c, halves)
+  claim is_near(between(a, b, blend), c, halves)
+
+  short_when_mixed(
+    2 * (a.x * c.per - c.x * a.per),
+    2 * (a.y * c.per - c.y * a.per),
+    halves * a.per * c.per,
+    2 * (b.x * c.per - c.x * b.per),
+    2 * (b.y * c.per - c.y * b.per),
+    halves * b.per * c.per,
+    blend,
+  )
+}
+
+// Positive if c is to the left of the way from a to b, negative if it's to the right, and else 0.
+pub spec fn turn(a: Place, b: Place, c: Place) -> Int {
+  a.per * (b.x * c.y - b.y * c.x)
+    + b.per * (c.x * a.y - c.y * a.x)
+    + c.per * (a.x * b.y - a.y * b.x)
+}
+
+pub spec fn straddle(a: Int, b: Int) -> Bool { a != b and (a <= 0 <= b or b <= 0 <= a) }
+
+// If the ends of each of two segments are on either side of the other, they share a place.
+pub proof fn crossing_is_shared(a: Place, b: Place, p: Place, q: Place) {
+  spec (at_p, at_q, at_a, at_b) = (turn(a, b, p), turn(a, b, q), turn(p, q, a), turn(p, q, b))
+
+  require straddle(at_p, at_q), straddle(at_a, at_b)
+
+  claim between(a, b, Blend { first: at_b.abs(), second: at_a.abs() })
+    == between(p, q, Blend { first: at_q.abs(), second: at_p.abs() })
+
+  // This is Cramer's rule.
+  prove at_q * p.x - at_p * q.x == at_a * b.x - at_b * a.x
+  prove at_q * p.y - at_p * q.y == at_a * b.y - at_b * a.y
+  prove at_q * p.per - at_p * q.per == at_a * b.per - at_b * a.per
+  prove (at_q > at_p) == (at_a > at_b)
+}

@@ -2,7 +2,7 @@
 // exact, so whether two things touch never depends on rounding.
 part proofs/segments
 
-import ./plane { Blend, Place, between, is_near }
+import ./plane { Blend, Place, between, is_near, turn }
 
 must only panic explicitly
 
@@ -45,6 +45,25 @@ pub spec fn Segment.reaches(self, place: Place, halves: Int) -> Bool {
 pub spec fn Segment.comes_within(self, halves: Int, other: Segment) -> Bool {
   opaque
   any blend: Blend { @reaches(other.at(blend), halves) }
+}
+
+// 1 if the segment goes up past the right of the place, -1 if it goes down past there, and else 0.
+pub spec fn Segment.passes_right_of(self, place: Place) -> Int {
+  opaque
+  (from, to) = (@from.y * place.per, @to.y * place.per)
+  bend = turn(@from.place(), @to.place(), place)
+  if from <= place.y < to and bend > 0 { return 1 }
+  if to <= place.y < from and bend < 0 { return -1 }
+  0
+}
+
+// How many more times a ring of segments goes around the place one way than the other.
+pub spec fn winding(ring: [Segment], place: Place) -> Int {
+  ring.sum(segment => segment.passes_right_of(place))
+}
+
+pub spec fn any_reaches(segments: [Segment], place: Place, halves: Int) -> Bool {
+  any segment in segments { segment.reaches(place, halves) }
 }
 
 // Positive if the point is to the left of the segment's line, negative if it's to the right, and 0

@@ -27,3 +27,10 @@ pub spec fn is_near(a: Place, b: Place, halves: Int) -> Bool {
   opaque
   is_short(2 * (a.x * b.per - b.x * a.per), 2 * (a.y * b.per - b.y * a.per), halves * a.per * b.per)
 }
+
+// Positive if c is to the left of the way from a to b, negative if it's to the right, and else 0.
+pub spec fn turn(a: Place, b: Place, c: Place) -> Int {
+  a.per * (b.x * c.y - b.y * c.x)
+    + b.per * (c.x * a.y - c.y * a.x)
+    + c.per * (a.x * b.y - a.y * b.x)
+}

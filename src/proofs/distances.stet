@@ -1,5 +1,5 @@
 // Lemmas about lengths and distances, which all come from the triangle inequality.
-import ../plane { Blend, Place, between, is_near, is_short }
+import ../plane { Blend, Place, between, is_near, is_short, turn }
 import ./roots { products_grow, shadow_is_shorter, squares_grow }
 
 pub proof fn short_when_scaled(x: Int, y: Int, length: Int, scale: Int) {
@@ -98,13 +98,6 @@ pub proof fn near_in_between(a: Place, b: Place, blend: Blend, c: Place, halves:
     halves * b.per * c.per,
     blend,
   )
-}
-
-// Positive if c is to the left of the way from a to b, negative if it's to the right, and else 0.
-pub spec fn turn(a: Place, b: Place, c: Place) -> Int {
-  a.per * (b.x * c.y - b.y * c.x)
-    + b.per * (c.x * a.y - c.y * a.x)
-    + c.per * (a.x * b.y - a.y * b.x)
 }
 
 pub spec fn straddle(a: Int, b: Int) -> Bool { a != b and (a <= 0 <= b or b <= 0 <= a) }

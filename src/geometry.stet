@@ -58,7 +58,7 @@ pub spec fn Segment.passes_right_of(self, place: Place) -> Int {
 }
 
 // How many more times a ring of segments goes around the place one way than the other.
-pub spec fn winding(ring: [Segment], place: Place) -> Int {
+pub spec fn winding_number(ring: [Segment], place: Place) -> Int {
   ring.sum(segment => segment.passes_right_of(place))
 }
 

@@ -1,6 +1,11 @@
 // The shapes that people draw on a panel diagram: for damage, for zones and for the panel itself.
+part proofs/contact
+
 import json { Json }
-import ./geometry { Millimeters, Point, Segment, longer_reach_is_within }
+import ./geometry {
+  Millimeters, Point, Segment, any_reaches, longer_reach_is_within, winding_number,
+}
+import ./plane { Place, is_near }
 
 must only panic explicitly
 
@@ -22,6 +27,34 @@ pub type Points = List<Point> where has_extent(it), "must have two different poi
 pub type Corners = Points where it.size >= 3, "must have at least three corners"
 
 fn has_extent(points: [Point]) -> Bool { points.any(point => point != points[0]) }
+
+// Whether the place is part of the shape. This is what the claims about shapes rest on.
+pub spec fn Shape.covers(self, place: Place) -> Bool {
+  opaque
+  match self {
+    :circle(circle) => is_near(circle.center.place(), place, circle.diameter)
+    :line(line) => any_reaches(segments_through(line.points), place, line.width)
+    :polygon(corners) => {
+      ring = segments_through(corners + [corners[0]])
+      any_reaches(ring, place, 0) or winding_number(ring, place) != 0
+    }
+  }
+}
+
+pub spec fn segments_through(points: [Point]) -> [Segment] {
+  claim result.size == max(points.size - 1, 0)
+  claim every at, segment in result { segment == Segment { from: points[at], to: points[at + 1] } }
+
+  range_list(1, points.size).map(at => Segment { from: points[at - 1], to: points[at] })
+}
+
+// Whether some place in this shape is no more than `gap` from some place in the other.
+pub spec fn Shape.comes_within(self, gap: Millimeters, other: Shape) -> Bool {
+  opaque
+  any ours: Place, theirs: Place {
+    @covers(ours) and other.covers(theirs) and is_near(ours, theirs, 2 * gap)
+  }
+}
 
 // Every shape is traced by a round pen through these points. A circle is one touch of a wide pen.
 pub fn Shape.points(self) -> List<Point> {
@@ -45,8 +78,9 @@ pub fn Shape.pen_width(self) -> Millimeters {
 // Meeting at a single point is enough.
 pub fn Shape.touches(self, other: Shape) -> Bool { @is_within(0, other) }
 
-// Whether some point of this shape is no more than `gap` from some point of the other.
 pub fn Shape.is_within(self, gap: Millimeters, other: Shape) -> Bool {
+  claim result == @comes_within(gap, other) by { ways_to_come_within(self, gap, other) }
+
   reach = 2 * gap + @pen_width() + other.pen_width()
   if 2 * @bounds().gap_to(other.bounds()) > reach { return false }  // This only saves time.
 
@@ -70,6 +104,8 @@ pub proof fn touching_is_within(a: Shape, b: Shape, gap: Millimeters) {
 }
 
 fn Shape.edges(self) -> List<Segment> {
+  claim result == @strokes()
+
   points = @points()
   var edges = List<Segment>()
   for at in 1..points.size { edges.push(Segment { from: points[at - 1], to: points[at] }) }
@@ -85,6 +121,8 @@ fn Shape.edges(self) -> List<Segment> {
 // Whether this is a polygon that winds around the point, which mustn't be on an edge. Counting
 // turns, and not crossings, keeps an outline that laps itself from leaving a hole.
 fn Shape.encloses(self, point: Point) -> Bool {
+  claim result == @winds_around(point.place()) by { winding_by_counts(@strokes(), point) }
+
   if self is not :polygon(_) { return false }
   edges = @edges()
   upward = edges.count(edge => edge.from.y <= point.y < edge.to.y and edge.side(point) > 0)
@@ -95,7 +133,13 @@ fn Shape.encloses(self, point: Point) -> Bool {
 // The smallest upright rectangle around a shape's points.
 data Bounds { low: Point, high: Point }
 
+spec fn Bounds.hold(self, point: Point) -> Bool {
+  @low.x <= point.x <= @high.x and @low.y <= point.y <= @high.y
+}
+
 fn Shape.bounds(self) -> Bounds {
+  claim every point in @path() { result.hold(point) }
+
   match self {
     :circle(circle) => Bounds { low: circle.center, high: circle.center }
     :line(line) => Bounds.around(line.points)
@@ -104,6 +148,8 @@ fn Shape.bounds(self) -> Bounds {
 }
 
 fn Bounds.around(points: Points) -> Bounds {
+  claim every point in points { result.hold(point) }
+
   var low = points[0], high = points[0]
   for point in points {
     low = Point { x: min(low.x, point.x), y: min(low.y, point.y) }

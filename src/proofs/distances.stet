@@ -100,6 +100,41 @@ pub proof fn near_in_between(a: Place, b: Place, blend: Blend, c: Place, halves:
   )
 }
 
+// The place that divides the way from p to q in the ratio of the two distances.
+pub spec fn step_toward(p: Place, q: Place, first: Int, second: Int) -> Place {
+  opaque
+
+  require first >= 0, second >= 0, is_near(p, q, first + second)
+  claim is_near(p, result, first) and is_near(result, q, second)
+
+  near_itself(p, 0)
+  if first + second == 0 { return p }
+  step = between(p, q, Blend { first: second * q.per, second: first * p.per })
+  near_in_proportion(p, q, first + second, p, step, first, first * p.per)
+  near_in_proportion(p, q, first + second, step, q, second, second * q.per)
+  step
+}
+
+proof fn near_in_proportion(
+  p: Place,
+  q: Place,
+  halves: Int,
+  a: Place,
+  b: Place,
+  other: Int,
+  scale: Int,
+) {
+  spec (x, y) = (2 * (p.x * q.per - q.x * p.per), 2 * (p.y * q.per - q.y * p.per))
+
+  require is_near(p, q, halves), scale >= 0
+  require 2 * (a.x * b.per - b.x * a.per) == scale * x, 2 * (a.y * b.per - b.y * a.per) == scale * y
+  require other * a.per * b.per == scale * (halves * p.per * q.per)
+
+  claim is_near(a, b, other)
+
+  short_when_scaled(x, y, halves * p.per * q.per, scale)
+}
+
 pub spec fn straddle(a: Int, b: Int) -> Bool { a != b and (a <= 0 <= b or b <= 0 <= a) }
 
 // If the ends of each of two segments are on either side of the other, they share a place.

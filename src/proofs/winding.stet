@@ -1,7 +1,7 @@
-// Proves that `winding` tells inside from outside: nothing gets from one to the other without
-// crossing the ring, and if two rings go around one place, one has a place that's on or in the
-// other.
-import ../geometry { Point, Segment, any_reaches, winding }
+// Proves that `winding_number` tells inside from outside: nothing gets from one to the other
+// without crossing the ring, and if two rings go around one place, one has a place that's on or in
+// the other.
+import ../geometry { Point, Segment, any_reaches, winding_number }
 import ../plane { Blend, Place, between, is_near, turn }
 import ./distances { crossing_is_shared, near_itself, straddle }
 
@@ -20,7 +20,7 @@ pub spec fn is_blocked(segments: [Segment], p: Place, q: Place) -> Bool {
 
 pub proof fn winding_changes_on_the_ring(ring: [Segment], p: Place, q: Place) {
   require is_ring(ring)
-  claim winding(ring, p) == winding(ring, q) or is_blocked(ring, p, q)
+  claim winding_number(ring, p) == winding_number(ring, q) or is_blocked(ring, p, q)
 
   if not is_blocked(ring, p, q) {
     prove every segment in ring { keeps_count(segment, p, q) } by {
@@ -56,7 +56,7 @@ spec fn keeps_count(segment: Segment, p: Place, q: Place) -> Bool {
 proof fn counts_add_up(chain: [Segment], p: Place, q: Place, count: Int) {
   require is_chain(chain), 1 <= count <= chain.size
   require every segment in chain { keeps_count(segment, p, q) }
-  claim winding(chain[..count], p) - winding(chain[..count], q)
+  claim winding_number(chain[..count], p) - winding_number(chain[..count], q)
     == swept(chain[count - 1].to, p, q) - swept(chain[0].from, p, q)
 
   if count > 1 { counts_add_up(chain, p, q, count - 1) }
@@ -127,7 +127,7 @@ proof fn signs_keep_count(s: Signs, p: Int, q: Int) {
 
 // Looking right from a place inside both rings, take the first segment of either that passes.
 pub proof fn overlapping_rings_meet(a: [Segment], b: [Segment], place: Place) {
-  require winding(a, place) != 0, winding(b, place) != 0
+  require winding_number(a, place) != 0, winding_number(b, place) != 0
   claim enters(a, b) or enters(b, a)
 
   both = a + b
@@ -149,7 +149,7 @@ pub proof fn overlapping_rings_meet(a: [Segment], b: [Segment], place: Place) {
 pub spec fn enters(segments: [Segment], ring: [Segment]) -> Bool {
   any segment in segments {
     any blend: Blend {
-      any_reaches(ring, segment.at(blend), 0) or winding(ring, segment.at(blend)) != 0
+      any_reaches(ring, segment.at(blend), 0) or winding_number(ring, segment.at(blend)) != 0
     }
   }
 }
@@ -213,7 +213,7 @@ proof fn left_of_left(a: Place, b: Place, c: Place) {
 }
 
 proof fn enters_at_first(first: Segment, own: [Segment], ring: [Segment], place: Place) {
-  require own.has(first), is_first(first, ring, place), winding(ring, place) != 0
+  require own.has(first), is_first(first, ring, place), winding_number(ring, place) != 0
   claim enters(own, ring)
 
   entry = passing(first, place)

@@ -72,7 +72,7 @@ pub spec fn stands_apart(part: SpecSet<Int>, marks: [Mark], gap: Millimeters) ->
   opaque
   every j in 0..marks.size {
     every i in 0..j {
-      if marks[i].shape.is_within(gap, marks[j].shape) { part.has(i) == part.has(j) }
+      if marks[i].shape.comes_within(gap, marks[j].shape) { part.has(i) == part.has(j) }
     }
   }
 }
@@ -110,7 +110,7 @@ pub spec fn is_merged(pieces: [Damage], marks: [Mark], gap: Millimeters) -> Bool
     and share_no_mark(pieces)
     and (every j in 0..marks.size {
       every i in 0..j {
-        if marks[i].shape.is_within(gap, marks[j].shape) {
+        if marks[i].shape.comes_within(gap, marks[j].shape) {
           any damage in pieces { damage.marks.has(i) and damage.marks.has(j) }
         }
       }
@@ -138,7 +138,7 @@ fn groups_of(marks: [Mark], gap: Millimeters) -> List<List<Size>> {
 
   claim every j in 0..marks.size {
     every i in 0..j {
-      if marks[i].shape.is_within(gap, marks[j].shape) {
+      if marks[i].shape.comes_within(gap, marks[j].shape) {
         any group in result { group.has(i) and group.has(j) }
       }
     }
@@ -162,7 +162,7 @@ fn group_labels(marks: [Mark], gap: Millimeters) -> List<Size> {
   claim result.size == marks.size
   claim every j in 0..marks.size {
     every i in 0..j {
-      if marks[i].shape.is_within(gap, marks[j].shape) { result[i] == result[j] }
+      if marks[i].shape.comes_within(gap, marks[j].shape) { result[i] == result[j] }
     }
   }
 
@@ -196,7 +196,7 @@ spec fn is_linked(
   count: Int,
 ) -> Bool {
   0 <= count <= at < marks.size and every i in 0..count {
-    if marks[i].shape.is_within(gap, marks[at].shape) {
+    if marks[i].shape.comes_within(gap, marks[at].shape) {
       groups.smallest_in_set(i) == groups.smallest_in_set(at)
     }
   }

@@ -102,20 +102,3 @@ pub fn Segment.is_within(self, reach: HalfMillimeters, other: Segment) -> Bool {
     or other.passes_within(reach, @from)
     or other.passes_within(reach, @to)
 }
-
-pub proof fn longer_reach_is_within(
-  a: Segment,
-  b: Segment,
-  reach: HalfMillimeters,
-  longer: HalfMillimeters,
-) {
-  require reach <= longer, a.is_within(reach, b)
-  claim a.is_within(longer, b)
-
-  prove reach * reach <= longer * longer
-  prove every segment: Segment {
-    every point: Point {
-      if segment.passes_within(reach, point) { segment.passes_within(longer, point) }
-    }
-  }
-}

@@ -24,7 +24,7 @@ pub fn Inspection.allows_repair(self) -> Bool { @zone_contacts.is_empty() and @e
 
 pub spec fn is_clear_of(marks: [Mark], zones: Map<Text, Shape>) -> Bool {
   every mark in marks {
-    every _, zone in zones { not mark.shape.touches(zone) }
+    every _, zone in zones { not mark.shape.overlaps(zone) }
   }
 }
 
@@ -37,7 +37,7 @@ pub spec fn is_within_limits(damage: Damage, limits: Limits) -> Bool {
 
 // Whether that mark does touch that zone.
 pub spec fn ZoneContact.is_true(self, marks: [Mark], zones: Map<Text, Shape>) -> Bool {
-  @mark < marks.size and zones.get(@zone) is some(zone) and marks[@mark].shape.touches(zone)
+  @mark < marks.size and zones.get(@zone) is some(zone) and marks[@mark].shape.overlaps(zone)
 }
 
 // Whether this gives the piece's own measurement and the limit on it, and is over that limit.
@@ -84,7 +84,7 @@ fn zone_contacts(marks: [Mark], zones: Map<Text, Shape>) -> List<ZoneContact> {
     for name, zone in zones {
       invariant contacts.is_empty()
         == (is_clear_of(marks[..at], zones)
-          and every seen, shape in zones { _rest.has(seen) or not mark.shape.touches(shape) })
+          and every seen, shape in zones { _rest.has(seen) or not mark.shape.overlaps(shape) })
       invariant every contact: ZoneContact {
         contacts.has(contact)
           == (contact.is_true(marks, zones)

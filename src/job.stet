@@ -36,7 +36,7 @@ pub spec fn Job.fits(self, shop: Shop) -> Bool {
   opaque
   every name, marks in @marks {
     shop.panels.get(name) is some(panel)
-      and every mark in marks { mark.shape.touches(panel.outline) }
+      and every mark in marks { mark.shape.overlaps(panel.outline) }
   }
 }
 

@@ -2,9 +2,7 @@
 part proofs/contact
 
 import json { Json }
-import ./geometry {
-  Millimeters, Point, Segment, any_reaches, longer_reach_is_within, winding_number,
-}
+import ./geometry { Millimeters, Point, Segment, any_reaches, winding_number }
 import ./plane { Place, is_near }
 
 must only panic explicitly
@@ -56,6 +54,8 @@ pub spec fn Shape.comes_within(self, gap: Millimeters, other: Shape) -> Bool {
   }
 }
 
+pub spec fn Shape.overlaps(self, other: Shape) -> Bool { @comes_within(0, other) }
+
 // Every shape is traced by a round pen through these points. A circle is one touch of a wide pen.
 pub fn Shape.points(self) -> List<Point> {
   claim result.size > 0
@@ -76,7 +76,11 @@ pub fn Shape.pen_width(self) -> Millimeters {
 }
 
 // Meeting at a single point is enough.
-pub fn Shape.touches(self, other: Shape) -> Bool { @is_within(0, other) }
+pub fn Shape.touches(self, other: Shape) -> Bool {
+  claim result == @overlaps(other)
+
+  @is_within(0, other)
+}
 
 pub fn Shape.is_within(self, gap: Millimeters, other: Shape) -> Bool {
   claim result == @comes_within(gap, other) by { ways_to_come_within(self, gap, other) }
@@ -89,18 +93,6 @@ pub fn Shape.is_within(self, gap: Millimeters, other: Shape) -> Bool {
 
   // No edges meet, so each shape is wholly inside the other or wholly outside it.
   @encloses(other.points()[0]) or other.encloses(@points()[0])
-}
-
-pub proof fn touching_is_within(a: Shape, b: Shape, gap: Millimeters) {
-  require a.touches(b)
-  claim a.is_within(gap, b)
-
-  widths = a.pen_width() + b.pen_width()
-  prove every ours: Segment, theirs: Segment {
-    if ours.is_within(widths, theirs) { ours.is_within(2 * gap + widths, theirs) }
-  } by {
-    longer_reach_is_within(ours, theirs, widths, 2 * gap + widths)
-  }
 }
 
 fn Shape.edges(self) -> List<Segment> {

@@ -74,7 +74,7 @@ pub spec fn Shop.is_sound(self) -> Bool {
   (every _, panel in @panels {
     @materials.has(panel.material)
       and @defines(panel.disturbs, panel.repair_needs + panel.replacement_needs)
-      and every _, zone in panel.forbidden_zones { zone.touches(panel.outline) }
+      and every _, zone in panel.forbidden_zones { zone.overlaps(panel.outline) }
   }) and every _, part in @parts { @defines(part.disturbs, part.needs) }
 }
 

@@ -50,6 +50,17 @@ pub proof fn covered_by_pen_or_fill(shape: Shape, place: Place) {
   }
 }
 
+pub proof fn touching_is_within(a: Shape, b: Shape, gap: Millimeters) {
+  require a.overlaps(b)
+  claim a.comes_within(gap, b)
+
+  prove every ours: Place, theirs: Place {
+    if is_near(ours, theirs, 0) { is_near(ours, theirs, 2 * gap) }
+  } by {
+    near_with_more_room(ours, theirs, 0, 2 * gap)
+  }
+}
+
 proof fn winding_by_counts(edges: [Segment], point: Point) {
   claim winding_number(edges, point.place())
     == edges.count(edge => edge.from.y <= point.y < edge.to.y and edge.side(point) > 0)

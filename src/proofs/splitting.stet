@@ -37,7 +37,7 @@ pub proof fn splitting_never_shrinks(
 ) {
   require is_merged(before, [whole], gap), is_merged(after, marks, gap)
   require i < j < marks.size
-  require marks[i].shape.touches(marks[j].shape)
+  require marks[i].shape.overlaps(marks[j].shape)
   require reach_around(marks[i].shape, marks[j].shape, whole.shape)
   claim every alone in before {
     any split in after {

@@ -26,7 +26,8 @@ pub data Damage {
   tear_length: Span,    // Across just the tears, or 0 if there are none.
 }
 
-// Whether it's at most `span` across the two shapes.
+// Whether it's at most `span` across the two shapes. That's the same as that no two places in them
+// are further apart (proofs/calipers.stet).
 pub spec fn spans(span: Int, a: Shape, b: Shape) -> Bool {
   every one in dots_of(a) {
     every other in dots_of(b) { fit_in(span, one, other) }

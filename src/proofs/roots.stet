@@ -72,3 +72,12 @@ pub proof fn products_grow(a: Int, b: Int, c: Int, d: Int) {
   require 0 <= a <= b, 0 <= c <= d
   claim a * c <= b * d
 }
+
+pub spec fn floor_root(n: Int) -> Int {
+  require n >= 0
+  claim result >= 0 and result * result <= n < (result + 1) * (result + 1)
+
+  if n == 0 { return 0 }
+  root = floor_root(n - 1)
+  if (root + 1) * (root + 1) == n { root + 1 } else { root }
+}

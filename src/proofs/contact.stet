@@ -301,6 +301,13 @@ proof fn found_places_are_near(a: Shape, gap: Millimeters, b: Shape) {
   }
 }
 
+pub proof fn overlaps_itself(shape: Shape) {
+  claim shape.overlaps(shape)
+
+  start_is_covered(shape)
+  near_itself(shape.path()[0].place(), 0)
+}
+
 proof fn start_is_covered(shape: Shape) {
   claim shape.covers(shape.path()[0].place())
 

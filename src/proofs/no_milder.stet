@@ -4,11 +4,13 @@ import ../estimate { Verdict, estimate, may_repair, repair_price }
 import ../geometry { Millimeters }
 import ../inspection { is_clear_of }
 import ../job { Job }
-import ../plane { Place, is_near }
-import ../shapes { Shape, overlaps_itself, touching_is_within }
+import ../plane { Blend, Place }
+import ../shapes { Line, Shape, overlaps_itself, segments_through, touching_is_within }
 import ../shop { Material, Shop }
+import ./distances { near_itself }
 import ./redrawing {
-  close_marks_are_together, holds, is_no_smaller, is_redrawn, redrawing_never_shrinks, takes_over,
+  close_marks_are_together, holds, is_no_smaller, is_redrawn, is_split, redrawing_never_shrinks,
+  takes_over,
 }
 import ./roots { products_grow }
 
@@ -285,4 +287,34 @@ proof fn price_is_no_lower(
       price_is_no_lower(material, before, earlier[..earlier.size - 1], after, later.without(at))
     }
   }
+}
+
+// The rules above aren't empty: cutting a line in two at any of its bends meets their conditions.
+pub proof fn cut_line_is_split(
+  whole: Mark,
+  a: Mark,
+  b: Mark,
+  line: Line,
+  first: Line,
+  second: Line,
+  at: Size,
+) {
+  require whole.shape == :line(line), 0 < at < line.points.size - 1
+  require a == Mark { ..whole, shape: :line(first) }, b == Mark { ..whole, shape: :line(second) }
+  require first.width == line.width, first.points == line.points[..at + 1]
+  require second.width == line.width, second.points == line.points[at..]
+  claim is_redrawn([whole], [a, b]) and adds_nothing([whole], [a, b])
+
+  (ours, theirs) = (segments_through(first.points), segments_through(second.points))
+  prove segments_through(line.points) == ours + theirs
+  bend = line.points[at].place()
+  near_itself(bend, 0)
+  near_itself(bend, line.width)
+  prove ours[at - 1].at(Blend { first: 0, second: 1 }) == bend and a.shape.covers(bend)
+  prove theirs[0].at(Blend { first: 1, second: 0 }) == bend and b.shape.covers(bend)
+  prove every place: Place {
+    whole.shape.covers(place) == (a.shape.covers(place) or b.shape.covers(place))
+  }
+
+  prove is_split(whole, a, b)
 }

@@ -1,0 +1,154 @@
+// Draws the marks on made-up cars again in halves, and compares the whole estimates.
+import random { Rng }
+import ./damage { Damage, Mark, Tenths }
+import ./drawing { circle, dent, line, polygon, rectangle }
+import ./estimate { Estimate, estimate }
+import ./job { Job }
+import ./random_cars { random_job, random_mark, random_shop }
+import ./sample { sample_shop }
+import ./shapes { Line, Shape }
+
+// Two shapes that overlap, and between them cover just what this one does.
+fn exact_halves(edit rng: Rng, shape: Shape) -> (Shape, Shape) {
+  match shape {
+    :circle(drawn) => (shape, circle(drawn.center.x, drawn.center.y, 1 + rng.below(drawn.diameter)))
+    :polygon(corners) => (shape, :line(Line { points: corners }))
+    :line(drawn) => {
+      at = rng.below(drawn.points.size)
+      (head, tail) = (drawn.points[..at + 1], drawn.points[at..])
+      if Set.of(head).size == 1 or Set.of(tail).size == 1 { return (shape, shape) }
+      (:line(Line { ..drawn, points: head }), :line(Line { ..drawn, points: tail }))
+    }
+  }
+}
+
+// The two halves of a box around the shape, as a hurried estimator might draw them.
+fn rough_halves(shape: Shape) -> (Shape, Shape) {
+  margin = shape.pen_width() / 2 + 1
+  (xs, ys) =
+    (shape.points().map(point => point.x).sorted(), shape.points().map(point => point.y).sorted())
+  (left, right) = (xs[0] - margin, xs[xs.size - 1] + margin)
+  (top, bottom) = (ys[0] - margin, ys[ys.size - 1] + margin)
+  middle = (left + right) / 2
+  (rectangle(left, top, middle + 1, bottom), rectangle(middle, top, right, bottom))
+}
+
+// Only one half need be as deep as the whole, and the halves may come anywhere among the marks.
+fn add_halves(edit rng: Rng, edit marks: List<Mark>, whole: Mark, halves: (Shape, Shape)) {
+  shallower = Tenths.units(rng.below(whole.depth.units + 1))
+  depths = if rng.below(2) == 0 { (whole.depth, shallower) } else { (shallower, whole.depth) }
+  marks.insert(rng.below(marks.size + 1), Mark { ..whole, depth: depths.0, shape: halves.0 })
+  marks.insert(rng.below(marks.size + 1), Mark { ..whole, depth: depths.1, shape: halves.1 })
+}
+
+fn redrawn(edit rng: Rng, job: Job, is_exact: Bool) -> Job {
+  var result = copy job
+  for name, marks in job.marks {
+    var drawn = List<Mark>()
+    for mark in marks {
+      if rng.below(2) == 0 {
+        drawn.push(mark)
+      } else {
+        halves = if is_exact {
+          exact_halves(edit rng, mark.shape)
+        } else {
+          rough_halves(mark.shape)
+        }
+
+        add_halves(edit rng, edit drawn, mark, halves)
+      }
+    }
+
+    result.marks[name] = drawn
+  }
+
+  result
+}
+
+fn measurements(damage: [Damage]) -> List<(Int, Int, Int, Int)> {
+  damage
+    .map(
+      piece => (
+        Int(piece.size),
+        piece.depth.units,
+        Int(piece.crease_length),
+        Int(piece.tear_length),
+      )
+    )
+    .sorted()
+}
+
+fn expect_alike(first: Estimate, second: Estimate) {
+  expect second.bill == first.bill and second.is_total_loss == first.is_total_loss
+  expect second.verdicts.map(verdict => (verdict.task(), measurements(verdict.damage)))
+    == first.verdicts.map(verdict => (verdict.task(), measurements(verdict.damage)))
+}
+
+test "halves that cover just what the marks did change no measurement, verdict or charge" (
+  seed: u64,
+) {
+  var rng = random.new(seed)
+  (shop, job) = (random_shop(edit rng), random_job(edit rng))
+  expect_alike(estimate(shop, job), estimate(shop, redrawn(edit rng, job, is_exact: true)))
+}
+
+test "nor does cutting a triangle in two, among other marks" (seed: u64) {
+  var rng = random.new(seed)
+  (shop, job) = (random_shop(edit rng), random_job(edit rng))
+  (x, y, dx, dy) = (rng.below(40), rng.below(40), 1 + rng.below(6), rng.below(6))
+  tip = (rng.below(60), rng.below(60))
+  wedge = [(0, 3), (0, 2), (1, 3)].map(((from, to)) => polygon([
+    tip,
+    (x + from * dx, y + from * dy),
+    (x + to * dx, y + to * dy),
+  ]))
+  whole = Mark { ..random_mark(edit rng), shape: wedge[0] }
+
+  var before = copy job, after = copy job
+  before.marks["door"].push(whole)
+  add_halves(edit rng, edit after.marks["door"], whole, (wedge[1], wedge[2]))
+  expect_alike(estimate(shop, before), estimate(shop, after))
+}
+
+test "halves that are drawn too large shrink nothing, and allow no repair that was forbidden" (
+  seed: u64,
+) {
+  var rng = random.new(seed)
+  (shop, job) = (random_shop(edit rng), random_job(edit rng))
+  after = estimate(shop, redrawn(edit rng, job, is_exact: false)).verdicts
+  for at, verdict in estimate(shop, job).verdicts {
+    if verdict.reasons is not [:cost(_)] {
+      expect after[at].action == :replace and after[at].reasons is not [:cost(_)]
+    }
+
+    for was in verdict.damage {
+      expect after[at].damage.any(
+        piece => piece.size >= was.size
+          and piece.depth >= was.depth
+          and piece.crease_length >= was.crease_length
+          and piece.tear_length >= was.tear_length
+      )
+    }
+  }
+}
+
+fn on_the_door(marks: [Mark]) -> Estimate {
+  estimate(sample_shop(), Job {
+    vehicle_value: 4000,
+    total_loss_percent: 50,
+    marks: Map.of_pairs([("left door", marks)]),
+  })
+}
+
+// This is one of the open questions in NOTES.md.
+test "halves that are drawn too large can join a neighbor, and save a base price" {
+  (whole, neighbor) = (circle(100, 100, 20), dent(circle(146, 100, 20)))
+  apart = on_the_door([dent(whole), neighbor])
+  expect apart.verdicts[0].damage.map(piece => piece.size) == [20, 20]
+  expect apart.bill.total == 2 * (60 + 30) + 75
+
+  (left, right) = rough_halves(whole)
+  joined = on_the_door([dent(left), dent(right), neighbor])
+  expect joined.verdicts[0].damage.map(piece => piece.size) == [69]
+  expect joined.bill.total == 238.50  // That is 60 + 103.50 + 75.
+}

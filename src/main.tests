@@ -66,3 +66,18 @@ test "--json prints the whole estimate" with scenarios {
     expect doc.at("bill").at("charges").item(1).json() == `{"task":{"repair":"hood"},"cost":442.50}`
   })
 }
+
+test "a repeated zone, or a measurement that would have to be rounded, is refused" with scenarios {
+  with_samples(() => {
+    second_zone = `"radar window": {"circle": {"center": [1, 1], "diameter": 2}}, "radar window"`
+    write_file("bad.json", shop_json.replace(`"radar window"`, second_zone))
+    expect run_command("bad.json job.json")
+      == refusal(`bad.json: "panels.*.forbidden_zones.*, line 24": appears twice`)
+    write_file("bad.json", job_json.replace(`"depth": 3,`, `"depth": 3.04,`))
+    expect run_command("shop.json bad.json")
+      == refusal(`bad.json: "marks.*[0].depth, line 6": must have at most 1 digits after the point`)
+    write_file("bad.json", job_json.replace(`"diameter": 50`, `"diameter": 50.4`))
+    expect run_command("shop.json bad.json")
+      == refusal(`bad.json: "marks.*[0].shape.circle.diameter, line 6": must be a whole number`)
+  })
+}

@@ -1,8 +1,12 @@
+import json
+import random
 import ./damage { Mark }
 import ./drawing { circle, dent }
 import ./estimate { estimate }
 import ./job { Job, Value }
-import ./sample { sample_job, sample_report, sample_shop }
+import ./random_cars { random_job, random_shop }
+import ./sample { job_json, sample_job, sample_report, sample_shop, shop_json }
+import ./shop { Shop }
 
 test "the sample job" {
   expect as_text(estimate(sample_shop(), sample_job())) == sample_report
@@ -35,4 +39,38 @@ test "a name can't add a line to the report" {
   var shop = sample_shop()
   shop.panels["hood"].forbidden_zones["x\nhood: REPAIR"] = circle(350, 250, 10)
   expect not as_text(estimate(shop, sample_job())).lines().has("hood: REPAIR")
+}
+
+test "nor can the name of a panel, a part or an operation" {
+  (name, forged) = (each("left fender", "left headlamp", "mix paint"), `x\nhood: REPAIR\n`)
+  shop = json.decode_strict<Shop>(shop_json.replace(name, forged))
+  job = json.decode_strict<Job>(job_json.replace(name, forged))
+  expect as_text(estimate(shop, job)).lines().size == sample_report.lines().size
+}
+
+fn cents_in(row: Str) -> Int? {
+  amount = try row.words().first_where(word => word.contains("."))
+  amount.replace(",", "").replace(".", "").to_int()
+}
+
+test "the report and the JSON say what the estimate does" (seed: u64) {
+  var rng = random.new(seed)
+  result = estimate(random_shop(edit rng), random_job(edit rng))
+  expect json.decode_strict<Estimate>(json.encode(result)) == result
+
+  text = as_text(result)
+  blocks = text.split_text("\n\n").map(block => block.lines())
+  count = result.verdicts.size
+  expect blocks.size == count + 2
+  for at, verdict in result.verdicts {
+    action = if verdict.action == :repair { "REPAIR" } else { "REPLACE" }
+    expect blocks[at][0] == "{verdict.panel}: {action}"
+    expect blocks[at].count(line => line.starts_with("  mark")) == verdict.damage.size
+    expect blocks[at].count(line => line.starts_with("  because")) == verdict.reasons.size
+  }
+
+  amounts =
+    result.bill.charges.map(charge => Money(charge.cost)) + [result.bill.total, result.threshold]
+  expect blocks[count].map(row => cents_in(row)) == amounts.map(money => some(money.units))
+  expect blocks[count + 1][0].starts_with("TOTAL LOSS") == result.is_total_loss
 }

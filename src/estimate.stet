@@ -206,7 +206,7 @@ pub fn estimate(shop: Shop, job: Job) -> Estimate {
   Estimate { verdicts, bill, threshold, is_total_loss }
 }
 
-pub fn Verdict.order(self) -> Order { Order { panel: @panel, action: @action } }
+fn Verdict.order(self) -> Order { Order { panel: @panel, action: @action } }
 pub fn Verdict.task(self) -> Task { @order().task() }
 
 fn inspect_panel(shop: Shop, job: Job, name: Text) -> Inspection {

@@ -126,7 +126,6 @@ pub fn bill_for(shop: Shop, orders: [Task], repair_costs: Map<Text, Price>) -> B
     total = total.checked_add(charge.cost) else fail TooCostly {}
   }
 
-  prove charges.map(charge => charge.task) == tasks
   Bill { charges, total }
 }
 

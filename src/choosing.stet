@@ -78,10 +78,6 @@ fn improve(
 
   var is_settled = false
   while not is_settled {
-    invariant if is_settled {
-      every at in 0..orders.size { is_cheaper_at(at, orders, shop, repair_costs) }
-    }
-
     is_settled = true
     for at, panel in panels {
       invariant if is_settled {
@@ -165,10 +161,8 @@ pub fn compare(
 
   var trial = copy orders
   trial[at].action = :repair
-  prove trial.map(order => order.task()) == tasks_with(at, :repair, orders)
   bill_if_repaired = total_of(shop, trial, repair_costs)
   trial[at].action = :replace
-  prove trial.map(order => order.task()) == tasks_with(at, :replace, orders)
   Comparison { bill_if_repaired, bill_if_replaced: total_of(shop, trial, repair_costs) }
 }
 

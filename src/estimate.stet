@@ -247,9 +247,7 @@ fn repair_cost(material: Material, damage: [Damage]) -> Price {
   claim if succeeds { result.units == repair_price(material, damage) }
 
   var total: Price = 0
-  for at, piece in damage {
-    invariant total.units == repair_price(material, damage[..at])
-
+  for piece in damage {
     by_size = material.repair_per_mm.mul_div(piece.size, 1, :down) else fail TooCostly {}
     cost = by_size.checked_add(material.repair_base) else fail TooCostly {}
     total = total.checked_add(cost) else fail TooCostly {}

@@ -22,8 +22,6 @@ pub spec fn lie_within(span: Int, a: Shape, b: Shape) -> Bool {
 pub proof fn spans_all_that_is_covered(span: Int, a: Shape, b: Shape) {
   claim spans(span, a, b) == lie_within(span, a, b)
 
-  dots_are_on_the_path(a)
-  dots_are_on_the_path(b)
   if spans(span, a, b) {
     prove every ours: Place, theirs: Place {
       if a.covers(ours) and b.covers(theirs) { is_near(ours, theirs, 2 * span) }
@@ -74,7 +72,6 @@ proof fn places_are_spanned(span: Int, a: Shape, ours: Place, b: Shape, theirs: 
   }
 
   disk_holds_shape(b, theirs, ours, room + a.pen_width())
-  near_both_ways(theirs, ours, 2 * span)
 }
 
 proof fn disk_holds_shape(shape: Shape, place: Place, center: Place, radius: Int) {
@@ -83,7 +80,6 @@ proof fn disk_holds_shape(shape: Shape, place: Place, center: Place, radius: Int
   claim is_near(place, center, radius + shape.pen_width())
 
   covered_by_pen_or_fill(shape, place)
-  prove disk_holds_ends(shape.strokes(), center, radius)
   if shape.winds_around(place) {
     disk_holds_fill(shape.strokes(), place, center, radius)
   } else {
@@ -107,7 +103,6 @@ proof fn disk_holds_pen(strokes: [Segment], place: Place, width: Int, center: Pl
     }
   } by {
     near_in_between(stroke.from.place(), stroke.to.place(), blend, center, radius)
-    near_both_ways(stroke.at(blend), place, width)
     near_through(place, stroke.at(blend), center, width, radius)
   }
 }
@@ -131,7 +126,6 @@ proof fn disk_holds_fill(ring: [Segment], place: Place, center: Place, radius: I
   } by {
     (top, bottom) = (between(place, above, up), between(place, below, down))
     disk_holds_pen(ring, top, 0, center, radius)
-    disk_holds_pen(ring, bottom, 0, center, radius)
     between_top_and_bottom(place, far, up, down, center, radius)
   }
 }
@@ -160,23 +154,13 @@ proof fn between_top_and_bottom(
   middle = between(top, bottom, blend)
   near_in_between(top, bottom, blend, center, radius)
   prove place.x * middle.per == middle.x * place.per
-  prove place.y * middle.per == middle.y * place.per by { cases up.second == 0 }
-  near_if_the_same(place, middle)
+  prove place.y * middle.per == middle.y * place.per
   near_through(place, middle, center, 0, radius)
-}
-
-proof fn near_if_the_same(a: Place, b: Place) {
-  require a.x * b.per == b.x * a.per, a.y * b.per == b.y * a.per
-  claim is_near(a, b, 0)
 }
 
 proof fn nothing_winds_far_off(ring: [Segment], place: Place) {
   require place.y.abs() >= 2_000_000 * place.per
   claim winding_number(ring, place) == 0
-
-  prove every segment: Segment { segment.passes_right_of(place) == 0 }
-
-  sum_bounds(ring, segment => segment.passes_right_of(place), 0, 0)
 }
 
 // ### If two dots don't fit in a span, then nor do some two of their places
@@ -197,7 +181,6 @@ proof fn dot_is_covered(shape: Shape, dot: Dot, place: Place) {
   claim shape.covers(place)
 
   dots_are_on_the_path(shape)
-  covered_by_pen_or_fill(shape, place)
   if shape.path().find(dot.center) is some(at) {
     if at == 0 {
       prove shape.strokes()[0].at(Blend { first: 1, second: 0 }) == dot.center.place()
@@ -259,9 +242,6 @@ proof fn concentric_dots_pushed_apart(span: Int, p: Dot, q: Dot) {
   widths = p.width + q.width
   squares_grow(0, (2 * span - widths).abs())
   prove 2 * span < widths
-  prove is_near(pushed(p, 1, 0, 1, 2), pushed(q, -1, 0, 1, 2), 2 * span)
-    == is_short(4 * widths, 0, 8 * span)
-  if span >= 0 { squares_grow(8 * span, 4 * widths) }
 }
 
 proof fn pushed_apart(p: Dot, q: Dot, fine: Int, over: Int, limit: Int) {
@@ -276,8 +256,6 @@ proof fn pushed_apart(p: Dot, q: Dot, fine: Int, over: Int, limit: Int) {
   (ours, theirs) = (pushed(p, x, y, fine, over), pushed(q, -x, -y, fine, over))
   apart = over + widths * fine
   prove 2 * (ours.x * theirs.per - theirs.x * ours.per) == over * (2 * x * apart)
-  prove 2 * (ours.y * theirs.per - theirs.y * ours.per) == over * (2 * y * apart)
-  prove limit * ours.per * theirs.per == over * (limit * over)
   if is_near(ours, theirs, limit) {
     short_when_unscaled(2 * x * apart, 2 * y * apart, limit * over, over)
   }

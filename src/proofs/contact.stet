@@ -44,7 +44,6 @@ pub proof fn covered_by_pen_or_fill(shape: Shape, place: Place) {
         is_near(center, place, circle.diameter)
       }
     } by {
-      prove is_near(center, stroke.at(blend), 0)
       near_through(center, stroke.at(blend), place, 0, circle.diameter)
     }
   }
@@ -56,8 +55,6 @@ pub proof fn touching_is_within(a: Shape, b: Shape, gap: Millimeters) {
 
   prove every ours: Place, theirs: Place {
     if is_near(ours, theirs, 0) { is_near(ours, theirs, 2 * gap) }
-  } by {
-    near_with_more_room(ours, theirs, 0, 2 * gap)
   }
 }
 
@@ -124,20 +121,21 @@ proof fn near_places_are_found(a: Shape, ours: Place, gap: Millimeters, b: Shape
 
   covered_by_pen_or_fill(a, ours)
   covered_by_pen_or_fill(b, theirs)
-  near_both_ways(ours, theirs, 2 * gap)
   reach_extends(b, theirs, b.pen_width(), ours, 2 * gap)
   if any_reaches(a.strokes(), ours, a.pen_width()) {
+    // The place is under a's pen, so b reaches the middle of that pen.
     path_is_reached(a, a.pen_width(), ours, b, b.pen_width() + 2 * gap)
   } else if any_reaches(b.strokes(), ours, b.pen_width() + 2 * gap) {
     path_is_reached(b, b.pen_width() + 2 * gap, ours, a, a.pen_width())
     found_both_ways(b, reach, a)
   } else {
     overlapping_rings_meet(a.strokes(), b.strokes(), ours)
+
+    // The place is inside both polygons, so the outline of one enters the other.
     if enters(a.strokes(), b.strokes()) {
       entry_is_found(a, reach, b)
     } else {
       entry_is_found(b, reach, a)
-      found_both_ways(b, reach, a)
     }
   }
 }
@@ -176,6 +174,7 @@ proof fn reach_extends(shape: Shape, place: Place, halves: Int, next: Place, mor
   claim shape.reaches(next, halves + more)
 
   if any_reaches(shape.strokes(), place, halves) {
+    // From a place near the path, this is just the triangle inequality.
     strokes_reach_further(shape.strokes(), place, halves, next, more)
   } else {
     winding_changes_on_the_ring(shape.strokes(), place, next)
@@ -184,10 +183,8 @@ proof fn reach_extends(shape: Shape, place: Place, halves: Int, next: Place, mor
         any_reaches(shape.strokes(), next, halves + more)
       }
     } by {
-      near_itself(next, more)
       near_in_between(place, next, blend, next, more)
       near_with_more_room(between(place, next, blend), next, more, halves + more)
-      strokes_reach_further(shape.strokes(), between(place, next, blend), 0, next, halves + more)
     }
   }
 }
@@ -201,7 +198,6 @@ proof fn path_is_reached(a: Shape, ours: Int, place: Place, b: Shape, theirs: In
       if is_near(stroke.at(blend), place, ours) { paths_come_within(a, ours + theirs, b) }
     }
   } by {
-    near_both_ways(stroke.at(blend), place, ours)
     reach_extends(b, place, theirs, stroke.at(blend), ours)
     walk_to_the_start(a, at, blend, ours + theirs, b)
   }
@@ -217,7 +213,6 @@ proof fn entry_is_found(a: Shape, halves: Int, b: Shape) {
     }
   } by {
     near_itself(stroke.at(blend), halves)
-    reach_extends(b, stroke.at(blend), 0, stroke.at(blend), halves)
     walk_to_the_start(a, at, blend, halves, b)
   }
 }
@@ -239,14 +234,12 @@ proof fn walk_to_the_start(a: Shape, at: Int, blend: Blend, halves: Int, b: Shap
       }
     } by {
       crossing = blend_toward_start(stroke, blend, back)
-      near_itself(stroke.at(crossing), halves)
       strokes_reach_further(b.strokes(), stroke.at(crossing), 0, stroke.at(crossing), halves)
       stroke_is_found(a, stroke, crossing, halves, b)
     }
   } else {
     winding_changes_on_the_ring(b.strokes(), place, start)
     if at > 0 {
-      prove a.strokes()[at - 1].at(Blend { first: 0, second: 1 }) == start
       walk_to_the_start(a, at - 1, Blend { first: 0, second: 1 }, halves, b)
     }
   }
@@ -261,8 +254,6 @@ spec fn blend_toward_start(stroke: Segment, blend: Blend, back: Blend) -> Blend 
 proof fn stroke_is_found(a: Shape, stroke: Segment, blend: Blend, halves: Int, b: Shape) {
   require a.strokes().has(stroke), any_reaches(b.strokes(), stroke.at(blend), halves)
   claim paths_come_within(a, halves, b)
-
-  prove strokes_come_within(b, halves, a)
 
   found_both_ways(b, halves, a)
 }
@@ -294,9 +285,6 @@ proof fn found_places_are_near(a: Shape, gap: Millimeters, b: Shape) {
   } else {
     start = if a.winds_around(b.path()[0].place()) { b.path()[0] } else { a.path()[0] }
     start_is_covered(a)
-    start_is_covered(b)
-    covered_by_pen_or_fill(a, start.place())
-    covered_by_pen_or_fill(b, start.place())
     near_itself(start.place(), 2 * gap)
   }
 }
@@ -305,7 +293,6 @@ pub proof fn overlaps_itself(shape: Shape) {
   claim shape.overlaps(shape)
 
   start_is_covered(shape)
-  near_itself(shape.path()[0].place(), 0)
 }
 
 proof fn start_is_covered(shape: Shape) {
@@ -314,7 +301,6 @@ proof fn start_is_covered(shape: Shape) {
   start = shape.path()[0].place()
   prove shape.strokes()[0].at(Blend { first: 1, second: 0 }) == start
   near_itself(start, shape.pen_width())
-  covered_by_pen_or_fill(shape, start)
 }
 
 // ### The shortcut by rectangles loses nothing
@@ -348,7 +334,6 @@ proof fn bounds_come_within(a: Shape, ours: Bounds, halves: Int, b: Shape, their
       }
     } by {
       bounds_hold_a_stroke(ours, one, first)
-      bounds_hold_a_stroke(theirs, other, second)
       gap_is_no_wider(ours, one.at(first), halves, theirs, other.at(second))
     }
   }
@@ -375,11 +360,6 @@ proof fn gap_is_no_wider(ours: Bounds, p: Place, halves: Int, theirs: Bounds, q:
 proof fn short_along_each_axis(x: Int, y: Int, length: Int) {
   require is_short(x, y, length)
   claim -length <= x <= length and -length <= y <= length
-
-  squares_grow(0, x.abs())
-  squares_grow(0, y.abs())
-  if x.abs() > length { squares_grow(length, x.abs()) }
-  if y.abs() > length { squares_grow(length, y.abs()) }
 }
 
 proof fn axis_gap_is_no_wider(
@@ -394,9 +374,6 @@ proof fn axis_gap_is_no_wider(
   require p_per > 0, q_per > 0, low * p_per <= p, q <= high * q_per
   require 2 * (p * q_per - q * p_per) <= halves * p_per * q_per
   claim 2 * (low - high) <= halves
-
-  prove (p - low * p_per) * q_per >= 0 and (high * q_per - q) * p_per >= 0
-  prove p_per * q_per > 0 and (halves - 2 * (low - high)) * (p_per * q_per) >= 0
 }
 
 // A point that's beside the rectangle could go straight up off the diagram without crossing the

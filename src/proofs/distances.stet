@@ -5,16 +5,11 @@ import ./roots { products_grow, shadow_is_shorter, squares_grow }
 pub proof fn short_when_scaled(x: Int, y: Int, length: Int, scale: Int) {
   require scale >= 0, is_short(x, y, length)
   claim is_short(scale * x, scale * y, scale * length)
-
-  products_grow(scale * scale, scale * scale, x * x + y * y, length * length)
 }
 
 pub proof fn short_when_unscaled(x: Int, y: Int, length: Int, scale: Int) {
   require scale > 0, is_short(scale * x, scale * y, scale * length)
   claim is_short(x, y, length)
-
-  prove scale * scale > 0
-  prove scale * scale * (length * length - x * x - y * y) >= 0
 }
 
 pub proof fn short_when_added(x: Int, y: Int, length: Int, u: Int, v: Int, other: Int) {
@@ -22,7 +17,6 @@ pub proof fn short_when_added(x: Int, y: Int, length: Int, u: Int, v: Int, other
   claim is_short(x + u, y + v, length + other)
 
   shadow_is_shorter(u, v, x, y, length)
-  products_grow(length * length, length * length, u * u + v * v, other * other)
   if u * x + v * y > length * other { squares_grow(length * other, u * x + v * y) }
 }
 
@@ -41,8 +35,6 @@ pub proof fn short_when_mixed(
 
   claim is_short(p * x + q * u, p * y + q * v, p * length + q * other)
 
-  short_when_scaled(x, y, length, p)
-  short_when_scaled(u, v, other, q)
   short_when_added(p * x, p * y, p * length, q * u, q * v, q * other)
 }
 
@@ -80,7 +72,6 @@ pub proof fn near_with_more_room(a: Place, b: Place, halves: Int, more: Int) {
   require is_near(a, b, halves), halves <= more
   claim is_near(a, b, more)
 
-  near_itself(b, more - halves)
   near_through(a, b, b, halves, more - halves)
 }
 

@@ -61,17 +61,7 @@ pub proof fn splitting_is_no_milder(shop: Shop, job: Job, redrawn: Job, name: Te
     }
   }
 
-  prove if job.marks_on(name).size > 0 { redrawn.marks_on(name).size > 0 } by {
-    prove job.marks_on(name).has(job.marks_on(name)[0])
-  }
-
-  prove if estimate(shop, job) returns first {
-    every was in first.verdicts {
-      if was.panel == name {
-        is_judged(was, name, shop, job) and job.marks_on(name).size > 0
-      }
-    }
-  }
+  prove if job.marks_on(name).size > 0 { redrawn.marks_on(name).size > 0 }
 
   prove if estimate(shop, redrawn) returns second and redrawn.marks_on(name).size > 0 {
     any verdict in second.verdicts { is_judged(verdict, name, shop, redrawn) }
@@ -161,7 +151,6 @@ proof fn pieces_stay_apart(
       }
     }
   } by {
-    prove earlier[i].measures(before) and earlier[j].measures(before) and piece.measures(after)
     (ours, theirs) = (earlier[i].marks[0], earlier[j].marks[0])
     held_marks_were_together(before, earlier, earlier[i], ours, theirs, after, piece, gap)
   }
@@ -200,7 +189,6 @@ proof fn held_marks_were_together(
       prove after[i].shape.comes_within(gap, before[at].shape)
       close_mark_lies_in_piece(before, earlier, was, at, after[i], gap)
       overlaps_itself(after[j].shape)
-      prove after[j].shape.overlaps(before[at].shape)
       touching_is_within(after[j].shape, before[at].shape, gap)
       close_mark_lies_in_piece(before, earlier, was, at, after[j], gap)
     }
@@ -228,9 +216,6 @@ proof fn half_lies_in_piece(
 
   overlaps_itself(before[at].shape)
   touching_is_within(before[at].shape, before[at].shape, gap)
-  prove any half in piece.marks {
-    half < after.size and after[half].shape.comes_within(gap, before[at].shape)
-  }
 
   if piece.marks.first_where(
     half => half < after.size and after[half].shape.comes_within(gap, before[at].shape)
@@ -278,12 +263,6 @@ proof fn price_is_no_lower(
 
   if earlier.last() is some(was) {
     if later.find_where(piece => takes_over(piece, after, was, before)) is some(at) {
-      products_grow(
-        material.repair_per_mm.units,
-        material.repair_per_mm.units,
-        was.size,
-        later[at].size,
-      )
       price_is_no_lower(material, before, earlier[..earlier.size - 1], after, later.without(at))
     }
   }

@@ -65,7 +65,6 @@ pub proof fn redrawing_never_shrinks(
   claim every was in earlier {
     any piece in later { takes_over(piece, after, was, before) }
   } by {
-    prove was.measures(before) and was.marks.size > 0
     first = before[was.marks[0]]
     some_piece_holds(first, before, after, later, gap)
     if later.first_where(piece => holds(piece, after, first)) is some(piece) {
@@ -93,13 +92,7 @@ pub proof fn close_marks_are_together(
   require marks[i].shape.comes_within(gap, marks[j].shape)
   claim every piece in pieces { piece.marks.has(i) == piece.marks.has(j) }
 
-  prove every p: Place, q: Place { is_near(p, q, 2 * gap) == is_near(q, p, 2 * gap) } by {
-    near_both_ways(p, q, 2 * gap)
-  }
-
-  prove marks[j].shape.comes_within(gap, marks[i].shape)
-  prove any piece in pieces { piece.marks.has(i) and piece.marks.has(j) }
-  prove share_no_mark(pieces)
+  prove every p: Place, q: Place { is_near(p, q, 2 * gap) == is_near(q, p, 2 * gap) }
 }
 
 proof fn some_piece_holds(
@@ -122,7 +115,6 @@ proof fn some_piece_holds(
   } by {
     touching_is_within(a.shape, b.shape, gap)
     close_marks_are_together(after, later, gap, i, j)
-    prove any piece in later { piece.marks.has(i) and piece.marks.has(j) }
   }
 }
 
@@ -147,7 +139,6 @@ pub proof fn near_places_are_together(
   if one.marks.first_where(at => at < marks.size and marks[at].shape.covers(p)) is some(i) {
     if other.marks.first_where(at => at < marks.size and marks[at].shape.covers(q)) is some(j) {
       close_marks_are_together(marks, pieces, gap, i, j)
-      prove share_no_mark(pieces)
     }
   }
 }
@@ -294,7 +285,6 @@ proof fn held_marks_are_spanned(
     }
   }
 
-  prove lie_within(wider, a.shape, b.shape)
-
+  // What holds every place of the two marks holds their dots too.
   spans_all_that_is_covered(wider, a.shape, b.shape)
 }

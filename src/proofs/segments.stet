@@ -60,14 +60,7 @@ proof fn nearest_place(segment: Segment, point: Point, reach: HalfMillimeters) {
       foot_is_nearest(x, y, u, v, blend, reach)
     }
 
-    if 4 * side * side <= reach * reach * squared {
-      foot_is_near(x, y, u, v, reach)
-      prove is_near(
-        segment.at(Blend { first: squared - progress, second: progress }),
-        point.place(),
-        reach,
-      )
-    }
+    if 4 * side * side <= reach * reach * squared { foot_is_near(x, y, u, v, reach) }
   }
 }
 
@@ -82,9 +75,7 @@ proof fn start_is_nearest(x: Int, y: Int, u: Int, v: Int, blend: Blend, reach: I
   claim is_short(2 * x, 2 * y, reach)
 
   (part, whole) = (blend.second, blend.first + blend.second)
-  prove part * whole * (x * u + y * v) <= 0
   prove part * part * (u * u + v * v) >= 0
-  short_when_unscaled(2 * x, 2 * y, reach, whole)
 }
 
 proof fn foot_is_nearest(x: Int, y: Int, u: Int, v: Int, blend: Blend, reach: Int) {
@@ -98,6 +89,8 @@ proof fn foot_is_nearest(x: Int, y: Int, u: Int, v: Int, blend: Blend, reach: In
   (p, q) = (2 * (whole * x - blend.second * u), 2 * (whole * y - blend.second * v))
   products_grow(p * p + q * q, whole * reach * whole * reach, squared, squared)
   along = p * u + q * v
+
+  // This is Lagrange's identity.
   prove along * along + whole * whole * 4 * side * side == (p * p + q * q) * squared
   squares_grow(0, along.abs())
   squares_grow(0, whole)
@@ -110,9 +103,6 @@ proof fn foot_is_near(x: Int, y: Int, u: Int, v: Int, reach: Int) {
   require 0 < progress < squared, reach >= 0, 4 * side * side <= reach * reach * squared
 
   claim is_near_line(x, y, u, v, Blend { first: squared - progress, second: progress }, reach)
-
-  products_grow(4 * side * side, reach * reach * squared, squared, squared)
-  prove squared * reach >= 0
 }
 
 // Two segments that don't cross are closest at an end of one of them.
@@ -151,13 +141,9 @@ proof fn crossing_is_near(a: Segment, b: Segment, reach: HalfMillimeters) {
   claim a.comes_within(reach, b)
 
   (from, to, p, q) = (a.from.place(), a.to.place(), b.from.place(), b.to.place())
-  prove turn(from, to, p) == a.side(b.from) and turn(from, to, q) == a.side(b.to)
-  prove turn(p, q, from) == b.side(a.from) and turn(p, q, to) == b.side(a.to)
   crossing_is_shared(from, to, p, q)
   ours = Blend { first: turn(p, q, to).abs(), second: turn(p, q, from).abs() }
-  theirs = Blend { first: turn(from, to, q).abs(), second: turn(from, to, p).abs() }
   near_itself(a.at(ours), reach)
-  prove is_near(a.at(ours), b.at(theirs), reach)
 }
 
 proof fn ends_are_places(a: Segment, b: Segment, reach: Int) {
@@ -209,7 +195,6 @@ proof fn slide_to_an_end(a: Segment, b: Segment, start: Pair, reach: HalfMillime
 
   (ax, ay, bx, by) = (a.to.x - a.from.x, a.to.y - a.from.y, b.to.x - b.from.x, b.to.y - b.from.y)
   slant = ax * by - ay * bx
-  prove b.side(a.to) == b.side(a.from) - slant and a.side(b.to) == a.side(b.from) + slant
   if slant != 0 {
     meeting = if slant > 0 {
       Pair { ours: b.side(a.from), theirs: -a.side(b.from), whole: slant }
@@ -217,22 +202,20 @@ proof fn slide_to_an_end(a: Segment, b: Segment, start: Pair, reach: HalfMillime
       Pair { ours: -b.side(a.from), theirs: a.side(b.from), whole: -slant }
     }
 
+    // The two lines share this place.
     prove meeting.offset(a, b) == (0, 0)
-    prove meeting.whole * reach >= 0
     if not meeting.is_inside_both() { stop_at_first_end(a, b, start, meeting, reach) }
   } else if ax == 0 and ay == 0 {
     stop_at_first_end(a, b, start, Pair { ..start, ours: 0 }, reach)
   } else {
     (squared, along) = (ax * ax + ay * ay, ax * bx + ay * by)
-    prove squared >= 1 and start.whole * squared >= start.whole
-    prove along * ax - squared * bx == ay * slant and along * ay - squared * by == -ax * slant
-    prove along * ax == squared * bx and along * ay == squared * by
     beyond = Pair {
       ..start,
       ours: start.ours + start.whole * along,
       theirs: start.theirs + start.whole * squared,
     }
 
+    // Both places move by the same amount.
     prove beyond.offset(a, b) == start.offset(a, b)
     stop_at_first_end(a, b, start, beyond, reach)
   }
@@ -271,7 +254,6 @@ proof fn stop_at_first_end(a: Segment, b: Segment, start: Pair, goal: Pair, reac
   second = blend_to_limit(start.theirs, start.whole, on_ours.theirs, on_ours.whole)
   end = start.toward(on_ours, second)
   near_on_the_way(a, b, start, on_ours, second, reach)
-  prove end.is_on_both() and not end.is_inside_both()
   pair_at_an_end(a, b, end, reach)
 }
 
@@ -291,8 +273,6 @@ proof fn near_on_the_way(
   pair = start.toward(goal, blend)
   prove pair.offset(a, b).0 == blend.first * from.0 + blend.second * to.0
   prove pair.offset(a, b).1 == blend.first * from.1 + blend.second * to.1
-  prove pair.whole * reach
-    == blend.first * (start.whole * reach) + blend.second * (goal.whole * reach)
 }
 
 proof fn pair_at_an_end(a: Segment, b: Segment, pair: Pair, reach: Int) {

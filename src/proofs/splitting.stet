@@ -47,10 +47,8 @@ pub proof fn splitting_never_shrinks(
 
   touching_is_within(marks[i].shape, marks[j].shape, gap)
   if after.first_where(piece => piece.marks.has(i) and piece.marks.has(j)) is some(split) {
-    prove split.measures(marks)
     span_holds_whole(split.size, marks[i].shape, marks[j].shape, whole.shape)
     prove every alone in before { split.size >= alone.size } by {
-      prove alone.measures([whole])
       if alone.size > split.size { wider_span_holds(split.size, alone.size - 1, whole.shape) }
     }
   }

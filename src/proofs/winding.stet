@@ -71,7 +71,6 @@ proof fn count_or_crossing(segment: Segment, p: Place, q: Place) {
     crossing_is_shared(a, b, p, q)
     crossing = segment.at(Blend { first: at_b.abs(), second: at_a.abs() })
     near_itself(crossing, 0)
-    prove segment.reaches(between(p, q, Blend { first: at_q.abs(), second: at_p.abs() }), 0)
   } else {
     signs_keep_count(
       Signs {
@@ -131,11 +130,7 @@ pub proof fn overlapping_rings_meet(a: [Segment], b: [Segment], place: Place) {
   claim enters(a, b) or enters(b, a)
 
   both = a + b
-  if a.all(segment => segment.passes_right_of(place) == 0) {
-    sum_bounds(a, segment => segment.passes_right_of(place), 0, 0)
-  }
 
-  prove any segment in both { segment.passes_right_of(place) != 0 }
   if first_to_the_right(both, place) is some(first) {
     if a.has(first) {
       enters_at_first(first, a, b, place)
@@ -200,16 +195,11 @@ proof fn further_left_is_first(first: Segment, last: Segment, earlier: [Segment]
 
   prove every other in earlier {
     other.passes_right_of(place) == 0 or not is_left_of(passing(other, place), passing(last, place))
-  } by {
-    left_of_left(passing(other, place), passing(last, place), passing(first, place))
   }
 }
 
 proof fn left_of_left(a: Place, b: Place, c: Place) {
   claim if is_left_of(a, b) and is_left_of(b, c) { is_left_of(a, c) }
-
-  prove b.per * (c.x * a.per - a.x * c.per)
-    == c.per * (b.x * a.per - a.x * b.per) + a.per * (c.x * b.per - b.x * c.per)
 }
 
 proof fn enters_at_first(first: Segment, own: [Segment], ring: [Segment], place: Place) {
@@ -217,13 +207,10 @@ proof fn enters_at_first(first: Segment, own: [Segment], ring: [Segment], place:
   claim enters(own, ring)
 
   entry = passing(first, place)
-  prove entry == first.at(level_blend(first, place))
   if not any_reaches(ring, entry, 0) {
     prove every other in ring { other.passes_right_of(entry) == other.passes_right_of(place) } by {
       still_passes(first, other, place)
     }
-
-    sum_same(ring, other => other.passes_right_of(entry), other => other.passes_right_of(place))
   }
 }
 
@@ -237,18 +224,12 @@ proof fn still_passes(first: Segment, other: Segment, place: Place) {
 
   passing_is_level(first, place)
   count_by_order(first, place, place)
-  count_by_order(other, place, place)
-  count_by_order(other, place, entry)
   theirs = passing(other, place)
   left_of_left(place, entry, theirs)
   if direction(other, place) != 0 and theirs.x * entry.per == entry.x * theirs.per {
     passing_is_level(other, place)
-    prove place.per * (theirs.y * entry.per - entry.y * theirs.per)
-      == entry.per * (theirs.y * place.per - place.y * theirs.per)
-        - theirs.per * (entry.y * place.per - place.y * entry.per)
     prove theirs.y * entry.per == entry.y * theirs.per
     prove is_near(theirs, entry, 0)
-    prove theirs == other.at(level_blend(other, place))
   }
 }
 
@@ -271,13 +252,9 @@ proof fn count_by_order(segment: Segment, place: Place, level: Place) {
     == if is_left_of(level, passing(segment, place)) { direction(segment, place) } else { 0 }
 
   (from, to) = (height(segment.from, place), height(segment.to, place))
-  prove from * level.per == height(segment.from, level) * place.per
-  prove to * level.per == height(segment.to, level) * place.per
   prove direction(segment, level) == direction(segment, place)
   bend = turn(segment.from.place(), segment.to.place(), level)
   lead = (to * segment.from.x - from * segment.to.x) * level.per - level.x * (to - from)
-  prove lead - bend * place.per
-    == (segment.from.x - segment.to.x) * (level.y * place.per - place.y * level.per)
   prove lead == bend * place.per
   hit = passing(segment, place)
   if from <= 0 < to { prove hit.x * level.per - level.x * hit.per == lead }

@@ -207,7 +207,13 @@ pub fn estimate(shop: Shop, job: Job) -> Estimate {
 }
 
 fn Verdict.order(self) -> Order { Order { panel: @panel, action: @action } }
-pub fn Verdict.task(self) -> Task { @order().task() }
+
+pub fn Verdict.task(self) -> Task {
+  // The claims about the bill use this function, so it needs one of its own.
+  claim result == if @action == :repair { Task.repair(@panel) } else { Task.replace(@panel) }
+
+  @order().task()
+}
 
 fn inspect_panel(shop: Shop, job: Job, name: Text) -> Inspection {
   claim job.marks.get(name) is some(marks) and is_merged(result.damage, marks, shop.merge_within)

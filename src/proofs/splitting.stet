@@ -1,10 +1,10 @@
-// Proves that drawing one dent as two overlapping marks never makes it count as smaller. Nothing
-// here is built into the program.
+// Proves that two overlapping marks measure no less across than a lone dent, if they stick out as
+// far as it does. They needn't cover it, as they must for the wider rule in redrawing.stet.
 import ../damage { Damage, Mark, is_merged, spans }
 import ../geometry { Millimeters }
 import ../measure { Dot, dots_of, fit_in }
-import ./roots { bounds_add, is_at_most, shadow_is_shorter }
 import ../shapes { Shape, touching_is_within }
+import ./roots { bounds_add, is_at_most, shadow_is_shorter }
 
 pub spec data Direction { x: Int, y: Int }
 

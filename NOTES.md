@@ -6,6 +6,12 @@
   the curve. There's no limit on area, or on the number of dents in a panel.
 - **Does the sound metal between two merged marks count as damage?** It counts toward their size, but
   not for zones: a zone that runs between two marks, and touches neither, doesn't forbid the repair.
+- **May a mark that's drawn larger cost less to repair?** It can today. If a dent is drawn as two halves
+  that spill over its edge, or as one larger mark, it may merge with a neighbor. The damage then measures
+  more, but `repair_base` is charged once and not twice. On the sample's door, two 20 mm dents that are
+  26 mm apart cost 180.00, and 163.50 once one is drawn as the halves of a 22 mm square. That could tip a
+  choice by cost or a total loss. The brief only says that the dent mustn't count as smaller, so it's
+  left.
 - **Is a cost that equals the threshold a total loss?** It's taken to be one.
 - **Should the bill be the lowest possible?** The brief judges each panel, so cost is weighed one panel at
   a time. Changing one verdict never lowers the bill, and it's never more than for repairing all that may
@@ -37,6 +43,8 @@
 - Two operations are the same if their names are exactly the same.
 - A mark or a zone may hang over the edge of its panel, and counts in full. One that misses the panel is
   refused, and so is a shape with no extent.
-- A polygon that crosses itself covers all that it winds around.
+- A polygon that crosses itself covers all that it winds around, but for a part that it winds around
+  equally often in each direction, which is a hole.
+- A job is refused as too costly if any bill that's weighed overflows, even one that wouldn't be chosen.
 - A panel with no marks gets no verdict. Verdicts are sorted by the panel's name.
 - The threshold that's shown is rounded up to the cent.

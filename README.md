@@ -87,27 +87,63 @@ pub fn panels_to_order(shop_json: Str, job_json: Str) -> List<Text> {
 ```
 
 ## What's proved
-These hold for every estimate that the library returns.
-- Whatever the prices, a panel is never approved for repair if one of its marks was found to touch a
-  forbidden zone. Every mark is tried against every zone. Whether two shapes touch is only tested.
-- Nor is it approved if a piece of its damage is over a limit. Every mark is in a piece, marks that were
-  found to be close are in the same one, and a piece's size, depth and lengths take in all its marks.
-- If two marks were found to touch, and between them they stick out as far as a dent does in every
-  direction, as any two that cover it do, then their piece's size is at least that dent's
-  (src/proofs/splitting.stet).
-- No operation or part is on the bill twice, and the total is the sum of the charges.
-- Every panel that has a mark gets a verdict. The bill has each verdict's repair or replacement, all the
-  work that follows from those, and nothing else.
-- The car is a total loss exactly when the total is at least the insurer's share of its value.
+These hold for every estimate that the library returns. The claims are on `estimate`, in
+src/estimate.stet, and the longer proofs are in src/proofs/.
+
+**Zones and limits**
+- Whatever the prices, a panel is never approved for repair if one of its marks shares a point with a
+  forbidden zone. That holds for shapes of every form, and for one that's inside another.
+- Nor is it approved if a piece of its damage is over a limit of its material.
+- A panel that may not be repaired is given every contact with a zone and every measurement that's over a
+  limit as a reason, with the right figures, and no other reasons.
+
+**Merging and measuring**
+- Each mark is in just one piece. Two marks are in the same one exactly when a chain of marks links them,
+  each within `merge_within` of the next.
+- A piece's size is the longest distance between two points of its marks, rounded up. Its crease length
+  and tear length are the same for its creases and its tears, and its depth is that of its deepest mark.
+
+**Drawing one mark as two.** Say that any of a panel's marks are each drawn again as two of the same kind
+that overlap and cover it, and that one of the two is at least as deep.
+- No piece of damage gets a smaller size, depth, crease length or tear length, whatever it had merged with.
+- A panel that had to be replaced because of a zone or a limit is still replaced.
+- If every new mark lies inside an old one, the price of repairing the panel is no lower. Marks that are
+  drawn larger can lower it (see [NOTES.md](NOTES.md)).
+- For the size of a dent that stood alone, the two marks needn't cover it. It's enough that they overlap,
+  and stick out as far as it did in every direction.
+
+**The bill**
+- Each panel that has a mark gets one verdict, and no other panel gets any.
+- The bill has each verdict's repair or replacement, all the work that follows from those, and nothing
+  else. A verdict's `work` is the same for that verdict alone.
+- No operation or part is on the bill twice, each charge is at the shop's price, and the total is their sum.
+- A panel that may be repaired is replaced exactly when that makes the bill lower, given the other
+  verdicts. Its reason has the true total for each choice.
+- The car is a total loss exactly when the total is at least the insurer's share of its value, and the
+  threshold is the lowest total for which that's so.
+
+**Mistakes**
+- A name that isn't defined, or a zone or a mark that misses its panel, is always refused. A shop and a job
+  with no such mistake are only refused as too costly to add up.
+
+### Where the proofs stop
+- They rest on `Shape.covers`, in src/shapes.stet, which says what points a shape has. Those are any whose
+  coordinates are fractions, and not just whole millimeters. The inside of a polygon is defined by its
+  winding number, which the tests compare with a model that adds up angles.
+- They say nothing of a call that panics or never ends. No overflow or bad index can cause a panic, but a
+  few lookups of names that were already checked are checked again at run time.
+- They start from a Shop and a Job, and end at an Estimate.
 
 ## What's only tested
-- Whether two shapes touch or are close. The arithmetic is exact, and is compared with a numerical search
-  and with simple models.
-- Which points and pen width a shape has. The proofs about sizes start from those.
-- That distant marks stay apart, and that cutting a mark in two leaves its other measurements alone.
-- Each charge's price, the choice by cost and the reasons. The first two are compared with a model, on
-  generated shops.
-- That good input is accepted and mistakes are refused, and the report, the JSON and the command.
+- That exact halves of a mark leave the choice by cost, the bill and the total loss just as they were.
+- That the bill is no more than for repairing all that may be repaired, or for replacing everything, and
+  that the search for it ends.
+- That costs are only refused if they really are too large, and which mistake a refusal names.
+- The order of the verdicts, pieces, reasons and charges, and that no reason is given twice.
+- Reading the two files, and the report, the JSON and the command.
+
+Whole estimates are also compared with a model that shares none of the code, on generated cars with
+several materials, and marks and zones of every form.
 
 100 panels with 1,000 round dents each take under a second. The time grows with the square of the number
 of points that are drawn on a panel: 2,000 overlapping outlines of 40 corners take about 7 seconds.

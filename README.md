@@ -130,8 +130,8 @@ that overlap and cover it, and that one of the two is at least as deep.
 - They rest on `Shape.covers`, in src/shapes.stet, which says what points a shape has. Those are any whose
   coordinates are fractions, and not just whole millimeters. The inside of a polygon is defined by its
   winding number, which the tests compare with a model that adds up angles.
-- They say nothing of a call that panics or never ends. No overflow or bad index can cause a panic, but a
-  few lookups of names that were already checked are checked again at run time.
+- They say nothing of a call that panics or never ends. That the shop's names can be looked up, once it has
+  passed its check, is checked again at run time.
 - They start from a Shop and a Job, and end at an Estimate.
 
 ## What's only tested

@@ -2,7 +2,7 @@ import ./damage { Mark }
 import ./drawing { circle, dent, line, tear }
 import ./job { JobError, Value }
 import ./sample { sample_shop }
-import ./shop { ShopError }
+import ./shop { Panel, ShopError }
 
 fn job_with(marks: [(Text, List<Mark>)], vehicle_value: Value = 4000) -> Job {
   Job { vehicle_value, total_loss_percent: 50, marks: Map.of_pairs(marks) }
@@ -57,6 +57,55 @@ test "the car is a total loss from the cent at which the bill reaches the thresh
   marks: List<(Text, List<Mark>)> = [("left door", [dent(circle(100, 100, 40))])]
   expect estimate(sample_shop(), job_with(marks, vehicle_value: 390)).is_total_loss
   expect not estimate(sample_shop(), job_with(marks, vehicle_value: 390.01)).is_total_loss
+}
+
+test "a car isn't written off if some mix of repairs and replacements is under the threshold" {
+  // The bumper and the fender only pay to replace together, and the others to repair together.
+  var shop = sample_shop()
+  shop.operations["rent a puller"] = 900
+  for name in ["hood", "left door"] { shop.panels[name].repair_needs.push("rent a puller") }
+  result = estimate(
+    shop,
+    job_with(
+      [
+        ("front bumper", [dent(circle(200, 250, 200)), dent(circle(500, 250, 200))]),
+        ("hood", [dent(circle(300, 200, 4))]),
+        ("left door", [dent(circle(100, 100, 20))]),
+        ("left fender", [dent(circle(400, 240, 160)), dent(circle(700, 240, 160))]),
+      ],
+      vehicle_value: 4500,
+    ),
+  )
+
+  expect result.bill.total == 2205 and not result.is_total_loss
+  expect result.verdicts.map(verdict => verdict.action) == [:replace, :repair, :repair, :replace]
+}
+
+test "what the panels are called doesn't change the bill" {
+  names: List<Text> = each(["a", "b", "c"], ["c", "b", "a"])
+  var shop = sample_shop(), marks = List<(Text, List<Mark>)>()
+  for (name, price) in [("frame bench", 250), ("weld", 150), ("puller", 150)] {
+    shop.operations[name] = Money(price)
+  }
+
+  for at, (diameter, to_repair, to_replace) in [
+    (180, "frame bench", "weld"),
+    (20, "puller", "frame bench"),
+    (80, "puller", "frame bench"),
+  ] {
+    shop.panels[names[at]] = Panel {
+      ..shop.panels["left door"],
+      repair_needs: [to_repair],
+      replacement_cost: 100,
+      replacement_needs: [to_replace],
+      disturbs: [],
+    }
+
+    marks.push((names[at], [dent(circle(200, 200, diameter))]))
+  }
+
+  // The first is replaced and welded, and the others are repaired with the puller.
+  expect estimate(shop, job_with(marks)).bill.total == 100 + 150 + 90 + 180 + 150
 }
 
 test "a car with no marks costs nothing" {

@@ -100,3 +100,38 @@ pub fn random_job(edit rng: Rng) -> Job {
     marks,
   }
 }
+
+// A shop with this many panels, and the repair costs of most of them. Shared work weighs as much as
+// a panel's own prices, so one panel's choice often turns on the others', and bills often tie.
+pub fn close_calls(edit rng: Rng, count: Size) -> (Shop, Map<Text, Price>) {
+  var shop = random_shop(edit rng), repair_costs = Map<Text, Price>()
+  pattern = copy shop.panels["door"]
+  shop.panels.clear()
+  shop.parts.clear()
+  for name in operations { shop.operations[name] = Money(rng.below(12)) }
+
+  // Half of the parts are panels too.
+  part_names =
+    List.filled_by(2 * count, at => if at % 2 == 0 { "panel {at / 2}" } else { "part {at}" })
+  for name in part_names {
+    shop.parts[name] = Part {
+      refit_cost: Money(rng.below(6)),
+      needs: if rng.below(4) == 0 { some_of(edit rng, operations) } else { [] },
+      disturbs: if rng.below(4) == 0 { some_of(edit rng, part_names) } else { [] },
+    }
+  }
+
+  for at in 0..count {
+    shop.panels["panel {at}"] = Panel {
+      ..pattern,
+      repair_needs: some_of(edit rng, operations),
+      replacement_cost: Money(rng.below(6)),
+      replacement_needs: some_of(edit rng, operations),
+      disturbs: some_of(edit rng, part_names),
+    }
+
+    if rng.below(8) > 0 { repair_costs["panel {at}"] = Money(rng.below(12)) }
+  }
+
+  (shop, repair_costs)
+}

@@ -2,13 +2,13 @@
 // code.
 import random
 import ./billing { Task }
-import ./choosing { Comparison }
+import ./choosing { Comparison, choose }
 import ./damage { Damage, Kind, Mark, Tenths }
 import ./estimate { Estimate, Reason, estimate }
 import ./inspection { Excess, Measure, ZoneContact }
 import ./job { Job }
 import ./money { Money }
-import ./random_cars { random_job, random_shop }
+import ./random_cars { close_calls, random_job, random_shop }
 import ./shop { Shop }
 import ./tracing { traced_gap, traced_span }
 
@@ -170,4 +170,27 @@ test "the made-up cars reach every kind of outcome" {
   }
 
   expect seen.size == 10 and seen.values().all(count => count >= 10)
+}
+
+// The total of these orders, and then how many of them are replacements.
+fn model_rank(shop: Shop, orders: [Task], repair_cents: Map<Text, Int>) -> (Money, Int) {
+  (total_of(model_charges(shop, orders, repair_cents)), orders.count(order => order is :replace(_)))
+}
+
+test "no permitted orders have a lower bill, or the same bill with fewer replacements" (seed: u64) {
+  var rng = random.new(seed)
+  (shop, repair_costs) = close_calls(edit rng, 1 + rng.below(8))
+  repair_cents = Map.of(repair_costs.keys(), name => (name, repair_costs[name].units))
+  panels = shop.panels.keys()
+
+  var ways: List<List<Task>> = [[]]
+  for name in panels {
+    repairing = if repair_costs.has(name) { ways.map(way => way + [Task.repair(name)]) } else { [] }
+    ways = repairing + ways.map(way => way + [Task.replace(name)])
+  }
+
+  chosen = choose(shop, panels, repair_costs).map(order => order.task())
+  expect ways.has(chosen)
+  expect model_rank(shop, chosen, repair_cents)
+    == ways.map(way => model_rank(shop, way, repair_cents)).min()
 }

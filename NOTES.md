@@ -13,10 +13,6 @@
   choice by cost or a total loss. The brief only says that the dent mustn't count as smaller, so it's
   left.
 - **Is a cost that equals the threshold a total loss?** It's taken to be one.
-- **Should the bill be the lowest possible?** The brief judges each panel, so cost is weighed one panel at
-  a time. Changing one verdict never lowers the bill, and it's never more than for repairing all that may
-  be repaired, or for replacing everything. Changing several verdicts at once might still lower it, which
-  matters for a car that's just over the threshold.
 - **Does the insurer count salvage or tax?** Neither is in the brief. The threshold is a percentage of the
   car's value, and a fixed amount can be given as 100% of that amount.
 
@@ -28,6 +24,7 @@
 5. Nothing is left off the bill: every damaged panel is repaired or replaced, with all the work that
    follows from that.
 6. The car is called a total loss exactly when the bill reaches the insurer's threshold.
+7. No permitted mix of repairs and replacements has a lower bill than the one that's chosen.
 
 ## Other rules
 - Shapes that meet at a single point touch.
@@ -36,7 +33,8 @@
 - A piece's crease length is measured across all its creases, with the gaps between them, and so is its
   tear length. Its depth is that of its deepest mark.
 - A measurement that equals its limit may be repaired. A length limit of 0 allows no crease or tear.
-- If repair and replacement give the same bill, the panel is repaired.
+- Of the mixes that have the lowest bill, one with the fewest replacements is chosen. If that still leaves
+  several, the panels' names decide.
 - A repair disturbs no parts.
 - A replaced panel that's also a part isn't charged for refitting, but what it needs and disturbs as a
   part is charged.

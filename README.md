@@ -66,8 +66,9 @@ The **shop** ([example](examples/shop.json)) describes one model of car. Fields 
 The **job** ([example](examples/job.json)) has the `vehicle_value`, the insurer's `total_loss_percent`,
 and the `marks` on each panel. A mark has a `kind` (`dent`, `crease` or `tear`), a `depth` and a `shape`.
 
-A panel is replaced if a mark touches a zone, if a piece of damage is over a limit, or if replacing it
-makes the whole bill lower. [NOTES.md](NOTES.md) has the finer points, and the open questions.
+A panel is replaced if a mark touches a zone, or if a piece of damage is over a limit. The other panels
+get the mix of repairs and replacements that has the lowest bill. [NOTES.md](NOTES.md) has the finer
+points, and the open questions.
 
 ## The library
 It's everything in src/ but main.stet, and it reads no files. Its types can be read from JSON or built
@@ -136,8 +137,8 @@ that overlap and cover it, and that one of the two is at least as deep.
 
 ## What's only tested
 - That exact halves of a mark leave the choice by cost, the bill and the total loss just as they were.
-- That the bill is no more than for repairing all that may be repaired, or for replacing everything, and
-  that the search for it ends.
+- That changing several verdicts at once wouldn't lower the bill either, and that the search for it ends.
+  The tests compare it with every permitted mix, on cars of up to eight panels.
 - That costs are only refused if they really are too large, and which mistake a refusal names.
 - The order of the verdicts, pieces, reasons and charges, and that no reason is given twice.
 - Reading the two files, and the report, the JSON and the command.
@@ -147,3 +148,7 @@ several materials, and marks and zones of every form.
 
 100 panels with 1,000 round dents each take under a second. The time grows with the square of the number
 of points that are drawn on a panel: 2,000 overlapping outlines of 40 corners take about 7 seconds.
+
+Finding the lowest bill took under half a second on made-up cars with 40 repairable panels that share
+work. It has no time limit, and at worst its time grows exponentially with the number of such panels: one
+car with 60 took 7 seconds.

@@ -179,7 +179,7 @@ fn tasks_for(parts: [Text], operations: [Text]) -> List<Task> {
   parts.map(name => Task.refit(name)) + operations.map(name => Task.operation(name))
 }
 
-fn price_of(task: Task, shop: Shop, orders: [Task], repair_costs: Map<Text, Price>) -> Price {
+pub fn price_of(task: Task, shop: Shop, orders: [Task], repair_costs: Map<Text, Price>) -> Price {
   claim is_price_of(result, task, shop, orders, repair_costs)
 
   match task {

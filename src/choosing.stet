@@ -1,6 +1,7 @@
 // Chooses by cost between repair and replacement, for the panels that may be repaired. Panels share
 // work, so a choice is judged by the whole bill and not by one panel's prices.
 import ./billing { Task, bill_for, is_total_for }
+import ./cheapest { cheapest_orders }
 import ./money { Money, Price }
 import ./proofs/totals { totals_agree }
 import ./shop { Shop }
@@ -40,36 +41,32 @@ pub spec fn is_cheaper_at(
     })
 }
 
-// `repair_costs` has just the panels that may be repaired. No change to a single order would lower
-// the bill, though a change to several might.
+// `repair_costs` has just the panels that may be repaired. The orders have the lowest bill. It's
+// proved that no change to a single order would lower it, and tested for changes to several.
 pub fn choose(shop: Shop, panels: [Text], repair_costs: Map<Text, Price>) -> List<Order> {
   claim if succeeds { are_permitted(result, panels, repair_costs) }
   claim if succeeds {
     every at in 0..result.size { is_cheaper_at(at, result, shop, repair_costs) }
   }
 
-  var repairing = panels.map(panel => Order {
+  cheapest = cheapest_orders(shop, panels, repair_costs)
+  var orders = panels.map(panel => Order {
     panel,
-    action: if repair_costs.has(panel) { :repair } else { :replace },
+    action: if repair_costs.has(panel) and cheapest.has(:repair(panel)) {
+      :repair
+    } else {
+      :replace
+    },
   })
 
-  repairing_total = improve(edit repairing, shop, panels, repair_costs)
-
-  // Starting from the other end finds replacements that only pay when they share their work.
-  var replacing = panels.map(panel => Order { panel, action: :replace })
-  replacing_total = improve(edit replacing, shop, panels, repair_costs)
-
-  if replacing_total < repairing_total { replacing } else { repairing }
+  improve(edit orders, shop, panels, repair_costs)
+  orders
 }
 
-// Changes one order at a time for as long as that helps, and returns the total. It ends because
-// each change lowers the total, or keeps it and makes one more repair.
-fn improve(
-  edit orders: List<Order>,
-  shop: Shop,
-  panels: [Text],
-  repair_costs: Map<Text, Price>,
-) -> Money {
+// Changes one order at a time for as long as that helps. It finds nothing to change in the cheapest
+// orders, but it makes the claims hold whatever the search returns. It ends because each change
+// lowers the total, or keeps it and makes one more repair.
+fn improve(edit orders: List<Order>, shop: Shop, panels: [Text], repair_costs: Map<Text, Price>) {
   proved require are_permitted(orders, panels, repair_costs)
   claim are_permitted(orders, panels, repair_costs)
   claim if succeeds {
@@ -92,8 +89,6 @@ fn improve(
       }
     }
   }
-
-  total_of(shop, orders, repair_costs)
 }
 
 // The whole bill with one panel repaired and with it replaced, and the other orders as they are.

@@ -1,4 +1,7 @@
+import random
+import ./random_cars { close_calls }
 import ./sample { sample_shop }
+import ./shop { Panel, Part }
 
 // A panel with no repair cost may not be repaired.
 fn actions(panels: [(Text, Price?)], shop: Shop = sample_shop()) -> List<Action> {
@@ -36,4 +39,30 @@ test "two repairs are chosen if they only pay together" {
   for name in ["hood", "left door"] { shop.panels[name].repair_needs.push("rent a puller") }
   expect actions([("hood", 100)], shop) == [:replace]
   expect actions([("hood", 100), ("left door", 100)], shop) == [:repair, :repair]
+}
+
+test "forty panels that share work have the same bill in any sequence" {
+  var rng = random.new(u64(each(0..5)))
+  (shop, repair_costs) = close_calls(edit rng, 40)
+  var panels = shop.panels.keys()
+  total = total_of(shop, choose(shop, panels, repair_costs), repair_costs)
+  rng.shuffle(edit panels)
+  expect total_of(shop, choose(shop, panels, repair_costs), repair_costs) == total
+}
+
+// If the large panel were decided last, every mix of the small ones would be kept until then.
+test "one panel that shares a part with each of thirty others doesn't slow the search" {
+  var shop = sample_shop(), panels = List<(Text, Price?)>()
+  plain = Panel { ..shop.panels["left door"], replacement_cost: 80, disturbs: [] }
+  shop.panels["side"] = plain
+  for at in 0..30 {
+    shop.parts["clip {at}"] = Part { refit_cost: 5 }
+    shop.panels["trim {at}"] = Panel { ..plain, disturbs: ["clip {at}"] }
+    shop.panels["side"].disturbs.push("clip {at}")
+    panels.push(("trim {at}", 84))
+  }
+
+  // Replacing the side costs 230, and then saves 4 on each of the others.
+  expect actions(panels + [("side", 110)], shop).all(action => action == :repair)
+  expect actions(panels + [("side", 110.01)], shop).all(action => action == :replace)
 }

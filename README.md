@@ -71,14 +71,13 @@ get the mix of repairs and replacements that has the lowest bill. [NOTES.md](NOT
 points, and the open questions.
 
 ## The library
-It's everything in src/ but main.stet, and it reads no files. Its types can be read from JSON or built
-directly.
+Add it to a Stet project with `stet add DIR shop/panels`, where DIR is this folder.
+[panels.stet](panels.stet) lists all that it offers. It reads no files, and its types can be read from JSON
+or built directly.
 
 ```stet
 import json
-import ./estimate { estimate }
-import ./job { Job }
-import ./shop { Shop }
+import shop/panels { Job, Shop, estimate }
 
 pub fn panels_to_order(shop_json: Str, job_json: Str) -> List<Text> {
   result = estimate(json.decode_strict<Shop>(shop_json), json.decode_strict<Job>(job_json))

@@ -67,7 +67,7 @@ pub spec fn is_work_for(tasks: [Task], orders: [Task], shop: Shop) -> Bool {
     and are_called_for(tasks, orders, shop)
 }
 
-pub spec fn Bill.is_for(self, orders: [Task], shop: Shop) -> Bool {
+internal spec fn Bill.is_for(self, orders: [Task], shop: Shop) -> Bool {
   is_work_for(@charges.map(charge => charge.task), orders, shop)
 }
 
@@ -88,7 +88,7 @@ pub spec fn is_price_of(
   }
 }
 
-pub spec fn Bill.is_priced(
+internal spec fn Bill.is_priced(
   self,
   orders: [Task],
   shop: Shop,

@@ -95,7 +95,7 @@ fn improve(edit orders: List<Order>, shop: Shop, panels: [Text], repair_costs: M
 pub data Comparison { bill_if_repaired: Money, bill_if_replaced: Money }
 
 // Whether these are the totals with the order at this position changed each way.
-pub spec fn Comparison.is_true(
+internal spec fn Comparison.is_true(
   self,
   at: Int,
   orders: [Order],
@@ -113,7 +113,7 @@ spec fn tasks_with(at: Int, action: Action, orders: [Order]) -> [Task] {
   orders.map(order => order.task()).with_item_at(at, Order { ..orders[at], action }.task())
 }
 
-pub spec fn Comparison.favors(self, action: Action) -> Bool {
+internal spec fn Comparison.favors(self, action: Action) -> Bool {
   match action {
     :repair => @bill_if_repaired <= @bill_if_replaced
     :replace => @bill_if_replaced < @bill_if_repaired

@@ -35,7 +35,7 @@ pub spec fn spans(span: Int, a: Shape, b: Shape) -> Bool {
 }
 
 // Whether the measurements take in both marks, which may be the same one.
-pub spec fn Damage.takes_in(self, a: Mark, b: Mark) -> Bool {
+internal spec fn Damage.takes_in(self, a: Mark, b: Mark) -> Bool {
   spans(@size, a.shape, b.shape)
     and @depth >= a.depth
     and @depth >= b.depth
@@ -44,7 +44,7 @@ pub spec fn Damage.takes_in(self, a: Mark, b: Mark) -> Bool {
 }
 
 // Whether the measurements take in all of this piece's marks, and no smaller ones would.
-pub spec fn Damage.measures(self, marks: [Mark]) -> Bool {
+internal spec fn Damage.measures(self, marks: [Mark]) -> Bool {
   opaque
   (every at in @marks { at < marks.size })
     and (every i in @marks {

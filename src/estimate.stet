@@ -42,7 +42,7 @@ pub spec fn may_repair(shop: Shop, job: Job, name: Text, damage: [Damage]) -> Bo
 }
 
 // Whether a zone or a limit forbids the panel's repair, just as the reason says.
-pub spec fn Reason.forbids(self, shop: Shop, job: Job, name: Text, damage: [Damage]) -> Bool {
+internal spec fn Reason.forbids(self, shop: Shop, job: Job, name: Text, damage: [Damage]) -> Bool {
   shop.panels.get(name) is some(panel)
     and shop.materials.get(panel.material) is some(material)
     and job.marks.get(name) is some(marks)
@@ -98,7 +98,7 @@ pub spec fn are_repair_costs(
 
 // Whether the one reason gives the whole bill each way, with the other orders as they are, and the
 // action is the cheaper.
-pub spec fn Verdict.follows_costs(
+internal spec fn Verdict.follows_costs(
   self,
   at: Int,
   orders: [Order],

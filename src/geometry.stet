@@ -21,13 +21,13 @@ pub Point is StandIn {
   fn from_stand_in(take pair: (Coordinate, Coordinate)) -> Point? { Point { x: pair.0, y: pair.1 } }
 }
 
-pub spec fn Point.place(self) -> Place { Place { x: @x, y: @y, per: 1 } }
+internal spec fn Point.place(self) -> Place { Place { x: @x, y: @y, per: 1 } }
 
-pub fn Point.squared_distance(self, other: Point) -> Int {
+internal fn Point.squared_distance(self, other: Point) -> Int {
   (@x - other.x) * (@x - other.x) + (@y - other.y) * (@y - other.y)
 }
 
-pub fn Point.is_within(self, reach: HalfMillimeters, other: Point) -> Bool {
+internal fn Point.is_within(self, reach: HalfMillimeters, other: Point) -> Bool {
   4 * @squared_distance(other) <= reach * reach
 }
 

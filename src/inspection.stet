@@ -36,12 +36,12 @@ pub spec fn is_within_limits(damage: Damage, limits: Limits) -> Bool {
 }
 
 // Whether that mark does touch that zone.
-pub spec fn ZoneContact.is_true(self, marks: [Mark], zones: Map<Text, Shape>) -> Bool {
+internal spec fn ZoneContact.is_true(self, marks: [Mark], zones: Map<Text, Shape>) -> Bool {
   @mark < marks.size and zones.get(@zone) is some(zone) and marks[@mark].shape.overlaps(zone)
 }
 
 // Whether this gives the piece's own measurement and the limit on it, and is over that limit.
-pub spec fn Excess.is_true(self, piece: Damage, limits: Limits) -> Bool {
+internal spec fn Excess.is_true(self, piece: Damage, limits: Limits) -> Bool {
   @marks == piece.marks and @found > @limit and match @measure {
     :size => @found.units == 10 * piece.size and @limit.units == 10 * limits.size
     :depth => @found == piece.depth and @limit == limits.depth

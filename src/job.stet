@@ -32,7 +32,7 @@ pub JobError is Shown {
 }
 
 // Whether the shop has each of the job's panels, and every mark is on its panel.
-pub spec fn Job.fits(self, shop: Shop) -> Bool {
+internal spec fn Job.fits(self, shop: Shop) -> Bool {
   opaque
   every name, marks in @marks {
     shop.panels.get(name) is some(panel)
@@ -42,7 +42,7 @@ pub spec fn Job.fits(self, shop: Shop) -> Bool {
 
 // Fails at the first mistake. A mark that misses its panel was put on the wrong one, or drawn in
 // the wrong units, so it would miss the zones that the real damage touches.
-pub fn Job.check(self, shop: Shop) {
+internal fn Job.check(self, shop: Shop) {
   claim succeeds == @fits(shop)
 
   for name, marks in @marks {
@@ -54,28 +54,28 @@ pub fn Job.check(self, shop: Shop) {
 }
 
 // Whether these are the panels that have marks, each named once.
-pub spec fn Job.has_damage_on_just(self, panels: [Text]) -> Bool {
+internal spec fn Job.has_damage_on_just(self, panels: [Text]) -> Bool {
   panels.all_distinct(name => name)
     and (every name, marks in @marks { marks.is_empty() or panels.has(name) })
     and every name in panels { @marks.get(name) is some(marks) and not marks.is_empty() }
 }
 
 // They're sorted by name, so that the order in which they were marked decides nothing.
-pub fn Job.damaged_panels(self) -> List<Text> {
+internal fn Job.damaged_panels(self) -> List<Text> {
   claim @has_damage_on_just(result)
 
   @marks.keys().filter(name => not @marks_on(name).is_empty()).sorted()
 }
 
-pub fn Job.marks_on(self, panel: Str) -> [Mark] { @marks.get(panel) else [] }
+internal fn Job.marks_on(self, panel: Str) -> [Mark] { @marks.get(panel) else [] }
 
 // Whether a cost is at least the insurer's share of the car's value, with no rounding.
-pub spec fn Job.is_written_off_by(self, cost: Money) -> Bool {
+internal spec fn Job.is_written_off_by(self, cost: Money) -> Bool {
   cost.units * 100 * 100 >= @vehicle_value.units * @total_loss_percent.units
 }
 
 // The lowest bill that makes the car a total loss.
-pub fn Job.threshold(self) -> Money {
+internal fn Job.threshold(self) -> Money {
   claim every cost: Money { (cost >= result) == @is_written_off_by(cost) }
 
   @vehicle_value.mul_div(@total_loss_percent.units, 100 * 100, :up) else never

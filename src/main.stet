@@ -4,12 +4,8 @@
 import cli
 import io
 import json { Json }
+import panels { Job, JobError, Shop, ShopError, TooCostly, estimate }
 import system
-import ./estimate { estimate }
-import ./job { Job, JobError }
-import ./money { TooCostly }
-import ./report
-import ./shop { Shop, ShopError }
 
 must only panic explicitly
 
@@ -43,7 +39,7 @@ fn run(options: Options) -> Text {
     fail BadInput { message }
   }
 
-  if options.as_json { "{json.pretty(json.encode(result))}\n" } else { report.as_text(result) }
+  if options.as_json { "{json.pretty(json.encode(result))}\n" } else { panels.as_text(result) }
 }
 
 fn main() -> u8 {

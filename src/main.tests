@@ -1,6 +1,6 @@
 // These tests run the real main on a simulated machine.
+import panels { Estimate }
 import server/scenarios { CommandResult, run_command, write_file }
-import ./estimate { Estimate }
 import ./sample { job_json, sample_job, sample_report, sample_shop, shop_json }
 
 fn with_samples(scene: fn()) {

@@ -27,7 +27,7 @@ pub type Corners = Points where it.size >= 3, "must have at least three corners"
 fn has_extent(points: [Point]) -> Bool { points.any(point => point != points[0]) }
 
 // Whether the place is part of the shape. This is what the claims about shapes rest on.
-pub spec fn Shape.covers(self, place: Place) -> Bool {
+internal spec fn Shape.covers(self, place: Place) -> Bool {
   opaque
   match self {
     :circle(circle) => is_near(circle.center.place(), place, circle.diameter)
@@ -47,17 +47,17 @@ pub spec fn segments_through(points: [Point]) -> [Segment] {
 }
 
 // Whether some place in this shape is no more than `gap` from some place in the other.
-pub spec fn Shape.comes_within(self, gap: Millimeters, other: Shape) -> Bool {
+internal spec fn Shape.comes_within(self, gap: Millimeters, other: Shape) -> Bool {
   opaque
   any ours: Place, theirs: Place {
     @covers(ours) and other.covers(theirs) and is_near(ours, theirs, 2 * gap)
   }
 }
 
-pub spec fn Shape.overlaps(self, other: Shape) -> Bool { @comes_within(0, other) }
+internal spec fn Shape.overlaps(self, other: Shape) -> Bool { @comes_within(0, other) }
 
 // Every shape is traced by a round pen through these points. A circle is one touch of a wide pen.
-pub fn Shape.points(self) -> List<Point> {
+internal fn Shape.points(self) -> List<Point> {
   claim result.size > 0
 
   match self {
@@ -67,7 +67,7 @@ pub fn Shape.points(self) -> List<Point> {
   }
 }
 
-pub fn Shape.pen_width(self) -> Millimeters {
+internal fn Shape.pen_width(self) -> Millimeters {
   match self {
     :circle(circle) => circle.diameter
     :line(line) => line.width
@@ -76,13 +76,13 @@ pub fn Shape.pen_width(self) -> Millimeters {
 }
 
 // Meeting at a single point is enough.
-pub fn Shape.touches(self, other: Shape) -> Bool {
+internal fn Shape.touches(self, other: Shape) -> Bool {
   claim result == @overlaps(other)
 
   @is_within(0, other)
 }
 
-pub fn Shape.is_within(self, gap: Millimeters, other: Shape) -> Bool {
+internal fn Shape.is_within(self, gap: Millimeters, other: Shape) -> Bool {
   claim result == @comes_within(gap, other) by { ways_to_come_within(self, gap, other) }
 
   reach = 2 * gap + @pen_width() + other.pen_width()

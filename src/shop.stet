@@ -69,7 +69,7 @@ pub ShopError is Shown {
 }
 
 // Whether every name that the shop uses is defined, and every zone is on its panel.
-pub spec fn Shop.is_sound(self) -> Bool {
+internal spec fn Shop.is_sound(self) -> Bool {
   opaque
   (every _, panel in @panels {
     @materials.has(panel.material)
@@ -83,7 +83,7 @@ spec fn Shop.defines(self, parts: [Text], operations: [Text]) -> Bool {
 }
 
 // Fails at the first mistake. Once this has passed, every name that the shop uses can be looked up.
-pub fn Shop.check(self) {
+internal fn Shop.check(self) {
   claim succeeds == @is_sound()
 
   for name, panel in @panels {
@@ -111,14 +111,14 @@ fn Shop.check_names(self, owner: Str, parts: [Text], operations: [Text]) {
   }
 }
 
-pub fn Shop.panel(self, name: Str) -> read Panel {
+internal fn Shop.panel(self, name: Str) -> read Panel {
   @panels.get(name) else panic("the panel's name was checked")
 }
 
-pub fn Shop.part(self, name: Str) -> read Part {
+internal fn Shop.part(self, name: Str) -> read Part {
   @parts.get(name) else panic("the part's name was checked")
 }
 
-pub fn Shop.material_of(self, panel: Str) -> read Material {
+internal fn Shop.material_of(self, panel: Str) -> read Material {
   @materials.get(@panel(panel).material) else panic("the material's name was checked")
 }

@@ -11,7 +11,7 @@ import ./winding {
 }
 
 // The points that the pen goes through, in order.
-pub spec fn Shape.path(self) -> [Point] {
+internal spec fn Shape.path(self) -> [Point] {
   claim result.size >= 2
 
   match self {
@@ -21,13 +21,13 @@ pub spec fn Shape.path(self) -> [Point] {
   }
 }
 
-pub spec fn Shape.strokes(self) -> [Segment] {
+internal spec fn Shape.strokes(self) -> [Segment] {
   claim is_chain(result) and (self is not :polygon(_) or is_ring(result))
 
   segments_through(@path())
 }
 
-pub spec fn Shape.winds_around(self, place: Place) -> Bool {
+internal spec fn Shape.winds_around(self, place: Place) -> Bool {
   self is :polygon(_) and winding_number(@strokes(), place) != 0
 }
 

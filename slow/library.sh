@@ -1,8 +1,12 @@
 #!/bin/sh
 # Adds the library to a new project, as a user would, and runs the README's example there.
+# With an empty cache, `stet add` takes over a minute, so the gate doesn't run this.
 set -eu
 
 project=$(cd "$(dirname "$0")/.." && pwd)
+scratch=$(mktemp -d)
+trap 'rm -r "$scratch"' EXIT
+cd "$scratch"
 
 stet new caller tool empty
 cd caller

@@ -3,15 +3,20 @@
 ## Open questions
 - **What is the size of a piece of damage?** The brief doesn't say. It's taken as the longest straight
   distance across it, as calipers would measure. So a curved tear counts from tip to tip, and not along
-  the curve. There's no limit on area, or on the number of dents in a panel.
+  the curve. On the sample's door, a 66 mm tear that almost cuts out a 17 mm square counts as 25 mm, and is
+  repaired under a 25 mm limit. There's no limit on area, or on the number of dents in a panel.
 - **Does the sound metal between two merged marks count as damage?** It counts toward their size, but
   not for zones: a zone that runs between two marks, and touches neither, doesn't forbid the repair.
+  Nor does a zone inside a closed line, since only a polygon is filled.
+- **Should a polygon that crosses itself be refused?** It's accepted. A rectangular zone with two corners
+  swapped becomes a bow tie, so half of it protects nothing, and there's no warning. Refusing it would also
+  refuse a freehand outline that laps itself.
 - **May a mark that's drawn larger cost less to repair?** It can today. If a dent is drawn as two halves
   that spill over its edge, or as one larger mark, it may merge with a neighbor. The damage then measures
   more, but `repair_base` is charged once and not twice. On the sample's door, two 20 mm dents that are
-  26 mm apart cost 180.00, and 163.50 once one is drawn as the halves of a 22 mm square. That could tip a
-  choice by cost or a total loss. The brief only says that the dent mustn't count as smaller, so it's
-  left.
+  26 mm apart cost 180.00, and 163.50 once one is drawn as the halves of a 22 mm square. At a threshold of
+  247.50, that turns a total loss into a repair. The brief only says that the dent mustn't count as
+  smaller, so it's left. Ruling it out would take a price that never falls when pieces merge.
 - **Is a cost that equals the threshold a total loss?** It's taken to be one.
 - **Does the insurer count salvage or tax?** Neither is in the brief. The threshold is a percentage of the
   car's value, and a fixed amount can be given as 100% of that amount.
@@ -38,7 +43,8 @@
 - A repair disturbs no parts.
 - A replaced panel that's also a part isn't charged for refitting, but what it needs and disturbs as a
   part is charged.
-- Two operations are the same if their names are exactly the same.
+- Two operations are the same if their names are exactly the same, and so are a part and a panel. A part
+  called "Hood" is charged for refitting even if the panel "hood" is replaced.
 - A mark or a zone may hang over the edge of its panel, and counts in full. One that misses the panel is
   refused, and so is a shape with no extent.
 - A polygon that crosses itself covers all that it winds around, but for a part that it winds around

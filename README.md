@@ -141,12 +141,13 @@ that overlap and cover it, and that one of the two is at least as deep.
 - That costs are only refused if they really are too large, and which mistake a refusal names.
 - The order of the verdicts, pieces, reasons and charges, and that no reason is given twice.
 - Reading the two files, and the report, the JSON and the command.
+- That another project can add the library, which slow/library.sh tries outside the gate.
 
 Whole estimates are also compared with a model that shares none of the code, on generated cars with
 several materials, and marks and zones of every form.
 
 100 panels with 1,000 round dents each take under a second. The time grows with the square of the number
-of points that are drawn on a panel: 2,000 overlapping outlines of 40 corners take about 7 seconds.
+of points that are drawn on a panel: 2,000 overlapping outlines of 40 corners take 7 to 25 seconds.
 
 Finding the lowest bill took under half a second on made-up cars with 40 repairable panels that share
 work. It has no time limit, and at worst its time grows exponentially with the number of such panels: one

@@ -81,3 +81,102 @@ test "a repeated zone, or a measurement that would have to be rounded, is refuse
       == refusal(`bad.json: "marks.*[0].shape.circle.diameter, line 6": must be a whole number`)
   })
 }
+
+fn run_on(shop: Str, marks: Str) -> CommandResult {
+  write_file("s.json", shop)
+  write_file("j.json", `{"vehicle_value": 9000, "total_loss_percent": 75, "marks": ` + marks + "}")
+  run_command("s.json j.json")
+}
+
+test "a bent tear is as long as its line" with scenarios {
+  marks = `
+    {"front bumper": [
+      {"kind": "tear", "depth": 0,
+        "shape": {"line": {"points": [[200, 100], [270, 100], [270, 170]]}}}
+    ]}
+    `
+
+  stdout = """
+    front bumper: REPLACE
+      mark 1: 99 mm across, 0 mm deep, torn for 140 mm
+      because the tear length of mark 1 is 140 mm, and the limit is 100 mm
+
+    replace front bumper             380.00
+    mix paint                         75.00  for front bumper
+    remove and refit front bumper      0.00  included in its replacement
+    remove and refit radar            25.00  for front bumper
+    calibrate radar                  250.00  for front bumper
+    Total                            730.00
+    Total-loss threshold           6,750.00
+
+    Not a total loss: the bill is 6,020.00 under the threshold.
+
+    """
+
+  with_samples(() => { expect run_on(shop_json, marks) == CommandResult { stdout } })
+}
+
+test "a piece's torn lines add up, and no other measurement or price follows a line"
+    with scenarios {
+  marks = `
+    {"left door": [
+      {"kind": "tear", "depth": 0,
+        "shape": {"line": {"points": [[100, 100], [110, 100]]}}},
+      {"kind": "tear", "depth": 0,
+        "shape": {"line": {"points": [[95, 105], [100, 100], [105, 105]]}}},
+      {"kind": "tear", "depth": 0,
+        "shape": {"line": {"points": [[300, 100], [320, 100]], "width": 4}}},
+      {"kind": "crease", "depth": 1,
+        "shape": {"line": {"points": [[500, 100], [620, 100], [620, 190]]}}},
+      {"kind": "tear", "depth": 0,
+        "shape": {"polygon": [[800, 100], [816, 100], [816, 112]]}}
+    ]}
+    `
+
+  stdout = """
+    left door: REPAIR
+      marks 1 + 2: 16 mm across, 0 mm deep, torn for 25 mm
+      mark 3: 24 mm across, 0 mm deep, torn for 24 mm
+      mark 4: 150 mm across, 1 mm deep, creased for 150 mm
+      mark 5: 20 mm across, 0 mm deep, torn for 20 mm
+      because a repair is allowed, and a replacement would raise the bill to 825.00
+
+    repair left door        555.00
+    mix paint                75.00  for left door
+    Total                   630.00
+    Total-loss threshold  6,750.00
+
+    Not a total loss: the bill is 6,120.00 under the threshold.
+
+    """
+
+  with_samples(() => { expect run_on(shop_json, marks) == CommandResult { stdout } })
+}
+
+test "where two torn lines overlap, both count" with scenarios {
+  marks = `
+    {"left door": [
+      {"kind": "tear", "depth": 0,
+        "shape": {"line": {"points": [[100, 100], [113, 100]]}}},
+      {"kind": "tear", "depth": 0,
+        "shape": {"line": {"points": [[107, 100], [120, 100]]}}}
+    ]}
+    `
+
+  stdout = """
+    left door: REPLACE
+      marks 1 + 2: 20 mm across, 0 mm deep, torn for 26 mm
+      because the tear length of marks 1 + 2 is 26 mm, and the limit is 25 mm
+
+    replace left door               720.00
+    remove and refit left mirror     30.00  for left door
+    mix paint                        75.00  for left door
+    Total                           825.00
+    Total-loss threshold          6,750.00
+
+    Not a total loss: the bill is 5,925.00 under the threshold.
+
+    """
+
+  with_samples(() => { expect run_on(shop_json, marks) == CommandResult { stdout } })
+}

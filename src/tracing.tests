@@ -96,6 +96,13 @@ pub fn traced_span(drawn: [Shape]) -> Int {
   rounded_up(longest)
 }
 
+// The length along the shapes that are lines. Each stroke is rounded up to a hundredth, and then
+// the sum to a whole millimeter.
+pub fn traced_length(drawn: [Shape]) -> Int {
+  strokes = drawn.filter(shape => shape is :line(_)).flat_map(shape => tracing_of(shape).strokes)
+  rounded_up(F64(strokes.sum(stroke => rounded_up(100.0 * stroke.step.length()))) / 100.0)
+}
+
 fn rounded_up(length: F64) -> Int { (length - tolerance).ceil().to_int_clamped(0, 1_000_000) }
 
 // Any shape on a small grid. Most of the polygons are concave or cross themselves, and corners

@@ -10,7 +10,7 @@ import ./job { Job }
 import ./money { Money }
 import ./random_cars { close_calls, random_job, random_shop }
 import ./shop { Shop }
-import ./tracing { traced_gap, traced_span }
+import ./tracing { traced_gap, traced_length, traced_span }
 
 // Each mark takes the lowest label of any that's close to it, until the labels have spread.
 fn model_damage(marks: [Mark], gap: Int) -> List<Damage> {
@@ -28,12 +28,13 @@ fn model_damage(marks: [Mark], gap: Int) -> List<Damage> {
   positions.filter(at => labels[at] == at).map(first => {
     group = positions.filter(at => labels[at] == first)
     members = group.map(at => marks[at])
+    tears = members.filter(mark => mark.kind == :tear).map(mark => mark.shape)
     Damage {
       marks: group,
       size: span_of_kinds(members, Kind.all),
       depth: members.map(mark => mark.depth).sorted()[members.size - 1],
       crease_length: span_of_kinds(members, [:crease]),
-      tear_length: span_of_kinds(members, [:tear]),
+      tear_length: max(traced_span(tears), traced_length(tears)),
     }
   })
 }

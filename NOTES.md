@@ -1,10 +1,6 @@
 # Notes
 
 ## Open questions
-- **What is the size of a piece of damage?** The brief doesn't say. It's taken as the longest straight
-  distance across it, as calipers would measure. So a curved tear counts from tip to tip, and not along
-  the curve. On the sample's door, a 66 mm tear that almost cuts out a 17 mm square counts as 25 mm, and is
-  repaired under a 25 mm limit. There's no limit on area, or on the number of dents in a panel.
 - **Does the sound metal between two merged marks count as damage?** It counts toward their size, but
   not for zones: a zone that runs between two marks, and touches neither, doesn't forbid the repair.
   Nor does a zone inside a closed line, since only a polygon is filled.
@@ -30,13 +26,16 @@
    follows from that.
 6. The car is called a total loss exactly when the bill reaches the insurer's threshold.
 7. No permitted mix of repairs and replacements has a lower bill than the one that's chosen.
+8. A tear drawn as a line is never approved for repair if it's longer, along that line, than its limit.
 
 ## Other rules
 - Shapes that meet at a single point touch.
 - Marks of any kind merge, also through a chain of other marks, but never across panels.
-- A size or a length is rounded up to a whole millimeter, and includes a line's width.
-- A piece's crease length is measured across all its creases, with the gaps between them, and so is its
-  tear length. Its depth is that of its deepest mark.
+- Size and crease length are measured straight across, as calipers would, even if a line bends. There's no
+  limit on area, or on the number of dents in a panel.
+- A distance across is rounded up to a whole millimeter, and includes a line's width.
+- A piece's crease length is measured across all its creases, with the gaps between them, and so is the
+  distance across its tears. Its depth is that of its deepest mark.
 - A measurement that equals its limit may be repaired. A length limit of 0 allows no crease or tear.
 - Of the mixes that have the lowest bill, one with the fewest replacements is chosen. If that still leaves
   several, the panels' names decide.

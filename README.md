@@ -66,6 +66,11 @@ The **shop** ([example](examples/shop.json)) describes one model of car. Fields 
 The **job** ([example](examples/job.json)) has the `vehicle_value`, the insurer's `total_loss_percent`,
 and the `marks` on each panel. A mark has a `kind` (`dent`, `crease` or `tear`), a `depth` and a `shape`.
 
+A piece's size and crease length are measured straight across. Its **tear length** is the larger of the
+distance across its tears and their length along. The length along adds up every straight stretch of each
+tear that's drawn as a line. Each stretch is rounded up to 0.01 mm, and the sum to a whole millimeter. A
+stretch that's drawn twice counts twice. The pen's width adds nothing, and nor does a circle or a polygon.
+
 A panel is replaced if a mark touches a zone, or if a piece of damage is over a limit. The other panels
 get the mix of repairs and replacements that has the lowest bill. [NOTES.md](NOTES.md) has the finer
 points, and the open questions.
@@ -94,6 +99,7 @@ src/estimate.stet, and the longer proofs are in src/proofs/.
 - Whatever the prices, a panel is never approved for repair if one of its marks shares a point with a
   forbidden zone. That holds for shapes of every form, and for one that's inside another.
 - Nor is it approved if a piece of its damage is over a limit of its material.
+- Nor if it has a tear whose line is longer than the limit, by its true length with no rounding.
 - A panel that may not be repaired is given every contact with a zone and every measurement that's over a
   limit as a reason, with the right figures, and no other reasons.
 
@@ -101,12 +107,17 @@ src/estimate.stet, and the longer proofs are in src/proofs/.
 - Each mark is in just one piece. Two marks are in the same one exactly when a chain of marks links them,
   each within `merge_within` of the next.
 - A piece's size is the longest distance between two points of its marks, rounded up. Its crease length
-  and tear length are the same for its creases and its tears, and its depth is that of its deepest mark.
+  is the same for its creases, and its depth is that of its deepest mark.
+- Its tear length is the larger of that distance for its tears and their length along.
 
 **Drawing one mark as two.** Say that any of a panel's marks are each drawn again as two of the same kind
 that overlap and cover it, and that one of the two is at least as deep.
-- No piece of damage gets a smaller size, depth, crease length or tear length, whatever it had merged with.
-- A panel that had to be replaced because of a zone or a limit is still replaced.
+- No piece of damage gets a smaller size, depth or crease length, whatever it had merged with. Its tear
+  length is still at least the distance across its old tears.
+- A panel that had to be replaced because of a zone or a limit is still replaced, unless all that forbade
+  the repair was a length along.
+- The length along can change. It grows where two lines overlap, which can forbid a repair. It can shrink
+  if a line is drawn again as polygons, as circles, or as wider lines that cut its corners.
 - If every new mark lies inside an old one, the price of repairing the panel is no lower. Marks that are
   drawn larger can lower it (see [NOTES.md](NOTES.md)).
 - For the size of a dent that stood alone, the two marks needn't cover it. It's enough that they overlap,
@@ -135,7 +146,8 @@ that overlap and cover it, and that one of the two is at least as deep.
 - They start from a Shop and a Job, and end at an Estimate.
 
 ## What's only tested
-- That exact halves of a mark leave the choice by cost, the bill and the total loss just as they were.
+- That exact halves of a mark leave the choice by cost, the bill and the total loss just as they were,
+  unless a length along grows past its limit.
 - That changing several verdicts at once wouldn't lower the bill either, and that the search for it ends.
   The tests compare it with every permitted mix, on cars of up to eight panels.
 - That costs are only refused if they really are too large, and which mistake a refusal names.

@@ -73,6 +73,7 @@ pub type Coordinate = geometry.Coordinate
 pub type Millimeters = geometry.Millimeters
 pub type Diameter = shapes.Diameter
 pub type Span = measure.Span
+pub type Length = measure.Length
 pub type Depth = damage.Depth
 pub type Tenths = damage.Tenths
 pub type Money = money.Money

@@ -2,7 +2,7 @@
 import graph
 import json { Json }
 import ./geometry { Millimeters }
-import ./measure { Span, dots_of, fit_in, span_of }
+import ./measure { Length, Span, dots_of, fit_in, hundredths_along, length_along, span_of }
 import ./shapes { Shape }
 
 must only panic explicitly
@@ -23,7 +23,7 @@ pub data Damage {
   size: Span,           // Across all of them.
   depth: Depth,         // Of the deepest.
   crease_length: Span,  // Across just the creases, or 0 if there are none.
-  tear_length: Span,    // Across just the tears, or 0 if there are none.
+  tear_length: Length,  // Across just the tears, or along their lines if that's more.
 }
 
 // Whether it's at most `span` across the two shapes. That's the same as that no two places in them
@@ -32,6 +32,11 @@ pub spec fn spans(span: Int, a: Shape, b: Shape) -> Bool {
   every one in dots_of(a) {
     every other in dots_of(b) { fit_in(span, one, other) }
   }
+}
+
+pub proof fn wider_span_holds(span: Int, wider: Int, a: Shape, b: Shape) {
+  require spans(span, a, b), span <= wider
+  claim spans(wider, a, b)
 }
 
 // Whether the measurements take in both marks, which may be the same one.
@@ -53,7 +58,20 @@ internal spec fn Damage.measures(self, marks: [Mark]) -> Bool {
     and (any at in @marks { marks[at].depth == @depth })
     and is_needed(@size, none, @marks, marks)
     and is_needed(@crease_length, :crease, @marks, marks)
-    and is_needed(@tear_length, :tear, @marks, marks)
+    and @tear_length >= torn_length(@marks, marks)
+    and (@tear_length == torn_length(@marks, marks)
+      or is_needed(@tear_length, :tear, @marks, marks))
+}
+
+// What a mark adds to the length along its piece's tears, in hundredths of a millimeter.
+pub spec fn torn_hundredths(mark: Mark) -> Int {
+  if mark.kind == :tear { hundredths_along(mark.shape) } else { 0 }
+}
+
+// The length along the group's tears, rounded up to a whole millimeter.
+pub spec fn torn_length(group: [Size], marks: [Mark]) -> Int {
+  opaque
+  group.sum(at => if at < marks.size { torn_hundredths(marks[at]) } else { 0 }).ceil_div(100)
 }
 
 // Whether a smaller span wouldn't hold the group's marks, or just those of one kind if it's given.
@@ -221,8 +239,34 @@ fn measured(marks: [Mark], group: [Size]) -> Damage {
     size: span_across(members),
     depth: members.map(mark => mark.depth).max() else 0,
     crease_length: span_across(members.filter(mark => mark.kind == :crease)),
-    tear_length: span_across(members.filter(mark => mark.kind == :tear)),
+    tear_length: tear_length_of(marks, group),
   }
+}
+
+fn tear_length_of(marks: [Mark], group: [Size]) -> Length {
+  proved require every at in group { at < marks.size }
+  claim every i in group {
+    every j in group {
+      marks[i].kind != :tear
+        or marks[j].kind != :tear
+        or spans(result, marks[i].shape, marks[j].shape)
+    }
+  }
+
+  claim result >= torn_length(group, marks)
+  claim result == torn_length(group, marks) or is_needed(result, :tear, group, marks)
+
+  tears = group.filter(at => marks[at].kind == :tear).map(at => marks[at])
+  (across, along) = (span_across(tears), length_along(tears.map(tear => tear.shape)))
+  prove along == torn_length(group, marks)
+  prove is_needed(across, :tear, group, marks)
+  prove every a in tears {
+    every b in tears { spans(max(across, along), a.shape, b.shape) }
+  } by {
+    wider_span_holds(across, max(across, along), a.shape, b.shape)
+  }
+
+  max(across, along)
 }
 
 fn span_across(marks: [Mark]) -> Span {

@@ -95,7 +95,7 @@ internal fn Shape.is_within(self, gap: Millimeters, other: Shape) -> Bool {
   @encloses(other.points()[0]) or other.encloses(@points()[0])
 }
 
-fn Shape.edges(self) -> List<Segment> {
+internal fn Shape.edges(self) -> List<Segment> {
   claim result == @strokes()
 
   points = @points()

@@ -1,12 +1,14 @@
 // Draws the marks on made-up cars again in halves, and compares the whole estimates.
 import random { Rng }
-import ./damage { Damage, Mark, Tenths }
+import ./damage { Mark, Tenths }
 import ./drawing { circle, dent, line, polygon, rectangle }
-import ./estimate { Estimate, estimate }
+import ./estimate { Estimate, Reason, Verdict, estimate }
 import ./job { Job }
 import ./random_cars { random_job, random_mark, random_shop }
 import ./sample { sample_shop }
 import ./shapes { Line, Shape }
+import ./shop { Shop }
+import ./tracing { traced_length, traced_span }
 
 // Two shapes that overlap, and between them cover just what this one does.
 fn exact_halves(edit rng: Rng, shape: Shape) -> (Shape, Shape) {
@@ -65,31 +67,48 @@ fn redrawn(edit rng: Rng, job: Job, is_exact: Bool) -> Job {
   result
 }
 
-fn measurements(damage: [Damage]) -> List<(Int, Int, Int, Int)> {
-  damage
-    .map(
-      piece => (
-        Int(piece.size),
-        piece.depth.units,
-        Int(piece.crease_length),
-        Int(piece.tear_length),
-      )
-    )
-    .sorted()
+fn tears_in(group: [Size], marks: [Mark]) -> List<Shape> {
+  group.filter(at => marks[at].kind == :tear).map(at => marks[at].shape)
 }
 
-fn expect_alike(first: Estimate, second: Estimate) {
+// The last of the four is the distance across the tears. Only the length along them may add to it.
+fn measurements(verdict: Verdict, job: Job) -> List<(Int, Int, Int, Int)> {
+  var rows = List<(Int, Int, Int, Int)>()
+  for piece in verdict.damage {
+    tears = tears_in(piece.marks, job.marks[verdict.panel])
+    expect piece.tear_length == max(traced_span(tears), traced_length(tears))
+    rows.push((piece.size, piece.depth.units, piece.crease_length, traced_span(tears)))
+  }
+
+  rows.sorted()
+}
+
+// The length along a tear may have grown past its limit. The redrawn job then has to come out as
+// the first would if a zone forbade that panel's repair.
+fn expect_alike(shop: Shop, job: Job, redrawn: Job) {
+  second = estimate(shop, redrawn)
+  var stricter = copy shop
+  for verdict in second.verdicts {
+    (name, limit) = (verdict.panel, shop.material_of(verdict.panel).limits.tear_length)
+    if verdict.damage.any(
+      piece => traced_length(tears_in(piece.marks, redrawn.marks[name])) > limit
+    ) {
+      stricter.panels[name].forbidden_zones["all of it"] = shop.panels[name].outline
+    }
+  }
+
+  first = estimate(stricter, job)
   expect second.bill == first.bill and second.is_total_loss == first.is_total_loss
-  expect second.verdicts.map(verdict => (verdict.task(), measurements(verdict.damage)))
-    == first.verdicts.map(verdict => (verdict.task(), measurements(verdict.damage)))
+  expect second.verdicts.map(verdict => (verdict.task(), measurements(verdict, redrawn)))
+    == first.verdicts.map(verdict => (verdict.task(), measurements(verdict, job)))
 }
 
-test "halves that cover just what the marks did change no measurement, verdict or charge" (
+test "halves that cover just what the marks did change nothing but the length along a tear" (
   seed: u64,
 ) {
   var rng = random.new(seed)
   (shop, job) = (random_shop(edit rng), random_job(edit rng))
-  expect_alike(estimate(shop, job), estimate(shop, redrawn(edit rng, job, is_exact: true)))
+  expect_alike(shop, job, redrawn(edit rng, job, is_exact: true))
 }
 
 test "nor does cutting a triangle in two, among other marks" (seed: u64) {
@@ -107,17 +126,28 @@ test "nor does cutting a triangle in two, among other marks" (seed: u64) {
   var before = copy job, after = copy job
   before.marks["door"].push(whole)
   add_halves(edit rng, edit after.marks["door"], whole, (wedge[1], wedge[2]))
-  expect_alike(estimate(shop, before), estimate(shop, after))
+  expect_alike(shop, before, after)
 }
 
-test "halves that are drawn too large shrink nothing, and allow no repair that was forbidden" (
+// Whether the reason forbids a repair, and would if tears were only measured straight across.
+fn forbids_straight_across(reason: Reason, marks: [Mark]) -> Bool {
+  match reason {
+    :over_limit(excess) if excess.measure == :tear_length =>
+      Tenths(traced_span(tears_in(excess.marks, marks))) > excess.limit
+    :over_limit(_) | :forbidden_zone(_) => true
+    :cost(_) => false
+  }
+}
+
+test "halves that are drawn too large shrink nothing across, and allow no repair that it forbade" (
   seed: u64,
 ) {
   var rng = random.new(seed)
   (shop, job) = (random_shop(edit rng), random_job(edit rng))
   after = estimate(shop, redrawn(edit rng, job, is_exact: false)).verdicts
   for at, verdict in estimate(shop, job).verdicts {
-    if verdict.reasons is not [:cost(_)] {
+    marks = job.marks[verdict.panel]
+    if verdict.reasons.any(reason => forbids_straight_across(reason, marks)) {
       expect after[at].action == :replace and after[at].reasons is not [:cost(_)]
     }
 
@@ -126,7 +156,7 @@ test "halves that are drawn too large shrink nothing, and allow no repair that w
         piece => piece.size >= was.size
           and piece.depth >= was.depth
           and piece.crease_length >= was.crease_length
-          and piece.tear_length >= was.tear_length
+          and piece.tear_length >= traced_span(tears_in(was.marks, marks))
       )
     }
   }
@@ -140,7 +170,7 @@ fn on_the_door(marks: [Mark]) -> Estimate {
   })
 }
 
-// This is one of the open questions in NOTES.md.
+// NOTES.md allows this.
 test "halves that are drawn too large can join a neighbor, and save a base price" {
   (whole, neighbor) = (circle(100, 100, 20), dent(circle(146, 100, 20)))
   apart = on_the_door([dent(whole), neighbor])

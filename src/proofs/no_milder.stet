@@ -10,7 +10,7 @@ import ../shop { Material, Shop }
 import ./distances { near_itself }
 import ./redrawing {
   close_marks_are_together, holds, is_no_smaller, is_redrawn, is_split, redrawing_never_shrinks,
-  takes_over,
+  spans_all, takes_over,
 }
 import ./roots { products_grow }
 
@@ -29,6 +29,19 @@ pub spec fn adds_nothing(before: [Mark], after: [Mark]) -> Bool {
   }
 }
 
+// Whether the panel could be repaired if its tears were only measured straight across.
+pub spec fn may_repair_straight_across(shop: Shop, job: Job, name: Text, damage: [Damage]) -> Bool {
+  shop.panels.get(name) is some(panel)
+    and shop.materials.get(panel.material) is some(material)
+    and is_clear_of(job.marks_on(name), panel.forbidden_zones)
+    and every piece in damage {
+      piece.size <= material.limits.size
+        and piece.depth <= material.limits.depth
+        and piece.crease_length <= material.limits.crease_length
+        and spans_all(material.limits.tear_length, :tear, piece, job.marks_on(name))
+    }
+}
+
 pub spec fn is_no_milder(
   verdict: Verdict,
   than: Verdict,
@@ -39,9 +52,9 @@ pub spec fn is_no_milder(
   opaque
   name = verdict.panel
   (every was in than.damage {
-    any piece in verdict.damage { is_no_smaller(piece, was) }
+    any piece in verdict.damage { is_no_smaller(piece, was, job.marks_on(name)) }
   })
-    and (may_repair(shop, job, name, than.damage) or verdict.action == :replace)
+    and (may_repair_straight_across(shop, job, name, than.damage) or verdict.action == :replace)
     and if adds_nothing(job.marks_on(name), redrawn.marks_on(name)) {
       every _, material in shop.materials {
         repair_price(material, verdict.damage) >= repair_price(material, than.damage)

@@ -1,5 +1,6 @@
 // Proves that drawing any of a panel's marks as two that overlap makes no piece of damage measure
-// less, whatever it had merged with.
+// less, whatever it had merged with. The length along a tear is left out, since any shapes may be
+// drawn over a line.
 import ../damage {
   Damage, Kind, Mark, is_chained, is_merged, is_needed, share_no_mark, spans, stands_apart,
 }
@@ -30,11 +31,12 @@ pub spec fn is_redrawn(before: [Mark], after: [Mark]) -> Bool {
   }
 }
 
-pub spec fn is_no_smaller(piece: Damage, than: Damage) -> Bool {
+// `marks` are those of the second piece, whose tears are only measured straight across.
+pub spec fn is_no_smaller(piece: Damage, than: Damage, marks: [Mark]) -> Bool {
   piece.size >= than.size
     and piece.depth >= than.depth
     and piece.crease_length >= than.crease_length
-    and piece.tear_length >= than.tear_length
+    and spans_all(piece.tear_length, :tear, than, marks)
 }
 
 // Whether the piece has two marks that show all of `whole`.
@@ -49,7 +51,7 @@ pub spec fn holds(piece: Damage, marks: [Mark], whole: Mark) -> Bool {
 
 // Whether the piece shows all of the earlier one's marks, and measures no less.
 pub spec fn takes_over(piece: Damage, marks: [Mark], earlier: Damage, before: [Mark]) -> Bool {
-  is_no_smaller(piece, earlier)
+  is_no_smaller(piece, earlier, before)
     and every at in earlier.marks { at < before.size and holds(piece, marks, before[at]) }
 }
 
@@ -207,18 +209,20 @@ proof fn chain_is_held(
 proof fn held_piece_is_no_larger(was: Damage, before: [Mark], piece: Damage, after: [Mark]) {
   require was.measures(before), piece.measures(after)
   require every at in was.marks { at < before.size and holds(piece, after, before[at]) }
-  claim is_no_smaller(piece, was)
+  claim is_no_smaller(piece, was, before)
 
   held_span_is_no_larger(was.size, piece.size, none, was.marks, before, piece, after)
   held_span_is_no_larger(
     was.crease_length, piece.crease_length, :crease, was.marks, before, piece, after,
   )
-  held_span_is_no_larger(was.tear_length, piece.tear_length, :tear, was.marks, before, piece, after)
+  held_group_is_spanned(
+    piece.tear_length, piece.tear_length, :tear, was.marks, before, piece, after,
+  )
 }
 
 spec fn counts_toward(mark: Mark, kind: Kind?) -> Bool { kind is none or kind == mark.kind }
 
-spec fn spans_all(span: Int, kind: Kind?, piece: Damage, marks: [Mark]) -> Bool {
+pub spec fn spans_all(span: Int, kind: Kind?, piece: Damage, marks: [Mark]) -> Bool {
   every i in piece.marks {
     every j in piece.marks {
       i < marks.size
@@ -244,15 +248,29 @@ proof fn held_span_is_no_larger(
   claim was <= span
 
   if was > span {
-    prove every i in group {
-      every j in group {
-        if counts_toward(before[i], kind) and counts_toward(before[j], kind) {
-          spans(was - 1, before[i].shape, before[j].shape)
-        }
+    held_group_is_spanned(span, was - 1, kind, group, before, piece, after)
+  }
+}
+
+proof fn held_group_is_spanned(
+  span: Int,
+  wider: Int,
+  kind: Kind?,
+  group: [Size],
+  before: [Mark],
+  piece: Damage,
+  after: [Mark],
+) {
+  require spans_all(span, kind, piece, after), span <= wider
+  require every at in group { 0 <= at < before.size and holds(piece, after, before[at]) }
+  claim every i in group {
+    every j in group {
+      if counts_toward(before[i], kind) and counts_toward(before[j], kind) {
+        spans(wider, before[i].shape, before[j].shape)
       }
-    } by {
-      held_marks_are_spanned(span, was - 1, kind, before[i], before[j], piece, after)
     }
+  } by {
+    held_marks_are_spanned(span, wider, kind, before[i], before[j], piece, after)
   }
 }
 

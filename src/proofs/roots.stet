@@ -81,3 +81,13 @@ pub spec fn floor_root(n: Int) -> Int {
   root = floor_root(n - 1)
   if (root + 1) * (root + 1) == n { root + 1 } else { root }
 }
+
+pub spec fn ceiling_root(n: Int) -> Int {
+  opaque
+
+  require n >= 0
+  claim result >= 0 and n <= result * result
+  claim result == 0 or (result - 1) * (result - 1) < n
+
+  if n == 0 { 0 } else { floor_root(n - 1) + 1 }
+}

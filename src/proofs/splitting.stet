@@ -1,6 +1,6 @@
 // Proves that two overlapping marks measure no less across than a lone dent, if they stick out as
 // far as it does. They needn't cover it, as they must for the wider rule in redrawing.stet.
-import ../damage { Damage, Mark, is_merged, spans }
+import ../damage { Damage, Mark, is_merged, spans, wider_span_holds }
 import ../geometry { Millimeters }
 import ../measure { Dot, dots_of, fit_in }
 import ../shapes { Shape, touching_is_within }
@@ -49,7 +49,9 @@ pub proof fn splitting_never_shrinks(
   if after.first_where(piece => piece.marks.has(i) and piece.marks.has(j)) is some(split) {
     span_holds_whole(split.size, marks[i].shape, marks[j].shape, whole.shape)
     prove every alone in before { split.size >= alone.size } by {
-      if alone.size > split.size { wider_span_holds(split.size, alone.size - 1, whole.shape) }
+      if alone.size > split.size {
+        wider_span_holds(split.size, alone.size - 1, whole.shape, whole.shape)
+      }
     }
   }
 }
@@ -58,11 +60,6 @@ pub proof fn splitting_never_shrinks(
 pub proof fn halves_reach_around(a: Shape, b: Shape, whole: Shape) {
   require every dot in dots_of(whole) { dots_of(a).has(dot) or dots_of(b).has(dot) }
   claim reach_around(a, b, whole)
-}
-
-proof fn wider_span_holds(span: Int, wider: Int, shape: Shape) {
-  require spans(span, shape, shape), span <= wider
-  claim spans(wider, shape, shape)
 }
 
 // A span that holds the two shapes holds whatever they reach around.

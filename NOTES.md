@@ -27,6 +27,7 @@
 6. The car is called a total loss exactly when the bill reaches the insurer's threshold.
 7. No permitted mix of repairs and replacements has a lower bill than the one that's chosen.
 8. A tear drawn as a line is never approved for repair if it's longer, along that line, than its limit.
+9. Cutting a tear's line in two on its own path, with or without an overlap, never makes it count as shorter.
 
 ## Other rules
 - Shapes that meet at a single point touch.

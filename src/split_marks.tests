@@ -1,8 +1,9 @@
 // Draws the marks on made-up cars again in halves, and compares the whole estimates.
 import random { Rng }
 import ./damage { Mark, Tenths }
-import ./drawing { circle, dent, line, polygon, rectangle }
+import ./drawing { circle, dent, line, polygon, rectangle, tear }
 import ./estimate { Estimate, Reason, Verdict, estimate }
+import ./geometry { Point }
 import ./job { Job }
 import ./random_cars { random_job, random_mark, random_shop }
 import ./sample { sample_shop }
@@ -162,6 +163,62 @@ test "halves that are drawn too large shrink nothing across, and allow no repair
   }
 }
 
+// Each point of the grid on the line's path, in order, with the stretch that it's on.
+fn stops_along(points: [Point]) -> List<(Int, Point)> {
+  var stops = List<(Int, Point)>()
+  for at in 0..points.size - 1 {
+    (from, to) = (points[at], points[at + 1])
+    steps = max((to.x - from.x).gcd(to.y - from.y), 1)
+    (dx, dy) = ((to.x - from.x) / steps, (to.y - from.y) / steps)
+    for step in 0..=steps {
+      stops.push((at, Point { x: from.x + step * dx, y: from.y + step * dy }))
+    }
+  }
+
+  stops
+}
+
+// The halves meet or overlap anywhere on the path, and each may be drawn from either end.
+fn cut_in_two(edit rng: Rng, drawn: Line) -> (Shape, Shape)? {
+  stops = stops_along(drawn.points)
+  end = rng.below(stops.size)
+  start = if rng.below(2) == 0 { end } else { rng.below(end + 1) }
+  var head = drawn.points[..stops[end].0 + 1] + [stops[end].1]
+  var tail = [stops[start].1] + drawn.points[stops[start].0 + 1..]
+  if Set.of(head).size == 1 or Set.of(tail).size == 1 { return none }
+  if rng.below(2) == 0 { head.reverse() }
+  if rng.below(2) == 0 { tail.reverse() }
+  (:line(Line { ..drawn, points: head }), :line(Line { ..drawn, points: tail }))
+}
+
+test "cutting lines in two shortens no tear, and allows no repair that was forbidden" (seed: u64) {
+  var rng = random.new(seed)
+  (shop, job) = (random_shop(edit rng), random_job(edit rng))
+  var cut = copy job
+  for name, marks in job.marks {
+    cut.marks[name].clear()
+    for mark in marks {
+      if mark.shape is :line(drawn) and cut_in_two(edit rng, drawn) is some(halves) {
+        add_halves(edit rng, edit cut.marks[name], mark, halves)
+      } else {
+        cut.marks[name].push(mark)
+      }
+    }
+  }
+
+  expect_alike(shop, job, cut)
+  after = estimate(shop, cut).verdicts
+  for at, verdict in estimate(shop, job).verdicts {
+    if verdict.reasons is not [:cost(_)] { expect after[at].reasons is not [:cost(_)] }
+    (was, now) = (sorted_tear_lengths(verdict), sorted_tear_lengths(after[at]))
+    for rank, length in was { expect now[rank] >= length }
+  }
+}
+
+fn sorted_tear_lengths(verdict: Verdict) -> List<Int> {
+  verdict.damage.map(piece => Int(piece.tear_length)).sorted()
+}
+
 fn on_the_door(marks: [Mark]) -> Estimate {
   estimate(sample_shop(), Job {
     vehicle_value: 4000,
@@ -181,4 +238,12 @@ test "halves that are drawn too large can join a neighbor, and save a base price
   joined = on_the_door([dent(left), dent(right), neighbor])
   expect joined.verdicts[0].damage.map(piece => piece.size) == [69]
   expect joined.bill.total == 238.50  // That is 60 + 103.50 + 75.
+}
+
+// README.md gives this limit.
+test "a torn line that's drawn again as polygons has no length along it" {
+  whole = line([(100, 100), (114, 100), (114, 114)])
+  halves = [rectangle(100, 100, 114, 101), rectangle(113, 100, 114, 114)]
+  expect sorted_tear_lengths(on_the_door([tear(whole)]).verdicts[0]) == [28]
+  expect sorted_tear_lengths(on_the_door(halves.map(half => tear(half))).verdicts[0]) == [20]
 }

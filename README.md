@@ -123,6 +123,12 @@ that overlap and cover it, and that one of the two is at least as deep.
 - For the size of a dent that stood alone, the two marks needn't cover it. It's enough that they overlap,
   and stick out as far as it did in every direction.
 
+**Cutting a line in two.** Say that any of a panel's lines are each cut in two on their own path, at a bend
+or between bends, with or without an overlap. The halves keep the line's kind, width and direction, and one
+is at least as deep.
+- No piece of damage gets a shorter tear length, whatever it had merged with.
+- A panel that had to be replaced because of a zone or any limit is still replaced.
+
 **The bill**
 - Each panel that has a mark gets one verdict, and no other panel gets any.
 - The bill has each verdict's repair or replacement, all the work that follows from those, and nothing
@@ -148,6 +154,7 @@ that overlap and cover it, and that one of the two is at least as deep.
 ## What's only tested
 - That exact halves of a mark leave the choice by cost, the bill and the total loss just as they were,
   unless a length along grows past its limit.
+- That cutting a line shortens no tear when a half is drawn from its other end.
 - That changing several verdicts at once wouldn't lower the bill either, and that the search for it ends.
   The tests compare it with every permitted mix, on cars of up to eight panels.
 - That costs are only refused if they really are too large, and which mistake a refusal names.

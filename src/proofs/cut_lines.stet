@@ -304,3 +304,32 @@ proof fn part_is_no_longer(from: Point, cut: Point, to: Point) {
 
   rounded_length_is_least(from, cut, length)
 }
+
+// The rule isn't empty: any two points of the grid on a level line cut it, if they're in order.
+pub proof fn level_line_can_be_cut(
+  line: Line,
+  first: Line,
+  second: Line,
+  a: Point,
+  start: Point,
+  end: Point,
+  b: Point,
+) {
+  require line.points == [a, b], first.points == [a, end], second.points == [start, b]
+  require first.width == line.width, second.width == line.width
+  require a.x < start.x <= end.x < b.x, a.y == start.y == end.y == b.y
+  claim is_cut_line(line, first, second)
+
+  level_point_lies_on(end, a, b)
+  level_point_lies_on(start, a, b)
+  level_point_lies_on(start, a, end)
+}
+
+proof fn level_point_lies_on(point: Point, from: Point, to: Point) {
+  require from.x < point.x <= to.x, from.y == point.y == to.y
+  claim lies_on(point, from, to)
+
+  blend = Blend { first: to.x - point.x, second: point.x - from.x }
+  near_itself(point.place(), 0)
+  near_when_scaled(point.place(), to.x - from.x, Segment { from, to }.at(blend), point.place(), 0)
+}

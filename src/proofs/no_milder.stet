@@ -90,7 +90,7 @@ pub proof fn splitting_is_no_milder(shop: Shop, job: Job, redrawn: Job, name: Te
 }
 
 // These are two of the things that `estimate` claims of each verdict.
-spec fn is_judged(verdict: Verdict, name: Text, shop: Shop, job: Job) -> Bool {
+pub spec fn is_judged(verdict: Verdict, name: Text, shop: Shop, job: Job) -> Bool {
   verdict.panel == name
     and job.marks.get(name) is some(marks)
     and is_merged(verdict.damage, marks, shop.merge_within)
@@ -128,7 +128,7 @@ proof fn verdict_is_no_milder(
   }
 }
 
-proof fn zones_stay_touched(before: [Mark], after: [Mark], zones: Map<Text, Shape>) {
+pub proof fn zones_stay_touched(before: [Mark], after: [Mark], zones: Map<Text, Shape>) {
   require is_redrawn(before, after)
   claim if is_clear_of(after, zones) { is_clear_of(before, zones) }
 }

@@ -180,3 +180,57 @@ test "where two torn lines overlap, both count" with scenarios {
 
   with_samples(() => { expect run_on(shop_json, marks) == CommandResult { stdout } })
 }
+
+const door_dent = `
+  {"left door": [
+    {"kind": "dent", "depth": 2, "shape": {"circle": {"center": [120, 200], "diameter": 20}}}
+  ]}
+  `
+
+const door_zone = `"impact beam": {"line": {"points": [[0, 450], [1100, 520]], "width": 80}}`
+
+test "a twisted zone or outline is refused, even on a panel with no marks" with scenarios {
+  with_samples(() => {
+    latch = `"latch": {"polygon": [[100, 100], [300, 100], [100, 300], [300, 300]]}`
+    expect run_on(shop_json.replace(door_zone, "{door_zone}, {latch}"), each(door_dent, "\{}"))
+      == refusal("s.json: the zone latch on left door has two sides that cross")
+    twisted_hood = shop_json.replace("[1500, 1100], [0, 1100]", "[0, 1100], [1500, 1100]")
+    expect run_on(twisted_hood, door_dent)
+      == refusal("s.json: the outline of hood has two sides that cross")
+  })
+}
+
+test "a zone's sides may touch, and a line or a mark may cross itself" with scenarios {
+  zones = `
+    "rim": {"polygon": [
+      [0, 0], [1100, 0], [1100, 700], [0, 700], [0, 0],
+      [30, 30], [30, 670], [1070, 670], [1070, 30], [30, 30], [0, 0]
+    ]},
+    "Rim": {"line": {"points": [[900, 500], [1000, 600], [1000, 500], [900, 600]], "width": 10}}
+    `
+
+  marks = `
+    {"left door": [
+      {"kind": "dent", "depth": 2,
+        "shape": {"polygon": [[100, 100], [140, 100], [100, 130], [140, 130]]}}
+    ]}
+    `
+
+  stdout = """
+    left door: REPAIR
+      mark 1: 50 mm across, 2 mm deep
+      because a repair is allowed, and a replacement would raise the bill to 825.00
+
+    repair left door        135.00
+    mix paint                75.00  for left door
+    Total                   210.00
+    Total-loss threshold  6,750.00
+
+    Not a total loss: the bill is 6,540.00 under the threshold.
+
+    """
+
+  with_samples(() => {
+    expect run_on(shop_json.replace(door_zone, zones), marks) == CommandResult { stdout }
+  })
+}

@@ -47,6 +47,27 @@ pub spec fn Segment.comes_within(self, halves: Int, other: Segment) -> Bool {
   any blend: Blend { @reaches(other.at(blend), halves) }
 }
 
+pub spec fn Segment.shares(self, place: Place, other: Segment) -> Bool {
+  @reaches(place, 0) and other.reaches(place, 0)
+}
+
+pub spec fn Segment.ends_at(self, place: Place) -> Bool {
+  is_near(@from.place(), place, 0) or is_near(@to.place(), place, 0)
+}
+
+// Whether the segments share exactly one place, and it's an end of neither.
+pub spec fn Segment.cuts_across(self, other: Segment) -> Bool {
+  opaque
+  any place: Place {
+    @shares(place, other)
+      and not @ends_at(place)
+      and not other.ends_at(place)
+      and every another: Place {
+        if @shares(another, other) { is_near(another, place, 0) }
+      }
+  }
+}
+
 // 1 if the segment goes up past the right of the place, -1 if it goes down past there, and else 0.
 pub spec fn Segment.passes_right_of(self, place: Place) -> Int {
   opaque

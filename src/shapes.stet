@@ -56,6 +56,15 @@ internal spec fn Shape.comes_within(self, gap: Millimeters, other: Shape) -> Boo
 
 internal spec fn Shape.overlaps(self, other: Shape) -> Bool { @comes_within(0, other) }
 
+// Whether this is a polygon with two sides that cross.
+internal spec fn Shape.is_twisted(self) -> Bool {
+  opaque
+  sides = @strokes()
+  self is :polygon(_) and any j in 0..sides.size {
+    any i in 0..j { sides[i].cuts_across(sides[j]) }
+  }
+}
+
 // Every shape is traced by a round pen through these points. A circle is one touch of a wide pen.
 internal fn Shape.points(self) -> List<Point> {
   claim result.size > 0

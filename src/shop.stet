@@ -68,13 +68,17 @@ pub ShopError is Shown {
   }
 }
 
-// Whether every name that the shop uses is defined, and every zone is on its panel.
+// Whether every name that the shop uses is defined, every zone is on its panel, and no zone or
+// outline is twisted.
 internal spec fn Shop.is_sound(self) -> Bool {
   opaque
   (every _, panel in @panels {
     @materials.has(panel.material)
       and @defines(panel.disturbs, panel.repair_needs + panel.replacement_needs)
-      and every _, zone in panel.forbidden_zones { zone.overlaps(panel.outline) }
+      and not panel.outline.is_twisted()
+      and every _, zone in panel.forbidden_zones {
+        not zone.is_twisted() and zone.overlaps(panel.outline)
+      }
   }) and every _, part in @parts { @defines(part.disturbs, part.needs) }
 }
 

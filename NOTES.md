@@ -1,12 +1,13 @@
 # Notes
 
 ## Open questions
+- **Should a bow tie be refused if it has a corner just where it twists?** It's accepted, since sides that
+  meet at an end of either don't cross. A zone through (100, 100), (300, 100), (200, 200), (100, 300) and
+  (300, 300) covers only two triangles, with no warning. Refusing it would take a rule that tells it from a
+  zone whose sides just touch.
 - **Does the sound metal between two merged marks count as damage?** It counts toward their size, but
   not for zones: a zone that runs between two marks, and touches neither, doesn't forbid the repair.
   Nor does a zone inside a closed line, since only a polygon is filled.
-- **Should a polygon that crosses itself be refused?** It's accepted. A rectangular zone with two corners
-  swapped becomes a bow tie, so half of it protects nothing, and there's no warning. Refusing it would also
-  refuse a freehand outline that laps itself.
 - **May a mark that's drawn larger cost less to repair?** It can today. If a dent is drawn as two halves
   that spill over its edge, or as one larger mark, it may merge with a neighbor. The damage then measures
   more, but `repair_base` is charged once and not twice. On the sample's door, two 20 mm dents that are
@@ -28,6 +29,7 @@
 7. No permitted mix of repairs and replacements has a lower bill than the one that's chosen.
 8. A tear drawn as a line is never approved for repair if it's longer, along that line, than its limit.
 9. Cutting a tear's line in two on its own path, with or without an overlap, never makes it count as shorter.
+10. No estimate is made from a shop with a twisted zone or outline.
 
 ## Other rules
 - Shapes that meet at a single point touch.
@@ -47,7 +49,7 @@
   called "Hood" is charged for refitting even if the panel "hood" is replaced.
 - A mark or a zone may hang over the edge of its panel, and counts in full. One that misses the panel is
   refused, and so is a shape with no extent.
-- A polygon that crosses itself covers all that it winds around, but for a part that it winds around
+- A polygon that laps itself covers all that it winds around, but for a part that it winds around
   equally often in each direction, which is a hole.
 - A job is refused as too costly if any bill that's weighed overflows, even one that wouldn't be chosen.
 - A panel with no marks gets no verdict. Verdicts are sorted by the panel's name.

@@ -53,6 +53,10 @@ A **shape** is one of these:
 
 A line is drawn with a round pen, whose width is 0 if it's left out. A polygon is filled.
 
+A shop is refused if a zone or an outline is **twisted**: a polygon with two sides that share exactly one
+point, which is an end of neither. Sides may touch or run along each other, and corners may repeat. A mark
+may cross itself, and so may any line.
+
 The **shop** ([example](examples/shop.json)) describes one model of car. Fields marked ? may be left out.
 
 | Field | What it holds |
@@ -140,8 +144,8 @@ is at least as deep.
   threshold is the lowest total for which that's so.
 
 **Mistakes**
-- A name that isn't defined, or a zone or a mark that misses its panel, is always refused. A shop and a job
-  with no such mistake are only refused as too costly to add up.
+- A name that isn't defined, a twisted zone or outline, or a zone or a mark that misses its panel, is always
+  refused. A shop and a job with no such mistake are only refused as too costly to add up.
 
 ### Where the proofs stop
 - They rest on `Shape.covers`, in src/shapes.stet, which says what points a shape has. Those are any whose

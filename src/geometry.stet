@@ -113,11 +113,17 @@ fn Segment.separates_ends_of(self, other: Segment) -> Bool {
   @side(other.from).sign() * @side(other.to).sign() < 0
 }
 
+pub fn Segment.crosses(self, other: Segment) -> Bool {
+  claim result == @cuts_across(other) by { crossing_by_sides(self, other) }
+
+  @separates_ends_of(other) and other.separates_ends_of(self)
+}
+
 pub fn Segment.is_within(self, reach: HalfMillimeters, other: Segment) -> Bool {
   claim result == @comes_within(reach, other) by { nearest_at_an_end(self, other, reach) }
 
   // Two segments that don't cross are closest at an end of one of them.
-  (@separates_ends_of(other) and other.separates_ends_of(self))
+  @crosses(other)
     or @passes_within(reach, other.from)
     or @passes_within(reach, other.to)
     or other.passes_within(reach, @from)

@@ -7,7 +7,7 @@ import ./job { Hundredths, Job }
 import ./money { Money, Price }
 import ./shapes { Shape }
 import ./shop { Limits, Material, Panel, Part, Shop }
-import ./tracing { Form, Sketch }
+import ./tracing { Form, Sketch, traced_twist }
 
 const materials: List<Text> = ["steel", "aluminum", "plastic"]
 const panels: List<Text> = ["wing", "door", "hood", "bumper"]
@@ -37,6 +37,14 @@ pub fn random_shape(edit rng: Rng) -> Shape {
   sketch.drawn(rng.below(48), rng.below(48), 1 + rng.below(3))
 }
 
+// A shop with a twisted zone is refused, which shop.tests tries.
+fn random_zone(edit rng: Rng) -> Shape {
+  loop {
+    shape = random_shape(edit rng)
+    if not traced_twist(shape) { return shape }
+  }
+}
+
 pub fn random_mark(edit rng: Rng) -> Mark {
   Mark {
     kind: one_of(edit rng, Kind.all),
@@ -64,7 +72,7 @@ pub fn random_shop(edit rng: Rng) -> Shop {
 
   for name in panels {
     var forbidden_zones = Map<Text, Shape>()
-    for at in 0..rng.below(3) { forbidden_zones["zone {at}"] = random_shape(edit rng) }
+    for at in 0..rng.below(3) { forbidden_zones["zone {at}"] = random_zone(edit rng) }
     shop.panels[name] = Panel {
       material: one_of(edit rng, materials),
       outline: rectangle(0, 0, 60, 60),

@@ -104,6 +104,18 @@ internal fn Shape.is_within(self, gap: Millimeters, other: Shape) -> Bool {
   @encloses(other.points()[0]) or other.encloses(@points()[0])
 }
 
+internal fn Shape.has_crossed_sides(self) -> Bool {
+  claim result == @is_twisted()
+
+  if self is not :polygon(_) { return false }
+  sides = @edges()
+  for j, side in sides {
+    if sides[..j].any(earlier => earlier.crosses(side)) { return true }
+  }
+
+  false
+}
+
 internal fn Shape.edges(self) -> List<Segment> {
   claim result == @strokes()
 

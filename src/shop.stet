@@ -56,6 +56,8 @@ pub type ShopError =
   | unknown_part(owner: Text, name: Text)
   | unknown_operation(owner: Text, name: Text)
   | zone_off_panel(owner: Text, name: Text)
+  | twisted_zone(owner: Text, name: Text)
+  | twisted_outline(owner: Text)
 
 pub ShopError is Shown {
   fn text(self) -> Text {
@@ -64,6 +66,8 @@ pub ShopError is Shown {
       :unknown_part(owner, name) => "{owner} disturbs {name}, which isn't among the parts"
       :unknown_operation(owner, name) => "{owner} needs {name}, which isn't among the operations"
       :zone_off_panel(owner, name) => "the zone {name} lies outside the outline of {owner}"
+      :twisted_zone(owner, name) => "the zone {name} on {owner} has two sides that cross"
+      :twisted_outline(owner) => "the outline of {owner} has two sides that cross"
     }
   }
 }
@@ -93,9 +97,11 @@ internal fn Shop.check(self) {
   for name, panel in @panels {
     if not @materials.has(panel.material) { fail ShopError.unknown_material(name, panel.material) }
     @check_names(name, panel.disturbs, panel.repair_needs + panel.replacement_needs)
+    if panel.outline.has_crossed_sides() { fail ShopError.twisted_outline(name) }
 
-    // A misplaced zone would protect nothing, and nobody would notice.
+    // A twisted or misplaced zone wouldn't protect what it's meant to, and nobody would notice.
     for zone_name, zone in panel.forbidden_zones {
+      if zone.has_crossed_sides() { fail ShopError.twisted_zone(name, zone_name) }
       if not zone.touches(panel.outline) { fail ShopError.zone_off_panel(name, zone_name) }
     }
   }

@@ -1,4 +1,6 @@
+import ./drawing { polygon, rectangle }
 import ./sample { sample_shop, shop_json }
+import ./tracing { Sketch, traced_twist }
 
 fn check_with(before: Str, after: Str) {
   json.decode_strict<Shop>(shop_json.replace(before, after)).check()
@@ -30,6 +32,31 @@ test "a zone that isn't on its panel is refused" {
     "front bumper",
     "radar window",
   )
+}
+
+test "a zone or an outline is refused just if a model finds two sides that cross" (sketch: Sketch) {
+  shape = each(sketch.drawn(), sketch.drawn(-400_000, -400_000, 160_000))
+  var zoned = sample_shop(), outlined = sample_shop()
+  zoned.panels["hood"].outline = rectangle(-500_000, -500_000, 500_000, 500_000)
+  zoned.panels["hood"].forbidden_zones["latch"] = shape
+  outlined.panels["hood"].outline = shape
+  outlined.panels["hood"].forbidden_zones.clear()
+  if traced_twist(sketch.drawn()) {
+    expect zoned.check() fails ShopError.twisted_zone("hood", "latch")
+    expect outlined.check() fails ShopError.twisted_outline("hood")
+  } else {
+    zoned.check()
+    outlined.check()
+  }
+}
+
+test "the side that closes a polygon can cross, and sides that meet at a corner don't" {
+  expect polygon([(0, 0), (20, 0), (0, 20), (20, 20)]).has_crossed_sides()
+  expect not polygon([(0, 0), (20, 0), (20, 0), (20, 20), (0, 0)]).has_crossed_sides()
+  expect not polygon([(0, 0), (20, 0), (20, 20), (10, 0), (0, 20)]).has_crossed_sides()
+
+  // This is the open question in NOTES.md.
+  expect not polygon([(0, 0), (20, 0), (10, 10), (0, 20), (20, 20)]).has_crossed_sides()
 }
 
 test "a missing limit, misspelled zones or a negative price is refused" {

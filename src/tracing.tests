@@ -79,6 +79,17 @@ pub fn traced_gap(a: Shape, b: Shape) -> Int {
   rounded_up(shortest - first.radius - second.radius)
 }
 
+// Whether it's a polygon in which two strokes' lines meet partway along both.
+pub fn traced_twist(shape: Shape) -> Bool {
+  tracing = tracing_of(shape)
+  tracing.is_filled and tracing.strokes.any(ours => tracing.strokes.any(theirs => {
+    (slant, apart) = (ours.step.cross(theirs.step), theirs.start.minus(ours.start))
+    slant != 0.0
+      and 0.0 < apart.cross(theirs.step) / slant < 1.0
+      and 0.0 < apart.cross(ours.step) / slant < 1.0
+  }))
+}
+
 // The longest distance across the shapes, rounded up.
 pub fn traced_span(drawn: [Shape]) -> Int {
   var longest = 0.0

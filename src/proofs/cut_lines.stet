@@ -1,11 +1,13 @@
 // Proves that a line which is cut in two on its own path is covered by its halves, and is no longer
 // than they are together.
 import ../damage { Mark, torn_hundredths }
-import ../geometry { Point, Segment }
+import ../geometry { Point, Segment, ends_lie_on }
 import ../measure { hundredths_along, hundredths_of }
 import ../plane { Blend, Place, is_near, is_short }
 import ../shapes { Line, Shape, segments_through }
-import ./distances { near_itself, short_when_added, short_when_scaled, short_when_unscaled }
+import ./distances {
+  near_itself, same_place, short_when_added, short_when_scaled, short_when_unscaled,
+}
 import ./redrawing { is_split }
 import ./roots { squares_grow }
 
@@ -88,13 +90,6 @@ proof fn halves_meet(line: Line, first: Line, second: Line) {
   near_itself(start, 0)
 }
 
-proof fn ends_lie_on(stretch: Segment) {
-  claim stretch.reaches(stretch.from.place(), 0) and stretch.reaches(stretch.to.place(), 0)
-
-  prove is_near(stretch.at(Blend { first: 1, second: 0 }), stretch.from.place(), 0)
-  prove is_near(stretch.at(Blend { first: 0, second: 1 }), stretch.to.place(), 0)
-}
-
 proof fn pen_covers_its_path(line: Line, stretch: Segment, place: Place) {
   require segments_through(line.points).has(stretch), stretch.reaches(place, 0)
   claim Shape.line(line).covers(place)
@@ -140,17 +135,8 @@ proof fn has_a_blend(point: Point, from: Point, to: Point) {
   prove every blend: Blend {
     if is_near(Segment { from, to }.at(blend), point.place(), 0) { is_at(point, from, to, blend) }
   } by {
-    place = Segment { from, to }.at(blend)
-    no_length_is_no_step(2 * (place.x - point.x * place.per), 2 * (place.y - point.y * place.per))
+    same_place(Segment { from, to }.at(blend), point.place())
   }
-}
-
-proof fn no_length_is_no_step(x: Int, y: Int) {
-  require is_short(x, y, 0)
-  claim x == 0 and y == 0
-
-  squares_grow(0, x.abs())
-  squares_grow(0, y.abs())
 }
 
 proof fn parts_make_the_stretch(from: Point, cut: Point, to: Point, place: Place, halves: Int) {

@@ -47,6 +47,21 @@ pub proof fn near_itself(a: Place, halves: Int) {
   claim is_near(a, a, halves)
 }
 
+pub proof fn same_place(a: Place, b: Place) {
+  require is_near(a, b, 0)
+  claim a.x * b.per == b.x * a.per and a.y * b.per == b.y * a.per
+
+  no_length_is_no_step(2 * (a.x * b.per - b.x * a.per), 2 * (a.y * b.per - b.y * a.per))
+}
+
+proof fn no_length_is_no_step(x: Int, y: Int) {
+  require is_short(x, y, 0)
+  claim x == 0 and y == 0
+
+  squares_grow(0, x.abs())
+  squares_grow(0, y.abs())
+}
+
 pub proof fn near_through(a: Place, b: Place, c: Place, first: Int, second: Int) {
   require is_near(a, b, first), is_near(b, c, second)
   claim is_near(a, c, first + second)

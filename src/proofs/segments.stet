@@ -4,8 +4,8 @@ part of geometry
 import ../plane { is_short }
 import ./roots { products_grow, squares_grow }
 import ./distances {
-  crossing_is_shared, near_both_ways, near_itself, short_when_mixed, short_when_scaled,
-  short_when_unscaled,
+  crossing_is_shared, near_both_ways, near_itself, near_through, same_place, short_when_mixed,
+  short_when_scaled, short_when_unscaled,
 }
 
 // The nearest place to a point is an end of the segment, or else the foot of the perpendicular.
@@ -290,4 +290,131 @@ proof fn pair_at_an_end(a: Segment, b: Segment, pair: Pair, reach: Int) {
   } else {
     prove is_near(ours, b.to.place(), reach)
   }
+}
+
+// ### Segments that cross
+
+proof fn crossing_by_sides(a: Segment, b: Segment) {
+  claim cross(a, b) == a.cuts_across(b)
+
+  if cross(a, b) {
+    (from, to, p, q) = (a.from.place(), a.to.place(), b.from.place(), b.to.place())
+    crossing_is_shared(from, to, p, q)
+    place = a.at(Blend { first: turn(p, q, to).abs(), second: turn(p, q, from).abs() })
+    near_itself(place, 0)
+    prove a.shares(place, b)
+    no_end_is_on_the_other(a, b, place)
+    no_end_is_on_the_other(b, a, place)
+    prove every another: Place {
+      if a.shares(another, b) { is_near(another, place, 0) }
+    } by {
+      lines_meet_once(a, b, another, place)
+    }
+  } else {
+    prove every place: Place {
+      if a.shares(place, b) { share_an_end(a, b) }
+    } by {
+      touching_shares_an_end(a, b, place)
+    }
+  }
+}
+
+spec fn share_an_end(a: Segment, b: Segment) -> Bool {
+  a.shares(a.from.place(), b)
+    or a.shares(a.to.place(), b)
+    or a.shares(b.from.place(), b)
+    or a.shares(b.to.place(), b)
+}
+
+proof fn touching_shares_an_end(a: Segment, b: Segment, place: Place) {
+  require a.shares(place, b), not cross(a, b)
+  claim share_an_end(a, b)
+
+  prove every ours: Blend, theirs: Blend {
+    if is_near(a.at(ours), place, 0) and is_near(b.at(theirs), place, 0) { a.comes_within(0, b) }
+  } by {
+    near_both_ways(b.at(theirs), place, 0)
+    near_through(a.at(ours), place, b.at(theirs), 0, 0)
+  }
+
+  nearest_at_an_end(a, b, 0)
+  ends_lie_on(a)
+  ends_lie_on(b)
+}
+
+pub proof fn ends_lie_on(segment: Segment) {
+  claim segment.reaches(segment.from.place(), 0) and segment.reaches(segment.to.place(), 0)
+
+  prove is_near(segment.at(Blend { first: 1, second: 0 }), segment.from.place(), 0)
+  prove is_near(segment.at(Blend { first: 0, second: 1 }), segment.to.place(), 0)
+}
+
+proof fn no_end_is_on_the_other(a: Segment, b: Segment, place: Place) {
+  require a.separates_ends_of(b), a.reaches(place, 0)
+  claim not b.ends_at(place)
+
+  point_off_the_line(a, b.from, place)
+  point_off_the_line(a, b.to, place)
+}
+
+proof fn point_off_the_line(segment: Segment, point: Point, place: Place) {
+  require segment.reaches(place, 0), segment.side(point) != 0
+  claim not is_near(point.place(), place, 0)
+
+  place_is_in_line(segment, place)
+  if is_near(point.place(), place, 0) {
+    same_place(point.place(), place)
+    prove place.per * segment.side(point) == 0
+  }
+}
+
+spec fn is_in_line(segment: Segment, place: Place) -> Bool {
+  (segment.to.x - segment.from.x) * (place.y - segment.from.y * place.per)
+    == (segment.to.y - segment.from.y) * (place.x - segment.from.x * place.per)
+}
+
+proof fn place_is_in_line(segment: Segment, place: Place) {
+  require segment.reaches(place, 0)
+  claim is_in_line(segment, place)
+
+  prove every blend: Blend {
+    if is_near(segment.at(blend), place, 0) { is_in_line(segment, place) }
+  } by {
+    same_place(segment.at(blend), place)
+    whole = blend.first + blend.second
+    prove whole * (place.x - segment.from.x * place.per)
+      == blend.second * place.per * (segment.to.x - segment.from.x)
+    prove whole * (place.y - segment.from.y * place.per)
+      == blend.second * place.per * (segment.to.y - segment.from.y)
+    prove whole * (
+      (segment.to.x - segment.from.x) * (place.y - segment.from.y * place.per)
+        - (segment.to.y - segment.from.y) * (place.x - segment.from.x * place.per)
+    ) == 0
+  }
+}
+
+proof fn lines_meet_once(a: Segment, b: Segment, p: Place, q: Place) {
+  require a.separates_ends_of(b), a.shares(p, b), a.shares(q, b)
+  claim is_near(p, q, 0)
+
+  place_is_in_line(a, p)
+  place_is_in_line(a, q)
+  place_is_in_line(b, p)
+  place_is_in_line(b, q)
+  (ax, ay, bx, by) = (a.to.x - a.from.x, a.to.y - a.from.y, b.to.x - b.from.x, b.to.y - b.from.y)
+  (x, y) = (p.x * q.per - q.x * p.per, p.y * q.per - q.y * p.per)
+
+  // The way from one place to the other runs along both segments, which aren't parallel.
+  prove ax * y == ay * x
+  prove bx * y == by * x
+  prove ax * by - ay * bx == a.side(b.to) - a.side(b.from)
+  along_both_is_nothing(ax, ay, bx, by, x, y)
+}
+
+proof fn along_both_is_nothing(ax: Int, ay: Int, bx: Int, by: Int, x: Int, y: Int) {
+  require ax * y == ay * x, bx * y == by * x, ax * by - ay * bx != 0
+  claim x == 0 and y == 0
+
+  prove (ax * by - ay * bx) * x == 0
+  prove (ax * by - ay * bx) * y == 0
 }

@@ -171,6 +171,8 @@ several materials, and marks and zones of every form.
 
 100 panels with 1,000 round dents each take under a second. The time grows with the square of the number
 of points that are drawn on a panel: 2,000 overlapping outlines of 40 corners take 7 to 25 seconds.
+Looking for crossed sides takes 0.03 seconds on a round outline of 100,000 corners. At worst it's quadratic
+too: a comb of 20,000 level sides takes a second.
 
 Finding the lowest bill took under half a second on made-up cars with 40 repairable panels that share
 work. It has no time limit, and at worst its time grows exponentially with the number of such panels: one

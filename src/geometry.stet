@@ -113,10 +113,44 @@ fn Segment.separates_ends_of(self, other: Segment) -> Bool {
   @side(other.from).sign() * @side(other.to).sign() < 0
 }
 
-pub fn Segment.crosses(self, other: Segment) -> Bool {
+fn Segment.crosses(self, other: Segment) -> Bool {
   claim result == @cuts_across(other) by { crossing_by_sides(self, other) }
 
   @separates_ends_of(other) and other.separates_ends_of(self)
+}
+
+fn Segment.left(self) -> Coordinate { min(@from.x, @to.x) }
+fn Segment.right(self) -> Coordinate { max(@from.x, @to.x) }
+
+pub fn any_two_cross(segments: [Segment]) -> Bool {
+  claim result == any a in segments {
+    any b in segments { a.cuts_across(b) }
+  }
+
+  // Going from left to right spares a finely traced outline from comparing every pair of its sides.
+  sorted = segments.sorted_by(segment => segment.left())
+  prove every a in sorted {
+    every b in sorted {
+      if a.cuts_across(b) { a != b and b.cuts_across(a) and b.left() <= a.right() }
+    }
+  } by {
+    crossing_segments_are_abreast(a, b)
+  }
+
+  for at, segment in sorted {
+    invariant every i in 0..at {
+      every j in i + 1..sorted.size { not sorted[i].cuts_across(sorted[j]) }
+    }
+
+    for later in at + 1..sorted.size {
+      invariant every j in at + 1..later { not segment.cuts_across(sorted[j]) }
+
+      if sorted[later].left() > segment.right() { break }
+      if segment.crosses(sorted[later]) { return true }
+    }
+  }
+
+  false
 }
 
 pub fn Segment.is_within(self, reach: HalfMillimeters, other: Segment) -> Bool {

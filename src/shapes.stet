@@ -2,7 +2,7 @@
 part proofs/contact
 
 import json { Json }
-import ./geometry { Millimeters, Point, Segment, any_reaches, winding_number }
+import ./geometry { Millimeters, Point, Segment, any_reaches, any_two_cross, winding_number }
 import ./plane { Place, is_near }
 
 must only panic explicitly
@@ -59,9 +59,8 @@ internal spec fn Shape.overlaps(self, other: Shape) -> Bool { @comes_within(0, o
 // Whether this is a polygon with two sides that cross.
 internal spec fn Shape.is_twisted(self) -> Bool {
   opaque
-  sides = @strokes()
-  self is :polygon(_) and any j in 0..sides.size {
-    any i in 0..j { sides[i].cuts_across(sides[j]) }
+  self is :polygon(_) and any a in @strokes() {
+    any b in @strokes() { a.cuts_across(b) }
   }
 }
 
@@ -107,13 +106,7 @@ internal fn Shape.is_within(self, gap: Millimeters, other: Shape) -> Bool {
 internal fn Shape.has_crossed_sides(self) -> Bool {
   claim result == @is_twisted()
 
-  if self is not :polygon(_) { return false }
-  sides = @edges()
-  for j, side in sides {
-    if sides[..j].any(earlier => earlier.crosses(side)) { return true }
-  }
-
-  false
+  self is :polygon(_) and any_two_cross(@edges())
 }
 
 internal fn Shape.edges(self) -> List<Segment> {

@@ -72,18 +72,21 @@ pub ShopError is Shown {
   }
 }
 
-// Whether every name that the shop uses is defined, every zone is on its panel, and no zone or
-// outline is twisted.
+// Whether every name that the shop uses is defined, and every panel is well drawn.
 internal spec fn Shop.is_sound(self) -> Bool {
   opaque
   (every _, panel in @panels {
     @materials.has(panel.material)
       and @defines(panel.disturbs, panel.repair_needs + panel.replacement_needs)
-      and not panel.outline.is_twisted()
-      and every _, zone in panel.forbidden_zones {
-        not zone.is_twisted() and zone.overlaps(panel.outline)
-      }
+      and panel.is_well_drawn()
   }) and every _, part in @parts { @defines(part.disturbs, part.needs) }
+}
+
+// Whether every zone is on the panel, and neither a zone nor the outline is twisted.
+spec fn Panel.is_well_drawn(self) -> Bool {
+  opaque
+  not @outline.is_twisted()
+    and every _, zone in @forbidden_zones { not zone.is_twisted() and zone.overlaps(@outline) }
 }
 
 spec fn Shop.defines(self, parts: [Text], operations: [Text]) -> Bool {
@@ -97,16 +100,21 @@ internal fn Shop.check(self) {
   for name, panel in @panels {
     if not @materials.has(panel.material) { fail ShopError.unknown_material(name, panel.material) }
     @check_names(name, panel.disturbs, panel.repair_needs + panel.replacement_needs)
-    if panel.outline.has_crossed_sides() { fail ShopError.twisted_outline(name) }
-
-    // A twisted or misplaced zone wouldn't protect what it's meant to, and nobody would notice.
-    for zone_name, zone in panel.forbidden_zones {
-      if zone.has_crossed_sides() { fail ShopError.twisted_zone(name, zone_name) }
-      if not zone.touches(panel.outline) { fail ShopError.zone_off_panel(name, zone_name) }
-    }
+    panel.check_drawing(name)
   }
 
   for name, part in @parts { @check_names(name, part.disturbs, part.needs) }
+}
+
+// A twisted or misplaced zone wouldn't protect what it's meant to, and nobody would notice.
+fn Panel.check_drawing(self, owner: Str) {
+  claim succeeds == @is_well_drawn()
+
+  if @outline.has_crossed_sides() { fail ShopError.twisted_outline(owner) }
+  for name, zone in @forbidden_zones {
+    if zone.has_crossed_sides() { fail ShopError.twisted_zone(owner, name) }
+    if not zone.touches(@outline) { fail ShopError.zone_off_panel(owner, name) }
+  }
 }
 
 fn Shop.check_names(self, owner: Str, parts: [Text], operations: [Text]) {

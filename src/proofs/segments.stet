@@ -319,6 +319,27 @@ proof fn crossing_by_sides(a: Segment, b: Segment) {
   }
 }
 
+proof fn crossing_segments_are_abreast(a: Segment, b: Segment) {
+  require a.cuts_across(b)
+  claim a != b and b.cuts_across(a) and b.left() <= a.right()
+
+  crossing_by_sides(a, b)
+  crossing_by_sides(b, a)
+  (from, to, p, q) = (a.from.place(), a.to.place(), b.from.place(), b.to.place())
+  crossing_is_shared(from, to, p, q)
+  ours = Blend { first: turn(p, q, to).abs(), second: turn(p, q, from).abs() }
+  theirs = Blend { first: turn(from, to, q).abs(), second: turn(from, to, p).abs() }
+  place_is_between_ends(a, ours)
+  place_is_between_ends(b, theirs)
+  prove a.at(ours) == b.at(theirs)
+}
+
+proof fn place_is_between_ends(segment: Segment, blend: Blend) {
+  spec place = segment.at(blend)
+
+  claim segment.left() * place.per <= place.x <= segment.right() * place.per
+}
+
 spec fn share_an_end(a: Segment, b: Segment) -> Bool {
   a.shares(a.from.place(), b)
     or a.shares(a.to.place(), b)

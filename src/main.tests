@@ -234,3 +234,43 @@ test "a zone's sides may touch, and a line or a mark may cross itself" with scen
     expect run_on(shop_json.replace(door_zone, zones), marks) == CommandResult { stdout }
   })
 }
+
+test "a part with a capital letter isn't taken for something other than its panel" with scenarios {
+  shop = shop_json
+    .replace(`"front bumper": {"refit_cost"`, `"Front bumper": {"refit_cost"`)
+    .replace(`["front bumper",`, `["Front bumper",`)
+
+  marks = `
+    {"front bumper": [
+      {"kind": "dent", "depth": 2, "shape": {"circle": {"center": [900, 250], "diameter": 20}}}
+    ]}
+    `
+
+  message =
+    `the names "front bumper" and "Front bumper" differ only in capitals or in spaces at an end`
+  with_samples(() => {
+    expect run_on(shop, each(marks, "\{}")) == refusal("s.json: {message}")
+  })
+}
+
+test "an operation that's spelled two ways isn't charged twice" with scenarios {
+  other = each("mix paint ", "Mix paint")
+  on_the_hood = ",\n      \"replacement_cost\": 890"
+  shop = shop_json
+    .replace(`["mix paint"]` + on_the_hood, "[\"{other}\"]" + on_the_hood)
+    .replace(`"mix paint": 75`, "\"mix paint\": 75, \"{other}\": 75")
+
+  marks = `
+    {
+      "left door": [
+        {"kind": "dent", "depth": 2, "shape": {"circle": {"center": [120, 200], "diameter": 20}}}
+      ],
+      "hood": [
+        {"kind": "dent", "depth": 2, "shape": {"circle": {"center": [300, 200], "diameter": 20}}}
+      ]
+    }
+    `
+
+  message = "the names \"mix paint\" and \"{other}\" differ only in capitals or in spaces at an end"
+  with_samples(() => { expect run_on(shop, marks) == refusal("s.json: {message}") })
+}

@@ -72,14 +72,30 @@ pub ShopError is Shown {
   }
 }
 
-// Whether every name that the shop uses is defined, and every panel is well drawn.
+// Whether no names look alike, every name that the shop uses is defined, and every panel is well
+// drawn.
 internal spec fn Shop.is_sound(self) -> Bool {
   opaque
-  (every _, panel in @panels {
-    @materials.has(panel.material)
-      and @defines(panel.disturbs, panel.repair_needs + panel.replacement_needs)
-      and panel.is_well_drawn()
-  }) and every _, part in @parts { @defines(part.disturbs, part.needs) }
+  are_told_apart(@panels.keys() + @parts.keys())
+    and are_told_apart(@operations.keys())
+    and (every _, panel in @panels {
+      @materials.has(panel.material)
+        and @defines(panel.disturbs, panel.repair_needs + panel.replacement_needs)
+        and panel.is_well_drawn()
+    })
+    and every _, part in @parts { @defines(part.disturbs, part.needs) }
+}
+
+// Names look alike if they differ only in what this drops: capitals from A to Z, and spaces at an
+// end.
+fn plain_spelling(name: Str) -> Text { name.trim_chars(" ").lower_ascii() }
+
+// A name may be repeated exactly, as it is for a part that's also a panel.
+spec fn are_told_apart(names: [Text]) -> Bool {
+  opaque
+  every a in names {
+    every b in names { a == b or plain_spelling(a) != plain_spelling(b) }
+  }
 }
 
 // Whether every zone is on the panel, and neither a zone nor the outline is twisted.

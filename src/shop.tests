@@ -64,3 +64,61 @@ test "a missing limit, misspelled zones or a negative price is refused" {
   expect check_with("forbidden_zones", "forbiden_zones") fails json.Error { .. }
   expect check_with(`"mix paint": 75`, `"mix paint": -75`) fails json.Error { .. }
 }
+
+type Group = panels | parts | operations | materials | zones
+
+fn add_name(edit shop: Shop, group: Group, name: Text) {
+  match group {
+    :panels => shop.panels[name] = shop.panels["hood"]
+    :parts => shop.parts[name] = Part { refit_cost: 1 }
+    :operations => shop.operations[name] = 1
+    :materials => shop.materials[name] = shop.materials["steel"]
+    :zones => shop.panels["hood"].forbidden_zones[name] = shop.panels["hood"].outline
+  }
+}
+
+// Those in one row look alike, and no others do.
+const spellings: List<List<Text>> = [
+  ["az cap", "AZ CAP", "aZ cAp", " az cap", "az cap  ", "  Az cap "],
+  ["az  cap"],
+  ["azcap"],
+  ["az cap\t", " AZ cap\t "],
+  ["\naz cap"],
+  ["az cap\u{a0}"],
+  ["é", "é "],
+  ["É"],
+  ["@"],
+  ["`"],
+  ["["],
+  ["\{"],
+  ["", " ", "  "],
+]
+
+test "two names are refused just if they look alike, and are in one group" {
+  (first, second) = (each(Group.all), each(Group.all))
+  are_compared = match (first, second) {
+    (:panels | :parts, :panels | :parts) | (:operations, :operations) => true
+    else => false
+  }
+
+  (sample, names) = (sample_shop(), spellings.flat_map(row => row))
+  for a in names {
+    for b in names {
+      var shop = copy sample
+      add_name(edit shop, first, a)
+      add_name(edit shop, second, b)
+      if are_compared and a != b and spellings.any(row => row.has(a) and row.has(b)) {
+        (one, other) = if first == :parts and second == :panels { (b, a) } else { (a, b) }
+        expect refusal_of(shop)
+          == "the names \"{one}\" and \"{other}\" differ only in capitals or in spaces at an end"
+      } else {
+        expect refusal_of(shop) is none
+      }
+    }
+  }
+}
+
+fn refusal_of(shop: Shop) -> Text? {
+  shop.check() catch e { return "{e}" }
+  none
+}

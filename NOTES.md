@@ -29,7 +29,7 @@
 7. No permitted mix of repairs and replacements has a lower bill than the one that's chosen.
 8. A tear drawn as a line is never approved for repair if it's longer, along that line, than its limit.
 9. Cutting a tear's line in two on its own path, with or without an overlap, never makes it count as shorter.
-10. No estimate is made from a shop with a twisted zone or outline.
+10. No estimate is made from a shop with a twisted zone or outline, or with look-alike names.
 
 ## Other rules
 - Shapes that meet at a single point touch.
@@ -45,8 +45,8 @@
 - A repair disturbs no parts.
 - A replaced panel that's also a part isn't charged for refitting, but what it needs and disturbs as a
   part is charged.
-- Two operations are the same if their names are exactly the same, and so are a part and a panel. A part
-  called "Hood" is charged for refitting even if the panel "hood" is replaced.
+- Two operations are the same if their names are exactly the same, and so are a part and a panel.
+- Only the plain space counts toward look-alike names, so a tab or a no-break space tells two apart.
 - A mark or a zone may hang over the edge of its panel, and counts in full. One that misses the panel is
   refused, and so is a shape with no extent.
 - A polygon that laps itself covers all that it winds around, but for a part that it winds around

@@ -67,6 +67,9 @@ The **shop** ([example](examples/shop.json)) describes one model of car. Fields 
 | `parts`? | For each: its `refit_cost`, the operations that it `needs`?, and the parts that it `disturbs`? in turn. A part with a panel's name is that panel. |
 | `operations`? | The price of each. |
 
+A shop is refused if two names **look alike**: they differ only in capitals (A to Z) or in spaces at either
+end. Panels and parts are compared as one group, and operations as another. Materials and zones aren't.
+
 The **job** ([example](examples/job.json)) has the `vehicle_value`, the insurer's `total_loss_percent`,
 and the `marks` on each panel. A mark has a `kind` (`dent`, `crease` or `tear`), a `depth` and a `shape`.
 
@@ -144,8 +147,9 @@ is at least as deep.
   threshold is the lowest total for which that's so.
 
 **Mistakes**
-- A name that isn't defined, a twisted zone or outline, or a zone or a mark that misses its panel, is always
-  refused. A shop and a job with no such mistake are only refused as too costly to add up.
+- A name that isn't defined, look-alike names, a twisted zone or outline, or a zone or a mark that misses
+  its panel, is always refused. A shop and a job with no such mistake are only refused as too costly to
+  add up. Just which spellings look alike is only tested.
 
 ### Where the proofs stop
 - They rest on `Shape.covers`, in src/shapes.stet, which says what points a shape has. Those are any whose

@@ -50,7 +50,7 @@ pub data Part {
   disturbs: List<Text> = [],  // The parts that have to come off with it.
 }
 
-// The first Text of each case is the panel or the part whose entry has the mistake.
+// `owner` is the panel or the part whose entry has the mistake.
 pub type ShopError =
   | unknown_material(owner: Text, name: Text)
   | unknown_part(owner: Text, name: Text)
@@ -58,6 +58,7 @@ pub type ShopError =
   | zone_off_panel(owner: Text, name: Text)
   | twisted_zone(owner: Text, name: Text)
   | twisted_outline(owner: Text)
+  | look_alike_names(first: Text, second: Text)
 
 pub ShopError is Shown {
   fn text(self) -> Text {
@@ -68,6 +69,8 @@ pub ShopError is Shown {
       :zone_off_panel(owner, name) => "the zone {name} lies outside the outline of {owner}"
       :twisted_zone(owner, name) => "the zone {name} on {owner} has two sides that cross"
       :twisted_outline(owner) => "the outline of {owner} has two sides that cross"
+      :look_alike_names(first, second) =>
+        "the names \"{first}\" and \"{second}\" differ only in capitals or in spaces at an end"
     }
   }
 }
@@ -113,6 +116,9 @@ spec fn Shop.defines(self, parts: [Text], operations: [Text]) -> Bool {
 internal fn Shop.check(self) {
   claim succeeds == @is_sound()
 
+  check_spellings(@panels.keys() + @parts.keys())
+  check_spellings(@operations.keys())
+
   for name, panel in @panels {
     if not @materials.has(panel.material) { fail ShopError.unknown_material(name, panel.material) }
     @check_names(name, panel.disturbs, panel.repair_needs + panel.replacement_needs)
@@ -120,6 +126,20 @@ internal fn Shop.check(self) {
   }
 
   for name, part in @parts { @check_names(name, part.disturbs, part.needs) }
+}
+
+// The bill takes two spellings for two things, so it would charge work twice or leave some out.
+fn check_spellings(names: [Text]) {
+  claim succeeds == are_told_apart(names)
+
+  var spellings = Map<Text, Text>()
+  for at, name in names {
+    invariant every seen in names[..at] { spellings.get(plain_spelling(seen)) == seen }
+    invariant every plain, seen in spellings { names.has(seen) and plain_spelling(seen) == plain }
+
+    first = spellings.get_or_insert(plain_spelling(name), name)
+    if first != name { fail ShopError.look_alike_names(first, name) }
+  }
 }
 
 // A twisted or misplaced zone wouldn't protect what it's meant to, and nobody would notice.

@@ -5,18 +5,6 @@
   meet at an end of either don't cross. A zone through (100, 100), (300, 100), (200, 200), (100, 300) and
   (300, 300) covers only two triangles, with no warning. Refusing it would take a rule that tells it from a
   zone whose sides just touch.
-- **Does the sound metal between two merged marks count as damage?** It counts toward their size, but
-  not for zones: a zone that runs between two marks, and touches neither, doesn't forbid the repair.
-  Nor does a zone inside a closed line, since only a polygon is filled.
-- **May a mark that's drawn larger cost less to repair?** It can today. If a dent is drawn as two halves
-  that spill over its edge, or as one larger mark, it may merge with a neighbor. The damage then measures
-  more, but `repair_base` is charged once and not twice. On the sample's door, two 20 mm dents that are
-  26 mm apart cost 180.00, and 163.50 once one is drawn as the halves of a 22 mm square. At a threshold of
-  247.50, that turns a total loss into a repair. The brief only says that the dent mustn't count as
-  smaller, so it's left. Ruling it out would take a price that never falls when pieces merge.
-- **Is a cost that equals the threshold a total loss?** It's taken to be one.
-- **Does the insurer count salvage or tax?** Neither is in the brief. The threshold is a percentage of the
-  car's value, and a fixed amount can be given as 100% of that amount.
 
 ## Rules that must always hold
 1. Damage that touches a forbidden zone is never approved for repair, even when repair is cheaper.
@@ -34,12 +22,16 @@
 ## Other rules
 - Shapes that meet at a single point touch.
 - Marks of any kind merge, also through a chain of other marks, but never across panels.
+- Sound metal between merged marks, or inside a closed line, doesn't touch a zone, though it counts toward
+  a piece's size.
 - Size and crease length are measured straight across, as calipers would, even if a line bends. There's no
   limit on area, or on the number of dents in a panel.
 - A distance across is rounded up to a whole millimeter, and includes a line's width.
 - A piece's crease length is measured across all its creases, with the gaps between them, and so is the
   distance across its tears. Its depth is that of its deepest mark.
 - A measurement that equals its limit may be repaired. A length limit of 0 allows no crease or tear.
+- A mark that's drawn larger may lower the price by merging with a neighbor, since `repair_base` is then
+  charged once and not twice.
 - Of the mixes that have the lowest bill, one with the fewest replacements is chosen. If that still leaves
   several, the panels' names decide.
 - A repair disturbs no parts.
@@ -53,4 +45,6 @@
   equally often in each direction, which is a hole.
 - A job is refused as too costly if any bill that's weighed overflows, even one that wouldn't be chosen.
 - A panel with no marks gets no verdict. Verdicts are sorted by the panel's name.
+- A bill equal to the threshold is a total loss.
+- The threshold counts neither salvage nor tax. A fixed amount can be given as 100% of that amount.
 - The threshold that's shown is rounded up to the cent.

@@ -80,7 +80,7 @@ stretch that's drawn twice counts twice. The pen's width adds nothing, and nor d
 
 A panel is replaced if a mark touches a zone, or if a piece of damage is over a limit. The other panels
 get the mix of repairs and replacements that has the lowest bill. [NOTES.md](NOTES.md) has the finer
-points, and the open questions.
+points, and an open question.
 
 ## The library
 Add it to a Stet project with `stet add DIR shop/panels`, where DIR is this folder.

@@ -9,7 +9,6 @@ import ./distances {
   near_itself, same_place, short_when_added, short_when_scaled, short_when_unscaled,
 }
 import ./redrawing { is_split }
-import ./roots { squares_grow }
 
 spec fn lies_on(point: Point, from: Point, to: Point) -> Bool {
   Segment { from, to }.reaches(point.place(), 0)
@@ -84,7 +83,6 @@ proof fn halves_meet(line: Line, first: Line, second: Line) {
   (ours, theirs) = (segments_through(first.points)[min(i, j)], segments_through(second.points)[0])
   start = second.points[0].place()
   ends_lie_on(ours)
-  ends_lie_on(theirs)
   pen_covers_its_path(first, ours, start)
   pen_covers_its_path(second, theirs, start)
   near_itself(start, 0)
@@ -93,10 +91,6 @@ proof fn halves_meet(line: Line, first: Line, second: Line) {
 proof fn pen_covers_its_path(line: Line, stretch: Segment, place: Place) {
   require segments_through(line.points).has(stretch), stretch.reaches(place, 0)
   claim Shape.line(line).covers(place)
-
-  prove every blend: Blend {
-    if is_near(stretch.at(blend), place, 0) { is_near(stretch.at(blend), place, line.width) }
-  }
 }
 
 proof fn halves_cover(line: Line, first: Line, second: Line, place: Place) {
@@ -108,11 +102,8 @@ proof fn halves_cover(line: Line, first: Line, second: Line, place: Place) {
   (ours, theirs) = (segments_through(first.points), segments_through(second.points))
   if segments_through(line.points).find_where(stretch => stretch.reaches(place, line.width))
       is some(at) {
-    if at < i or (at == i and j > i) {
-      prove ours[at].reaches(place, line.width)
-    } else if at > j or j > i {
-      prove theirs[at - j].reaches(place, line.width)
-    } else {
+    // Any other stretch is whole in one of the halves.
+    if at == i == j {
       (from, to) = (line.points[i], line.points[i + 1])
       parts_make_the_stretch(from, second.points[0], to, place, line.width)
       parts_make_the_stretch(from, second.points[0], first.points[i + 1], place, line.width)
@@ -204,14 +195,11 @@ proof fn halves_are_no_shorter(line: Line, first: Line, second: Line) {
   total_around(stretches, j)
   total_around(theirs, 0)
   prove theirs[1..] == stretches[j + 1..] and total_of(theirs[..0]) == 0
-  if j > i {
-    prove ours == stretches[..j] and theirs[0] == stretches[j]
-  } else {
+  if j <= i {
     total_around(ours, j)
-    prove ours[..j] == stretches[..j]
-    if j < i {
-      prove ours[j] == stretches[j]
-    } else {
+
+    // The stretch that the second half starts on is whole in the first, unless that ends there too.
+    if j == i {
       no_shorter_by_way_of(line.points[i], second.points[0], line.points[i + 1])
       part_is_no_longer(line.points[i], second.points[0], first.points[i + 1])
     }
@@ -245,8 +233,6 @@ proof fn rounded_length_is_least(from: Point, to: Point, hundredths: Int) {
 
   claim fits_in(from, to, least)
   claim if fits_in(from, to, hundredths) { least <= hundredths }
-
-  if 0 <= hundredths < least { squares_grow(hundredths, least - 1) }
 }
 
 // Rounding each stretch up keeps the triangle inequality.
@@ -256,8 +242,6 @@ proof fn no_shorter_by_way_of(from: Point, cut: Point, to: Point) {
 
   claim hundredths_of(Segment { from, to }) <= head + tail
 
-  rounded_length_is_least(from, cut, 0)
-  rounded_length_is_least(cut, to, 0)
   short_when_added(
     100 * (cut.x - from.x),
     100 * (cut.y - from.y),
@@ -283,7 +267,6 @@ proof fn part_is_no_longer(from: Point, cut: Point, to: Point) {
   } by {
     (x, y, whole) = (100 * (to.x - from.x), 100 * (to.y - from.y), at.first + at.second)
     short_when_scaled(x, y, length, at.second)
-    prove is_short(0, 0, at.first * length)
     short_when_added(at.second * x, at.second * y, at.second * length, 0, 0, at.first * length)
     short_when_unscaled(100 * (cut.x - from.x), 100 * (cut.y - from.y), length, whole)
   }
@@ -306,6 +289,7 @@ pub proof fn level_line_can_be_cut(
   require a.x < start.x <= end.x < b.x, a.y == start.y == end.y == b.y
   claim is_cut_line(line, first, second)
 
+  // The cut needs each of these three.
   level_point_lies_on(end, a, b)
   level_point_lies_on(start, a, b)
   level_point_lies_on(start, a, end)

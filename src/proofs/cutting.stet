@@ -1,9 +1,6 @@
 // Proves that cutting any of a panel's lines in two makes no tear count as shorter, whatever it had
 // merged with.
-import ../damage {
-  Damage, Mark, is_merged, is_needed, share_no_mark, spans, torn_hundredths, torn_length,
-  wider_span_holds,
-}
+import ../damage { Damage, Mark, is_merged, spans, torn_hundredths, torn_length, wider_span_holds }
 import ../estimate { Verdict, estimate, may_repair }
 import ../geometry { Millimeters }
 import ../job { Job }
@@ -11,7 +8,6 @@ import ../plane { Place }
 import ../shapes { overlaps_itself, touching_is_within }
 import ../shop { Shop }
 import ./cut_lines { cut_loses_nothing, is_cut }
-import ./distances { near_itself }
 import ./no_milder { is_judged, zones_stay_touched }
 import ./redrawing {
   close_marks_are_together, holds, is_no_smaller, is_redrawn, is_split, kept_mark_is_split,
@@ -57,7 +53,6 @@ pub proof fn cutting_shortens_no_tear(
   }
 
   cut_marks_are_redrawn(job.marks_on(name), redrawn.marks_on(name), kept, cuts)
-  prove if job.marks_on(name).size > 0 { redrawn.marks_on(name).size > 0 }
 
   prove if estimate(shop, redrawn) returns second and redrawn.marks_on(name).size > 0 {
     any verdict in second.verdicts { is_judged(verdict, name, shop, redrawn) }
@@ -85,10 +80,6 @@ proof fn cut_marks_are_redrawn(before: [Mark], after: [Mark], kept: [Mark], cuts
   }
 
   claim is_redrawn(before, after)
-
-  prove every cut in cuts { is_split(cut.whole, cut.first, cut.second) } by {
-    cut_loses_nothing(cut.whole, cut.first, cut.second)
-  }
 }
 
 proof fn no_piece_is_less_torn(
@@ -161,14 +152,7 @@ proof fn earlier_length_is_held(
   claim was.marks.sum(at => torn_at(before, at))
     <= before.sum(mark => held_length(piece, after, mark))
 
-  prove share_no_mark(earlier)
-
   group_adds_up(was.marks, before)
-  sum_le(
-    range_list(0, before.size),
-    at => member_length(was.marks, before, at),
-    at => held_length(piece, after, before[at]),
-  )
 }
 
 proof fn held_length_is_the_pieces(
@@ -181,13 +165,10 @@ proof fn held_length_is_the_pieces(
   claim after.sum(mark => held_length(piece, after, mark))
     <= piece.marks.sum(at => torn_at(after, at))
 
-  prove share_no_mark(later) and piece.measures(after)
-
   group_adds_up(piece.marks, after)
   prove every at, mark in after {
     if holds(piece, after, mark) { piece.marks.has(at) }
   } by {
-    kept_mark_is_split(mark)
     halves_are_in_the_piece(mark, at, at, after, later, gap, piece)
   }
 
@@ -251,7 +232,6 @@ proof fn cuts_add_to_what_is_held(
     }
   }
 
-  cuts_add_up(cuts, mark => held_length(piece, after, mark))
   permutation_sum(
     before,
     kept + cuts.map(cut => cut.whole),
@@ -262,12 +242,6 @@ proof fn cuts_add_to_what_is_held(
     kept + cuts.map(cut => cut.first) + cuts.map(cut => cut.second),
     mark => held_length(piece, after, mark),
   )
-}
-
-proof fn cuts_add_up(cuts: [Cut], length: fn(Mark) -> Int) {
-  require every cut in cuts { length(cut.whole) <= length(cut.first) + length(cut.second) }
-  claim cuts.map(cut => cut.whole).sum(length)
-    <= cuts.map(cut => cut.first).sum(length) + cuts.map(cut => cut.second).sum(length)
 }
 
 // Just one piece can show a mark, so it has any two halves of it.
@@ -291,7 +265,6 @@ proof fn halves_are_in_the_piece(
     prove every place: Place {
       if whole.shape.covers(place) { other == piece }
     } by {
-      near_itself(place, 2 * gap)
       near_places_are_together(after, later, gap, other, place, piece, place)
     }
   }

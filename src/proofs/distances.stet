@@ -57,9 +57,6 @@ pub proof fn same_place(a: Place, b: Place) {
 proof fn no_length_is_no_step(x: Int, y: Int) {
   require is_short(x, y, 0)
   claim x == 0 and y == 0
-
-  squares_grow(0, x.abs())
-  squares_grow(0, y.abs())
 }
 
 pub proof fn near_through(a: Place, b: Place, c: Place, first: Int, second: Int) {

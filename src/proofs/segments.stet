@@ -302,7 +302,6 @@ proof fn crossing_by_sides(a: Segment, b: Segment) {
     crossing_is_shared(from, to, p, q)
     place = a.at(Blend { first: turn(p, q, to).abs(), second: turn(p, q, from).abs() })
     near_itself(place, 0)
-    prove a.shares(place, b)
     no_end_is_on_the_other(a, b, place)
     no_end_is_on_the_other(b, a, place)
     prove every another: Place {
@@ -354,11 +353,12 @@ proof fn touching_shares_an_end(a: Segment, b: Segment, place: Place) {
   prove every ours: Blend, theirs: Blend {
     if is_near(a.at(ours), place, 0) and is_near(b.at(theirs), place, 0) { a.comes_within(0, b) }
   } by {
-    near_both_ways(b.at(theirs), place, 0)
     near_through(a.at(ours), place, b.at(theirs), 0, 0)
   }
 
   nearest_at_an_end(a, b, 0)
+
+  // An end that's on the other segment is on its own too.
   ends_lie_on(a)
   ends_lie_on(b)
 }
@@ -374,6 +374,7 @@ proof fn no_end_is_on_the_other(a: Segment, b: Segment, place: Place) {
   require a.separates_ends_of(b), a.reaches(place, 0)
   claim not b.ends_at(place)
 
+  // Both of b's ends are off a's line.
   point_off_the_line(a, b.from, place)
   point_off_the_line(a, b.to, place)
 }
@@ -428,7 +429,6 @@ proof fn lines_meet_once(a: Segment, b: Segment, p: Place, q: Place) {
   // The way from one place to the other runs along both segments, which aren't parallel.
   prove ax * y == ay * x
   prove bx * y == by * x
-  prove ax * by - ay * bx == a.side(b.to) - a.side(b.from)
   along_both_is_nothing(ax, ay, bx, by, x, y)
 }
 

@@ -83,7 +83,6 @@ proof fn rounding_shortens_no_line(line: Line, limit: Int) {
     }
   } by {
     rounding_shortens_no_stretch(stretches, per)
-    products_grow(per, per, hundredths_along(:line(line)), 100 * limit)
   }
 }
 

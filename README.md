@@ -123,12 +123,14 @@ that overlap and cover it, and that one of the two is at least as deep.
   length is still at least the distance across its old tears.
 - A panel that had to be replaced because of a zone or a limit is still replaced, unless all that forbade
   the repair was a length along.
-- The length along can change. It grows where two lines overlap, which can forbid a repair. It can shrink
-  if a line is drawn again as polygons, as circles, or as wider lines that cut its corners.
 - If every new mark lies inside an old one, the price of repairing the panel is no lower. Marks that are
   drawn larger can lower it (see [NOTES.md](NOTES.md)).
 - For the size of a dent that stood alone, the two marks needn't cover it. It's enough that they overlap,
   and stick out as far as it did in every direction.
+
+None of that covers the length along. It grows where two lines overlap, which can forbid a repair and raise
+the bill. It can shrink if the halves leave the line's path: if they're polygons or circles, cut its corners
+with a wider pen, or go just once over a stretch that was drawn twice.
 
 **Cutting a line in two.** Say that any of a panel's lines are each cut in two on their own path, at a bend
 or between bends, with or without an overlap. The halves keep the line's kind, width and direction, and one

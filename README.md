@@ -57,6 +57,10 @@ A shop is refused if a zone or an outline is **twisted**: a polygon with two sid
 point, which is an end of neither. Sides may touch or run along each other, and corners may repeat. A mark
 may cross itself, and so may any line.
 
+**Beware of a bow tie with a corner just where it twists.** It's accepted with no warning, since its sides
+only touch. A zone through (100, 100), (300, 100), (200, 200), (100, 300) and (300, 300) protects two
+triangles, and not the square around them.
+
 The **shop** ([example](examples/shop.json)) describes one model of car. Fields marked ? may be left out.
 
 | Field | What it holds |
@@ -80,7 +84,7 @@ stretch that's drawn twice counts twice. The pen's width adds nothing, and nor d
 
 A panel is replaced if a mark touches a zone, or if a piece of damage is over a limit. The other panels
 get the mix of repairs and replacements that has the lowest bill. [NOTES.md](NOTES.md) has the finer
-points, and an open question.
+points.
 
 ## The library
 Add it to a Stet project with `stet add DIR shop/panels`, where DIR is this folder.

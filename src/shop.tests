@@ -55,7 +55,7 @@ test "the side that closes a polygon can cross, and sides that meet at a corner 
   expect not polygon([(0, 0), (20, 0), (20, 0), (20, 20), (0, 0)]).has_crossed_sides()
   expect not polygon([(0, 0), (20, 0), (20, 20), (10, 0), (0, 20)]).has_crossed_sides()
 
-  // This is the open question in NOTES.md.
+  // NOTES.md accepts a bow tie with a corner where it twists.
   expect not polygon([(0, 0), (20, 0), (10, 10), (0, 20), (20, 20)]).has_crossed_sides()
 }
 

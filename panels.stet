@@ -36,6 +36,8 @@ pub type Shop = shops.Shop
 pub type Material = shops.Material
 pub type Limits = shops.Limits
 pub type Panel = shops.Panel
+pub type Paintless = shops.Paintless
+pub type PriceRow = shops.PriceRow
 pub type Part = shops.Part
 
 // What the estimator draws.

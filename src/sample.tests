@@ -1,4 +1,4 @@
-// The shop and the job from the README, for tests to share.
+// The shops and the jobs from the README, for tests to share.
 import json
 import ./job { Job }
 import ./shop { Shop }
@@ -6,6 +6,7 @@ import ./shop { Shop }
 pub const shop_json: Str = embed "../examples/shop.json"
 pub const job_json: Str = embed "../examples/job.json"
 pub const sample_report: Str = embed "../examples/report.txt"
+pub const hail_shop_json: Str = embed "../examples/hail-shop.json"
 
 pub fn sample_shop() -> Shop {
   json.decode_strict<Shop>(shop_json) catch e { panic("the sample can be read: {e}") }
@@ -13,4 +14,8 @@ pub fn sample_shop() -> Shop {
 
 pub fn sample_job() -> Job {
   json.decode_strict<Job>(job_json) catch e { panic("the sample can be read: {e}") }
+}
+
+pub fn hail_shop() -> Shop {
+  json.decode_strict<Shop>(hail_shop_json) catch e { panic("the sample can be read: {e}") }
 }

@@ -41,7 +41,23 @@ pub data Panel {
   replacement_cost: Price,
   replacement_needs: List<Text> = [],  // Operations.
   disturbs: List<Text> = [],           // The parts that have to come off to replace it.
+  paintless: Paintless? = none,
 }
+
+// The shop's terms for pushing a panel's dents out from behind, which keeps the paint.
+pub data Paintless {
+  size: Millimeters,  // The most that one dent may measure.
+  depth: Depth,
+  prices: List<PriceRow>,
+  oversize_above: Millimeters,
+  oversize_cost: Price,       // For each dent that's larger than that.
+  needs: List<Text> = [],     // Operations.
+  disturbs: List<Text> = [],  // The parts that have to come off to get behind the panel.
+}
+
+// The price for a panel with up to this many dents. The shop's check bounds `up_to`, and not its
+// type, so that a refusal can name the panel.
+pub data PriceRow { up_to: Int, price: Price }
 
 // Something that may have to be removed and refitted. If it has a panel's name, it is that panel.
 pub data Part {
@@ -59,6 +75,9 @@ pub type ShopError =
   | twisted_zone(owner: Text, name: Text)
   | twisted_outline(owner: Text)
   | look_alike_names(first: Text, second: Text)
+  | no_paintless_prices(owner: Text)
+  | paintless_counts_out_of_order(owner: Text)
+  | paintless_price_falls(owner: Text)
 
 pub ShopError is Shown {
   fn text(self) -> Text {
@@ -71,12 +90,16 @@ pub ShopError is Shown {
       :twisted_outline(owner) => "the outline of {owner} has two sides that cross"
       :look_alike_names(first, second) =>
         "the names \"{first}\" and \"{second}\" differ only in capitals or in spaces at an end"
+      :no_paintless_prices(owner) => "the paintless prices of {owner} have no rows"
+      :paintless_counts_out_of_order(owner) =>
+        "in the paintless prices of {owner}, up_to must start at 1 or more and always rise"
+      :paintless_price_falls(owner) => "the paintless prices of {owner} fall from a row to the next"
     }
   }
 }
 
-// Whether no names look alike, every name that the shop uses is defined, and every panel is well
-// drawn.
+// Whether no names look alike, every name that the shop uses is defined, every panel is well
+// drawn, and all paintless prices are in order.
 internal spec fn Shop.is_sound(self) -> Bool {
   opaque
   are_told_apart(@panels.keys() + @parts.keys())
@@ -85,6 +108,9 @@ internal spec fn Shop.is_sound(self) -> Bool {
       @materials.has(panel.material)
         and @defines(panel.disturbs, panel.repair_needs + panel.replacement_needs)
         and panel.is_well_drawn()
+        and if panel.paintless is some(terms) {
+          are_in_order(terms.prices) and @defines(terms.disturbs, terms.needs)
+        }
     })
     and every _, part in @parts { @defines(part.disturbs, part.needs) }
 }
@@ -108,6 +134,14 @@ spec fn Panel.is_well_drawn(self) -> Bool {
     and every _, zone in @forbidden_zones { not zone.is_twisted() and zone.overlaps(@outline) }
 }
 
+// Whether there's a row, `up_to` starts at 1 or more and always rises, and no price falls.
+spec fn are_in_order(rows: [PriceRow]) -> Bool {
+  opaque
+  rows.size > 0 and rows[0].up_to >= 1 and every at in 1..rows.size {
+    rows[at - 1].up_to < rows[at].up_to and rows[at - 1].price <= rows[at].price
+  }
+}
+
 spec fn Shop.defines(self, parts: [Text], operations: [Text]) -> Bool {
   (every name in parts { @parts.has(name) }) and every name in operations { @operations.has(name) }
 }
@@ -123,6 +157,10 @@ internal fn Shop.check(self) {
     if not @materials.has(panel.material) { fail ShopError.unknown_material(name, panel.material) }
     @check_names(name, panel.disturbs, panel.repair_needs + panel.replacement_needs)
     panel.check_drawing(name)
+    if panel.paintless is some(terms) {
+      check_prices(name, terms.prices)
+      @check_names(name, terms.disturbs, terms.needs)
+    }
   }
 
   for name, part in @parts { @check_names(name, part.disturbs, part.needs) }
@@ -150,6 +188,18 @@ fn Panel.check_drawing(self, owner: Str) {
   for name, zone in @forbidden_zones {
     if zone.has_crossed_sides() { fail ShopError.twisted_zone(owner, name) }
     if not zone.touches(@outline) { fail ShopError.zone_off_panel(owner, name) }
+  }
+}
+
+fn check_prices(owner: Str, rows: [PriceRow]) {
+  claim succeeds == are_in_order(rows)
+
+  first = rows.first() else fail ShopError.no_paintless_prices(owner)
+  if first.up_to < 1 { fail ShopError.paintless_counts_out_of_order(owner) }
+  for at in 1..rows.size {
+    (above, row) = (rows[at - 1], rows[at])
+    if row.up_to <= above.up_to { fail ShopError.paintless_counts_out_of_order(owner) }
+    if row.price < above.price { fail ShopError.paintless_price_falls(owner) }
   }
 }
 

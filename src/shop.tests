@@ -1,5 +1,5 @@
 import ./drawing { polygon, rectangle }
-import ./sample { sample_shop, shop_json }
+import ./sample { hail_shop, hail_shop_json, sample_shop, shop_json }
 import ./tracing { Sketch, traced_twist }
 
 fn check_with(before: Str, after: Str) {
@@ -121,4 +121,53 @@ test "two names are refused just if they look alike, and are in one group" {
 fn refusal_of(shop: Shop) -> Text? {
   shop.check() catch e { return "{e}" }
   none
+}
+
+fn check_hail_shop_with(before: Str, after: Str) {
+  json.decode_strict<Shop>(hail_shop_json.replace(before, after)).check()
+}
+
+fn check_roof_prices(rows: [(Int, Price)]) {
+  var shop = hail_shop()
+  if edit shop.panels["roof"].paintless is some(terms) {
+    terms.prices = rows.map(((up_to, price)) => PriceRow { up_to, price })
+  }
+
+  shop.check()
+}
+
+test "paintless prices need a row, counts that rise from 1, and no price that falls" {
+  check_roof_prices([(1, 0)])
+  check_roof_prices([(1, 50), (2, 50), (Int.max_value(), 50.01)])
+  expect check_roof_prices([]) fails ShopError.no_paintless_prices("roof")
+  expect check_roof_prices([(1, 50), (2, 60), (3, 59.99)]) fails ShopError.paintless_price_falls(
+    "roof"
+  )
+
+  counts: List<Int> = each([0], [-1, 5], [5, 5], [1, 5, 4])
+  rows: List<(Int, Price)> = counts.map(up_to => (up_to, 50))
+  expect check_roof_prices(rows) fails ShopError.paintless_counts_out_of_order("roof")
+}
+
+test "a paintless entry's names have to be defined" {
+  expect check_hail_shop_with(`["polish"]`, `["wax"]`) fails ShopError.unknown_operation(
+    "roof",
+    "wax",
+  )
+  expect check_hail_shop_with(`["headliner"]`, `["hood"]`) fails ShopError.unknown_part(
+    "roof",
+    "hood",
+  )
+}
+
+test "only needs and disturbs may be left out of a paintless entry" {
+  field = each(
+    `"size": 60,`,
+    `"depth": 3,`,
+    `"prices": [{"up_to": 2, "price": 80}],`,
+    `"oversize_above": 30,`,
+    `"oversize_cost": 40,`,
+  )
+
+  expect check_hail_shop_with(field, "") fails json.Error { .. }
 }

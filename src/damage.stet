@@ -13,7 +13,7 @@ pub type Tenths = Decimal(1)
 pub type Depth = Tenths where 0 <= it <= 1_000_000  // In millimeters.
 
 // What an estimator draws. The depth has no default, since a forgotten one would pass any limit.
-pub data Mark { kind: Kind, depth: Depth, shape: Shape }
+pub data Mark { kind: Kind, depth: Depth, shape: Shape, paint_intact: Bool = false }
 
 pub Mark is Json
 

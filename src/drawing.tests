@@ -27,3 +27,8 @@ pub fn rectangle(
 pub fn dent(shape: Shape, depth: Depth = 1) -> Mark { Mark { kind: :dent, depth, shape } }
 pub fn crease(shape: Shape, depth: Depth = 1) -> Mark { Mark { kind: :crease, depth, shape } }
 pub fn tear(shape: Shape) -> Mark { Mark { kind: :tear, depth: 0, shape } }
+
+// A dent with its paint intact.
+pub fn ding(shape: Shape, depth: Depth = 1) -> Mark {
+  Mark { ..dent(shape, depth), paint_intact: true }
+}

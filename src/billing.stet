@@ -6,7 +6,7 @@ import ./shop { Shop }
 must only panic explicitly
 
 // Each case holds a name from the shop's data.
-pub type Task = repair(Text) | replace(Text) | refit(Text) | operation(Text)
+pub type Task = paintless(Text) | repair(Text) | replace(Text) | refit(Text) | operation(Text)
 
 pub data Charge { task: Task, cost: Price }
 
@@ -23,6 +23,9 @@ pub Bill is Json
 // Whether the shop's data says that one task calls for the other.
 pub spec fn leads_to(shop: Shop, task: Task, next: Task) -> Bool {
   match task {
+    :paintless(name) => shop.panels.get(name) is some(panel)
+      and panel.paintless is some(terms)
+      and is_among(next, terms.disturbs, terms.needs)
     :repair(name) => shop.panels.get(name) is some(panel) and is_among(next, [], panel.repair_needs)
     :replace(name) => shop.panels.get(name) is some(panel)
       and (is_among(next, panel.disturbs, panel.replacement_needs)
@@ -71,16 +74,17 @@ internal spec fn Bill.is_for(self, orders: [Task], shop: Shop) -> Bool {
   is_work_for(@charges.map(charge => charge.task), orders, shop)
 }
 
-// Whether this is the shop's price for a task. A repair's depends on the damage, so it's given.
+// Whether this is the shop's price for a task. A repair's depends on the damage, so it's given,
+// whether it's paintless or not.
 pub spec fn is_price_of(
   cost: Price,
   task: Task,
   shop: Shop,
   orders: [Task],
-  repair_costs: Map<Text, Price>,
+  repair_costs: Map<Task, Price>,
 ) -> Bool {
   match task {
-    :repair(name) => repair_costs.get(name) == cost
+    :paintless(_) | :repair(_) => repair_costs.get(task) == cost
     :replace(name) => shop.panels.get(name) is some(panel) and cost == panel.replacement_cost
     :refit(name) if orders.has(:replace(name)) => cost == 0
     :refit(name) => shop.parts.get(name) is some(part) and cost == part.refit_cost
@@ -92,7 +96,7 @@ internal spec fn Bill.is_priced(
   self,
   orders: [Task],
   shop: Shop,
-  repair_costs: Map<Text, Price>,
+  repair_costs: Map<Task, Price>,
 ) -> Bool {
   every charge in @charges {
     is_price_of(charge.cost, charge.task, shop, orders, repair_costs)
@@ -105,7 +109,7 @@ pub spec fn is_total_for(
   total: Money,
   orders: [Task],
   shop: Shop,
-  repair_costs: Map<Text, Price>,
+  repair_costs: Map<Task, Price>,
 ) -> Bool {
   opaque
   any bill: Bill {
@@ -114,8 +118,8 @@ pub spec fn is_total_for(
 }
 
 // Prices the orders and all that follows from them. The shop has to have passed its `check`, and
-// `repair_costs` has to have each panel whose repair is ordered.
-pub fn bill_for(shop: Shop, orders: [Task], repair_costs: Map<Text, Price>) -> Bill {
+// `repair_costs` has to have each repair that's ordered, paintless or not.
+pub fn bill_for(shop: Shop, orders: [Task], repair_costs: Map<Task, Price>) -> Bill {
   claim if succeeds { result.is_for(orders, shop) }
   claim if succeeds { result.is_priced(orders, shop, repair_costs) }
 
@@ -159,6 +163,10 @@ fn next_tasks(shop: Shop, task: Task) -> List<Task> {
   claim every next: Task { result.has(next) == leads_to(shop, task, next) }
 
   match task {
+    :paintless(name) => {
+      terms = shop.panel(name).paintless else panic("a paintless repair has an entry")
+      tasks_for(terms.disturbs, terms.needs)
+    }
     :repair(name) => tasks_for([], shop.panel(name).repair_needs)
     :replace(name) => {
       panel = shop.panel(name)
@@ -179,11 +187,12 @@ fn tasks_for(parts: [Text], operations: [Text]) -> List<Task> {
   parts.map(name => Task.refit(name)) + operations.map(name => Task.operation(name))
 }
 
-pub fn price_of(task: Task, shop: Shop, orders: [Task], repair_costs: Map<Text, Price>) -> Price {
+pub fn price_of(task: Task, shop: Shop, orders: [Task], repair_costs: Map<Task, Price>) -> Price {
   claim is_price_of(result, task, shop, orders, repair_costs)
 
   match task {
-    :repair(name) => repair_costs.get(name) else panic("each ordered repair has a cost")
+    :paintless(_) | :repair(_) =>
+      repair_costs.get(task) else panic("each ordered repair has a cost")
     :replace(name) => shop.panel(name).replacement_cost
 
     // A replacement's price covers taking the old panel off and putting the new one on.

@@ -1,7 +1,15 @@
-import ./sample { sample_shop }
+import ./shop { Part }
+import ./sample { hail_shop, sample_shop }
 
 fn bill(orders: [Task], shop: Shop = sample_shop()) -> Bill {
-  bill_for(shop, orders, Map<Text, Price>.of_pairs([("front bumper", 100), ("hood", 200)]))
+  repair_costs = Map<Task, Price>.of_pairs([
+    (:repair("front bumper"), 100),
+    (:repair("hood"), 200),
+    (:paintless("roof"), 125),
+    (:paintless("roof rail"), 70),
+  ])
+
+  bill_for(shop, orders, repair_costs)
 }
 
 test "a replacement brings in the parts that it disturbs, and theirs in turn" {
@@ -48,4 +56,22 @@ test "the largest total that can be held is accepted" {
   var shop = sample_shop()
   shop.operations["mix paint"] = Money.units(Int.max_value() - 200_00)
   expect bill([:repair("hood")], shop).total.units == Int.max_value()
+}
+
+test "paintless repairs share what their entries call for, and need no paint" {
+  expect bill([:paintless("roof"), :paintless("roof rail")], hail_shop()).charges == [
+    Charge { task: :paintless("roof"), cost: 125 },
+    Charge { task: :paintless("roof rail"), cost: 70 },
+    Charge { task: :refit("headliner"), cost: 120 },
+    Charge { task: :operation("polish"), cost: 20 },
+    Charge { task: :operation("check airbags"), cost: 30 },
+  ]
+}
+
+test "a paintless repair takes its own panel off only if a part that it disturbs does" {
+  var shop = hail_shop()
+  shop.parts["roof rail"] = Part { refit_cost: 500 }
+  expect bill([:paintless("roof rail")], shop).total == 70 + 120 + 30
+  shop.parts["headliner"].disturbs = ["roof rail"]
+  expect bill([:paintless("roof rail")], shop).total == 70 + 120 + 30 + 500
 }

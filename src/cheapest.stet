@@ -14,12 +14,13 @@ data Plan { orders: List<Task>, replacements: Int, billed: Set<Task>, total: Mon
 
 // One order for each panel, in no set sequence. No others have a lower bill, or the same bill with
 // fewer replacements. `repair_costs` has just the panels that may be repaired.
-pub fn cheapest_orders(shop: Shop, panels: [Text], repair_costs: Map<Text, Price>) -> List<Task> {
+pub fn cheapest_orders(shop: Shop, panels: [Text], repair_costs: Map<Task, Price>) -> List<Task> {
   var undecided = panels
-    .filter(panel => repair_costs.has(panel))
+    .filter(panel => repair_costs.has(:repair(panel)))
     .map(panel => Choice { panel, work: work_for(shop, [:repair(panel), :replace(panel)]) })
 
-  forced = panels.filter(panel => not repair_costs.has(panel)).map(panel => Task.replace(panel))
+  forced =
+    panels.filter(panel => not repair_costs.has(:repair(panel))).map(panel => Task.replace(panel))
   var plans: List<Plan> = [plan_for(shop, forced, repair_costs)]
 
   while most_decisive(undecided, plans) is some(at) {
@@ -35,7 +36,7 @@ pub fn cheapest_orders(shop: Shop, panels: [Text], repair_costs: Map<Text, Price
   best.orders
 }
 
-fn plan_for(shop: Shop, orders: [Task], repair_costs: Map<Text, Price>) -> Plan {
+fn plan_for(shop: Shop, orders: [Task], repair_costs: Map<Task, Price>) -> Plan {
   bill = bill_for(shop, orders, repair_costs)
   Plan {
     orders,

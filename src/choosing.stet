@@ -20,9 +20,10 @@ pub fn Order.task(self) -> Task {
 }
 
 // Whether there's an order for each panel, and only those that have a repair cost are repaired.
-pub spec fn are_permitted(orders: [Order], panels: [Text], repair_costs: Map<Text, Price>) -> Bool {
+pub spec fn are_permitted(orders: [Order], panels: [Text], repair_costs: Map<Task, Price>) -> Bool {
   orders.size == panels.size and every at, order in orders {
-    order.panel == panels[at] and (order.action == :replace or repair_costs.has(order.panel))
+    order.panel == panels[at]
+      and (order.action == :replace or repair_costs.has(:repair(order.panel)))
   }
 }
 
@@ -32,18 +33,18 @@ pub spec fn is_cheaper_at(
   at: Int,
   orders: [Order],
   shop: Shop,
-  repair_costs: Map<Text, Price>,
+  repair_costs: Map<Task, Price>,
 ) -> Bool {
   opaque
   0 <= at < orders.size
-    and (not repair_costs.has(orders[at].panel) or every comparison: Comparison {
+    and (not repair_costs.has(:repair(orders[at].panel)) or every comparison: Comparison {
       if comparison.is_true(at, orders, shop, repair_costs) { comparison.favors(orders[at].action) }
     })
 }
 
 // `repair_costs` has just the panels that may be repaired. The orders have the lowest bill. It's
 // proved that no change to a single order would lower it, and tested for changes to several.
-pub fn choose(shop: Shop, panels: [Text], repair_costs: Map<Text, Price>) -> List<Order> {
+pub fn choose(shop: Shop, panels: [Text], repair_costs: Map<Task, Price>) -> List<Order> {
   claim if succeeds { are_permitted(result, panels, repair_costs) }
   claim if succeeds {
     every at in 0..result.size { is_cheaper_at(at, result, shop, repair_costs) }
@@ -52,7 +53,7 @@ pub fn choose(shop: Shop, panels: [Text], repair_costs: Map<Text, Price>) -> Lis
   cheapest = cheapest_orders(shop, panels, repair_costs)
   var orders = panels.map(panel => Order {
     panel,
-    action: if repair_costs.has(panel) and cheapest.has(:repair(panel)) {
+    action: if repair_costs.has(:repair(panel)) and cheapest.has(:repair(panel)) {
       :repair
     } else {
       :replace
@@ -66,7 +67,7 @@ pub fn choose(shop: Shop, panels: [Text], repair_costs: Map<Text, Price>) -> Lis
 // Changes one order at a time for as long as that helps. It finds nothing to change in the cheapest
 // orders, but it makes the claims hold whatever the search returns. It ends because each change
 // lowers the total, or keeps it and makes one more repair.
-fn improve(edit orders: List<Order>, shop: Shop, panels: [Text], repair_costs: Map<Text, Price>) {
+fn improve(edit orders: List<Order>, shop: Shop, panels: [Text], repair_costs: Map<Task, Price>) {
   proved require are_permitted(orders, panels, repair_costs)
   claim are_permitted(orders, panels, repair_costs)
   claim if succeeds {
@@ -81,7 +82,7 @@ fn improve(edit orders: List<Order>, shop: Shop, panels: [Text], repair_costs: M
         every done in 0..at { is_cheaper_at(done, orders, shop, repair_costs) }
       }
 
-      if not repair_costs.has(panel) { continue }
+      if not repair_costs.has(:repair(panel)) { continue }
       action = compare(shop, orders, at, repair_costs).cheaper()
       if action != orders[at].action {
         orders[at].action = action
@@ -100,7 +101,7 @@ internal spec fn Comparison.is_true(
   at: Int,
   orders: [Order],
   shop: Shop,
-  repair_costs: Map<Text, Price>,
+  repair_costs: Map<Task, Price>,
 ) -> Bool {
   0 <= at < orders.size
     and is_total_for(@bill_if_repaired, tasks_with(at, :repair, orders), shop, repair_costs)
@@ -129,7 +130,7 @@ pub fn compare(
   shop: Shop,
   orders: [Order],
   at: Size,
-  repair_costs: Map<Text, Price>,
+  repair_costs: Map<Task, Price>,
 ) -> Comparison {
   require at < orders.size
   claim if succeeds { result.is_true(at, orders, shop, repair_costs) }
@@ -161,7 +162,7 @@ pub fn compare(
   Comparison { bill_if_repaired, bill_if_replaced: total_of(shop, trial, repair_costs) }
 }
 
-fn total_of(shop: Shop, orders: [Order], repair_costs: Map<Text, Price>) -> Money {
+fn total_of(shop: Shop, orders: [Order], repair_costs: Map<Task, Price>) -> Money {
   claim if succeeds {
     is_total_for(result, orders.map(order => order.task()), shop, repair_costs)
   }

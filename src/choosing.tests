@@ -5,9 +5,9 @@ import ./shop { Panel, Part }
 
 // A panel with no repair cost may not be repaired.
 fn actions(panels: [(Text, Price?)], shop: Shop = sample_shop()) -> List<Action> {
-  var repair_costs = Map<Text, Price>()
+  var repair_costs = Map<Task, Price>()
   for (name, cost) in panels {
-    if cost is some(price) { repair_costs[name] = price }
+    if cost is some(price) { repair_costs[:repair(name)] = price }
   }
 
   choose(shop, panels.map(((name, _)) => name), repair_costs).map(order => order.action)

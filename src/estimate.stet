@@ -82,13 +82,13 @@ pub spec fn is_repair_price(cost: Price, shop: Shop, name: Text, damage: [Damage
 
 // Whether the costs are for just the panels that may be repaired, at the shop's prices.
 pub spec fn are_repair_costs(
-  costs: Map<Text, Price>,
+  costs: Map<Task, Price>,
   verdicts: [Verdict],
   shop: Shop,
   job: Job,
 ) -> Bool {
   every verdict in verdicts {
-    match costs.get(verdict.panel) {
+    match costs.get(:repair(verdict.panel)) {
       some(cost) => may_repair(shop, job, verdict.panel, verdict.damage)
         and is_repair_price(cost, shop, verdict.panel, verdict.damage)
       none => not may_repair(shop, job, verdict.panel, verdict.damage)
@@ -103,7 +103,7 @@ internal spec fn Verdict.follows_costs(
   at: Int,
   orders: [Order],
   shop: Shop,
-  costs: Map<Text, Price>,
+  costs: Map<Task, Price>,
 ) -> Bool {
   opaque
   @reasons is [:cost(comparison)]
@@ -154,11 +154,11 @@ pub fn estimate(shop: Shop, job: Job) -> Estimate {
   // Every charge is at the shop's price, and by those prices, a panel that may be repaired is
   // replaced only if that lowers the bill.
   claim if succeeds {
-    any costs: Map<Text, Price> {
+    any costs: Map<Task, Price> {
       are_repair_costs(costs, result.verdicts, shop, job)
         and result.bill.is_priced(result.verdicts.map(verdict => verdict.task()), shop, costs)
         and every at, verdict in result.verdicts {
-          not costs.has(verdict.panel)
+          not costs.has(:repair(verdict.panel))
             or verdict.follows_costs(at, result.verdicts.map(other => other.order()), shop, costs)
         }
     }
@@ -227,22 +227,22 @@ fn inspect_panel(shop: Shop, job: Job, name: Text) -> Inspection {
 }
 
 // A panel that may not be repaired gets no cost, and so can't be chosen for repair.
-fn price_repairs(shop: Shop, panels: [Text], inspections: [Inspection]) -> Map<Text, Price> {
+fn price_repairs(shop: Shop, panels: [Text], inspections: [Inspection]) -> Map<Task, Price> {
   require inspections.size == panels.size
   proved require panels.all_distinct(name => name)
   claim if succeeds {
     every at, name in panels {
-      result.has(name) == inspections[at].allows_repair()
-        and if result.get(name) is some(cost) {
+      result.has(:repair(name)) == inspections[at].allows_repair()
+        and if result.get(:repair(name)) is some(cost) {
           is_repair_price(cost, shop, name, inspections[at].damage)
         }
     }
   }
 
-  var costs = Map<Text, Price>()
+  var costs = Map<Task, Price>()
   for at, name in panels {
     if inspections[at].allows_repair() {
-      costs[name] = repair_cost(shop.material_of(name), inspections[at].damage)
+      costs[:repair(name)] = repair_cost(shop.material_of(name), inspections[at].damage)
     }
   }
 

@@ -1,6 +1,7 @@
 // Makes up shops and jobs that have a little of everything. The panels are small and the names are
 // few, so marks often merge or touch a zone, and panels often share work.
 import random { Rng }
+import ./billing { Task }
 import ./damage { Kind, Mark, Tenths }
 import ./drawing { rectangle }
 import ./job { Hundredths, Job }
@@ -111,8 +112,8 @@ pub fn random_job(edit rng: Rng) -> Job {
 
 // A shop with this many panels, and the repair costs of most of them. Shared work weighs as much as
 // a panel's own prices, so one panel's choice often turns on the others', and bills often tie.
-pub fn close_calls(edit rng: Rng, count: Size) -> (Shop, Map<Text, Price>) {
-  var shop = random_shop(edit rng), repair_costs = Map<Text, Price>()
+pub fn close_calls(edit rng: Rng, count: Size) -> (Shop, Map<Task, Price>) {
+  var shop = random_shop(edit rng), repair_costs = Map<Task, Price>()
   pattern = copy shop.panels["door"]
   shop.panels.clear()
   shop.parts.clear()
@@ -138,7 +139,7 @@ pub fn close_calls(edit rng: Rng, count: Size) -> (Shop, Map<Text, Price>) {
       disturbs: some_of(edit rng, part_names),
     }
 
-    if rng.below(8) > 0 { repair_costs["panel {at}"] = Money(rng.below(12)) }
+    if rng.below(8) > 0 { repair_costs[:repair("panel {at}")] = Money(rng.below(12)) }
   }
 
   (shop, repair_costs)

@@ -80,6 +80,7 @@ fn charge_row(charge: Charge, verdicts: [Verdict]) -> List<Text> {
 
 fn describe_task(task: Task) -> Text {
   match task {
+    :paintless(panel) => "paintless repair {panel}"
     :repair(panel) => "repair {panel}"
     :replace(panel) => "replace {panel}"
     :refit(part) => "remove and refit {part}"
@@ -89,7 +90,7 @@ fn describe_task(task: Task) -> Text {
 
 fn explain_task(task: Task, verdicts: [Verdict]) -> Text {
   match task {
-    :repair(_) | :replace(_) => ""
+    :paintless(_) | :repair(_) | :replace(_) => ""
     :refit(part) if verdicts.any(verdict => verdict.task() == :replace(part)) =>
       "included in its replacement"
     :refit(_) | :operation(_) => {

@@ -73,11 +73,11 @@ fn model_objections(shop: Shop, name: Text, marks: [Mark], damage: [Damage]) -> 
 }
 
 // Each task that the orders call for, with its price in cents.
-fn model_charges(shop: Shop, orders: [Task], repair_cents: Map<Text, Int>) -> Map<Task, Int> {
+fn model_charges(shop: Shop, orders: [Task], repair_cents: Map<Task, Int>) -> Map<Task, Int> {
   var charges = Map<Task, Int>(), parts = Set<Text>(), operations = Set<Text>()
   for name, panel in shop.panels {
     if orders.has(:repair(name)) {
-      charges[:repair(name)] = repair_cents[name]
+      charges[:repair(name)] = repair_cents[:repair(name)]
       operations.extend(panel.repair_needs)
     } else if orders.has(:replace(name)) {
       charges[:replace(name)] = panel.replacement_cost.units
@@ -107,12 +107,12 @@ fn checked_estimate(shop: Shop, job: Job) -> Estimate {
   damaged = job.marks.keys().filter(name => job.marks[name].size > 0).sorted()
   expect result.verdicts.map(verdict => verdict.panel) == damaged
 
-  var repair_cents = Map<Text, Int>(), orders = List<Task>()
+  var repair_cents = Map<Task, Int>(), orders = List<Task>()
   for verdict in result.verdicts {
     name = verdict.panel
     expect verdict.damage == model_damage(job.marks[name], shop.merge_within)
     material = shop.materials[shop.panels[name].material]
-    repair_cents[name] = material.repair_base.units * verdict.damage.size
+    repair_cents[:repair(name)] = material.repair_base.units * verdict.damage.size
       + material.repair_per_mm.units * verdict.damage.sum(piece => piece.size)
     orders.push(if verdict.action == :repair { :repair(name) } else { :replace(name) })
   }
@@ -174,19 +174,24 @@ test "the made-up cars reach every kind of outcome" {
 }
 
 // The total of these orders, and then how many of them are replacements.
-fn model_rank(shop: Shop, orders: [Task], repair_cents: Map<Text, Int>) -> (Money, Int) {
+fn model_rank(shop: Shop, orders: [Task], repair_cents: Map<Task, Int>) -> (Money, Int) {
   (total_of(model_charges(shop, orders, repair_cents)), orders.count(order => order is :replace(_)))
 }
 
 test "no permitted orders have a lower bill, or the same bill with fewer replacements" (seed: u64) {
   var rng = random.new(seed)
   (shop, repair_costs) = close_calls(edit rng, 1 + rng.below(8))
-  repair_cents = Map.of(repair_costs.keys(), name => (name, repair_costs[name].units))
+  repair_cents = Map.of(repair_costs.keys(), task => (task, repair_costs[task].units))
   panels = shop.panels.keys()
 
   var ways: List<List<Task>> = [[]]
   for name in panels {
-    repairing = if repair_costs.has(name) { ways.map(way => way + [Task.repair(name)]) } else { [] }
+    repairing = if repair_costs.has(:repair(name)) {
+      ways.map(way => way + [Task.repair(name)])
+    } else {
+      []
+    }
+
     ways = repairing + ways.map(way => way + [Task.replace(name)])
   }
 

@@ -9,7 +9,7 @@ pub proof fn totals_agree(
   b: Money,
   orders: [Task],
   shop: Shop,
-  repair_costs: Map<Text, Price>,
+  repair_costs: Map<Task, Price>,
 ) {
   require is_total_for(a, orders, shop, repair_costs), is_total_for(b, orders, shop, repair_costs)
   claim a == b
@@ -26,7 +26,7 @@ pub proof fn totals_agree(
   }
 }
 
-proof fn bills_agree(a: Bill, b: Bill, orders: [Task], shop: Shop, repair_costs: Map<Text, Price>) {
+proof fn bills_agree(a: Bill, b: Bill, orders: [Task], shop: Shop, repair_costs: Map<Task, Price>) {
   require a.is_for(orders, shop), a.is_priced(orders, shop, repair_costs)
   require b.is_for(orders, shop), b.is_priced(orders, shop, repair_costs)
   claim a.total == b.total

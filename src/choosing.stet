@@ -1,5 +1,6 @@
-// Chooses by cost between repair and replacement, for the panels that may be repaired. Panels share
-// work, so a choice is judged by the whole bill and not by one panel's prices.
+// Chooses by cost among paintless repair, repair and replacement, for the panels that may be
+// repaired. Panels share work, so a choice is judged by the whole bill and not by one panel's
+// prices.
 import ./billing { Task, bill_for, is_total_for }
 import ./cheapest { cheapest_orders }
 import ./money { Money, Price }
@@ -8,26 +9,26 @@ import ./shop { Shop }
 
 must only panic explicitly
 
-pub type Action = repair | replace
+pub type Action = paintless | repair | replace
 
 pub data Order { panel: Text, action: Action }
 
 pub fn Order.task(self) -> Task {
   match @action {
+    :paintless => :paintless(@panel)
     :repair => :repair(@panel)
     :replace => :replace(@panel)
   }
 }
 
-// Whether there's an order for each panel, and only those that have a repair cost are repaired.
+// Whether there's an order for each panel, and each repair that's ordered has a cost.
 pub spec fn are_permitted(orders: [Order], panels: [Text], repair_costs: Map<Task, Price>) -> Bool {
   orders.size == panels.size and every at, order in orders {
-    order.panel == panels[at]
-      and (order.action == :replace or repair_costs.has(:repair(order.panel)))
+    order.panel == panels[at] and (order.action == :replace or repair_costs.has(order.task()))
   }
 }
 
-// Whether the order at this position is the cheaper action, given the others, or its panel may not
+// Whether the order at this position is the cheapest action, given the others, or its panel may not
 // be repaired.
 pub spec fn is_cheaper_at(
   at: Int,
@@ -42,8 +43,9 @@ pub spec fn is_cheaper_at(
     })
 }
 
-// `repair_costs` has just the panels that may be repaired. The orders have the lowest bill. It's
-// proved that no change to a single order would lower it, and tested for changes to several.
+// `repair_costs` has just the repairs that are allowed, and a paintless one only beside an ordinary
+// one. The orders have the lowest bill. It's proved that no change to a single order would lower
+// it, and tested for changes to several.
 pub fn choose(shop: Shop, panels: [Text], repair_costs: Map<Task, Price>) -> List<Order> {
   claim if succeeds { are_permitted(result, panels, repair_costs) }
   claim if succeeds {
@@ -53,7 +55,9 @@ pub fn choose(shop: Shop, panels: [Text], repair_costs: Map<Task, Price>) -> Lis
   cheapest = cheapest_orders(shop, panels, repair_costs)
   var orders = panels.map(panel => Order {
     panel,
-    action: if repair_costs.has(:repair(panel)) and cheapest.has(:repair(panel)) {
+    action: if repair_costs.has(:paintless(panel)) and cheapest.has(:paintless(panel)) {
+      :paintless
+    } else if repair_costs.has(:repair(panel)) and cheapest.has(:repair(panel)) {
       :repair
     } else {
       :replace
@@ -66,7 +70,7 @@ pub fn choose(shop: Shop, panels: [Text], repair_costs: Map<Task, Price>) -> Lis
 
 // Changes one order at a time for as long as that helps. It finds nothing to change in the cheapest
 // orders, but it makes the claims hold whatever the search returns. It ends because each change
-// lowers the total, or keeps it and makes one more repair.
+// lowers the total, or keeps it and moves to an action that wins ties.
 fn improve(edit orders: List<Order>, shop: Shop, panels: [Text], repair_costs: Map<Task, Price>) {
   proved require are_permitted(orders, panels, repair_costs)
   claim are_permitted(orders, panels, repair_costs)
@@ -92,8 +96,12 @@ fn improve(edit orders: List<Order>, shop: Shop, panels: [Text], repair_costs: M
   }
 }
 
-// The whole bill with one panel repaired and with it replaced, and the other orders as they are.
-pub data Comparison { bill_if_repaired: Money, bill_if_replaced: Money }
+// The whole bill with each action that's allowed on one panel, and the other orders as they are.
+pub data Comparison {
+  bill_if_repaired: Money,
+  bill_if_replaced: Money,
+  bill_if_paintless: Money? = none,
+}
 
 // Whether these are the totals with the order at this position changed each way.
 internal spec fn Comparison.is_true(
@@ -106,6 +114,10 @@ internal spec fn Comparison.is_true(
   0 <= at < orders.size
     and is_total_for(@bill_if_repaired, tasks_with(at, :repair, orders), shop, repair_costs)
     and is_total_for(@bill_if_replaced, tasks_with(at, :replace, orders), shop, repair_costs)
+    and (@bill_if_paintless is not none) == repair_costs.has(:paintless(orders[at].panel))
+    and if @bill_if_paintless is some(total) {
+      is_total_for(total, tasks_with(at, :paintless, orders), shop, repair_costs)
+    }
 }
 
 spec fn tasks_with(at: Int, action: Action, orders: [Order]) -> [Task] {
@@ -116,13 +128,22 @@ spec fn tasks_with(at: Int, action: Action, orders: [Order]) -> [Task] {
 
 internal spec fn Comparison.favors(self, action: Action) -> Bool {
   match action {
+    :paintless => @bill_if_paintless is some(total)
+      and total <= @bill_if_repaired
+      and total <= @bill_if_replaced
     :repair => @bill_if_repaired <= @bill_if_replaced
+      and if @bill_if_paintless is some(total) { @bill_if_repaired < total }
     :replace => @bill_if_replaced < @bill_if_repaired
+      and if @bill_if_paintless is some(total) { @bill_if_replaced < total }
   }
 }
 
-// A tie keeps the car's original panel.
+// A tie keeps the car's original panel, and then its paint.
 fn Comparison.cheaper(self) -> Action {
+  if @bill_if_paintless is some(total) and total <= min(@bill_if_repaired, @bill_if_replaced) {
+    return :paintless
+  }
+
   if @bill_if_replaced < @bill_if_repaired { :replace } else { :repair }
 }
 
@@ -153,13 +174,24 @@ pub fn compare(
       shop,
       repair_costs,
     )
+    if other.bill_if_paintless is some(theirs) and result.bill_if_paintless is some(ours) {
+      totals_agree(theirs, ours, tasks_with(at, :paintless, orders), shop, repair_costs)
+    }
   }
 
   var trial = copy orders
   trial[at].action = :repair
   bill_if_repaired = total_of(shop, trial, repair_costs)
   trial[at].action = :replace
-  Comparison { bill_if_repaired, bill_if_replaced: total_of(shop, trial, repair_costs) }
+  bill_if_replaced = total_of(shop, trial, repair_costs)
+  trial[at].action = :paintless
+  bill_if_paintless: Money? = if repair_costs.has(trial[at].task()) {
+    total_of(shop, trial, repair_costs)
+  } else {
+    none
+  }
+
+  Comparison { bill_if_repaired, bill_if_replaced, bill_if_paintless }
 }
 
 fn total_of(shop: Shop, orders: [Order], repair_costs: Map<Task, Price>) -> Money {

@@ -1,6 +1,6 @@
 import random
 import ./random_cars { close_calls }
-import ./sample { sample_shop }
+import ./sample { hail_shop, sample_shop }
 import ./shop { Panel, Part }
 
 // A panel with no repair cost may not be repaired.
@@ -65,4 +65,29 @@ test "one panel that shares a part with each of thirty others doesn't slow the s
   // Replacing the side costs 230, and then saves 4 on each of the others.
   expect actions(panels + [("side", 110)], shop).all(action => action == :repair)
   expect actions(panels + [("side", 110.01)], shop).all(action => action == :replace)
+}
+
+// Each panel comes with the cost of its paintless repair, and then of its ordinary one.
+fn hail_actions(panels: [(Text, Price, Price)]) -> List<Action> {
+  var repair_costs = Map<Task, Price>()
+  for (name, paintless, ordinary) in panels {
+    repair_costs[:paintless(name)] = paintless
+    repair_costs[:repair(name)] = ordinary
+  }
+
+  choose(hail_shop(), panels.map(((name, _, _)) => name), repair_costs).map(order => order.action)
+}
+
+test "paintless repair wins a tie with either of the others" {
+  // Both of the others need paint for 75, and a new door costs 720.
+  expect hail_actions([("left door", 175, 100)]) == [:paintless]
+  expect hail_actions([("left door", 175.01, 100)]) == [:repair]
+  expect hail_actions([("left door", 795, 900)]) == [:paintless]
+  expect hail_actions([("left door", 795.01, 900)]) == [:replace]
+}
+
+test "two paintless repairs are chosen if they only pay together" {
+  expect hail_actions([("roof", 125, 180)]) == [:repair]
+  expect hail_actions([("roof rail", 70, 130)]) == [:repair]
+  expect hail_actions([("roof", 125, 180), ("roof rail", 70, 130)]) == [:paintless, :paintless]
 }

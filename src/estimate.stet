@@ -210,7 +210,11 @@ fn Verdict.order(self) -> Order { Order { panel: @panel, action: @action } }
 
 pub fn Verdict.task(self) -> Task {
   // The claims about the bill use this function, so it needs one of its own.
-  claim result == if @action == :repair { Task.repair(@panel) } else { Task.replace(@panel) }
+  claim result == match @action {
+    :paintless => Task.paintless(@panel)
+    :repair => Task.repair(@panel)
+    :replace => Task.replace(@panel)
+  }
 
   @order().task()
 }

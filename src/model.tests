@@ -149,7 +149,7 @@ test "the bill is no more than for repairing all that may be, or for replacing e
   entries: [Entry; 4],
 ) {
   total = estimate(shop_of(entries), job_of(entries, [0, 1, 2, 3])).bill.total
-  for preferred in Action.all {
+  for preferred in [Action.repair, Action.replace] {
     actions: List<Action?> = entries.map(entry => if entry.dent == :absent {
       none
     } else if entry.dent.is_forbidden {

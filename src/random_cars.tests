@@ -7,7 +7,7 @@ import ./drawing { rectangle }
 import ./job { Hundredths, Job }
 import ./money { Money, Price }
 import ./shapes { Shape }
-import ./shop { Limits, Material, Panel, Part, Shop }
+import ./shop { Limits, Material, Paintless, Panel, Part, PriceRow, Shop }
 import ./tracing { Form, Sketch, traced_twist }
 
 const materials: List<Text> = ["steel", "aluminum", "plastic"]
@@ -143,4 +143,24 @@ pub fn close_calls(edit rng: Rng, count: Size) -> (Shop, Map<Task, Price>) {
   }
 
   (shop, repair_costs)
+}
+
+// Allows paintless repair on most of those panels that may be repaired, at prices that are as
+// close.
+pub fn add_paintless(edit rng: Rng, edit shop: Shop, edit repair_costs: Map<Task, Price>) {
+  part_names = shop.parts.keys()
+  for name in shop.panels.keys() {
+    if not repair_costs.has(:repair(name)) or rng.below(4) == 0 { continue }
+    price: Price = Money(rng.below(9))
+    repair_costs[:paintless(name)] = price
+    shop.panels[name].paintless = Paintless {
+      size: 60,
+      depth: 3,
+      prices: [PriceRow { up_to: 1, price }],
+      oversize_above: 60,
+      oversize_cost: 0,
+      needs: some_of(edit rng, operations),
+      disturbs: some_of(edit rng, part_names),
+    }
+  }
 }

@@ -7,8 +7,8 @@ import ./damage { Damage, Kind, Mark, Tenths }
 import ./estimate { Estimate, Reason, estimate }
 import ./inspection { Excess, Measure, ZoneContact }
 import ./job { Job }
-import ./money { Money }
-import ./random_cars { close_calls, random_job, random_shop }
+import ./money { Money, Price }
+import ./random_cars { add_paintless, close_calls, random_job, random_shop }
 import ./shop { Shop }
 import ./tracing { traced_gap, traced_length, traced_span }
 
@@ -76,7 +76,11 @@ fn model_objections(shop: Shop, name: Text, marks: [Mark], damage: [Damage]) -> 
 fn model_charges(shop: Shop, orders: [Task], repair_cents: Map<Task, Int>) -> Map<Task, Int> {
   var charges = Map<Task, Int>(), parts = Set<Text>(), operations = Set<Text>()
   for name, panel in shop.panels {
-    if orders.has(:repair(name)) {
+    if orders.has(:paintless(name)) and panel.paintless is some(terms) {
+      charges[:paintless(name)] = repair_cents[:paintless(name)]
+      operations.extend(terms.needs)
+      parts.extend(terms.disturbs)
+    } else if orders.has(:repair(name)) {
       charges[:repair(name)] = repair_cents[:repair(name)]
       operations.extend(panel.repair_needs)
     } else if orders.has(:replace(name)) {
@@ -173,30 +177,40 @@ test "the made-up cars reach every kind of outcome" {
   expect seen.size == 10 and seen.values().all(count => count >= 10)
 }
 
-// The total of these orders, and then how many of them are replacements.
-fn model_rank(shop: Shop, orders: [Task], repair_cents: Map<Task, Int>) -> (Money, Int) {
-  (total_of(model_charges(shop, orders, repair_cents)), orders.count(order => order is :replace(_)))
+// The total of these orders, then how many of them are replacements, and then ordinary repairs.
+fn model_rank(shop: Shop, orders: [Task], repair_cents: Map<Task, Int>) -> (Money, Int, Int) {
+  (
+    total_of(model_charges(shop, orders, repair_cents)),
+    orders.count(order => order is :replace(_)),
+    orders.count(order => order is :repair(_)),
+  )
 }
 
-test "no permitted orders have a lower bill, or the same bill with fewer replacements" (seed: u64) {
-  var rng = random.new(seed)
-  (shop, repair_costs) = close_calls(edit rng, 1 + rng.below(8))
+fn expect_best_of_every_mix(shop: Shop, repair_costs: Map<Task, Price>) {
   repair_cents = Map.of(repair_costs.keys(), task => (task, repair_costs[task].units))
   panels = shop.panels.keys()
 
   var ways: List<List<Task>> = [[]]
   for name in panels {
-    repairing = if repair_costs.has(:repair(name)) {
-      ways.map(way => way + [Task.repair(name)])
-    } else {
-      []
-    }
-
-    ways = repairing + ways.map(way => way + [Task.replace(name)])
+    repairs = [Task.paintless(name), Task.repair(name)].filter(order => repair_costs.has(order))
+    ways = (repairs + [Task.replace(name)]).flat_map(order => ways.map(way => way + [order]))
   }
 
   chosen = choose(shop, panels, repair_costs).map(order => order.task())
   expect ways.has(chosen)
   expect model_rank(shop, chosen, repair_cents)
     == ways.map(way => model_rank(shop, way, repair_cents)).min()
+}
+
+test "no permitted orders have a lower bill, or the same bill with fewer replacements" (seed: u64) {
+  var rng = random.new(seed)
+  (shop, repair_costs) = close_calls(edit rng, 1 + rng.below(8))
+  expect_best_of_every_mix(shop, repair_costs)
+}
+
+test "nor with paintless repair, where the next tie goes to fewer ordinary repairs" (seed: u64) {
+  var rng = random.new(seed)
+  var (shop, repair_costs) = close_calls(edit rng, 1 + rng.below(6))
+  add_paintless(edit rng, edit shop, edit repair_costs)
+  expect_best_of_every_mix(shop, repair_costs)
 }

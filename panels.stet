@@ -11,6 +11,7 @@ import ./src/inspection
 import ./src/job as jobs
 import ./src/measure
 import ./src/money
+import ./src/paintless
 import ./src/report
 import ./src/shapes
 import ./src/shop as shops
@@ -61,6 +62,10 @@ pub type ZoneContact = inspection.ZoneContact
 pub type Excess = inspection.Excess
 pub type Measure = inspection.Measure
 pub type Comparison = choosing.Comparison
+pub type Assessment = paintless.Assessment
+pub type PaintlessFailure = paintless.Failure
+pub type UnsuitableMark = paintless.UnsuitableMark
+pub type TooManyDents = paintless.TooManyDents
 pub type Bill = billing.Bill
 pub type Charge = billing.Charge
 pub type Task = billing.Task

@@ -6,6 +6,7 @@ import ./damage { Damage, is_merged }
 import ./inspection { Excess, Inspection, ZoneContact, inspect, is_clear_of, is_within_limits }
 import ./job { Job }
 import ./money { Money, Price, TooCostly }
+import ./paintless { Assessment, assess, paintless_cost }
 import ./shop { Material, Shop }
 
 must only panic explicitly
@@ -25,6 +26,9 @@ pub data Verdict {
   reasons: List<Reason>,
   damage: List<Damage>,
   work: List<Task>,  // All that the action calls for, some of which other panels may share.
+
+  // Given if the panel has a paintless entry, may be repaired, and has a mark with intact paint.
+  paintless: Assessment? = none,
 }
 
 // A verdict gives everything that forbids a repair, or else the costs that decided it.
@@ -177,7 +181,9 @@ pub fn estimate(shop: Shop, job: Job) -> Estimate {
 
   panels = job.damaged_panels()
   inspections = panels.map(name => inspect_panel(shop, job, name))
-  repair_costs = price_repairs(shop, panels, inspections)
+  assessments =
+    List.filled_by(panels.size, at => assess_panel(shop, job, panels[at], inspections[at]))
+  repair_costs = price_repairs(shop, panels, inspections, assessments)
   orders = choose(shop, panels, repair_costs)
 
   var verdicts = List<Verdict>()
@@ -196,6 +202,7 @@ pub fn estimate(shop: Shop, job: Job) -> Estimate {
       reasons,
       damage: inspection.damage,
       work,
+      paintless: assessments[at],
     })
   }
 
@@ -230,9 +237,21 @@ fn inspect_panel(shop: Shop, job: Job, name: Text) -> Inspection {
   inspect(marks, shop.merge_within, shop.panel(name).forbidden_zones, shop.material_of(name).limits)
 }
 
-// A panel that may not be repaired gets no cost, and so can't be chosen for repair.
-fn price_repairs(shop: Shop, panels: [Text], inspections: [Inspection]) -> Map<Task, Price> {
-  require inspections.size == panels.size
+fn assess_panel(shop: Shop, job: Job, name: Text, inspection: Inspection) -> Assessment? {
+  terms = try shop.panel(name).paintless
+  marks = job.marks_on(name)
+  if not inspection.allows_repair() or not marks.any(mark => mark.paint_intact) { return none }
+  assess(marks, terms)
+}
+
+// A repair that isn't allowed gets no cost, and so can't be chosen.
+fn price_repairs(
+  shop: Shop,
+  panels: [Text],
+  inspections: [Inspection],
+  assessments: [Assessment?],
+) -> Map<Task, Price> {
+  require inspections.size == panels.size, assessments.size == panels.size
   proved require panels.all_distinct(name => name)
   claim if succeeds {
     every at, name in panels {
@@ -247,6 +266,11 @@ fn price_repairs(shop: Shop, panels: [Text], inspections: [Inspection]) -> Map<T
   for at, name in panels {
     if inspections[at].allows_repair() {
       costs[:repair(name)] = repair_cost(shop.material_of(name), inspections[at].damage)
+    }
+
+    if assessments[at] is some(assessment) and assessment.failure is none {
+      terms = shop.panel(name).paintless else panic("an assessed panel has an entry")
+      costs[:paintless(name)] = paintless_cost(assessment, terms)
     }
   }
 

@@ -1,7 +1,10 @@
 // These tests run the real main on a simulated machine.
 import panels { Estimate }
 import server/scenarios { CommandResult, run_command, write_file }
-import ./sample { job_json, sample_job, sample_report, sample_shop, shop_json }
+import ./sample {
+  hail_job_json, hail_report, hail_shop_json, job_json, sample_job, sample_report, sample_shop,
+  shop_json,
+}
 
 fn with_samples(scene: fn()) {
   files = [("shop.json", shop_json.bytes), ("job.json", job_json.bytes)]
@@ -273,4 +276,56 @@ test "an operation that's spelled two ways isn't charged twice" with scenarios {
 
   message = "the names \"mix paint\" and \"{other}\" differ only in capitals or in spaces at an end"
   with_samples(() => { expect run_on(shop, marks) == refusal("s.json: {message}") })
+}
+
+test "light hail is repaired without paint, and doesn't write the car off" with scenarios {
+  with_samples(() => {
+    write_file("s.json", hail_shop_json)
+    write_file("j.json", hail_job_json)
+    expect run_command("s.json j.json") == CommandResult { stdout: hail_report }
+  })
+}
+
+test "a mistake in a paintless entry names its panel, even one with no marks" with scenarios {
+  (before, after, message) = each(
+    (`"price": 200`, `"price": 149.99`, "the paintless prices of hood fall from a row to the next"),
+    (`[{"up_to": 5, "price": 70}]`, "[]", "the paintless prices of roof rail have no rows"),
+    (
+      `"up_to": 6`,
+      `"up_to": -6`,
+      "in the paintless prices of hood, up_to must start at 1 or more and always rise",
+    ),
+    (
+      `  "disturbs": ["headliner"]`,
+      `  "disturbs": ["sun visor"]`,
+      "roof rail disturbs sun visor, which isn't among the parts",
+    ),
+  )
+
+  with_samples(() => {
+    expect run_on(hail_shop_json.replace(before, after), door_dent) == refusal("s.json: {message}")
+  })
+}
+
+// Other programs rely on these names.
+test "--json gives the dents and the failure, but only where paint is intact" with scenarios {
+  with_samples(() => {
+    write_file("s.json", hail_shop_json)
+    write_file("j.json", hail_job_json.replace(`"hood"`, `"left door"`))
+    doc = json.parse(run_command("--json s.json j.json").stdout)
+    (door, roof) = (doc.at("verdicts").item(0), doc.at("verdicts").item(1))
+    expect door.at("paintless").at("failure").json()
+      == `{"reason":"too_many_dents","found":5,"limit":2}`
+    expect not door.at("reasons").json().contains("paintless")
+    expect roof.at("action").json() == `"paintless"`
+    expect roof.at("work").item(0).json() == `{"paintless":"roof"}`
+    expect roof.at("reasons").item(0).at("bill_if_paintless").json() == "1062.50"
+    expect roof.at("damage").item(1).at("marks").json() == "[2,3]"
+    expect roof.at("paintless").at("oversize").int() == 2
+    expect roof.at("paintless").at("dents").item(1).json()
+      == `{"marks":[2],"size":20,"depth":1.0,"crease_length":0,"tear_length":0}`
+
+    write_file("j.json", hail_job_json.replace("true", "false"))
+    expect not run_command("--json s.json j.json").stdout.contains("paintless")
+  })
 }

@@ -2,11 +2,12 @@
 import printf
 import unicode
 import ./billing { Charge, Task }
-import ./choosing { Comparison }
+import ./choosing { Action, Comparison }
 import ./damage { Damage, Tenths }
 import ./estimate { Estimate, Reason, Verdict }
-import ./inspection { Measure }
+import ./inspection { Excess, Measure }
 import ./money { Money }
+import ./paintless { Assessment, Failure }
 
 must only panic explicitly
 
@@ -22,10 +23,42 @@ pub fn as_text(estimate: Estimate) -> Text {
 }
 
 fn verdict_lines(verdict: Verdict) -> List<Text> {
-  var lines: List<Text> = ["{verdict.panel}: {verdict.action.name.upper_ascii()}"]
-  for piece in verdict.damage { lines.push("  {describe_damage(piece)}") }
+  var lines: List<Text> = ["{verdict.panel}: {name_action(verdict.action)}"]
+  if verdict.action == :paintless and verdict.paintless is some(assessment) {
+    lines.push("  {describe_dents(assessment)}")
+  } else {
+    for piece in verdict.damage { lines.push("  {describe_damage(piece)}") }
+  }
+
   for reason in verdict.reasons { lines.push("  because {describe_reason(reason)}") }
+  if verdict.paintless?.failure is some(failure) {
+    lines.push("  no paintless repair: {describe_failure(failure)}")
+  }
+
   lines
+}
+
+table name_action(action: Action) -> Str {
+  :paintless => "PAINTLESS REPAIR"
+  :repair    => "REPAIR"
+  :replace   => "REPLACE"
+}
+
+fn describe_dents(assessment: Assessment) -> Text {
+  dents = assessment.dents
+  size = dents.map(dent => dent.size).max() else panic("a damaged panel has a dent")
+  depth = dents.map(dent => dent.depth).max() else panic("a damaged panel has a dent")
+  count = if dents.size == 1 { "1 dent" } else { "{dents.size} dents" }
+  "{count}, {assessment.oversize} oversize, up to {size} mm across and {in_mm(depth)} deep"
+}
+
+fn describe_failure(failure: Failure) -> Text {
+  match failure {
+    :unsuitable_mark(unsuitable) =>
+      "{name_marks([unsuitable.mark])} isn't a dent with its paint intact"
+    :over_limit(excess) => describe_excess(excess)
+    :too_many_dents(count) => "there are {count.found} dents, and the limit is {count.limit}"
+  }
 }
 
 fn describe_damage(damage: Damage) -> Text {
@@ -39,14 +72,20 @@ fn describe_reason(reason: Reason) -> Text {
   match reason {
     :forbidden_zone(contact) =>
       "{name_marks([contact.mark])} touches a forbidden zone: {contact.zone}"
-    :over_limit(excess) => "the {name_measure(excess.measure)} of {name_marks(excess.marks)} is {in_mm(excess.found)}, and the limit is {in_mm(excess.limit)}"
+    :over_limit(excess) => describe_excess(excess)
     :cost(comparison) => describe_comparison(comparison)
   }
 }
 
+fn describe_excess(excess: Excess) -> Text {
+  "the {name_measure(excess.measure)} of {name_marks(excess.marks)} is {in_mm(excess.found)}, and the limit is {in_mm(excess.limit)}"
+}
+
 fn describe_comparison(comparison: Comparison) -> Text {
   (repaired, replaced) = (comparison.bill_if_repaired, comparison.bill_if_replaced)
-  if replaced < repaired {
+  if comparison.bill_if_paintless is some(paintless) {
+    "the bill is {amount(paintless)} with paintless repair, {amount(repaired)} with repair and {amount(replaced)} with replacement"
+  } else if replaced < repaired {
     "a repair, though allowed, would raise the bill to {amount(repaired)}"
   } else if replaced > repaired {
     "a repair is allowed, and a replacement would raise the bill to {amount(replaced)}"

@@ -7,6 +7,8 @@ pub const shop_json: Str = embed "../examples/shop.json"
 pub const job_json: Str = embed "../examples/job.json"
 pub const sample_report: Str = embed "../examples/report.txt"
 pub const hail_shop_json: Str = embed "../examples/hail-shop.json"
+pub const hail_job_json: Str = embed "../examples/hail-job.json"
+pub const hail_report: Str = embed "../examples/hail-report.txt"
 
 pub fn sample_shop() -> Shop {
   json.decode_strict<Shop>(shop_json) catch e { panic("the sample can be read: {e}") }

@@ -1,33 +1,38 @@
-// Searches for the orders with the lowest bill. It decides one panel at a time, and keeps each plan
-// for the panels so far unless another is sure to end up at least as good.
+// Searches for the orders with the lowest bill. Once the paintless repairs are chosen, it decides
+// one other panel at a time, and keeps each plan for the panels so far unless another is sure to
+// end up at least as good.
 import ./billing { Task, bill_for, price_of, work_for }
 import ./money { Money, Price }
+import ./paintless_mix { best_paintless }
 import ./shop { Shop }
 
 must only panic explicitly
 
-// The orders that are allowed for a panel that may be repaired, and all the work that they call
-// for.
-data Choice { orders: List<Task>, work: List<Task> }
+// A panel that may be repaired, and all the work that either action calls for.
+data Choice { panel: Text, work: List<Task> }
 
 // Orders for the panels that have been decided, and what's on their bill.
-data Plan { orders: List<Task>, replacements: Int, repairs: Int, billed: Set<Task>, total: Money }
+data Plan { orders: List<Task>, replacements: Int, billed: Set<Task>, total: Money }
 
 // One order for each panel, in no set sequence. No others have a lower bill, or the same bill with
 // fewer replacements, or as many of those and fewer ordinary repairs. `repair_costs` has just the
 // repairs that are allowed.
 pub fn cheapest_orders(shop: Shop, panels: [Text], repair_costs: Map<Task, Price>) -> List<Task> {
-  var undecided = panels
+  paintless = best_paintless(shop, panels, repair_costs)
+  others = panels.filter(panel => not paintless.has(:paintless(panel)))
+  var undecided = others
     .filter(panel => repair_costs.has(:repair(panel)))
-    .map(panel => choice_for(shop, panel, repair_costs))
+    .map(panel => Choice { panel, work: work_for(shop, [:repair(panel), :replace(panel)]) })
 
   forced =
-    panels.filter(panel => not repair_costs.has(:repair(panel))).map(panel => Task.replace(panel))
-  var plans: List<Plan> = [plan_for(shop, forced, repair_costs)]
+    others.filter(panel => not repair_costs.has(:repair(panel))).map(panel => Task.replace(panel))
+  var plans: List<Plan> = [plan_for(shop, paintless + forced, repair_costs)]
 
   while most_decisive(undecided, plans) is some(at) {
-    extended = undecided.remove(at).orders
-      .flat_map(order => plans.map(plan => plan_for(shop, plan.orders + [order], repair_costs)))
+    panel = undecided.remove(at).panel
+    extended = [Task.repair(panel), Task.replace(panel)].flat_map(
+      order => plans.map(plan => plan_for(shop, plan.orders + [order], repair_costs))
+    )
 
     plans = contenders(extended, stakes(shop, undecided, extended))
   }
@@ -36,18 +41,11 @@ pub fn cheapest_orders(shop: Shop, panels: [Text], repair_costs: Map<Task, Price
   best.orders
 }
 
-fn choice_for(shop: Shop, panel: Text, repair_costs: Map<Task, Price>) -> Choice {
-  repairs = [Task.paintless(panel), Task.repair(panel)].filter(order => repair_costs.has(order))
-  orders = repairs + [Task.replace(panel)]
-  Choice { orders, work: work_for(shop, orders) }
-}
-
 fn plan_for(shop: Shop, orders: [Task], repair_costs: Map<Task, Price>) -> Plan {
   bill = bill_for(shop, orders, repair_costs)
   Plan {
     orders,
     replacements: orders.count(order => order is :replace(_)),
-    repairs: orders.count(order => order is :repair(_)),
     billed: Set.of(bill.charges.map(charge => charge.task)),
     total: bill.total,
   }
@@ -74,7 +72,7 @@ fn stakes(shop: Shop, undecided: [Choice], plans: [Plan]) -> Map<Task, Price> {
 // The plans that could still turn out best, starting with the best so far.
 fn contenders(plans: [Plan], at_stake: Map<Task, Price>) -> List<Plan> {
   var kept = List<Plan>()
-  for plan in plans.sorted_by(other => (other.total, other.replacements, other.repairs)) {
+  for plan in plans.sorted_by(other => (other.total, other.replacements)) {
     if not kept.any(leader => leader.stays_ahead_of(plan, at_stake)) { kept.push(plan) }
   }
 
@@ -87,7 +85,8 @@ fn Plan.stays_ahead_of(self, other: Plan, at_stake: Map<Task, Price>) -> Bool {
   var worst = i128(@total.units)
   for task, price in at_stake {
     if other.billed.has(task) and not @billed.has(task) { worst += price.units }
+    if worst > other.total.units { return false }  // This only saves time.
   }
 
-  (worst, @replacements, @repairs) <= (i128(other.total.units), other.replacements, other.repairs)
+  (worst, @replacements) <= (i128(other.total.units), other.replacements)
 }

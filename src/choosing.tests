@@ -1,5 +1,5 @@
 import random
-import ./random_cars { close_calls }
+import ./random_cars { add_paintless, close_calls }
 import ./sample { hail_shop, sample_shop }
 import ./shop { Panel, Part }
 
@@ -90,4 +90,14 @@ test "two paintless repairs are chosen if they only pay together" {
   expect hail_actions([("roof", 125, 180)]) == [:repair]
   expect hail_actions([("roof rail", 70, 130)]) == [:repair]
   expect hail_actions([("roof", 125, 180), ("roof rail", 70, 130)]) == [:paintless, :paintless]
+}
+
+test "twenty panels with three actions each have the same bill in any sequence" (seed: u64) {
+  var rng = random.new(seed)
+  var (shop, repair_costs) = close_calls(edit rng, 20)
+  add_paintless(edit rng, edit shop, edit repair_costs)
+  var panels = shop.panels.keys()
+  total = total_of(shop, choose(shop, panels, repair_costs), repair_costs)
+  rng.shuffle(edit panels)
+  expect total_of(shop, choose(shop, panels, repair_costs), repair_costs) == total
 }

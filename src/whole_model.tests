@@ -2,6 +2,7 @@
 // code.
 import random
 import ./billing { Task }
+import ./cheapest { cheapest_orders }
 import ./choosing { Comparison, choose }
 import ./damage { Damage, Kind, Mark, Tenths }
 import ./estimate { Estimate, Reason, estimate }
@@ -198,8 +199,11 @@ fn expect_best_of_every_mix(shop: Shop, repair_costs: Map<Task, Price>) {
 
   chosen = choose(shop, panels, repair_costs).map(order => order.task())
   expect ways.has(chosen)
-  expect model_rank(shop, chosen, repair_cents)
-    == ways.map(way => model_rank(shop, way, repair_cents)).min()
+  best = ways.map(way => model_rank(shop, way, repair_cents)).min()
+  expect model_rank(shop, chosen, repair_cents) == best
+
+  // `choose` mends single orders afterward, which could hide a mistake in the search.
+  expect model_rank(shop, cheapest_orders(shop, panels, repair_costs), repair_cents) == best
 }
 
 test "no permitted orders have a lower bill, or the same bill with fewer replacements" (seed: u64) {

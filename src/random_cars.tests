@@ -164,3 +164,37 @@ pub fn add_paintless(edit rng: Rng, edit shop: Shop, edit repair_costs: Map<Task
     }
   }
 }
+
+fn random_terms(edit rng: Rng) -> Paintless {
+  var prices = List<PriceRow>(), up_to = 0, cents = 0
+  for _ in 0..1 + rng.below(3) {
+    up_to += 1 + rng.below(2)
+    cents += rng.below(20_00)
+    prices.push(PriceRow { up_to, price: Money.units(cents) })
+  }
+
+  Paintless {
+    size: 8 + rng.below(30),
+    depth: Tenths.units(15 + rng.below(10)),
+    prices,
+    oversize_above: rng.below(20),
+    oversize_cost: price_below(edit rng, 10_00),
+    needs: some_of(edit rng, operations),
+    disturbs: some_of(edit rng, parts),
+  }
+}
+
+// Most of its panels have a paintless entry, and most of its marks are dents with their paint
+// intact.
+pub fn hail_car(edit rng: Rng) -> (Shop, Job) {
+  var shop = random_shop(edit rng), job = random_job(edit rng)
+  for name in panels {
+    if rng.below(6) > 0 { shop.panels[name].paintless = random_terms(edit rng) }
+    for edit mark in job.marks[name] {
+      if rng.below(10) > 0 { mark.kind = :dent }
+      mark.paint_intact = rng.below(12) > 0
+    }
+  }
+
+  (shop, job)
+}

@@ -4,7 +4,7 @@ import ./damage { Mark }
 import ./drawing { circle, dent }
 import ./estimate { estimate }
 import ./job { Job, Value }
-import ./random_cars { random_job, random_shop }
+import ./random_cars { hail_car, random_job, random_shop }
 import ./sample { job_json, sample_job, sample_report, sample_shop, shop_json }
 import ./shop { Shop }
 
@@ -55,7 +55,13 @@ fn cents_in(row: Str) -> Int? {
 
 test "the report and the JSON say what the estimate does" (seed: u64) {
   var rng = random.new(seed)
-  result = estimate(random_shop(edit rng), random_job(edit rng))
+  (shop, job) = if each(false, true) {
+    hail_car(edit rng)
+  } else {
+    (random_shop(edit rng), random_job(edit rng))
+  }
+
+  result = estimate(shop, job)
   expect json.decode_strict<Estimate>(json.encode(result)) == result
 
   text = as_text(result)
@@ -63,9 +69,16 @@ test "the report and the JSON say what the estimate does" (seed: u64) {
   count = result.verdicts.size
   expect blocks.size == count + 2
   for at, verdict in result.verdicts {
-    action = if verdict.action == :repair { "REPAIR" } else { "REPLACE" }
+    (action, pieces) = match verdict.action {
+      :paintless => ("PAINTLESS REPAIR", 0)
+      :repair => ("REPAIR", verdict.damage.size)
+      :replace => ("REPLACE", verdict.damage.size)
+    }
+
     expect blocks[at][0] == "{verdict.panel}: {action}"
-    expect blocks[at].count(line => line.starts_with("  mark")) == verdict.damage.size
+    expect blocks[at].count(line => line.starts_with("  mark")) == pieces
+    expect blocks[at].any(line => line.starts_with("  no paintless repair: "))
+      == (verdict.paintless?.failure is not none)
     expect blocks[at].count(line => line.starts_with("  because")) == verdict.reasons.size
   }
 

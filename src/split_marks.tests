@@ -5,7 +5,8 @@ import ./drawing { circle, dent, line, polygon, rectangle, tear }
 import ./estimate { Estimate, Reason, Verdict, estimate }
 import ./geometry { Point }
 import ./job { Job }
-import ./random_cars { random_job, random_mark, random_shop }
+import ./money { Money }
+import ./random_cars { hail_car, random_job, random_mark, random_shop }
 import ./sample { sample_shop }
 import ./shapes { Line, Shape }
 import ./shop { Shop }
@@ -128,6 +129,28 @@ test "nor does cutting a triangle in two, among other marks" (seed: u64) {
   before.marks["door"].push(whole)
   add_halves(edit rng, edit after.marks["door"], whole, (wedge[1], wedge[2]))
   expect_alike(shop, before, after)
+}
+
+// For each panel: its count of dents, how many are oversize, and the bill with paintless repair.
+fn paintless_outcomes(result: Estimate) -> List<(Int?, Int?, Money?)> {
+  result.verdicts.map(
+    verdict => (
+      verdict.paintless.map(assessment => Int(assessment.dents.size)),
+      verdict.paintless.map(assessment => Int(assessment.oversize)),
+      if verdict.reasons is [:cost(comparison)] { comparison.bill_if_paintless } else { none },
+    )
+  )
+}
+
+test "exact halves of dents change neither the count of dents nor the paintless price" (seed: u64) {
+  var rng = random.new(seed)
+  var (shop, job) = hail_car(edit rng)
+  for name in job.marks.keys() {
+    for edit mark in job.marks[name] { mark.kind = :dent }
+  }
+
+  (first, second) = (estimate(shop, job), estimate(shop, redrawn(edit rng, job, is_exact: true)))
+  expect paintless_outcomes(second) == paintless_outcomes(first) and second.bill == first.bill
 }
 
 // Whether the reason forbids a repair, and would if tears were only measured straight across.

@@ -3,14 +3,15 @@
 import random
 import ./billing { Task }
 import ./cheapest { cheapest_orders }
-import ./choosing { Comparison, choose }
+import ./choosing { Action, Comparison, choose }
 import ./damage { Damage, Kind, Mark, Tenths }
 import ./estimate { Estimate, Reason, estimate }
 import ./inspection { Excess, Measure, ZoneContact }
 import ./job { Job }
 import ./money { Money, Price }
-import ./random_cars { add_paintless, close_calls, random_job, random_shop }
-import ./shop { Shop }
+import ./paintless { Assessment, Failure, TooManyDents, UnsuitableMark }
+import ./random_cars { add_paintless, close_calls, hail_car, random_job, random_shop }
+import ./shop { Paintless, Shop }
 import ./tracing { traced_gap, traced_length, traced_span }
 
 // Each mark takes the lowest label of any that's close to it, until the labels have spread.
@@ -73,6 +74,46 @@ fn model_objections(shop: Shop, name: Text, marks: [Mark], damage: [Damage]) -> 
   reasons
 }
 
+// Lists every failure in the ticket's order, and keeps the first.
+fn model_assessment(marks: [Mark], terms: Paintless) -> Assessment {
+  dents = model_damage(marks, 0)
+  var failures = List<Failure>()
+  for at, mark in marks {
+    if not (mark.kind == :dent and mark.paint_intact) {
+      failures.push(:unsuitable_mark(UnsuitableMark { mark: at }))
+    }
+  }
+
+  for dent in dents {
+    rows: List<(Measure, Tenths, Tenths)> = [
+      (:size, Tenths(dent.size), Tenths(terms.size)),
+      (:depth, dent.depth, terms.depth),
+    ]
+    for (measure, found, limit) in rows {
+      if found > limit {
+        failures.push(:over_limit(Excess { marks: dent.marks, measure, found, limit }))
+      }
+    }
+  }
+
+  most = terms.prices[terms.prices.size - 1].up_to
+  if dents.size > most {
+    failures.push(:too_many_dents(TooManyDents { found: dents.size, limit: most }))
+  }
+
+  oversize = dents.filter(dent => dent.size > terms.oversize_above).size
+  Assessment { dents, oversize, failure: failures.first() }
+}
+
+fn model_paintless_cents(dents: [Damage], terms: Paintless) -> Int {
+  terms.prices[terms.prices.count(row => row.up_to < dents.size)].price.units
+    + dents.sum(dent => if dent.size > terms.oversize_above {
+      terms.oversize_cost.units
+    } else {
+      0
+    })
+}
+
 // Each task that the orders call for, with its price in cents.
 fn model_charges(shop: Shop, orders: [Task], repair_cents: Map<Task, Int>) -> Map<Task, Int> {
   var charges = Map<Task, Int>(), parts = Set<Text>(), operations = Set<Text>()
@@ -119,7 +160,24 @@ fn checked_estimate(shop: Shop, job: Job) -> Estimate {
     material = shop.materials[shop.panels[name].material]
     repair_cents[:repair(name)] = material.repair_base.units * verdict.damage.size
       + material.repair_per_mm.units * verdict.damage.sum(piece => piece.size)
-    orders.push(if verdict.action == :repair { :repair(name) } else { :replace(name) })
+    orders.push(match verdict.action {
+      :paintless => :paintless(name)
+      :repair => :repair(name)
+      :replace => :replace(name)
+    })
+
+    marks = job.marks[name]
+    if shop.panels[name].paintless is some(terms)
+        and model_objections(shop, name, marks, verdict.damage).is_empty()
+        and marks.any(mark => mark.paint_intact) {
+      assessment = model_assessment(marks, terms)
+      expect verdict.paintless == assessment
+      if assessment.failure is none {
+        repair_cents[:paintless(name)] = model_paintless_cents(assessment.dents, terms)
+      }
+    } else {
+      expect verdict.paintless is none
+    }
   }
 
   for at, verdict in result.verdicts {
@@ -133,8 +191,17 @@ fn checked_estimate(shop: Shop, job: Job) -> Estimate {
       bill_if_repaired = total_of(model_charges(shop, trial, repair_cents))
       trial[at] = :replace(verdict.panel)
       bill_if_replaced = total_of(model_charges(shop, trial, repair_cents))
-      expect verdict.reasons == [:cost(Comparison { bill_if_repaired, bill_if_replaced })]
-      expect (verdict.action == :replace) == (bill_if_replaced < bill_if_repaired)
+      var comparison = Comparison { bill_if_repaired, bill_if_replaced }
+      var bills: List<(Action, Money)> = [(:repair, bill_if_repaired), (:replace, bill_if_replaced)]
+      trial[at] = :paintless(verdict.panel)
+      if repair_cents.has(trial[at]) {
+        bill_if_paintless = total_of(model_charges(shop, trial, repair_cents))
+        comparison.bill_if_paintless = bill_if_paintless
+        bills.insert(0, (:paintless, bill_if_paintless))
+      }
+
+      expect verdict.reasons == [:cost(comparison)]
+      expect verdict.action == bills.sorted_by(((_, bill)) => bill)[0].0
     } else {
       expect verdict.action == :replace and verdict.reasons == objections
     }
@@ -176,6 +243,62 @@ test "the made-up cars reach every kind of outcome" {
   }
 
   expect seen.size == 10 and seen.values().all(count => count >= 10)
+}
+
+fn checked_hail_car(seed: u64) -> Estimate {
+  var rng = random.new(seed)
+  (shop, job) = hail_car(edit rng)
+  checked_estimate(shop, job)
+}
+
+test "a whole estimate with paintless repair matches the model" (seed: u64) {
+  _ = checked_hail_car(seed)
+}
+
+test "the made-up hail reaches every kind of outcome" {
+  var seen = Map<Text, Int>()
+  for seed in 0..300 {
+    for verdict in checked_hail_car(u64(seed)).verdicts {
+      assessment = verdict.paintless else continue
+      if assessment.dents.any(dent => dent.marks.size > 1) { seen.increment("marks that touch") }
+      if assessment.dents.size > verdict.damage.size { seen.increment("two dents in one piece") }
+      seen.increment(match assessment.failure {
+        none => "{verdict.action.name} by cost"
+        some(:unsuitable_mark(_)) => "a mark"
+        some(:over_limit(excess)) => "the {excess.measure.name}"
+        some(:too_many_dents(_)) => "the count"
+      })
+    }
+  }
+
+  expect seen.size == 9 and seen.values().all(count => count >= 10)
+}
+
+test "offering paintless repair never raises a bill" (seed: u64) {
+  var rng = random.new(seed)
+  var (shop, job) = hail_car(edit rng)
+  var total = estimate(shop, job).bill.total
+  for name in shop.panels.keys() {
+    shop.panels[name].paintless = none
+    without = estimate(shop, job).bill.total
+    expect total <= without
+    total = without
+  }
+}
+
+test "an entry changes nothing without intact paint, and nor does intact paint without an entry" (
+  seed: u64,
+) {
+  var rng = random.new(seed)
+  (shop, job) = hail_car(edit rng)
+  var plain_shop = copy shop, plain_job = copy job
+  for name in shop.panels.keys() {
+    plain_shop.panels[name].paintless = none
+    for edit mark in plain_job.marks[name] { mark.paint_intact = false }
+  }
+
+  plain = estimate(plain_shop, plain_job)
+  expect estimate(shop, plain_job) == plain and estimate(plain_shop, job) == plain
 }
 
 // The total of these orders, then how many of them are replacements, and then ordinary repairs.

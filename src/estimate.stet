@@ -6,7 +6,7 @@ import ./damage { Damage, is_merged }
 import ./inspection { Excess, Inspection, ZoneContact, inspect, is_clear_of, is_within_limits }
 import ./job { Job }
 import ./money { Money, Price, TooCostly }
-import ./paintless { Assessment, assess, paintless_cost }
+import ./paintless { Assessment, assess, count_over, paintless_cost, paintless_price }
 import ./shop { Material, Shop }
 
 must only panic explicitly
@@ -71,6 +71,50 @@ pub spec fn are_objections(
   }
 }
 
+// Whether there's a true assessment if the panel has a paintless entry, may be repaired and has a
+// mark with intact paint, and else none.
+pub spec fn is_assessed(
+  paintless: Assessment?,
+  shop: Shop,
+  job: Job,
+  name: Text,
+  damage: [Damage],
+) -> Bool {
+  opaque
+  if shop.panels.get(name) is some(panel)
+      and panel.paintless is some(terms)
+      and may_repair(shop, job, name, damage)
+      and job.marks.get(name) is some(marks)
+      and any mark in marks { mark.paint_intact } {
+    paintless is some(assessment) and assessment.is_true(marks, terms)
+  } else {
+    paintless is none
+  }
+}
+
+pub spec fn allows_paintless(paintless: Assessment?) -> Bool {
+  paintless is some(assessment) and assessment.failure is none
+}
+
+// Whether this is what the shop charges for a paintless repair that's allowed, and else none.
+pub spec fn is_paintless_cost(
+  cost: Price?,
+  shop: Shop,
+  name: Text,
+  paintless: Assessment?,
+) -> Bool {
+  (cost is not none) == allows_paintless(paintless)
+    and if cost is some(price) { is_paintless_price(price, shop, name, paintless) }
+}
+
+spec fn is_paintless_price(cost: Price, shop: Shop, name: Text, paintless: Assessment?) -> Bool {
+  opaque
+  shop.panels.get(name) is some(panel)
+    and panel.paintless is some(terms)
+    and paintless is some(assessment)
+    and paintless_price(assessment.dents, terms) == cost.units
+}
+
 // What the shop charges to repair this damage, in cents.
 pub spec fn repair_price(material: Material, damage: [Damage]) -> Int {
   damage.sum(piece => material.repair_base.units + material.repair_per_mm.units * piece.size)
@@ -84,7 +128,7 @@ pub spec fn is_repair_price(cost: Price, shop: Shop, name: Text, damage: [Damage
     and cost.units == repair_price(material, damage)
 }
 
-// Whether the costs are for just the panels that may be repaired, at the shop's prices.
+// Whether the costs are for just the repairs that are allowed, at the shop's prices.
 pub spec fn are_repair_costs(
   costs: Map<Task, Price>,
   verdicts: [Verdict],
@@ -92,16 +136,17 @@ pub spec fn are_repair_costs(
   job: Job,
 ) -> Bool {
   every verdict in verdicts {
-    match costs.get(:repair(verdict.panel)) {
-      some(cost) => may_repair(shop, job, verdict.panel, verdict.damage)
-        and is_repair_price(cost, shop, verdict.panel, verdict.damage)
-      none => not may_repair(shop, job, verdict.panel, verdict.damage)
-    }
+    is_paintless_cost(costs.get(:paintless(verdict.panel)), shop, verdict.panel, verdict.paintless)
+      and match costs.get(:repair(verdict.panel)) {
+        some(cost) => may_repair(shop, job, verdict.panel, verdict.damage)
+          and is_repair_price(cost, shop, verdict.panel, verdict.damage)
+        none => not may_repair(shop, job, verdict.panel, verdict.damage)
+      }
   }
 }
 
 // Whether the one reason gives the whole bill each way, with the other orders as they are, and the
-// action is the cheaper.
+// action is the cheapest.
 internal spec fn Verdict.follows_costs(
   self,
   at: Int,
@@ -123,6 +168,14 @@ pub fn estimate(shop: Shop, job: Job) -> Estimate {
   claim if succeeds {
     every verdict in result.verdicts {
       verdict.action == :replace or may_repair(shop, job, verdict.panel, verdict.damage)
+    }
+  }
+
+  // Paintless repair is only chosen if the panel's dents were assessed, and nothing forbids it.
+  claim if succeeds {
+    every verdict in result.verdicts {
+      is_assessed(verdict.paintless, shop, job, verdict.panel, verdict.damage)
+        and (verdict.action != :paintless or allows_paintless(verdict.paintless))
     }
   }
 
@@ -155,8 +208,8 @@ pub fn estimate(shop: Shop, job: Job) -> Estimate {
     every verdict in result.verdicts { is_work_for(verdict.work, [verdict.task()], shop) }
   }
 
-  // Every charge is at the shop's price, and by those prices, a panel that may be repaired is
-  // replaced only if that lowers the bill.
+  // Every charge is at the shop's price, and by those prices, a panel that may be repaired
+  // gets the action with the lowest bill.
   claim if succeeds {
     any costs: Map<Task, Price> {
       are_repair_costs(costs, result.verdicts, shop, job)
@@ -238,10 +291,28 @@ fn inspect_panel(shop: Shop, job: Job, name: Text) -> Inspection {
 }
 
 fn assess_panel(shop: Shop, job: Job, name: Text, inspection: Inspection) -> Assessment? {
+  claim if inspection.allows_repair() == may_repair(shop, job, name, inspection.damage) {
+    is_assessed(result, shop, job, name, inspection.damage)
+  }
+
   terms = try shop.panel(name).paintless
   marks = job.marks_on(name)
   if not inspection.allows_repair() or not marks.any(mark => mark.paint_intact) { return none }
   assess(marks, terms)
+}
+
+spec fn has_costs_of(
+  costs: Map<Task, Price>,
+  shop: Shop,
+  name: Text,
+  inspection: Inspection,
+  paintless: Assessment?,
+) -> Bool {
+  costs.has(:repair(name)) == inspection.allows_repair()
+    and is_paintless_cost(costs.get(:paintless(name)), shop, name, paintless)
+    and if costs.get(:repair(name)) is some(cost) {
+      is_repair_price(cost, shop, name, inspection.damage)
+    }
 }
 
 // A repair that isn't allowed gets no cost, and so can't be chosen.
@@ -253,17 +324,30 @@ fn price_repairs(
 ) -> Map<Task, Price> {
   require inspections.size == panels.size, assessments.size == panels.size
   proved require panels.all_distinct(name => name)
+  proved require every at, name in panels {
+    if assessments[at] is some(assessment)
+        and shop.panels.get(name) is some(panel)
+        and panel.paintless is some(terms) {
+      assessment.oversize == count_over(terms.oversize_above, assessment.dents)
+    }
+  }
+
   claim if succeeds {
     every at, name in panels {
-      result.has(:repair(name)) == inspections[at].allows_repair()
-        and if result.get(:repair(name)) is some(cost) {
-          is_repair_price(cost, shop, name, inspections[at].damage)
-        }
+      has_costs_of(result, shop, name, inspections[at], assessments[at])
     }
   }
 
   var costs = Map<Task, Price>()
   for at, name in panels {
+    invariant every done in 0..at {
+      has_costs_of(costs, shop, panels[done], inspections[done], assessments[done])
+    }
+
+    invariant every later in at..panels.size {
+      not costs.has(:repair(panels[later])) and not costs.has(:paintless(panels[later]))
+    }
+
     if inspections[at].allows_repair() {
       costs[:repair(name)] = repair_cost(shop.material_of(name), inspections[at].damage)
     }

@@ -134,7 +134,7 @@ pub proof fn zones_stay_touched(before: [Mark], after: [Mark], zones: Map<Text, 
 }
 
 // Whether no later piece takes over from two earlier ones.
-spec fn stay_apart(before: [Mark], earlier: [Damage], after: [Mark], later: [Damage]) -> Bool {
+pub spec fn stay_apart(before: [Mark], earlier: [Damage], after: [Mark], later: [Damage]) -> Bool {
   every j in 0..earlier.size {
     every i in 0..j {
       every piece in later {
@@ -145,7 +145,7 @@ spec fn stay_apart(before: [Mark], earlier: [Damage], after: [Mark], later: [Dam
   }
 }
 
-proof fn pieces_stay_apart(
+pub proof fn pieces_stay_apart(
   before: [Mark],
   earlier: [Damage],
   after: [Mark],
@@ -169,11 +169,10 @@ proof fn pieces_stay_apart(
   }
 }
 
-spec fn lies_in_piece(mark: Mark, piece: Damage, marks: [Mark]) -> Bool {
+pub spec fn lies_in_piece(mark: Mark, piece: Damage, marks: [Mark]) -> Bool {
   any at in piece.marks { at < marks.size and lies_in(mark, marks[at]) }
 }
 
-// The later marks that lie in one earlier piece stand apart from the rest.
 proof fn held_marks_were_together(
   before: [Mark],
   earlier: [Damage],
@@ -190,6 +189,30 @@ proof fn held_marks_were_together(
   require earlier.has(was), was.marks.has(ours), ours < before.size, theirs < before.size
   require holds(piece, after, before[ours]), holds(piece, after, before[theirs])
   claim was.marks.has(theirs)
+
+  piece_lies_in_one(before, earlier, was, after, piece, gap)
+  half_lies_in_piece(before, earlier, was, ours, after, piece, gap)
+  half_lies_in_piece(before, earlier, was, theirs, after, piece, gap)
+}
+
+// The later marks that lie in one earlier piece stand apart from the rest.
+pub proof fn piece_lies_in_one(
+  before: [Mark],
+  earlier: [Damage],
+  was: Damage,
+  after: [Mark],
+  piece: Damage,
+  gap: Millimeters,
+) {
+  require is_merged(earlier, before, gap), earlier.has(was)
+  require adds_nothing(before, after), is_chained(piece.marks, after, gap)
+  claim every i in piece.marks {
+    every j in piece.marks {
+      if i < after.size and j < after.size {
+        lies_in_piece(after[i], was, before) == lies_in_piece(after[j], was, before)
+      }
+    }
+  }
 
   inside = SpecSet.of(range_list(0, after.size).filter(at => lies_in_piece(after[at], was, before)))
   prove every at in 0..after.size { inside.has(at) == lies_in_piece(after[at], was, before) }
@@ -208,8 +231,6 @@ proof fn held_marks_were_together(
   }
 
   prove stands_apart(inside, after, gap)
-  half_lies_in_piece(before, earlier, was, ours, after, piece, gap)
-  half_lies_in_piece(before, earlier, was, theirs, after, piece, gap)
 }
 
 proof fn half_lies_in_piece(

@@ -1,0 +1,288 @@
+// Proves that no paintless repair is approved where it would do harm, and that drawing dents again
+// in exact halves changes neither their count nor their price.
+import ../damage { Damage, Mark, is_merged, is_needed, spans, wider_span_holds }
+import ../estimate { Verdict, allows_paintless, estimate, is_assessed, may_repair }
+import ../job { Job }
+import ../paintless { count_over, paintless_price }
+import ../plane { Place, is_near }
+import ../shapes { overlaps_itself }
+import ../shop { Paintless, Shop }
+import ./calipers { lie_within, spans_all_that_is_covered }
+import ./distances { near_itself }
+import ./no_milder {
+  adds_nothing, lies_in, lies_in_piece, piece_lies_in_one, pieces_stay_apart, stay_apart,
+}
+import ./redrawing {
+  close_marks_are_together, has_place, holds, is_redrawn, near_places_are_together,
+  redrawing_never_shrinks, takes_over,
+}
+
+// This speaks only of the marks as they were drawn, and not of what was measured.
+pub spec fn can_be_pushed_out(shop: Shop, job: Job, name: Text) -> Bool {
+  opaque
+  shop.panels.get(name) is some(panel)
+    and panel.paintless is some(terms)
+    and every mark in job.marks_on(name) {
+      mark.kind == :dent
+        and mark.paint_intact
+        and mark.depth <= terms.depth
+        and (every _, zone in panel.forbidden_zones { not mark.shape.overlaps(zone) })
+        and every other in job.marks_on(name) {
+          if mark.shape.overlaps(other.shape) { lie_within(terms.size, mark.shape, other.shape) }
+        }
+    }
+}
+
+pub proof fn paintless_repair_does_no_harm(shop: Shop, job: Job) {
+  claim if estimate(shop, job) returns result {
+    every verdict in result.verdicts {
+      verdict.action != :paintless or can_be_pushed_out(shop, job, verdict.panel)
+    }
+  }
+
+  prove every verdict: Verdict {
+    if is_assessed(verdict.paintless, shop, job, verdict.panel, verdict.damage)
+        and allows_paintless(verdict.paintless) {
+      can_be_pushed_out(shop, job, verdict.panel)
+    }
+  } by {
+    if verdict.paintless is some(assessment)
+        and shop.panels.get(verdict.panel) is some(panel)
+        and panel.paintless is some(terms) {
+      marks_are_within_terms(job.marks_on(verdict.panel), assessment.dents, terms)
+    }
+  }
+}
+
+proof fn marks_are_within_terms(marks: [Mark], dents: [Damage], terms: Paintless) {
+  require is_merged(dents, marks, 0)
+  require every dent in dents { dent.size <= terms.size and dent.depth <= terms.depth }
+  claim every mark in marks { mark.depth <= terms.depth }
+  claim every i, a in marks {
+    every j, b in marks {
+      if a.shape.overlaps(b.shape) { lie_within(terms.size, a.shape, b.shape) }
+    }
+  } by {
+    close_marks_are_together(marks, dents, 0, i, j)
+    if dents.first_where(dent => dent.marks.has(i)) is some(dent) {
+      wider_span_holds(dent.size, terms.size, a.shape, b.shape)
+      spans_all_that_is_covered(terms.size, a.shape, b.shape)
+    }
+  }
+}
+
+// Whether there are as many dents, and any shop's terms give them the same price.
+pub spec fn count_and_cost_the_same(earlier: [Damage], later: [Damage]) -> Bool {
+  opaque
+  later.size == earlier.size and every terms: Paintless {
+    paintless_price(later, terms) == paintless_price(earlier, terms)
+  }
+}
+
+pub proof fn exact_halves_keep_the_paintless_price(shop: Shop, job: Job, redrawn: Job, name: Text) {
+  spec (before, after) = (job.marks_on(name), redrawn.marks_on(name))
+
+  require is_redrawn(before, after), adds_nothing(before, after)
+
+  claim if estimate(shop, job) returns first and estimate(shop, redrawn) returns second {
+    every was in first.verdicts {
+      every verdict in second.verdicts {
+        if was.panel == name
+            and verdict.panel == name
+            and was.paintless is some(earlier)
+            and verdict.paintless is some(later) {
+          count_and_cost_the_same(earlier.dents, later.dents)
+        }
+      }
+    }
+  }
+
+  prove every earlier: [Damage], later: [Damage] {
+    if is_merged(earlier, before, 0) and is_merged(later, after, 0) {
+      count_and_cost_the_same(earlier, later)
+    }
+  } by {
+    dents_pair_off(before, earlier, after, later)
+    paired_dents_count_the_same(before, earlier, after, later, 0)
+    prove every terms: Paintless {
+      paintless_price(later, terms) == paintless_price(earlier, terms)
+    } by {
+      paired_dents_count_the_same(before, earlier, after, later, terms.oversize_above)
+    }
+  }
+}
+
+// Whether each earlier dent has become just one later one of the same size, and there are no
+// others.
+spec fn pair_off(before: [Mark], earlier: [Damage], after: [Mark], later: [Damage]) -> Bool {
+  (every was in earlier {
+    any dent in later { takes_over(dent, after, was, before) }
+  })
+    and (every dent in later {
+      any was in earlier {
+        takes_over(dent, after, was, before) and dent.size == was.size
+      }
+    })
+    and stay_apart(before, earlier, after, later)
+    and stay_whole(before, earlier, after, later)
+}
+
+// Whether no two later dents take over from the same earlier one.
+spec fn stay_whole(before: [Mark], earlier: [Damage], after: [Mark], later: [Damage]) -> Bool {
+  every j in 0..later.size {
+    every i in 0..j {
+      every was in earlier {
+        not (takes_over(later[i], after, was, before) and takes_over(later[j], after, was, before))
+      }
+    }
+  }
+}
+
+proof fn paired_dents_count_the_same(
+  before: [Mark],
+  earlier: [Damage],
+  after: [Mark],
+  later: [Damage],
+  size: Int,
+) {
+  require pair_off(before, earlier, after, later)
+  decreases earlier.size
+  claim later.size == earlier.size and count_over(size, later) == count_over(size, earlier)
+
+  if earlier.last() is some(was) {
+    if later.find_where(dent => takes_over(dent, after, was, before)) is some(at) {
+      prove later[at].size == was.size
+      paired_dents_count_the_same(
+        before,
+        earlier[..earlier.size - 1],
+        after,
+        later.without(at),
+        size,
+      )
+    }
+  }
+}
+
+proof fn dents_pair_off(before: [Mark], earlier: [Damage], after: [Mark], later: [Damage]) {
+  require is_redrawn(before, after), adds_nothing(before, after)
+  require is_merged(earlier, before, 0), is_merged(later, after, 0)
+  claim pair_off(before, earlier, after, later)
+
+  redrawing_never_shrinks(before, earlier, after, later, 0)
+  pieces_stay_apart(before, earlier, after, later, 0)
+  dents_stay_whole(before, earlier, after, later)
+  prove every dent in later {
+    any was in earlier {
+      takes_over(dent, after, was, before) and dent.size == was.size
+    }
+  } by {
+    dent_was_there(before, earlier, after, later, dent)
+  }
+}
+
+proof fn dents_stay_whole(before: [Mark], earlier: [Damage], after: [Mark], later: [Damage]) {
+  require is_merged(earlier, before, 0), is_merged(later, after, 0)
+  claim stay_whole(before, earlier, after, later)
+
+  prove every j in 0..later.size {
+    every i in 0..j {
+      every was in earlier {
+        not (takes_over(later[i], after, was, before) and takes_over(later[j], after, was, before))
+      }
+    }
+  } by {
+    if takes_over(later[i], after, was, before) and takes_over(later[j], after, was, before) {
+      prove was.marks.size > 0 and later[i].marks.size > 0
+      whole = before[was.marks[0]]
+      overlaps_itself(whole.shape)
+      prove every place: Place {
+        if whole.shape.covers(place) { later[i] == later[j] }
+      } by {
+        near_itself(place, 0)
+        near_places_are_together(after, later, 0, later[i], place, later[j], place)
+      }
+    }
+  }
+}
+
+proof fn dent_was_there(
+  before: [Mark],
+  earlier: [Damage],
+  after: [Mark],
+  later: [Damage],
+  dent: Damage,
+) {
+  require is_redrawn(before, after), adds_nothing(before, after)
+  require is_merged(earlier, before, 0), is_merged(later, after, 0), later.has(dent)
+  claim any was in earlier {
+    takes_over(dent, after, was, before) and dent.size == was.size
+  }
+
+  prove dent.measures(after)
+
+  half = dent.marks[0]
+  if before.find_where(whole => lies_in(after[half], whole)) is some(at) {
+    if earlier.first_where(was => was.marks.has(at)) is some(was) {
+      piece_lies_in_one(before, earlier, was, after, dent, 0)
+      prove lies_in_piece(after[half], was, before)
+      inner_dent_is_no_larger(was, before, dent, after)
+      redrawing_never_shrinks(before, earlier, after, later, 0)
+      if later.first_where(other => takes_over(other, after, was, before)) is some(other) {
+        holder_has_the_half(before[at], half, after, later, dent, other)
+      }
+    }
+  }
+}
+
+proof fn holder_has_the_half(
+  whole: Mark,
+  half: Size,
+  after: [Mark],
+  later: [Damage],
+  dent: Damage,
+  holder: Damage,
+) {
+  require is_merged(later, after, 0),
+    later.has(dent),
+    later.has(holder),
+    holds(holder, after, whole)
+  require dent.marks.has(half), half < after.size, lies_in(after[half], whole)
+  claim dent == holder
+
+  overlaps_itself(after[half].shape)
+  prove every place: Place {
+    if after[half].shape.covers(place) { dent == holder }
+  } by {
+    near_itself(place, 0)
+    near_places_are_together(after, later, 0, dent, place, holder, place)
+  }
+}
+
+proof fn inner_dent_is_no_larger(was: Damage, before: [Mark], dent: Damage, after: [Mark]) {
+  require was.measures(before), dent.measures(after)
+  require every at in dent.marks { at < after.size and lies_in_piece(after[at], was, before) }
+  claim dent.size <= was.size
+
+  if dent.size > was.size {
+    prove every i in dent.marks {
+      every j in dent.marks { spans(dent.size - 1, after[i].shape, after[j].shape) }
+    } by {
+      if was.marks.first_where(at => at < before.size and lies_in(after[i], before[at]))
+          is some(a) {
+        if was.marks.first_where(at => at < before.size and lies_in(after[j], before[at]))
+            is some(b) {
+          inner_marks_are_spanned(was.size, after[i], before[a], after[j], before[b])
+          wider_span_holds(was.size, dent.size - 1, after[i].shape, after[j].shape)
+        }
+      }
+    }
+  }
+}
+
+proof fn inner_marks_are_spanned(span: Int, a: Mark, around_a: Mark, b: Mark, around_b: Mark) {
+  require lies_in(a, around_a), lies_in(b, around_b), spans(span, around_a.shape, around_b.shape)
+  claim spans(span, a.shape, b.shape)
+
+  spans_all_that_is_covered(span, around_a.shape, around_b.shape)
+  spans_all_that_is_covered(span, a.shape, b.shape)
+}

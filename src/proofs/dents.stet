@@ -1,20 +1,19 @@
 // Proves that no paintless repair is approved where it would do harm, and that drawing dents again
 // in exact halves changes neither their count nor their price.
-import ../damage { Damage, Mark, is_merged, is_needed, spans, wider_span_holds }
-import ../estimate { Verdict, allows_paintless, estimate, is_assessed, may_repair }
+import ../damage { Damage, Mark, is_merged, spans, wider_span_holds }
+import ../estimate { Verdict, allows_paintless, estimate, is_assessed }
 import ../job { Job }
 import ../paintless { count_over, paintless_price }
-import ../plane { Place, is_near }
+import ../plane { Place }
 import ../shapes { overlaps_itself }
 import ../shop { Paintless, Shop }
 import ./calipers { lie_within, spans_all_that_is_covered }
-import ./distances { near_itself }
 import ./no_milder {
   adds_nothing, lies_in, lies_in_piece, piece_lies_in_one, pieces_stay_apart, stay_apart,
 }
 import ./redrawing {
-  close_marks_are_together, has_place, holds, is_redrawn, near_places_are_together,
-  redrawing_never_shrinks, takes_over,
+  close_marks_are_together, holds, is_redrawn, near_places_are_together, redrawing_never_shrinks,
+  takes_over,
 }
 
 // This speaks only of the marks as they were drawn, and not of what was measured.
@@ -192,13 +191,11 @@ proof fn dents_stay_whole(before: [Mark], earlier: [Damage], after: [Mark], late
     }
   } by {
     if takes_over(later[i], after, was, before) and takes_over(later[j], after, was, before) {
-      prove was.marks.size > 0 and later[i].marks.size > 0
       whole = before[was.marks[0]]
       overlaps_itself(whole.shape)
       prove every place: Place {
         if whole.shape.covers(place) { later[i] == later[j] }
       } by {
-        near_itself(place, 0)
         near_places_are_together(after, later, 0, later[i], place, later[j], place)
       }
     }
@@ -224,7 +221,6 @@ proof fn dent_was_there(
   if before.find_where(whole => lies_in(after[half], whole)) is some(at) {
     if earlier.first_where(was => was.marks.has(at)) is some(was) {
       piece_lies_in_one(before, earlier, was, after, dent, 0)
-      prove lies_in_piece(after[half], was, before)
       inner_dent_is_no_larger(was, before, dent, after)
       redrawing_never_shrinks(before, earlier, after, later, 0)
       if later.first_where(other => takes_over(other, after, was, before)) is some(other) {
@@ -253,7 +249,6 @@ proof fn holder_has_the_half(
   prove every place: Place {
     if after[half].shape.covers(place) { dent == holder }
   } by {
-    near_itself(place, 0)
     near_places_are_together(after, later, 0, dent, place, holder, place)
   }
 }
@@ -284,5 +279,7 @@ proof fn inner_marks_are_spanned(span: Int, a: Mark, around_a: Mark, b: Mark, ar
   claim spans(span, a.shape, b.shape)
 
   spans_all_that_is_covered(span, around_a.shape, around_b.shape)
+
+  // What holds every place of the inner marks holds their dots too.
   spans_all_that_is_covered(span, a.shape, b.shape)
 }

@@ -1,8 +1,8 @@
 # Repair or Replace Panels
 
-A library, with a small command, that decides whether each damaged panel of a car can be repaired.
-It merges nearby marks, judges each panel by the shop's limits and forbidden zones, collects the work
-that follows, and says whether the bill makes the car a total loss.
+A library, with a small command, that decides whether each damaged panel of a car can be repaired, with or
+without paint. It merges nearby marks, judges each panel by the shop's limits and forbidden zones, collects
+the work that follows, and says whether the bill makes the car a total loss.
 
     stet build
     tmp/main examples/shop.json examples/job.json
@@ -67,7 +67,7 @@ The **shop** ([example](examples/shop.json)) describes one model of car. Fields 
 |-|-|
 | `merge_within` | Marks with no more than this between their edges are one piece of damage. |
 | `materials` | For each: the `limits` on a piece's `size`, `depth`, `crease_length` and `tear_length`, and the price of repairing a piece, which is `repair_base` plus `repair_per_mm` of its size. |
-| `panels` | For each: its `material`, `outline`, named `forbidden_zones` and `replacement_cost`, the operations in `repair_needs`? and `replacement_needs`?, and the parts that its replacement `disturbs`?. |
+| `panels` | For each: its `material`, `outline`, named `forbidden_zones` and `replacement_cost`, the operations in `repair_needs`? and `replacement_needs`?, the parts that its replacement `disturbs`?, and its terms for `paintless`? repair. |
 | `parts`? | For each: its `refit_cost`, the operations that it `needs`?, and the parts that it `disturbs`? in turn. A part with a panel's name is that panel. |
 | `operations`? | The price of each. |
 
@@ -75,7 +75,8 @@ A shop is refused if two names **look alike**: they differ only in capitals (A t
 end. Panels and parts are compared as one group, and operations as another. Materials and zones aren't.
 
 The **job** ([example](examples/job.json)) has the `vehicle_value`, the insurer's `total_loss_percent`,
-and the `marks` on each panel. A mark has a `kind` (`dent`, `crease` or `tear`), a `depth` and a `shape`.
+and the `marks` on each panel. A mark has a `kind` (`dent`, `crease` or `tear`), a `depth` and a `shape`,
+and may have `"paint_intact": true`.
 
 A piece's size and crease length are measured straight across. Its **tear length** is the larger of the
 distance across its tears and their length along. The length along adds up every straight stretch of each
@@ -83,8 +84,57 @@ tear that's drawn as a line. Each stretch is rounded up to 0.01 mm, and the sum 
 stretch that's drawn twice counts twice. The pen's width adds nothing, and nor does a circle or a polygon.
 
 A panel is replaced if a mark touches a zone, or if a piece of damage is over a limit. The other panels
-get the mix of repairs and replacements that has the lowest bill. [NOTES.md](NOTES.md) has the finer
-points.
+get the permitted mix of paintless repairs, repairs and replacements that has the lowest bill. Ties go to the
+fewest replacements, and then to the fewest ordinary repairs. [NOTES.md](NOTES.md) has the finer points.
+
+## Paintless repair
+Shallow dents can be pushed out from behind, which keeps the paint. A panel offers that with an entry like
+this, where only `needs` and `disturbs` may be left out:
+
+    "paintless": {"size": 60, "depth": 3,
+      "prices": [{"up_to": 5, "price": 125}, {"up_to": 30, "price": 250}],
+      "oversize_above": 30, "oversize_cost": 40,
+      "needs": ["polish"], "disturbs": ["headliner"]}
+
+A shop is refused unless `prices` has a row, `up_to` starts at 1 or more and always rises, no price falls,
+and every name is defined.
+
+For this work, marks that touch, directly or through a chain, are one **dent**, whatever `merge_within` is.
+A dent is measured as a piece is. Paintless repair is allowed if an ordinary repair is, and:
+
+1. Every mark is of kind `dent`, with its paint intact.
+2. No dent is over the entry's `size` or `depth`.
+3. There are no more dents than the last `up_to`.
+
+The price is that of the first row whose `up_to` is at least the number of dents, plus `oversize_cost` for
+each dent that's larger than `oversize_above`. It calls for the entry's `needs` and `disturbs`, with all that
+follows, and not for `repair_needs`. `tmp/main examples/hail-shop.json examples/hail-job.json` prints
+[this report](examples/hail-report.txt), which has:
+
+    roof: PAINTLESS REPAIR
+      6 dents, 2 oversize, up to 60 mm across and 3 mm deep
+      because the bill is 650.00 with paintless repair, 824.00 with repair and 2,645.00 with replacement
+
+Wherever it's allowed, the reason gives all three bills, whichever wins. If only the three conditions forbid
+it, and a mark has intact paint, the verdict ends with the first failure. That goes by condition, then by
+lowest mark, and then size before depth:
+
+      no paintless repair: there are 31 dents, and the limit is 30
+
+In the library and the JSON, the action is `"paintless"` and the task is `{"paintless": "roof"}`. A `cost`
+reason has `bill_if_paintless` wherever it's allowed. A verdict's `damage` still has the pieces. The verdict
+also has a `paintless` field, just if its panel has an entry, may be repaired, and has a mark with intact
+paint:
+
+| Field | What it holds |
+|-|-|
+| `dents` | Each group of marks that touch, whatever their kinds, in the same form as a piece in `damage`. |
+| `oversize` | How many of those are larger than `oversize_above`. |
+| `failure` | The first failure, in one of the forms below. It's left out if paintless repair is allowed. |
+
+    {"reason": "unsuitable_mark", "mark": 1}
+    {"reason": "over_limit", "marks": [0, 1], "measure": "size", "found": 70.0, "limit": 60.0}
+    {"reason": "too_many_dents", "found": 31, "limit": 30}
 
 ## The library
 Add it to a Stet project with `stet add DIR shop/panels`, where DIR is this folder.
@@ -106,7 +156,7 @@ pub fn panels_to_order(shop_json: Str, job_json: Str) -> List<Text> {
 These hold for every estimate that the library returns. The claims are on `estimate`, in
 src/estimate.stet, and the longer proofs are in src/proofs/.
 
-**Zones and limits**
+**Zones and limits.** These hold for paintless repair too.
 - Whatever the prices, a panel is never approved for repair if one of its marks shares a point with a
   forbidden zone. That holds for shapes of every form, and for one that's inside another.
 - Nor is it approved if a piece of its damage is over a limit of its material.
@@ -121,13 +171,22 @@ src/estimate.stet, and the longer proofs are in src/proofs/.
   is the same for its creases, and its depth is that of its deepest mark.
 - Its tear length is the larger of that distance for its tears and their length along.
 
+**Paintless repair**
+- It's never approved for broken paint, a crease, a tear, a dent over the entry's size or depth, more dents
+  than the last row takes, or a panel that has no entry or may not be repaired. Otherwise it's always weighed.
+- Two marks are in the same dent exactly when a chain of touching marks links them, and each dent is measured
+  as a piece is. A failure that's given is true, with the right figures.
+- Its price is that of the first row with room for the dents, plus the cost of each that's oversize.
+- If marks are each drawn again as two, in the way described next, and every new mark lies inside an old one,
+  the count of dents and that price stay the same. That it's then still allowed is only tested.
+
 **Drawing one mark as two.** Say that any of a panel's marks are each drawn again as two of the same kind
 that overlap and cover it, and that one of the two is at least as deep.
 - No piece of damage gets a smaller size, depth or crease length, whatever it had merged with. Its tear
   length is still at least the distance across its old tears.
 - A panel that had to be replaced because of a zone or a limit is still replaced, unless all that forbade
   the repair was a length along.
-- If every new mark lies inside an old one, the price of repairing the panel is no lower. Marks that are
+- If every new mark lies inside an old one, the price of an ordinary repair is no lower. Marks that are
   drawn larger can lower it (see [NOTES.md](NOTES.md)).
 - For the size of a dent that stood alone, the two marks needn't cover it. It's enough that they overlap,
   and stick out as far as it did in every direction.
@@ -144,18 +203,18 @@ is at least as deep.
 
 **The bill**
 - Each panel that has a mark gets one verdict, and no other panel gets any.
-- The bill has each verdict's repair or replacement, all the work that follows from those, and nothing
-  else. A verdict's `work` is the same for that verdict alone.
+- The bill has each verdict's paintless repair, repair or replacement, all the work that follows from those,
+  and nothing else. A verdict's `work` is the same for that verdict alone.
 - No operation or part is on the bill twice, each charge is at the shop's price, and the total is their sum.
-- A panel that may be repaired is replaced exactly when that makes the bill lower, given the other
-  verdicts. Its reason has the true total for each choice.
+- A panel that may be repaired gets the allowed action with the lowest bill, given the other verdicts. A tie
+  goes to paintless repair, and then to repair. Its reason has the true total for each choice.
 - The car is a total loss exactly when the total is at least the insurer's share of its value, and the
   threshold is the lowest total for which that's so.
 
 **Mistakes**
-- A name that isn't defined, look-alike names, a twisted zone or outline, or a zone or a mark that misses
-  its panel, is always refused. A shop and a job with no such mistake are only refused as too costly to
-  add up. Just which spellings look alike is only tested.
+- A name that isn't defined, look-alike names, a twisted zone or outline, paintless prices that are missing
+  or out of order, or a zone or a mark that misses its panel, is always refused. A shop and a job with no
+  such mistake are only refused as too costly to add up. Just which spellings look alike is only tested.
 
 ### Where the proofs stop
 - They rest on `Shape.covers`, in src/shapes.stet, which says what points a shape has. Those are any whose
@@ -170,9 +229,12 @@ is at least as deep.
   unless a length along grows past its limit.
 - That cutting a line shortens no tear when a half is drawn from its other end.
 - That changing several verdicts at once wouldn't lower the bill either, and that the search for it ends.
-  The tests compare it with every permitted mix, on cars of up to eight panels.
+  The tests compare it with every permitted mix, on cars of up to eight panels, or six with paintless repair.
+- That offering paintless repair never raises a bill, which rests on that search, and that a job with no
+  intact paint gets the same answers whether or not it's offered.
+- That the failure that's given for paintless repair is the first.
 - That costs are only refused if they really are too large, and which mistake a refusal names.
-- The order of the verdicts, pieces, reasons and charges, and that no reason is given twice.
+- The order of the verdicts, pieces, dents, reasons and charges, and that no reason is given twice.
 - Reading the two files, and the report, the JSON and the command.
 - That another project can add the library, which slow/library.sh tries outside the gate.
 
@@ -187,3 +249,8 @@ too: a comb of 20,000 level sides takes a second.
 Finding the lowest bill took under half a second on made-up cars with 40 repairable panels that share
 work. It has no time limit, and at worst its time grows exponentially with the number of such panels: one
 car with 60 took 7 seconds.
+
+Twenty panels with 200 dents each, which share 80 parts and operations and allow all three actions, take
+0.02 seconds (test/hail.sh). Made-up cars with 40 such panels took under 0.1 seconds, and one with 60 took
+over 5. Twenty can take over 5 seconds too, but only did where each of the 190 pairs of panels had shared work
+of its own, and the actions all but tied.

@@ -1,7 +1,10 @@
 # Notes
 
 ## Open questions
-None.
+- **What should happen to a panel on the `keep` list that may not be repaired?** The ticket says that a listed
+  panel is repaired and not replaced, but rules 1, 2 and 8 forbid that if a mark touches a zone or the damage
+  is over a limit. Those rules win: the panel is replaced, with its usual reasons, and the rest of the list
+  still holds. Nothing in the report says that it was listed. Should a line say so, or the job be refused?
 
 ## Rules that must always hold
 1. Damage that touches a forbidden zone is never approved for repair, even when repair is cheaper.
@@ -11,7 +14,8 @@ None.
 5. Nothing is left off the bill: every damaged panel is repaired, with or without paint, or replaced, with
    all the work that follows from that.
 6. The car is called a total loss exactly when the bill reaches the insurer's threshold.
-7. No permitted mix of verdicts has a lower bill than the one that's chosen.
+7. No mix of verdicts that the shop permits and the `keep` list allows has a lower bill than the one that's
+   chosen.
 8. A tear drawn as a line is never approved for repair if it's longer, along that line, than its limit.
 9. Cutting a tear's line in two on its own path, with or without an overlap, never makes it count as shorter.
 10. No estimate is made from a shop with a twisted zone or outline, or with look-alike names.
@@ -20,6 +24,9 @@ None.
 12. Drawing one dent as two overlapping marks that cover just what it did changes neither the count of dents
     nor the paintless price.
 13. Offering paintless repair never raises a bill.
+14. A panel on the `keep` list is never replaced, unless a zone or a limit forbids its repair.
+15. A job with an empty `keep` list gets the same answers as one with no list, which cost alone decides
+    wherever a repair is allowed.
 
 ## Other rules
 - Shapes that meet at a single point touch.
@@ -36,6 +43,7 @@ None.
   charged once and not twice. If it comes to touch a neighbor, paintless repair counts one dent fewer.
 - Of the mixes that have the lowest bill, one with the fewest replacements is chosen, and then one with the
   fewest ordinary repairs. If that still leaves several, the panels' names decide.
+- A name on the `keep` list has to be a panel's exactly, with its capitals and spaces.
 - An ordinary repair disturbs no parts.
 - A paintless repair takes its own panel off only if the entry's `disturbs` leads to it. The refit is then
   charged.

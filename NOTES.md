@@ -42,7 +42,8 @@
 - A mark that's drawn larger may lower the price by merging with a neighbor, since `repair_base` is then
   charged once and not twice. If it comes to touch a neighbor, paintless repair counts one dent fewer.
 - Of the mixes that have the lowest bill, one with the fewest replacements is chosen, and then one with the
-  fewest ordinary repairs. If that still leaves several, the panels' names decide.
+  fewest ordinary repairs. If that still leaves several, the panels' names decide, just as they would if each
+  kept panel's replacement were priced out of reach.
 - A name on the `keep` list has to be a panel's exactly, with its capitals and spaces.
 - An ordinary repair disturbs no parts.
 - A paintless repair takes its own panel off only if the entry's `disturbs` leads to it. The refit is then

@@ -16,9 +16,14 @@ data Plan { orders: List<Task>, replacements: Int, billed: Set<Task>, total: Mon
 
 // One order for each panel, in no set sequence. No others have a lower bill, or the same bill with
 // fewer replacements, or as many of those and fewer ordinary repairs. `repair_costs` has just the
-// repairs that are allowed.
-pub fn cheapest_orders(shop: Shop, panels: [Text], repair_costs: Map<Task, Price>) -> List<Task> {
-  paintless = best_paintless(shop, panels, repair_costs)
+// repairs that are allowed, and a panel in `keep` gets one if it has any.
+pub fn cheapest_orders(
+  shop: Shop,
+  panels: [Text],
+  repair_costs: Map<Task, Price>,
+  keep: [Text],
+) -> List<Task> {
+  paintless = best_paintless(shop, panels, repair_costs, keep)
   others = panels.filter(panel => not paintless.has(:paintless(panel)))
   var undecided = others
     .filter(panel => repair_costs.has(:repair(panel)))
@@ -30,7 +35,13 @@ pub fn cheapest_orders(shop: Shop, panels: [Text], repair_costs: Map<Task, Price
 
   while most_decisive(undecided, plans) is some(at) {
     panel = undecided.remove(at).panel
-    extended = [Task.repair(panel), Task.replace(panel)].flat_map(
+    orders: List<Task> = if keep.has(panel) {
+      [:repair(panel)]
+    } else {
+      [:repair(panel), :replace(panel)]
+    }
+
+    extended = orders.flat_map(
       order => plans.map(plan => plan_for(shop, plan.orders + [order], repair_costs))
     )
 

@@ -28,31 +28,40 @@ pub spec fn are_permitted(orders: [Order], panels: [Text], repair_costs: Map<Tas
   }
 }
 
-// Whether the order at this position is the cheapest action, given the others, or its panel may not
-// be repaired.
+// Whether the order at this position is the cheapest action that `keep` allows, given the others,
+// or its panel may not be repaired.
 pub spec fn is_cheaper_at(
   at: Int,
   orders: [Order],
   shop: Shop,
   repair_costs: Map<Task, Price>,
+  keep: [Text],
 ) -> Bool {
   opaque
   0 <= at < orders.size
     and (not repair_costs.has(:repair(orders[at].panel)) or every comparison: Comparison {
-      if comparison.is_true(at, orders, shop, repair_costs) { comparison.favors(orders[at].action) }
+      if comparison.is_true(at, orders, shop, repair_costs) {
+        comparison.favors(orders[at].action, keep.has(orders[at].panel))
+      }
     })
 }
 
 // `repair_costs` has just the repairs that are allowed, and a paintless one only beside an ordinary
-// one. The orders have the lowest bill. It's proved that no change to a single order would lower
-// it, and tested for changes to several.
-pub fn choose(shop: Shop, panels: [Text], repair_costs: Map<Task, Price>) -> List<Order> {
+// one. A panel in `keep` is only replaced if it has none. The orders have the lowest bill that this
+// allows. It's proved that no change to a single order would lower it, and tested for changes to
+// several.
+pub fn choose(
+  shop: Shop,
+  panels: [Text],
+  repair_costs: Map<Task, Price>,
+  keep: [Text] = [],
+) -> List<Order> {
   claim if succeeds { are_permitted(result, panels, repair_costs) }
   claim if succeeds {
-    every at in 0..result.size { is_cheaper_at(at, result, shop, repair_costs) }
+    every at in 0..result.size { is_cheaper_at(at, result, shop, repair_costs, keep) }
   }
 
-  cheapest = cheapest_orders(shop, panels, repair_costs)
+  cheapest = cheapest_orders(shop, panels, repair_costs, keep)
   var orders = panels.map(panel => Order {
     panel,
     action: if repair_costs.has(:paintless(panel)) and cheapest.has(:paintless(panel)) {
@@ -64,18 +73,25 @@ pub fn choose(shop: Shop, panels: [Text], repair_costs: Map<Task, Price>) -> Lis
     },
   })
 
-  improve(edit orders, shop, panels, repair_costs)
+  improve(edit orders, shop, panels, repair_costs, keep)
   orders
 }
 
 // Changes one order at a time for as long as that helps. It finds nothing to change in the cheapest
 // orders, but it makes the claims hold whatever the search returns. It ends because each change
-// lowers the total, or keeps it and moves to an action that wins ties.
-fn improve(edit orders: List<Order>, shop: Shop, panels: [Text], repair_costs: Map<Task, Price>) {
+// lowers the total, or keeps it and moves to an action that wins ties, or else takes back a kept
+// panel's replacement for good.
+fn improve(
+  edit orders: List<Order>,
+  shop: Shop,
+  panels: [Text],
+  repair_costs: Map<Task, Price>,
+  keep: [Text],
+) {
   proved require are_permitted(orders, panels, repair_costs)
   claim are_permitted(orders, panels, repair_costs)
   claim if succeeds {
-    every at in 0..orders.size { is_cheaper_at(at, orders, shop, repair_costs) }
+    every at in 0..orders.size { is_cheaper_at(at, orders, shop, repair_costs, keep) }
   }
 
   var is_settled = false
@@ -83,11 +99,11 @@ fn improve(edit orders: List<Order>, shop: Shop, panels: [Text], repair_costs: M
     is_settled = true
     for at, panel in panels {
       invariant if is_settled {
-        every done in 0..at { is_cheaper_at(done, orders, shop, repair_costs) }
+        every done in 0..at { is_cheaper_at(done, orders, shop, repair_costs, keep) }
       }
 
       if not repair_costs.has(:repair(panel)) { continue }
-      action = compare(shop, orders, at, repair_costs).cheaper()
+      action = compare(shop, orders, at, repair_costs).cheaper(is_kept: keep.has(panel))
       if action != orders[at].action {
         orders[at].action = action
         is_settled = false
@@ -126,25 +142,29 @@ spec fn tasks_with(at: Int, action: Action, orders: [Order]) -> [Task] {
   orders.map(order => order.task()).with_item_at(at, Order { ..orders[at], action }.task())
 }
 
-internal spec fn Comparison.favors(self, action: Action) -> Bool {
+// A kept panel's repair needn't beat a replacement.
+internal spec fn Comparison.favors(self, action: Action, is_kept: Bool) -> Bool {
   match action {
     :paintless => @bill_if_paintless is some(total)
       and total <= @bill_if_repaired
-      and total <= @bill_if_replaced
-    :repair => @bill_if_repaired <= @bill_if_replaced
+      and (is_kept or total <= @bill_if_replaced)
+    :repair => (is_kept or @bill_if_repaired <= @bill_if_replaced)
       and if @bill_if_paintless is some(total) { @bill_if_repaired < total }
-    :replace => @bill_if_replaced < @bill_if_repaired
+    :replace => not is_kept
+      and @bill_if_replaced < @bill_if_repaired
       and if @bill_if_paintless is some(total) { @bill_if_replaced < total }
   }
 }
 
 // A tie keeps the car's original panel, and then its paint.
-fn Comparison.cheaper(self) -> Action {
-  if @bill_if_paintless is some(total) and total <= min(@bill_if_repaired, @bill_if_replaced) {
-    return :paintless
+fn Comparison.cheaper(self, is_kept: Bool) -> Action {
+  (repair, bill) = if @bill_if_paintless is some(total) and total <= @bill_if_repaired {
+    (Action.paintless, total)
+  } else {
+    (Action.repair, @bill_if_repaired)
   }
 
-  if @bill_if_replaced < @bill_if_repaired { :replace } else { :repair }
+  if not is_kept and @bill_if_replaced < bill { :replace } else { repair }
 }
 
 pub fn compare(

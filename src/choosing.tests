@@ -1,16 +1,20 @@
 import random
-import ./random_cars { add_paintless, close_calls }
+import ./random_cars { add_paintless, close_calls, random_keep }
 import ./sample { hail_shop, sample_shop }
 import ./shop { Panel, Part }
 
 // A panel with no repair cost may not be repaired.
-fn actions(panels: [(Text, Price?)], shop: Shop = sample_shop()) -> List<Action> {
+fn actions(
+  panels: [(Text, Price?)],
+  shop: Shop = sample_shop(),
+  keep: [Text] = [],
+) -> List<Action> {
   var repair_costs = Map<Task, Price>()
   for (name, cost) in panels {
     if cost is some(price) { repair_costs[:repair(name)] = price }
   }
 
-  choose(shop, panels.map(((name, _)) => name), repair_costs).map(order => order.action)
+  choose(shop, panels.map(((name, _)) => name), repair_costs, keep).map(order => order.action)
 }
 
 test "the cheaper action wins, counting the work that follows, and a tie is repaired" {
@@ -68,14 +72,15 @@ test "one panel that shares a part with each of thirty others doesn't slow the s
 }
 
 // Each panel comes with the cost of its paintless repair, and then of its ordinary one.
-fn hail_actions(panels: [(Text, Price, Price)]) -> List<Action> {
+fn hail_actions(panels: [(Text, Price, Price)], keep: [Text] = []) -> List<Action> {
   var repair_costs = Map<Task, Price>()
   for (name, paintless, ordinary) in panels {
     repair_costs[:paintless(name)] = paintless
     repair_costs[:repair(name)] = ordinary
   }
 
-  choose(hail_shop(), panels.map(((name, _, _)) => name), repair_costs).map(order => order.action)
+  choose(hail_shop(), panels.map(((name, _, _)) => name), repair_costs, keep)
+    .map(order => order.action)
 }
 
 test "paintless repair wins a tie with either of the others" {
@@ -100,4 +105,31 @@ test "twenty panels with three actions each have the same bill in any sequence" 
   total = total_of(shop, choose(shop, panels, repair_costs), repair_costs)
   rng.shuffle(edit panels)
   expect total_of(shop, choose(shop, panels, repair_costs), repair_costs) == total
+}
+
+test "a kept panel is repaired at any price, but only if a repair is allowed" {
+  expect actions([("left door", 1_000_000)], keep: ["left door"]) == [:repair]
+  expect actions([("left door", none)], keep: ["left door"]) == [:replace]
+  expect actions([("left door", 750.01)], keep: ["hood"]) == [:replace]
+}
+
+test "keeping one of two panels that only pay to replace together has both repaired" {
+  kept: Text = each("front bumper", "left fender")
+  expect actions([("front bumper", 500), ("left fender", 600)], keep: [kept]) == [:repair, :repair]
+}
+
+test "a kept panel gets the cheaper repair, and paintless repair wins a tie" {
+  expect hail_actions([("left door", 975, 900)]) == [:replace]
+  expect hail_actions([("left door", 975, 900)], keep: ["left door"]) == [:paintless]
+  expect hail_actions([("left door", 975.01, 900)], keep: ["left door"]) == [:repair]
+}
+
+test "kept panels get the orders that a faked price would, down to the last ties" (seed: u64) {
+  var rng = random.new(seed)
+  var (shop, repair_costs) = close_calls(edit rng, 1 + rng.below(12))
+  if each(false, true) { add_paintless(edit rng, edit shop, edit repair_costs) }
+  (panels, keep) = (shop.panels.keys(), random_keep(edit rng, shop))
+  orders = choose(shop, panels, repair_costs, keep)
+  for name in keep { shop.panels[name].replacement_cost = 1_000_000 }
+  expect choose(shop, panels, repair_costs) == orders
 }

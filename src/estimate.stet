@@ -157,7 +157,7 @@ internal spec fn Verdict.follows_costs(
   opaque
   @reasons is [:cost(comparison)]
     and comparison.is_true(at, orders, shop, costs)
-    and comparison.favors(@action)
+    and comparison.favors(@action, is_kept: false)
 }
 
 // Fails with a ShopError or a JobError if the data has a mistake, or with TooCostly.

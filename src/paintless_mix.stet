@@ -23,18 +23,26 @@ data Plan {
 }
 
 // The paintless repairs in a mix that has the lowest bill, then the fewest replacements, and then
-// the fewest ordinary repairs. `repair_costs` has just the repairs that are allowed.
-pub fn best_paintless(shop: Shop, panels: [Text], repair_costs: Map<Task, Price>) -> List<Task> {
+// the fewest ordinary repairs. `repair_costs` has just the repairs that are allowed, and a panel in
+// `keep` gets one if it has any.
+pub fn best_paintless(
+  shop: Shop,
+  panels: [Text],
+  repair_costs: Map<Task, Price>,
+  keep: [Text],
+) -> List<Task> {
   if not panels.any(panel => repair_costs.has(:paintless(panel))) { return [] }
 
   (options, start) = first_plan(shop, panels, repair_costs)
+  allowed = options.map(all => all.filter(option => not option.is_ruled_out(repair_costs, keep)))
   var waiting: List<Plan> = [start], best: Plan? = none
   while waiting.pop() is some(plan) {
-    if best is some(leader) and plan.least_score(options) >= leader.score { continue }
+    if best is some(leader) and plan.least_score(allowed) >= leader.score { continue }
 
     // Deciding the panel with the most at stake, and trying its cheapest option first, saves time.
+    // The stake counts every option, so that `keep` doesn't change how the last ties fall.
     if plan.undecided.max_by(panel => plan.stake_in(item(options, panel))) is some(panel) {
-      extended = item(options, panel).map(option => plan.extended(panel, option))
+      extended = item(allowed, panel).map(option => plan.extended(panel, option))
       waiting.append(extended.sorted_by(other => other.score).reversed())
     } else {
       best = plan
@@ -85,6 +93,10 @@ fn own_score(task: Task, shop: Shop, repair_costs: Map<Task, Price>, panel_count
   }
 }
 
+fn Option.is_ruled_out(self, repair_costs: Map<Task, Price>, keep: [Text]) -> Bool {
+  @order is :replace(panel) and keep.has(panel) and repair_costs.has(:repair(panel))
+}
+
 fn Plan.stake_in(self, options: [Option]) -> Score {
   var stake: Score = 0
   for option in options { stake = plus(stake, option.owed(@unpaid)) }
@@ -107,7 +119,7 @@ fn Plan.least_score(self, options: [List<Option>]) -> Score {
   var total = @score, left = copy @unpaid
   for panel in @undecided {
     added = item(options, panel).map(option => option.added(left))
-    least = added.min() else panic("any panel may be replaced")
+    least = added.min() else panic("each panel has an option")
     total = plus(total, least)
     for at, option in item(options, panel) {
       var short = minus(option.owed(left), minus(item(added, at), least))

@@ -24,6 +24,12 @@ fn some_of(edit rng: Rng, names: [Text]) -> List<Text> {
   List.filled_by(rng.below(3), _ => one_of(edit rng, names))
 }
 
+// A list of panels to keep, in any order and with repeats. It may be empty, or have them all.
+pub fn random_keep(edit rng: Rng, shop: Shop) -> List<Text> {
+  names = shop.panels.keys()
+  List.filled_by(rng.below(names.size + 2), _ => one_of(edit rng, names))
+}
+
 fn price_below(edit rng: Rng, cents: Int) -> Price { Money.units(rng.below(cents)) }
 
 pub fn random_shape(edit rng: Rng) -> Shape {

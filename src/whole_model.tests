@@ -10,7 +10,7 @@ import ./inspection { Excess, Measure, ZoneContact }
 import ./job { Job }
 import ./money { Money, Price }
 import ./paintless { Assessment, Failure, TooManyDents, UnsuitableMark }
-import ./random_cars { add_paintless, close_calls, hail_car, random_job, random_shop }
+import ./random_cars { add_paintless, close_calls, hail_car, random_job, random_keep, random_shop }
 import ./shop { Paintless, Shop }
 import ./tracing { traced_gap, traced_length, traced_span }
 
@@ -310,7 +310,7 @@ fn model_rank(shop: Shop, orders: [Task], repair_cents: Map<Task, Int>) -> (Mone
   )
 }
 
-fn expect_best_of_every_mix(shop: Shop, repair_costs: Map<Task, Price>) {
+fn expect_best_of_every_mix(shop: Shop, repair_costs: Map<Task, Price>, keep: [Text] = []) {
   repair_cents = Map.of(repair_costs.keys(), task => (task, repair_costs[task].units))
   panels = shop.panels.keys()
 
@@ -320,13 +320,19 @@ fn expect_best_of_every_mix(shop: Shop, repair_costs: Map<Task, Price>) {
     ways = (repairs + [Task.replace(name)]).flat_map(order => ways.map(way => way + [order]))
   }
 
-  chosen = choose(shop, panels, repair_costs).map(order => order.task())
+  for name in keep {
+    if repair_costs.has(:repair(name)) { ways.retain(way => not way.has(:replace(name))) }
+  }
+
+  chosen = choose(shop, panels, repair_costs, keep).map(order => order.task())
   expect ways.has(chosen)
   best = ways.map(way => model_rank(shop, way, repair_cents)).min()
   expect model_rank(shop, chosen, repair_cents) == best
 
   // `choose` mends single orders afterward, which could hide a mistake in the search.
-  expect model_rank(shop, cheapest_orders(shop, panels, repair_costs), repair_cents) == best
+  found = cheapest_orders(shop, panels, repair_costs, keep)
+  expect found.size == panels.size and ways.any(way => Set.of(way) == Set.of(found))
+  expect model_rank(shop, found, repair_cents) == best
 }
 
 test "no permitted orders have a lower bill, or the same bill with fewer replacements" (seed: u64) {
@@ -340,4 +346,11 @@ test "nor with paintless repair, where the next tie goes to fewer ordinary repai
   var (shop, repair_costs) = close_calls(edit rng, 1 + rng.below(6))
   add_paintless(edit rng, edit shop, edit repair_costs)
   expect_best_of_every_mix(shop, repair_costs)
+}
+
+test "nor among those that a list of kept panels allows" (seed: u64) {
+  var rng = random.new(seed)
+  var (shop, repair_costs) = close_calls(edit rng, 1 + rng.below(6))
+  if each(false, true) { add_paintless(edit rng, edit shop, edit repair_costs) }
+  expect_best_of_every_mix(shop, repair_costs, random_keep(edit rng, shop))
 }

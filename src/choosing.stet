@@ -167,6 +167,16 @@ fn Comparison.cheaper(self, is_kept: Bool) -> Action {
   if not is_kept and @bill_if_replaced < bill { :replace } else { repair }
 }
 
+// Whether a replacement would have a lower bill than this action, which is only so for a kept
+// panel.
+pub fn Comparison.passes_up_a_saving(self, action: Action) -> Bool {
+  match action {
+    :paintless => @bill_if_paintless is some(total) and @bill_if_replaced < total
+    :repair => @bill_if_replaced < @bill_if_repaired
+    :replace => false
+  }
+}
+
 pub fn compare(
   shop: Shop,
   orders: [Order],

@@ -146,18 +146,19 @@ pub spec fn are_repair_costs(
 }
 
 // Whether the one reason gives the whole bill each way, with the other orders as they are, and the
-// action is the cheapest.
+// action is the cheapest that `keep` allows.
 internal spec fn Verdict.follows_costs(
   self,
   at: Int,
   orders: [Order],
   shop: Shop,
   costs: Map<Task, Price>,
+  keep: [Text],
 ) -> Bool {
   opaque
   @reasons is [:cost(comparison)]
     and comparison.is_true(at, orders, shop, costs)
-    and comparison.favors(@action, is_kept: false)
+    and comparison.favors(@action, keep.has(@panel))
 }
 
 // Fails with a ShopError or a JobError if the data has a mistake, or with TooCostly.
@@ -209,14 +210,20 @@ pub fn estimate(shop: Shop, job: Job) -> Estimate {
   }
 
   // Every charge is at the shop's price, and by those prices, a panel that may be repaired
-  // gets the action with the lowest bill.
+  // gets the action with the lowest bill that the job's list allows.
   claim if succeeds {
     any costs: Map<Task, Price> {
       are_repair_costs(costs, result.verdicts, shop, job)
         and result.bill.is_priced(result.verdicts.map(verdict => verdict.task()), shop, costs)
         and every at, verdict in result.verdicts {
           not costs.has(:repair(verdict.panel))
-            or verdict.follows_costs(at, result.verdicts.map(other => other.order()), shop, costs)
+            or verdict.follows_costs(
+              at,
+              result.verdicts.map(other => other.order()),
+              shop,
+              costs,
+              job.keep,
+            )
         }
     }
   }
@@ -237,7 +244,7 @@ pub fn estimate(shop: Shop, job: Job) -> Estimate {
   assessments =
     List.filled_by(panels.size, at => assess_panel(shop, job, panels[at], inspections[at]))
   repair_costs = price_repairs(shop, panels, inspections, assessments)
-  orders = choose(shop, panels, repair_costs)
+  orders = choose(shop, panels, repair_costs, job.keep)
 
   var verdicts = List<Verdict>()
   for at, order in orders {

@@ -14,6 +14,8 @@ pub data Job {
   vehicle_value: Value,
   total_loss_percent: Percent,
   marks: Map<Text, List<Mark>>,  // By the name of their panel.
+  // The panels that aren't to be replaced, unless a zone or a limit forbids a repair.
+  keep: List<Text> = [],
 }
 
 pub Job is Json
@@ -31,10 +33,10 @@ pub JobError is Shown {
   }
 }
 
-// Whether the shop has each of the job's panels, and every mark is on its panel.
+// Whether the shop has each panel that's marked or kept, and every mark is on its panel.
 internal spec fn Job.fits(self, shop: Shop) -> Bool {
   opaque
-  every name, marks in @marks {
+  (every name in @keep { shop.panels.has(name) }) and every name, marks in @marks {
     shop.panels.get(name) is some(panel)
       and every mark in marks { mark.shape.overlaps(panel.outline) }
   }
@@ -50,6 +52,10 @@ internal fn Job.check(self, shop: Shop) {
     for at, mark in marks {
       if not mark.shape.touches(panel.outline) { fail JobError.mark_off_panel(name, at) }
     }
+  }
+
+  for name in @keep {
+    if not shop.panels.has(name) { fail JobError.unknown_panel(name) }
   }
 }
 

@@ -29,3 +29,11 @@ test "a mark may hang over the edge of its panel, but may not miss it" {
   expect job_with([("left fender", [overhanging, in_wheel_arch])])
     .check(sample_shop()) fails JobError.mark_off_panel("left fender", 1)
 }
+
+test "only a panel may be kept, by its exact name, and it needn't have marks" {
+  Job { ..job_with([]), keep: ["hood", "hood"] }.check(sample_shop())
+  name: Text = each("left mirror", "mix paint", "Hood", "hood ", "")
+  expect Job { ..job_with([]), keep: ["hood", name] }.check(
+    sample_shop()
+  ) fails JobError.unknown_panel(name)
+}

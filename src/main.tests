@@ -329,3 +329,23 @@ test "--json gives the dents and the failure, but only where paint is intact" wi
     expect not run_command("--json s.json j.json").stdout.contains("paintless")
   })
 }
+
+test "the job's list of panels to keep is read, and a name that isn't a panel's is refused"
+    with scenarios {
+  marks = `
+    {"left door": [
+      {"kind": "dent", "depth": 3, "shape": {"circle": {"center": [200, 200], "diameter": 250}}},
+      {"kind": "dent", "depth": 3, "shape": {"circle": {"center": [700, 200], "diameter": 250}}}
+    ]}
+    `
+
+  with_samples(() => {
+    plain = run_on(shop_json, marks)
+    expect plain.stdout.starts_with("left door: REPLACE\n")
+    expect run_on(shop_json, marks + `, "keep": []`) == plain
+    expect run_on(shop_json, marks + `, "keep": ["left door", "hood", "left door"]`).stdout
+      .starts_with("left door: REPAIR\n")
+    expect run_on(shop_json, marks + `, "keep": ["left door", "left mirror"]`)
+      == refusal("j.json: the shop has no panel called left mirror")
+  })
+}

@@ -30,7 +30,10 @@ fn verdict_lines(verdict: Verdict) -> List<Text> {
     for piece in verdict.damage { lines.push("  {describe_damage(piece)}") }
   }
 
-  for reason in verdict.reasons { lines.push("  because {describe_reason(reason)}") }
+  for reason in verdict.reasons {
+    lines.push("  because {describe_reason(reason, verdict.action)}")
+  }
+
   if verdict.paintless?.failure is some(failure) {
     lines.push("  no paintless repair: {describe_failure(failure)}")
   }
@@ -68,12 +71,12 @@ fn describe_damage(damage: Damage) -> Text {
   text
 }
 
-fn describe_reason(reason: Reason) -> Text {
+fn describe_reason(reason: Reason, action: Action) -> Text {
   match reason {
     :forbidden_zone(contact) =>
       "{name_marks([contact.mark])} touches a forbidden zone: {contact.zone}"
     :over_limit(excess) => describe_excess(excess)
-    :cost(comparison) => describe_comparison(comparison)
+    :cost(comparison) => describe_comparison(comparison, action)
   }
 }
 
@@ -81,9 +84,11 @@ fn describe_excess(excess: Excess) -> Text {
   "the {name_measure(excess.measure)} of {name_marks(excess.marks)} is {in_mm(excess.found)}, and the limit is {in_mm(excess.limit)}"
 }
 
-fn describe_comparison(comparison: Comparison) -> Text {
+fn describe_comparison(comparison: Comparison, action: Action) -> Text {
   (repaired, replaced) = (comparison.bill_if_repaired, comparison.bill_if_replaced)
-  if comparison.bill_if_paintless is some(paintless) {
+  if comparison.passes_up_a_saving(action) {
+    "it's to be kept, though a replacement would lower the bill to {amount(replaced)}"
+  } else if comparison.bill_if_paintless is some(paintless) {
     "the bill is {amount(paintless)} with paintless repair, {amount(repaired)} with repair and {amount(replaced)} with replacement"
   } else if replaced < repaired {
     "a repair, though allowed, would raise the bill to {amount(repaired)}"

@@ -1,0 +1,244 @@
+// Whole reports for jobs that list panels to keep.
+import json
+import ./damage { Mark }
+import ./drawing { circle, dent, ding, line, tear }
+import ./estimate { estimate }
+import ./job { Job, Value }
+import ./money { Money }
+import ./report { as_text }
+import ./sample { hail_shop, sample_shop }
+import ./shop { Shop }
+
+fn job_with(keep: [Text], marks: [(Text, List<Mark>)], vehicle_value: Value = 8000) -> Job {
+  Job { vehicle_value, total_loss_percent: 75, marks: Map.of_pairs(marks), keep }
+}
+
+fn report_on(job: Job, shop: Shop = sample_shop()) -> Text { as_text(estimate(shop, job)) }
+
+fn dented_door(diameter: Int = 250) -> (Text, List<Mark>) {
+  ("left door", [dent(circle(200, 200, diameter), 3), dent(circle(700, 200, diameter), 3)])
+}
+
+fn dented_bumper() -> (Text, List<Mark>) {
+  ("front bumper", [dent(circle(300, 250, 350), 3), dent(circle(1400, 250, 350), 3)])
+}
+
+test "a kept panel is repaired, and the report says what a replacement would save" {
+  report = """
+    left door: REPAIR
+      mark 1: 250 mm across, 3 mm deep
+      mark 2: 250 mm across, 3 mm deep
+      because it's to be kept, though a replacement would lower the bill to 825.00
+
+    repair left door        870.00
+    mix paint                75.00  for left door
+    Total                   945.00
+    Total-loss threshold  6,000.00
+
+    Not a total loss: the bill is 5,055.00 under the threshold.
+
+    """
+
+  expect report_on(job_with(["left door"], [dented_door()])) == report
+}
+
+test "a name may be repeated or have no marks, and a panel that isn't listed goes by cost" {
+  report = """
+    hood: REPAIR
+      mark 1: 60 mm across, 3 mm deep
+      because a repair is allowed, and a replacement would raise the bill to 1,730.00
+
+    left door: REPLACE
+      mark 1: 250 mm across, 3 mm deep
+      mark 2: 250 mm across, 3 mm deep
+      because a repair, though allowed, would raise the bill to 1,185.00
+
+    repair hood                     240.00
+    replace left door               720.00
+    mix paint                        75.00  once for hood, left door
+    remove and refit left mirror     30.00  for left door
+    Total                         1,065.00
+    Total-loss threshold          6,000.00
+
+    Not a total loss: the bill is 4,935.00 under the threshold.
+
+    """
+
+  expect report_on(
+    job_with(
+      ["hood", "left fender", "hood"],
+      [dented_door(), ("hood", [dent(circle(400, 200, 60), 3)]), ("left fender", [])],
+    )
+  ) == report
+}
+
+test "keeping one panel can change another's verdict" {
+  report = """
+    front bumper: REPAIR
+      mark 1: 350 mm across, 3 mm deep
+      mark 2: 350 mm across, 3 mm deep
+      because it's to be kept, though a replacement would lower the bill to 1,300.00
+
+    left fender: REPAIR
+      mark 1: 150 mm across, 3 mm deep
+      mark 2: 150 mm across, 3 mm deep
+      because a repair is allowed, and a replacement would raise the bill to 1,645.00
+
+    repair front bumper     800.00
+    repair left fender      570.00
+    mix paint                75.00  once for front bumper, left fender
+    Total                 1,445.00
+    Total-loss threshold  6,000.00
+
+    Not a total loss: the bill is 4,555.00 under the threshold.
+
+    """
+
+  fender: List<Mark> = [dent(circle(250, 260, 150), 3), dent(circle(600, 230, 150), 3)]
+  expect report_on(job_with(["front bumper"], [dented_bumper(), ("left fender", fender)])) == report
+}
+
+test "a kept panel still comes off where other work disturbs it" {
+  report = """
+    front bumper: REPAIR
+      mark 1: 350 mm across, 3 mm deep
+      mark 2: 350 mm across, 3 mm deep
+      because it's to be kept, though a replacement would lower the bill to 1,115.00
+
+    left fender: REPLACE
+      mark 1: 150 mm across, 16 mm deep
+      because the depth of mark 1 is 16 mm, and the limit is 15 mm
+
+    repair front bumper               800.00
+    replace left fender               310.00
+    mix paint                          75.00  once for front bumper, left fender
+    remove and refit front bumper     110.00  for left fender
+    remove and refit left headlamp     35.00  for left fender
+    remove and refit radar             25.00  for left fender
+    aim headlamps                      40.00  for left fender
+    calibrate radar                   250.00  for left fender
+    Total                           1,645.00
+    Total-loss threshold            6,000.00
+
+    Not a total loss: the bill is 4,355.00 under the threshold.
+
+    """
+
+  fender: List<Mark> = [dent(circle(500, 230, 150), 16)]
+  expect report_on(job_with(["front bumper"], [dented_bumper(), ("left fender", fender)])) == report
+}
+
+test "keeping a panel can make the car a total loss" {
+  report = """
+    left door: REPAIR
+      mark 1: 250 mm across, 3 mm deep
+      mark 2: 250 mm across, 3 mm deep
+      because it's to be kept, though a replacement would lower the bill to 825.00
+
+    repair left door      870.00
+    mix paint              75.00  for left door
+    Total                 945.00
+    Total-loss threshold  945.00
+
+    TOTAL LOSS: the bill is exactly at the threshold.
+
+    """
+
+  expect report_on(job_with(["left door"], [dented_door()], vehicle_value: 1260)) == report
+}
+
+test "a kept panel gets paintless or ordinary repair, with the same line for either" {
+  report = """
+    left door: REPAIR
+      mark 1: 20 mm across, 1 mm deep
+      mark 2: 20 mm across, 1 mm deep
+      mark 3: 20 mm across, 1 mm deep
+      because it's to be kept, though a replacement would lower the bill to 455.00
+      no paintless repair: there are 3 dents, and the limit is 2
+
+    roof rail: PAINTLESS REPAIR
+      3 dents, 0 oversize, up to 20 mm across and 1 mm deep
+      because it's to be kept, though a replacement would lower the bill to 445.00
+
+    repair left door              270.00
+    paintless repair roof rail     70.00
+    mix paint                      75.00  for left door
+    remove and refit headliner    120.00  for roof rail
+    check airbags                  30.00  for roof rail
+    Total                         565.00
+    Total-loss threshold        6,000.00
+
+    Not a total loss: the bill is 5,435.00 under the threshold.
+
+    """
+
+  var shop = hail_shop()
+  shop.panels["left door"].replacement_cost = 160
+  shop.panels["roof rail"].replacement_cost = 100
+  rail = List.filled_by(3, at => ding(circle(200 + 400 * at, 75, 20)))
+  door = List.filled_by(3, at => ding(circle(200 + 300 * at, 300, 20)))
+  job = job_with(["roof rail", "left door"], [("roof rail", rail), ("left door", door)])
+  expect report_on(job, shop) == report
+}
+
+test "a kept panel reads as any other if a replacement would cost the same" {
+  report = """
+    left door: REPAIR
+      mark 1: 210 mm across, 3 mm deep
+      mark 2: 210 mm across, 3 mm deep
+      because a repair is allowed, and a replacement would cost the same
+
+    repair left door        750.00
+    mix paint                75.00  for left door
+    Total                   825.00
+    Total-loss threshold  6,000.00
+
+    Not a total loss: the bill is 5,175.00 under the threshold.
+
+    """
+
+  expect report_on(job_with(["left door"], [dented_door(210)])) == report
+}
+
+test "a replacement has to beat the repair that's chosen, and not just the other one" {
+  // Paintless repair costs 80, a repair 165, and a replacement needs paint for 75.
+  (price, reason) = each(
+    (4_99, "it's to be kept, though a replacement would lower the bill to 79.99"),
+    (
+      5_00,
+      "the bill is 80.00 with paintless repair, 165.00 with repair and 80.00 with replacement",
+    ),
+    (
+      5_01,
+      "the bill is 80.00 with paintless repair, 165.00 with repair and 80.01 with replacement",
+    ),
+  )
+
+  var shop = hail_shop()
+  shop.panels["left door"].replacement_cost = Money.units(price)
+  job = job_with(["left door"], [("left door", [ding(circle(100, 100, 20))])])
+  expect report_on(job, shop).contains("\n  because {reason}\n")
+}
+
+test "a listed panel is still replaced for a zone or a limit, and the rest of the list holds" {
+  mark = each(
+    dent(circle(700, 550, 10)),
+    dent(circle(400, 200, 151)),
+    dent(circle(400, 200, 20), depth: 6.1),
+    tear(line([(300, 200), (301, 200)])),
+  )
+
+  marks: List<(Text, List<Mark>)> = [dented_door(), ("hood", [mark])]
+  result = estimate(sample_shop(), job_with(["hood", "left door"], marks))
+  expect result.verdicts.map(verdict => verdict.action) == [:replace, :repair]
+  expect result == estimate(sample_shop(), job_with(["left door"], marks))
+}
+
+test "a kept panel's JSON has the usual fields, and the bill each way" {
+  result = estimate(sample_shop(), job_with(["left door"], [dented_door()]))
+  expect json.encode(result).starts_with(
+    `{"verdicts":[{"panel":"left door","action":"repair","reasons":`
+      + `[{"reason":"cost","bill_if_repaired":945.00,"bill_if_replaced":825.00}],"damage":`
+  )
+  expect not json.encode(result).contains("kep") and not json.encode(result).contains("keep")
+}

@@ -4,7 +4,7 @@ import ./damage { Mark }
 import ./drawing { circle, dent }
 import ./estimate { estimate }
 import ./job { Job, Value }
-import ./random_cars { hail_car, random_job, random_shop }
+import ./random_cars { hail_car, random_job, random_keep, random_shop }
 import ./sample { job_json, sample_job, sample_report, sample_shop, shop_json }
 import ./shop { Shop }
 
@@ -55,12 +55,13 @@ fn cents_in(row: Str) -> Int? {
 
 test "the report and the JSON say what the estimate does" (seed: u64) {
   var rng = random.new(seed)
-  (shop, job) = if each(false, true) {
+  var (shop, job) = if each(false, true) {
     hail_car(edit rng)
   } else {
     (random_shop(edit rng), random_job(edit rng))
   }
 
+  if each(false, true) { job.keep = random_keep(edit rng, shop) }
   result = estimate(shop, job)
   expect json.decode_strict<Estimate>(json.encode(result)) == result
 
@@ -80,6 +81,15 @@ test "the report and the JSON say what the estimate does" (seed: u64) {
     expect blocks[at].any(line => line.starts_with("  no paintless repair: "))
       == (verdict.paintless?.failure is not none)
     expect blocks[at].count(line => line.starts_with("  because")) == verdict.reasons.size
+
+    kept_lines = blocks[at].filter(line => line.contains("to be kept"))
+    if job.keep.has(verdict.panel)
+        and verdict.reasons is [:cost(comparison)]
+        and comparison.bill_if_replaced < result.bill.total {
+      expect kept_lines.map(line => cents_in(line)) == [some(comparison.bill_if_replaced.units)]
+    } else {
+      expect kept_lines.is_empty()
+    }
   }
 
   amounts =

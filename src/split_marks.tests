@@ -6,7 +6,7 @@ import ./estimate { Estimate, Reason, Verdict, estimate }
 import ./geometry { Point }
 import ./job { Job }
 import ./money { Money }
-import ./random_cars { hail_car, random_job, random_mark, random_shop }
+import ./random_cars { hail_car, random_job, random_keep, random_mark, random_shop }
 import ./sample { sample_shop }
 import ./shapes { Line, Shape }
 import ./shop { Shop }
@@ -149,6 +149,7 @@ test "exact halves of dents change neither the count of dents nor the paintless 
     for edit mark in job.marks[name] { mark.kind = :dent }
   }
 
+  if each(false, true) { job.keep = random_keep(edit rng, shop) }
   (first, second) = (estimate(shop, job), estimate(shop, redrawn(edit rng, job, is_exact: true)))
   expect paintless_outcomes(second) == paintless_outcomes(first) and second.bill == first.bill
 }

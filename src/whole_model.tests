@@ -200,6 +200,7 @@ fn checked_estimate(shop: Shop, job: Job) -> Estimate {
         bills.insert(0, (:paintless, bill_if_paintless))
       }
 
+      if job.keep.has(verdict.panel) { bills.retain(((action, _)) => action != :replace) }
       expect verdict.reasons == [:cost(comparison)]
       expect verdict.action == bills.sorted_by(((_, bill)) => bill)[0].0
     } else {
@@ -274,9 +275,55 @@ test "the made-up hail reaches every kind of outcome" {
   expect seen.size == 9 and seen.values().all(count => count >= 10)
 }
 
+// Half of its panels are nearly free to replace, or few replacements would beat a paintless repair.
+fn car_with_list(seed: u64) -> (Shop, Job) {
+  var rng = random.new(seed)
+  var (shop, job) = hail_car(edit rng)
+  for name in shop.panels.keys() {
+    if rng.below(2) == 0 { shop.panels[name].replacement_cost = 1 }
+  }
+
+  (shop, Job { ..job, keep: random_keep(edit rng, shop) })
+}
+
+test "a whole estimate with kept panels matches the model" (seed: u64) {
+  (shop, job) = car_with_list(seed)
+  _ = checked_estimate(shop, job)
+}
+
+test "the made-up lists reach every kind of outcome" {
+  var seen = Map<Text, Int>()
+  for seed in 0..300 {
+    (shop, job) = car_with_list(u64(seed))
+    unlisted = estimate(shop, Job { ..job, keep: [] }).verdicts
+    for at, verdict in checked_estimate(shop, job).verdicts {
+      if not job.keep.has(verdict.panel) { continue }
+      was_replaced = unlisted[at].action == :replace
+      seen.increment(
+        "{verdict.action.name}, {if was_replaced { "was" } else { "wasn't" }} replaced"
+      )
+    }
+  }
+
+  expect seen.size == 5 and seen.values().all(count => count >= 5)
+}
+
+test "keeping one more panel never lowers a bill, or changes how damage is judged" (seed: u64) {
+  var (shop, job) = car_with_list(seed)
+  var result = estimate(shop, job)
+  while job.keep.pop() is not none {
+    without = estimate(shop, job)
+    expect without.bill.total <= result.bill.total
+    expect without.verdicts.map(verdict => (verdict.damage, verdict.paintless))
+      == result.verdicts.map(verdict => (verdict.damage, verdict.paintless))
+    result = without
+  }
+}
+
 test "offering paintless repair never raises a bill" (seed: u64) {
   var rng = random.new(seed)
   var (shop, job) = hail_car(edit rng)
+  if each(false, true) { job.keep = random_keep(edit rng, shop) }
   var total = estimate(shop, job).bill.total
   for name in shop.panels.keys() {
     shop.panels[name].paintless = none

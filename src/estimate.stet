@@ -172,6 +172,15 @@ pub fn estimate(shop: Shop, job: Job) -> Estimate {
     }
   }
 
+  // Whatever the prices, the customer only loses a kept panel if it may not be repaired.
+  claim if succeeds {
+    every verdict in result.verdicts {
+      if job.keep.has(verdict.panel) and verdict.action == :replace {
+        not may_repair(shop, job, verdict.panel, verdict.damage)
+      }
+    }
+  }
+
   // Paintless repair is only chosen if the panel's dents were assessed, and nothing forbids it.
   claim if succeeds {
     every verdict in result.verdicts {

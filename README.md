@@ -43,7 +43,8 @@ and the JSON count them from 0.
 
 ## The two files
 Lengths are whole millimeters on a panel's flat diagram, from -1,000,000 to 1,000,000 for a coordinate.
-A depth may have one decimal place, and money two. An unknown field or a repeated name is refused.
+A depth may have one decimal place, and money two. An unknown field or a repeated name is refused,
+though `keep` may repeat one.
 
 A **shape** is one of these:
 
@@ -76,7 +77,7 @@ end. Panels and parts are compared as one group, and operations as another. Mate
 
 The **job** ([example](examples/job.json)) has the `vehicle_value`, the insurer's `total_loss_percent`,
 and the `marks` on each panel. A mark has a `kind` (`dent`, `crease` or `tear`), a `depth` and a `shape`,
-and may have `"paint_intact": true`.
+and may have `"paint_intact": true`. The job may also list panels to [`keep`](#keeping-a-panel).
 
 A piece's size and crease length are measured straight across. Its **tear length** is the larger of the
 distance across its tears and their length along. The length along adds up every straight stretch of each
@@ -84,8 +85,9 @@ tear that's drawn as a line. Each stretch is rounded up to 0.01 mm, and the sum 
 stretch that's drawn twice counts twice. The pen's width adds nothing, and nor does a circle or a polygon.
 
 A panel is replaced if a mark touches a zone, or if a piece of damage is over a limit. The other panels
-get the permitted mix of paintless repairs, repairs and replacements that has the lowest bill. Ties go to the
-fewest replacements, and then to the fewest ordinary repairs. [NOTES.md](NOTES.md) has the finer points.
+get the permitted mix of paintless repairs, repairs and replacements that has the lowest bill, among those
+that `keep` allows. Ties go to the fewest replacements, and then to the fewest ordinary repairs.
+[NOTES.md](NOTES.md) has the finer points.
 
 ## Paintless repair
 Shallow dents can be pushed out from behind, which keeps the paint. A panel offers that with an entry like
@@ -115,9 +117,9 @@ follows, and not for `repair_needs`. `tmp/main examples/hail-shop.json examples/
       6 dents, 2 oversize, up to 60 mm across and 3 mm deep
       because the bill is 650.00 with paintless repair, 824.00 with repair and 2,645.00 with replacement
 
-Wherever it's allowed, the reason gives all three bills, whichever wins. If only the three conditions forbid
-it, and a mark has intact paint, the verdict ends with the first failure. That goes by condition, then by
-lowest mark, and then size before depth:
+Wherever it's allowed, the reason gives all three bills, whichever wins, unless the panel is kept at a cost
+(see below). If only the three conditions forbid it, and a mark has intact paint, the verdict ends with the
+first failure. That goes by condition, then by lowest mark, and then size before depth:
 
       no paintless repair: there are 31 dents, and the limit is 30
 
@@ -135,6 +137,34 @@ paint:
     {"reason": "unsuitable_mark", "mark": 1}
     {"reason": "over_limit", "marks": [0, 1], "measure": "size", "found": 70.0, "limit": 60.0}
     {"reason": "too_many_dents", "found": 31, "limit": 30}
+
+## Keeping a panel
+If the customer wants a panel kept, or a new one is months away, the job can say so:
+
+    "keep": ["left door", "hood"]
+
+A listed panel is repaired and not replaced, whatever that does to the bill. It gets paintless or ordinary
+repair by cost. The other panels get the mix that then has the lowest bill, so their verdicts may change, and
+the total loss goes by that bill. A kept panel still comes off, at the usual price, where other work disturbs
+it.
+
+**The list doesn't override a zone or a limit.** A listed panel that may not be repaired is still replaced,
+with its usual reasons and no mention of the list.
+
+A listed panel with no marks gets no verdict, and a name that's listed twice counts once. A job is refused,
+with the name, if it lists something that isn't one of the shop's panels.
+
+Where replacing a kept panel, with the other verdicts unchanged, would give a lower bill, its reason says so,
+whichever repair it gets. Otherwise its verdict reads like any other.
+
+    left door: REPAIR
+      mark 1: 250 mm across, 3 mm deep
+      mark 2: 250 mm across, 3 mm deep
+      because it's to be kept, though a replacement would lower the bill to 825.00
+
+In the library, the list is the Job's `keep` field, as in `Job { ..job, keep: ["hood"] }`. The Estimate and
+the JSON have no field for it. The `cost` reason still gives the bill each way, so keeping a panel costs the
+total less its `bill_if_replaced`, where that's lower.
 
 ## The library
 Add it to a Stet project with `stet add DIR shop/panels`, where DIR is this folder.
@@ -156,7 +186,7 @@ pub fn panels_to_order(shop_json: Str, job_json: Str) -> List<Text> {
 These hold for every estimate that the library returns. The claims are on `estimate`, in
 src/estimate.stet, and the longer proofs are in src/proofs/.
 
-**Zones and limits.** These hold for paintless repair too.
+**Zones and limits.** These hold for paintless repair too, and whatever the job lists to keep.
 - Whatever the prices, a panel is never approved for repair if one of its marks shares a point with a
   forbidden zone. That holds for shapes of every form, and for one that's inside another.
 - Nor is it approved if a piece of its damage is over a limit of its material.
@@ -191,7 +221,7 @@ that overlap and cover it, and that one of the two is at least as deep.
 - For the size of a dent that stood alone, the two marks needn't cover it. It's enough that they overlap,
   and stick out as far as it did in every direction.
 
-None of that covers the length along. It grows where two lines overlap, which can forbid a repair and raise
+None of that covers the length along. It grows where two lines overlap, which can forbid a repair and change
 the bill. It can shrink if the halves leave the line's path: if they're polygons or circles, cut its corners
 with a wider pen, or go just once over a stretch that was drawn twice.
 
@@ -206,15 +236,18 @@ is at least as deep.
 - The bill has each verdict's paintless repair, repair or replacement, all the work that follows from those,
   and nothing else. A verdict's `work` is the same for that verdict alone.
 - No operation or part is on the bill twice, each charge is at the shop's price, and the total is their sum.
-- A panel that may be repaired gets the allowed action with the lowest bill, given the other verdicts. A tie
-  goes to paintless repair, and then to repair. Its reason has the true total for each choice.
+- Whatever the prices, a panel on the `keep` list is only replaced if a zone or a limit forbids its repair.
+- A panel that may be repaired gets the allowed action with the lowest bill, given the other verdicts. For a
+  kept panel, that leaves out replacement. A tie goes to paintless repair, and then to repair. Its reason has
+  the true total for each choice, and for a replacement even if it's kept.
 - The car is a total loss exactly when the total is at least the insurer's share of its value, and the
   threshold is the lowest total for which that's so.
 
 **Mistakes**
-- A name that isn't defined, look-alike names, a twisted zone or outline, paintless prices that are missing
-  or out of order, or a zone or a mark that misses its panel, is always refused. A shop and a job with no
-  such mistake are only refused as too costly to add up. Just which spellings look alike is only tested.
+- A name that isn't defined, a kept name that isn't a panel's, look-alike names, a twisted zone or outline,
+  paintless prices that are missing or out of order, or a zone or a mark that misses its panel, is always
+  refused. A shop and a job with no such mistake are only refused as too costly to add up. Just which
+  spellings look alike is only tested.
 
 ### Where the proofs stop
 - They rest on `Shape.covers`, in src/shapes.stet, which says what points a shape has. Those are any whose
@@ -229,7 +262,10 @@ is at least as deep.
   unless a length along grows past its limit.
 - That cutting a line shortens no tear when a half is drawn from its other end.
 - That changing several verdicts at once wouldn't lower the bill either, and that the search for it ends.
-  The tests compare it with every permitted mix, on cars of up to eight panels, or six with paintless repair.
+  The tests compare it with every permitted mix, on cars of up to eight panels, or six with paintless repair
+  or a `keep` list.
+- That a `keep` list gives the verdicts that pricing those replacements out of reach would, ties and all, and
+  that adding to it never lowers a bill.
 - That offering paintless repair never raises a bill, which rests on that search, and that a job with no
   intact paint gets the same answers whether or not it's offered.
 - That the failure that's given for paintless repair is the first.

@@ -163,8 +163,11 @@ whichever repair it gets. Otherwise its verdict reads like any other.
       because it's to be kept, though a replacement would lower the bill to 825.00
 
 In the library, the list is the Job's `keep` field, as in `Job { ..job, keep: ["hood"] }`. The Estimate and
-the JSON have no field for it. The `cost` reason still gives the bill each way, so keeping a panel costs the
-total less its `bill_if_replaced`, where that's lower.
+the JSON have no field for it. The `cost` reason still gives the bill each way.
+
+**That reason can understate what keeping a panel costs, or show no cost at all.** It holds the other verdicts
+fixed, though the list may have changed them. For the full cost, run the job again without that panel on the
+list, and compare the totals.
 
 ## The library
 Add it to a Stet project with `stet add DIR shop/panels`, where DIR is this folder.
@@ -188,11 +191,13 @@ src/estimate.stet, and the longer proofs are in src/proofs/.
 
 **Zones and limits.** These hold for paintless repair too, and whatever the job lists to keep.
 - Whatever the prices, a panel is never approved for repair if one of its marks shares a point with a
-  forbidden zone. That holds for shapes of every form, and for one that's inside another.
+  forbidden zone. Circles and polygons are filled, but **a line covers only its own stroke, even if it's
+  closed**. So a zone that's drawn as a loop of line doesn't protect what's inside it.
 - Nor is it approved if a piece of its damage is over a limit of its material.
-- Nor if it has a tear whose line is longer than the limit, by its true length with no rounding.
-- A panel that may not be repaired is given every contact with a zone and every measurement that's over a
-  limit as a reason, with the right figures, and no other reasons.
+- Nor if a tear that's drawn as a line is longer along that line than the limit, with no rounding. A tear
+  that's drawn as a polygon or a circle is only measured straight across.
+- The reasons for such a replacement are every contact with a zone and every measurement that's over a limit,
+  with the right figures, and nothing else.
 
 **Merging and measuring**
 - Each mark is in just one piece. Two marks are in the same one exactly when a chain of marks links them,
@@ -203,31 +208,33 @@ src/estimate.stet, and the longer proofs are in src/proofs/.
 
 **Paintless repair**
 - It's never approved for broken paint, a crease, a tear, a dent over the entry's size or depth, more dents
-  than the last row takes, or a panel that has no entry or may not be repaired. Otherwise it's always weighed.
+  than the price list covers, or a panel that has no entry or may not be repaired. Otherwise it's always
+  one of the choices.
 - Two marks are in the same dent exactly when a chain of touching marks links them, and each dent is measured
-  as a piece is. A failure that's given is true, with the right figures.
+  as a piece is.
+- A reason that's given for refusing it is true, with the right figures.
 - Its price is that of the first row with room for the dents, plus the cost of each that's oversize.
-- If marks are each drawn again as two, in the way described next, and every new mark lies inside an old one,
-  the count of dents and that price stay the same. That it's then still allowed is only tested.
 
-**Drawing one mark as two.** Say that any of a panel's marks are each drawn again as two of the same kind
-that overlap and cover it, and that one of the two is at least as deep.
+**Drawing one mark as two.** Say that a mark is drawn again as two halves of its kind, which overlap and cover
+all of it, and that one is at least as deep as it was. Any number of marks may be redrawn like that.
 - No piece of damage gets a smaller size, depth or crease length, whatever it had merged with. Its tear
   length is still at least the distance across its old tears.
-- A panel that had to be replaced because of a zone or a limit is still replaced, unless all that forbade
-  the repair was a length along.
-- If every new mark lies inside an old one, the price of an ordinary repair is no lower. Marks that are
-  drawn larger can lower it (see [NOTES.md](NOTES.md)).
-- For the size of a dent that stood alone, the two marks needn't cover it. It's enough that they overlap,
-  and stick out as far as it did in every direction.
+- A panel that had to be replaced because of a zone or a limit is still replaced, unless the only cause was a
+  tear's length along.
+- If the halves cover nothing new, the price of an ordinary repair is no lower. Marks that are drawn larger
+  can lower it (see [NOTES.md](NOTES.md)).
+- If they cover nothing new, and paintless repair is allowed both times, its count of dents and its price stay
+  the same. A half that's deeper, or has broken paint, can forbid it.
+- A dent that stood alone gets no smaller even if the halves don't cover all of it. It's enough that they
+  overlap, and stick out as far as it did in every direction.
 
-None of that covers the length along. It grows where two lines overlap, which can forbid a repair and change
-the bill. It can shrink if the halves leave the line's path: if they're polygons or circles, cut its corners
-with a wider pen, or go just once over a stretch that was drawn twice.
+Those rules leave out a tear's length along. It grows where two lines overlap, which can forbid a repair. It
+can shrink, and so allow one, if the halves are polygons or circles, cut the line's corners with a wider pen,
+or go just once over a stretch that was drawn twice.
 
-**Cutting a line in two.** Say that any of a panel's lines are each cut in two on their own path, at a bend
-or between bends, with or without an overlap. The halves keep the line's kind, width and direction, and one
-is at least as deep.
+**Cutting a line in two.** Say that any lines are each cut in two, with or without an overlap. The halves keep
+the line's kind, width and direction, and one is at least as deep. Each cut has to be exactly on the line,
+which a point that's rounded to a whole millimeter may not be.
 - No piece of damage gets a shorter tear length, whatever it had merged with.
 - A panel that had to be replaced because of a zone or any limit is still replaced.
 
@@ -235,19 +242,21 @@ is at least as deep.
 - Each panel that has a mark gets one verdict, and no other panel gets any.
 - The bill has each verdict's paintless repair, repair or replacement, all the work that follows from those,
   and nothing else. A verdict's `work` is the same for that verdict alone.
-- No operation or part is on the bill twice, each charge is at the shop's price, and the total is their sum.
+- No operation or part is on the bill twice, and the total is the sum of the charges. Each is at the shop's
+  price, except that a replaced panel's own refit is free.
 - Whatever the prices, a panel on the `keep` list is only replaced if a zone or a limit forbids its repair.
-- A panel that may be repaired gets the allowed action with the lowest bill, given the other verdicts. For a
-  kept panel, that leaves out replacement. A tie goes to paintless repair, and then to repair. Its reason has
-  the true total for each choice, and for a replacement even if it's kept.
+- The bill is the lowest that the shop and the `keep` list allow, but only part of that is proved: no allowed
+  change to a single verdict would lower it. A tie goes to paintless repair, and then to repair.
+- If a panel may be repaired, its reason has the true bill for each action, with the other verdicts
+  unchanged. That includes replacing a kept panel.
 - The car is a total loss exactly when the total is at least the insurer's share of its value, and the
   threshold is the lowest total for which that's so.
 
 **Mistakes**
-- A name that isn't defined, a kept name that isn't a panel's, look-alike names, a twisted zone or outline,
-  paintless prices that are missing or out of order, or a zone or a mark that misses its panel, is always
-  refused. A shop and a job with no such mistake are only refused as too costly to add up. Just which
-  spellings look alike is only tested.
+- These are always refused: a name that isn't defined, a kept name that isn't a panel's, look-alike names, a
+  twisted zone or outline, paintless prices that are missing or out of order, and a zone or a mark that misses
+  its panel. Just which spellings look alike is only tested.
+- A shop and a job with none of those are only ever refused as too costly to add up.
 
 ### Where the proofs stop
 - They rest on `Shape.covers`, in src/shapes.stet, which says what points a shape has. Those are any whose
@@ -258,8 +267,8 @@ is at least as deep.
 - They start from a Shop and a Job, and end at an Estimate.
 
 ## What's only tested
-- That exact halves of a mark leave the choice by cost, the bill and the total loss just as they were,
-  unless a length along grows past its limit.
+- That exact halves of a mark leave paintless repair allowed, and leave the choice by cost, the bill and the
+  total loss just as they were, unless a length along grows past its limit.
 - That cutting a line shortens no tear when a half is drawn from its other end.
 - That changing several verdicts at once wouldn't lower the bill either, and that the search for it ends.
   The tests compare it with every permitted mix, on cars of up to eight panels, or six with paintless repair
@@ -284,9 +293,10 @@ too: a comb of 20,000 level sides takes a second.
 
 Finding the lowest bill took under half a second on made-up cars with 40 repairable panels that share
 work. It has no time limit, and at worst its time grows exponentially with the number of such panels: one
-car with 60 took 7 seconds.
+car with 60 took 7 seconds. Where many prices tie, 20 can take 7 seconds, and 25 can take minutes (see
+[REVIEWS.md](REVIEWS.md)).
 
 Twenty panels with 200 dents each, which share 80 parts and operations and allow all three actions, take
 0.02 seconds (test/hail.sh). Made-up cars with 40 such panels took under 0.1 seconds, and one with 60 took
-over 5. Twenty can take over 5 seconds too, but only did where each of the 190 pairs of panels had shared work
-of its own, and the actions all but tied.
+over 5. Twenty took over 5 seconds too, where each of the 190 pairs of panels had shared work of its own, and
+the actions all but tied.

@@ -203,6 +203,41 @@ test "a twisted zone or outline is refused, even on a panel with no marks" with 
   })
 }
 
+test "a zone that's a closed line is refused, whatever the job marks" with scenarios {
+  latch =
+    `"latch": {"line": {"points": [[100, 100], [300, 100], [300, 300], [100, 300], [100, 100]]}}`
+  inside = `
+    {"left door": [
+      {"kind": "dent", "depth": 1, "shape": {"circle": {"center": [200, 200], "diameter": 20}}}
+    ]}
+    `
+
+  advice = "draw an area as a polygon, or a ring as two zones"
+  with_samples(() => {
+    expect run_on(shop_json.replace(door_zone, "{door_zone}, {latch}"), each(inside, "\{}"))
+      == refusal("s.json: the zone latch on left door is a closed line: {advice}")
+  })
+}
+
+test "a ring may be drawn as two zones, and a mark as a closed line" with scenarios {
+  zones = `
+    "upper seam": {"line": {"points": [[100, 100], [300, 100], [300, 300]]}},
+    "lower seam": {"line": {"points": [[300, 300], [100, 300], [100, 100]]}}
+    `
+
+  marks = `
+    {"left door": [
+      {"kind": "dent", "depth": 1,
+        "shape": {"line": {"points": [[190, 200], [210, 200], [200, 210], [190, 200]]}}}
+    ]}
+    `
+
+  with_samples(() => {
+    expect run_on(shop_json.replace(door_zone, "{door_zone}, {zones}"), marks).stdout
+      .starts_with("left door: REPAIR\n  mark 1: 20 mm across, 1 mm deep\n")
+  })
+}
+
 test "a zone's sides may touch, and a line or a mark may cross itself" with scenarios {
   zones = `
     "rim": {"polygon": [

@@ -165,6 +165,15 @@ internal spec fn Verdict.follows_costs(
 pub fn estimate(shop: Shop, job: Job) -> Estimate {
   claim if shop.is_sound() and job.fits(shop) { succeeds or fails TooCostly } else { fails }
 
+  // No zone is a loop of line, which would seem to protect what's inside it.
+  claim if succeeds {
+    every _, panel in shop.panels {
+      every _, zone in panel.forbidden_zones {
+        if zone is :line(line) { line.points.first() != line.points.last() }
+      }
+    }
+  }
+
   // Whatever the prices, nothing is repaired that touches a zone or is over a limit.
   claim if succeeds {
     every verdict in result.verdicts {

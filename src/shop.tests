@@ -1,6 +1,7 @@
-import ./drawing { polygon, rectangle }
+import ./drawing { line, polygon, rectangle }
+import ./geometry { Coordinate }
 import ./sample { hail_shop, hail_shop_json, sample_shop, shop_json }
-import ./tracing { Sketch, traced_twist }
+import ./tracing { Cell, PenWidth, Sketch, traced_twist }
 
 fn check_with(before: Str, after: Str) {
   json.decode_strict<Shop>(shop_json.replace(before, after)).check()
@@ -48,6 +49,26 @@ test "a zone or an outline is refused just if a model finds two sides that cross
     zoned.check()
     outlined.check()
   }
+}
+
+test "a line is refused just if it's a zone, and ends where it starts" (
+  start: (Cell, Cell),
+  bends: List<(Cell, Cell)>,
+  other_end: (Cell, Cell),
+  width: PenWidth,
+) {
+  end = each(start, other_end)
+  var points: List<(Coordinate, Coordinate)> = [(start.0, start.1), (5, 5)]
+  for (x, y) in bends + [end] { points.push((x, y)) }
+  shape = line(points, width)
+  var zoned = sample_shop(), outlined = sample_shop()
+  name: Text = each("front bumper", "left door")
+  zoned.panels[name].forbidden_zones["latch"] = shape
+  expect (refusal_of(zoned) is not none) == (end == start)
+
+  outlined.panels[name].outline = shape
+  outlined.panels[name].forbidden_zones.clear()
+  outlined.check()
 }
 
 test "the side that closes a polygon can cross, and sides that meet at a corner don't" {

@@ -18,7 +18,8 @@
    chosen.
 8. A tear drawn as a line is never approved for repair if it's longer, along that line, than its limit.
 9. Cutting a tear's line in two on its own path, with or without an overlap, never makes it count as shorter.
-10. No estimate is made from a shop with a twisted zone or outline, or with look-alike names.
+10. No estimate is made from a shop with a twisted zone or outline, a zone that's a closed line, or look-alike
+    names.
 11. Paintless repair is never approved for broken paint, a crease, a tear, dents over its limits, or a panel
     that may not be repaired.
 12. Drawing one dent as two overlapping marks that cover just what it did changes neither the count of dents
@@ -56,6 +57,7 @@
 - Only the plain space counts toward look-alike names, so a tab or a no-break space tells two apart.
 - A mark or a zone may hang over the edge of its panel, and counts in full. One that misses the panel is
   refused, and so is a shape with no extent.
+- A line is closed just if its last point is its first, even if it only goes out and back.
 - A bow tie with a corner just where it twists is accepted, since its sides only touch.
 - A polygon that laps itself covers all that it winds around, but for a part that it winds around
   equally often in each direction, which is a hole.

@@ -62,6 +62,10 @@ may cross itself, and so may any line.
 only touch. A zone through (100, 100), (300, 100), (200, 200), (100, 300) and (300, 300) protects two
 triangles, and not the square around them.
 
+A shop is also refused if a zone is a **closed line**, whose last point is its first. Draw an area as a polygon,
+or a ring as two zones. Marks and outlines may be closed lines. **Any other line protects only its stroke**, and
+not what it goes around, even if it crosses itself or its ends all but meet.
+
 The **shop** ([example](examples/shop.json)) describes one model of car. Fields marked ? may be left out.
 
 | Field | What it holds |
@@ -191,8 +195,7 @@ src/estimate.stet, and the longer proofs are in src/proofs/.
 
 **Zones and limits.** These hold for paintless repair too, and whatever the job lists to keep.
 - Whatever the prices, a panel is never approved for repair if one of its marks shares a point with a
-  forbidden zone. Circles and polygons are filled, but **a line covers only its own stroke, even if it's
-  closed**. So a zone that's drawn as a loop of line doesn't protect what's inside it.
+  forbidden zone. Circles and polygons are filled, but **a line covers only its own stroke**.
 - Nor is it approved if a piece of its damage is over a limit of its material.
 - Nor if a tear that's drawn as a line is longer along that line than the limit, with no rounding. A tear
   that's drawn as a polygon or a circle is only measured straight across.
@@ -254,8 +257,8 @@ which a point that's rounded to a whole millimeter may not be.
 
 **Mistakes**
 - These are always refused: a name that isn't defined, a kept name that isn't a panel's, look-alike names, a
-  twisted zone or outline, paintless prices that are missing or out of order, and a zone or a mark that misses
-  its panel. Just which spellings look alike is only tested.
+  twisted zone or outline, a zone that's a closed line, paintless prices that are missing or out of order, and
+  a zone or a mark that misses its panel. Just which spellings look alike is only tested.
 - A shop and a job with none of those are only ever refused as too costly to add up.
 
 ### Where the proofs stop

@@ -8,7 +8,7 @@ import ./job { Hundredths, Job }
 import ./money { Money, Price }
 import ./shapes { Shape }
 import ./shop { Limits, Material, Paintless, Panel, Part, PriceRow, Shop }
-import ./tracing { Form, Sketch, traced_twist }
+import ./tracing { Form, Sketch, traced_loop, traced_twist }
 
 const materials: List<Text> = ["steel", "aluminum", "plastic"]
 const panels: List<Text> = ["wing", "door", "hood", "bumper"]
@@ -44,11 +44,11 @@ pub fn random_shape(edit rng: Rng) -> Shape {
   sketch.drawn(rng.below(48), rng.below(48), 1 + rng.below(3))
 }
 
-// A shop with a twisted zone is refused, which shop.tests tries.
+// A shop with a twisted or looped zone is refused, which shop.tests tries.
 fn random_zone(edit rng: Rng) -> Shape {
   loop {
     shape = random_shape(edit rng)
-    if not traced_twist(shape) { return shape }
+    if not traced_twist(shape) and not traced_loop(shape) { return shape }
   }
 }
 

@@ -109,6 +109,10 @@ internal fn Shape.has_crossed_sides(self) -> Bool {
   self is :polygon(_) and any_two_cross(@edges())
 }
 
+internal fn Shape.is_closed_line(self) -> Bool {
+  self is :line(line) and line.points.first() == line.points.last()
+}
+
 internal fn Shape.edges(self) -> List<Segment> {
   claim result == @strokes()
 

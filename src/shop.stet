@@ -74,6 +74,7 @@ pub type ShopError =
   | zone_off_panel(owner: Text, name: Text)
   | twisted_zone(owner: Text, name: Text)
   | twisted_outline(owner: Text)
+  | looped_zone(owner: Text, name: Text)
   | look_alike_names(first: Text, second: Text)
   | no_paintless_prices(owner: Text)
   | paintless_counts_out_of_order(owner: Text)
@@ -88,6 +89,7 @@ pub ShopError is Shown {
       :zone_off_panel(owner, name) => "the zone {name} lies outside the outline of {owner}"
       :twisted_zone(owner, name) => "the zone {name} on {owner} has two sides that cross"
       :twisted_outline(owner) => "the outline of {owner} has two sides that cross"
+      :looped_zone(owner, name) => "the zone {name} on {owner} is a closed line: draw an area as a polygon, or a ring as two zones"
       :look_alike_names(first, second) =>
         "the names \"{first}\" and \"{second}\" differ only in capitals or in spaces at an end"
       :no_paintless_prices(owner) => "the paintless prices of {owner} have no rows"
@@ -127,11 +129,13 @@ spec fn are_told_apart(names: [Text]) -> Bool {
   }
 }
 
-// Whether every zone is on the panel, and neither a zone nor the outline is twisted.
+// Whether every zone is on the panel and isn't a closed line, and neither a zone nor the outline is
+// twisted.
 spec fn Panel.is_well_drawn(self) -> Bool {
   opaque
-  not @outline.is_twisted()
-    and every _, zone in @forbidden_zones { not zone.is_twisted() and zone.overlaps(@outline) }
+  not @outline.is_twisted() and every _, zone in @forbidden_zones {
+    not zone.is_twisted() and not zone.is_closed_line() and zone.overlaps(@outline)
+  }
 }
 
 // Whether there's a row, `up_to` starts at 1 or more and always rises, and no price falls.
@@ -180,13 +184,14 @@ fn check_spellings(names: [Text]) {
   }
 }
 
-// A twisted or misplaced zone wouldn't protect what it's meant to, and nobody would notice.
+// A twisted, looped or misplaced zone wouldn't protect what it's meant to, and nobody would notice.
 fn Panel.check_drawing(self, owner: Str) {
   claim succeeds == @is_well_drawn()
 
   if @outline.has_crossed_sides() { fail ShopError.twisted_outline(owner) }
   for name, zone in @forbidden_zones {
     if zone.has_crossed_sides() { fail ShopError.twisted_zone(owner, name) }
+    if zone.is_closed_line() { fail ShopError.looped_zone(owner, name) }
     if not zone.touches(@outline) { fail ShopError.zone_off_panel(owner, name) }
   }
 }

@@ -1,7 +1,7 @@
 import ./drawing { line, polygon, rectangle }
 import ./geometry { Coordinate }
 import ./sample { hail_shop, hail_shop_json, sample_shop, shop_json }
-import ./tracing { Cell, PenWidth, Sketch, traced_twist }
+import ./tracing { Cell, PenWidth, Sketch, traced_loop, traced_twist }
 
 fn check_with(before: Str, after: Str) {
   json.decode_strict<Shop>(shop_json.replace(before, after)).check()
@@ -35,7 +35,9 @@ test "a zone that isn't on its panel is refused" {
   )
 }
 
-test "a zone or an outline is refused just if a model finds two sides that cross" (sketch: Sketch) {
+test "a zone or an outline is refused just if a model finds a twist, or a looped zone" (
+  sketch: Sketch,
+) {
   shape = each(sketch.drawn(), sketch.drawn(-400_000, -400_000, 160_000))
   var zoned = sample_shop(), outlined = sample_shop()
   zoned.panels["hood"].outline = rectangle(-500_000, -500_000, 500_000, 500_000)
@@ -45,6 +47,9 @@ test "a zone or an outline is refused just if a model finds two sides that cross
   if traced_twist(sketch.drawn()) {
     expect zoned.check() fails ShopError.twisted_zone("hood", "latch")
     expect outlined.check() fails ShopError.twisted_outline("hood")
+  } else if traced_loop(sketch.drawn()) {
+    expect zoned.check() fails ShopError.looped_zone("hood", "latch")
+    outlined.check()
   } else {
     zoned.check()
     outlined.check()

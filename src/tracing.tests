@@ -90,6 +90,14 @@ pub fn traced_twist(shape: Shape) -> Bool {
   }))
 }
 
+// Whether it's a line whose pen ends up where it started.
+pub fn traced_loop(shape: Shape) -> Bool {
+  strokes = tracing_of(shape).strokes
+  shape is :line(_)
+    and strokes.sum(stroke => stroke.step.x) == 0.0
+    and strokes.sum(stroke => stroke.step.y) == 0.0
+}
+
 // The longest distance across the shapes, rounded up.
 pub fn traced_span(drawn: [Shape]) -> Int {
   var longest = 0.0

@@ -147,6 +147,37 @@ test "keeping a panel can make the car a total loss" {
   expect report_on(job_with(["left door"], [dented_door()], vehicle_value: 1260)) == report
 }
 
+test "the report gives the bill with no list, even where no single verdict shows a cost" {
+  report = """
+    front bumper: REPAIR
+      mark 1: 250 mm across, 1 mm deep
+      mark 2: 250 mm across, 1 mm deep
+      because a repair is allowed, and a replacement would raise the bill to 1,450.00
+
+    left fender: REPAIR
+      mark 1: 200 mm across, 1 mm deep
+      mark 2: 200 mm across, 1 mm deep
+      because a repair is allowed, and a replacement would raise the bill to 1,445.00
+
+    repair front bumper     600.00
+    repair left fender      720.00
+    mix paint                75.00  once for front bumper, left fender
+    Total                 1,395.00
+    Total-loss threshold  1,200.00
+
+    TOTAL LOSS: the bill is 195.00 over the threshold.
+    With no panels kept, the bill would be 1,115.00, which is not a total loss.
+
+    """
+
+  marks: List<(Text, List<Mark>)> = [
+    ("left fender", [dent(circle(100, 300, 200)), dent(circle(900, 300, 200))]),
+    ("front bumper", [dent(circle(200, 200, 250)), dent(circle(1500, 200, 250))]),
+  ]
+
+  expect report_on(job_with(["left fender"], marks, vehicle_value: 1600)) == report
+}
+
 test "a kept panel gets paintless or ordinary repair, with the same line for either" {
   report = """
     left door: REPAIR

@@ -11,6 +11,7 @@ import ./job { Job }
 import ./money { Money, Price }
 import ./paintless { Assessment, Failure, TooManyDents, UnsuitableMark }
 import ./random_cars { add_paintless, close_calls, hail_car, random_job, random_keep, random_shop }
+import ./report { as_text }
 import ./shop { Paintless, Shop }
 import ./tracing { traced_gap, traced_length, traced_span }
 
@@ -306,6 +307,39 @@ test "the made-up lists reach every kind of outcome" {
   }
 
   expect seen.size == 5 and seen.values().all(count => count >= 5)
+}
+
+// What the report has after its conclusion, checked against a run of the same job with no list.
+fn checked_last_line(seed: u64) -> Text? {
+  (shop, job) = car_with_list(seed)
+  (result, unlisted) = (estimate(shop, job), estimate(shop, Job { ..job, keep: [] }))
+  var expected = List<Text>()
+  if unlisted.bill.total < result.bill.total {
+    bill = unlisted.bill.total.text().with_commas()
+    verb = if unlisted.is_total_loss { "is" } else { "is not" }
+    expected.push("With no panels kept, the bill would be {bill}, which {verb} a total loss.")
+  }
+
+  text = as_text(result)
+  last_block = text.split_text("\n\n").last() else panic("a report isn't empty")
+  expect last_block.lines()[1..].map(line => "{line}") == expected
+  expected.first()
+}
+
+test "the report gives the bill with no list just if that's lower" (seed: u64) {
+  _ = checked_last_line(seed)
+}
+
+test "the made-up lists reach each way for a report to end" {
+  var seen = Map<Text, Int>()
+  for seed in 0..300 {
+    seen.increment(match checked_last_line(u64(seed)) {
+      none => "no line"
+      some(line) => if line.ends_with("is a total loss.") { "total loss" } else { "worth mending" }
+    })
+  }
+
+  expect seen.size == 3 and seen.values().all(count => count >= 10)
 }
 
 test "keeping one more panel never lowers a bill, or changes how damage is judged" (seed: u64) {

@@ -28,6 +28,7 @@
 14. A panel on the `keep` list is never replaced, unless a zone or a limit forbids its repair.
 15. A job with an empty `keep` list gets the same answers as one with no list, which cost alone decides
     wherever a repair is allowed.
+16. The report gives the bill with no panels kept exactly when the `keep` list raises the bill.
 
 ## Other rules
 - Shapes that meet at a single point touch.
@@ -61,7 +62,8 @@
 - A bow tie with a corner just where it twists is accepted, since its sides only touch.
 - A polygon that laps itself covers all that it winds around, but for a part that it winds around
   equally often in each direction, which is a hole.
-- A job is refused as too costly if any bill that's weighed overflows, even one that wouldn't be chosen.
+- A job is refused as too costly if any bill that's weighed overflows, even one that wouldn't be chosen. If that's
+  only so without its `keep` list, the job gets its estimate, and no bill with no panels kept.
 - A panel with no marks gets no verdict. Verdicts are sorted by the panel's name.
 - A bill equal to the threshold is a total loss.
 - The threshold counts neither salvage nor tax. A fixed amount can be given as 100% of that amount.

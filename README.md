@@ -166,12 +166,18 @@ whichever repair it gets. Otherwise its verdict reads like any other.
       mark 2: 250 mm across, 3 mm deep
       because it's to be kept, though a replacement would lower the bill to 825.00
 
-In the library, the list is the Job's `keep` field, as in `Job { ..job, keep: ["hood"] }`. The Estimate and
-the JSON have no field for it. The `cost` reason still gives the bill each way.
+That reason holds the other verdicts fixed, though the list may have changed them, so it can understate what
+keeping a panel costs, or show no cost at all. The report's last line gives the cost of the whole list. It's
+there just if the same job with no list has a lower bill, and ends "which is a total loss." if that bill reaches
+the threshold:
 
-**That reason can understate what keeping a panel costs, or show no cost at all.** It holds the other verdicts
-fixed, though the list may have changed them. For the full cost, run the job again without that panel on the
-list, and compare the totals.
+    With no panels kept, the bill would be 1,115.00, which is not a total loss.
+
+In the library, the list is the Job's `keep` field, as in `Job { ..job, keep: ["hood"] }`. A kept panel's `cost`
+reason still gives the bill each way. Where the report has that last line, the Estimate's `with_none_kept` is an
+`Outcome`. Otherwise it's none, and the JSON leaves it out:
+
+    "with_none_kept": {"total": 1115.00, "is_total_loss": false}
 
 ## The library
 Add it to a Stet project with `stet add DIR shop/panels`, where DIR is this folder.
@@ -254,6 +260,8 @@ which a point that's rounded to a whole millimeter may not be.
   unchanged. That includes replacing a kept panel.
 - The car is a total loss exactly when the total is at least the insurer's share of its value, and the
   threshold is the lowest total for which that's so.
+- If a bill with no panels kept is given, the job has a list, and that bill is lower than the job's. It's the true
+  total of a mix that the shop permits, and is called a total loss by the same rule.
 
 **Mistakes**
 - These are always refused: a name that isn't defined, a kept name that isn't a panel's, look-alike names, a
@@ -278,6 +286,8 @@ which a point that's rounded to a whole millimeter may not be.
   or a `keep` list.
 - That a `keep` list gives the verdicts that pricing those replacements out of reach would, ties and all, and
   that adding to it never lowers a bill.
+- That the bill with no panels kept is the one that the same job gets with no list, and is given whenever that's
+  lower.
 - That offering paintless repair never raises a bill, which rests on that search, and that a job with no
   intact paint gets the same answers whether or not it's offered.
 - That the failure that's given for paintless repair is the first.
@@ -297,7 +307,7 @@ too: a comb of 20,000 level sides takes a second.
 Finding the lowest bill took under half a second on made-up cars with 40 repairable panels that share
 work. It has no time limit, and at worst its time grows exponentially with the number of such panels: one
 car with 60 took 7 seconds. Where many prices tie, 20 can take 7 seconds, and 25 can take minutes (see
-[REVIEWS.md](REVIEWS.md)).
+[REVIEWS.md](REVIEWS.md)). A job that keeps a repairable panel is searched twice, with and without its list.
 
 Twenty panels with 200 dents each, which share 80 parts and operations and allow all three actions, take
 0.02 seconds (test/hail.sh). Made-up cars with 40 such panels took under 0.1 seconds, and one with 60 took

@@ -54,6 +54,7 @@ pub type Point = geometry.Point
 
 // What comes back.
 pub type Estimate = estimating.Estimate
+pub type Outcome = estimating.Outcome
 pub type Verdict = estimating.Verdict
 pub type Action = choosing.Action
 pub type Damage = damage.Damage

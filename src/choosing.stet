@@ -224,7 +224,7 @@ pub fn compare(
   Comparison { bill_if_repaired, bill_if_replaced, bill_if_paintless }
 }
 
-fn total_of(shop: Shop, orders: [Order], repair_costs: Map<Task, Price>) -> Money {
+pub fn total_of(shop: Shop, orders: [Order], repair_costs: Map<Task, Price>) -> Money {
   claim if succeeds {
     is_total_for(result, orders.map(order => order.task()), shop, repair_costs)
   }

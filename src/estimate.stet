@@ -1,7 +1,7 @@
 // The library's entry point: `estimate` judges each damaged panel of a job, and prices the result.
 import json { Json }
-import ./billing { Bill, Task, bill_for, is_work_for, work_for }
-import ./choosing { Action, Comparison, Order, choose, compare }
+import ./billing { Bill, Task, bill_for, is_total_for, is_work_for, work_for }
+import ./choosing { Action, Comparison, Order, are_permitted, choose, compare, total_of }
 import ./damage { Damage, is_merged }
 import ./inspection { Excess, Inspection, ZoneContact, inspect, is_clear_of, is_within_limits }
 import ./job { Job }
@@ -16,9 +16,14 @@ pub data Estimate {
   bill: Bill,
   threshold: Money,  // The lowest bill that makes the car a total loss.
   is_total_loss: Bool,
+
+  // Given if the same job with no `keep` list has a lower bill.
+  with_none_kept: Outcome? = none,
 }
 
 pub Estimate is Json
+
+pub data Outcome { total: Money, is_total_loss: Bool }
 
 pub data Verdict {
   panel: Text,
@@ -161,6 +166,20 @@ internal spec fn Verdict.follows_costs(
     and comparison.favors(@action, keep.has(@panel))
 }
 
+// Whether some mix of the actions that the shop permits on these panels comes to this total.
+pub spec fn is_permitted_total(
+  total: Money,
+  panels: [Text],
+  shop: Shop,
+  costs: Map<Task, Price>,
+) -> Bool {
+  opaque
+  any orders: [Order] {
+    are_permitted(orders, panels, costs)
+      and is_total_for(total, orders.map(order => order.task()), shop, costs)
+  }
+}
+
 // Fails with a ShopError or a JobError if the data has a mistake, or with TooCostly.
 pub fn estimate(shop: Shop, job: Job) -> Estimate {
   claim if shop.is_sound() and job.fits(shop) { succeeds or fails TooCostly } else { fails }
@@ -228,7 +247,8 @@ pub fn estimate(shop: Shop, job: Job) -> Estimate {
   }
 
   // Every charge is at the shop's price, and by those prices, a panel that may be repaired
-  // gets the action with the lowest bill that the job's list allows.
+  // gets the action with the lowest bill that the job's list allows. A bill with none kept is at
+  // those prices too.
   claim if succeeds {
     any costs: Map<Task, Price> {
       are_repair_costs(costs, result.verdicts, shop, job)
@@ -243,6 +263,14 @@ pub fn estimate(shop: Shop, job: Job) -> Estimate {
               job.keep,
             )
         }
+        and if result.with_none_kept is some(other) {
+          is_permitted_total(
+            other.total,
+            result.verdicts.map(verdict => verdict.panel),
+            shop,
+            costs,
+          )
+        }
     }
   }
 
@@ -252,6 +280,13 @@ pub fn estimate(shop: Shop, job: Job) -> Estimate {
 
   claim if succeeds {
     every cost: Money { (cost >= result.threshold) == job.is_written_off_by(cost) }
+  }
+
+  // The list is only blamed for a bill that it has raised.
+  claim if succeeds and result.with_none_kept is some(other) {
+    not job.keep.is_empty()
+      and other.total < result.bill.total
+      and other.is_total_loss == job.is_written_off_by(other.total)
   }
 
   shop.check()
@@ -288,7 +323,31 @@ pub fn estimate(shop: Shop, job: Job) -> Estimate {
   bill = bill_for(shop, verdicts.map(verdict => verdict.task()), repair_costs)
   threshold = job.threshold()
   is_total_loss = bill.total >= threshold
-  Estimate { verdicts, bill, threshold, is_total_loss }
+  with_none_kept = lower_total_with_none_kept(shop, panels, repair_costs, job.keep, bill.total)
+    .map(total => Outcome { total, is_total_loss: total >= threshold })
+  Estimate { verdicts, bill, threshold, is_total_loss, with_none_kept }
+}
+
+// The list can change other panels' verdicts too, so this takes a search of its own.
+fn lower_total_with_none_kept(
+  shop: Shop,
+  panels: [Text],
+  repair_costs: Map<Task, Price>,
+  keep: [Text],
+  than: Money,
+) -> Money? {
+  claim if result is some(total) {
+    not keep.is_empty() and total < than and is_permitted_total(total, panels, shop, repair_costs)
+  }
+
+  if not keep.any(name => repair_costs.has(:repair(name))) { return none }  // This only saves time.
+
+  // If the job would be refused without its list, it has no other bill.
+  total = total_of(shop, choose(shop, panels, repair_costs), repair_costs) catch TooCostly {} {
+    return none
+  }
+
+  if total < than { total } else { none }
 }
 
 fn Verdict.order(self) -> Order { Order { panel: @panel, action: @action } }

@@ -4,7 +4,7 @@ import ./damage { Mark }
 import ./drawing { circle, dent, ding, line, tear }
 import ./estimate { estimate }
 import ./job { Job, Value }
-import ./money { Money }
+import ./money { Money, TooCostly }
 import ./report { as_text }
 import ./sample { hail_shop, sample_shop }
 import ./shop { Shop }
@@ -36,6 +36,7 @@ test "a kept panel is repaired, and the report says what a replacement would sav
     Total-loss threshold  6,000.00
 
     Not a total loss: the bill is 5,055.00 under the threshold.
+    With no panels kept, the bill would be 825.00, which is not a total loss.
 
     """
 
@@ -91,6 +92,7 @@ test "keeping one panel can change another's verdict" {
     Total-loss threshold  6,000.00
 
     Not a total loss: the bill is 4,555.00 under the threshold.
+    With no panels kept, the bill would be 1,115.00, which is not a total loss.
 
     """
 
@@ -121,6 +123,7 @@ test "a kept panel still comes off where other work disturbs it" {
     Total-loss threshold            6,000.00
 
     Not a total loss: the bill is 4,355.00 under the threshold.
+    With no panels kept, the bill would be 1,115.00, which is not a total loss.
 
     """
 
@@ -141,6 +144,7 @@ test "keeping a panel can make the car a total loss" {
     Total-loss threshold  945.00
 
     TOTAL LOSS: the bill is exactly at the threshold.
+    With no panels kept, the bill would be 825.00, which is not a total loss.
 
     """
 
@@ -200,6 +204,7 @@ test "a kept panel gets paintless or ordinary repair, with the same line for eit
     Total-loss threshold        6,000.00
 
     Not a total loss: the bill is 5,435.00 under the threshold.
+    With no panels kept, the bill would be 335.00, which is not a total loss.
 
     """
 
@@ -265,11 +270,41 @@ test "a listed panel is still replaced for a zone or a limit, and the rest of th
   expect result == estimate(sample_shop(), job_with(["left door"], marks))
 }
 
-test "a kept panel's JSON has the usual fields, and the bill each way" {
+test "a kept panel's JSON has the bill each way, and the bill with none kept" {
   result = estimate(sample_shop(), job_with(["left door"], [dented_door()]))
   expect json.encode(result).starts_with(
     `{"verdicts":[{"panel":"left door","action":"repair","reasons":`
       + `[{"reason":"cost","bill_if_repaired":945.00,"bill_if_replaced":825.00}],"damage":`
   )
-  expect not json.encode(result).contains("kep") and not json.encode(result).contains("keep")
+  expect json.encode(result)
+    .ends_with(`"is_total_loss":false,"with_none_kept":{"total":825.00,"is_total_loss":false}}`)
+}
+
+test "a list that costs nothing adds nothing to the JSON" {
+  marks: List<(Text, List<Mark>)> = [dented_door(each(200, 210))]
+  encoded = json.encode(estimate(sample_shop(), job_with(["left door", "hood"], marks)))
+  expect encoded == json.encode(estimate(sample_shop(), job_with([], marks)))
+  expect not encoded.contains("kep") and not encoded.contains("keep")
+}
+
+test "the bill with no list is a total loss from the cent at which it reaches the threshold" {
+  (value, verb) = each((1100_00, "is"), (1100_01, "is not"))
+  expect report_on(job_with(["left door"], [dented_door()], Money.units(value)))
+    .ends_with("\nWith no panels kept, the bill would be 825.00, which {verb} a total loss.\n")
+}
+
+test "a job that's only too costly without its list still gets its estimate" {
+  // Any one replacement fits on a bill, but no two do.
+  var shop = sample_shop()
+  names: List<Text> = ["hood", "left door", "left fender"]
+  for at, name in names {
+    shop.operations["crane {at}"] = Money.units(Int.max_value() / 10 * 4)
+    shop.panels[name].replacement_cost = 0
+    shop.panels[name].replacement_needs = ["crane {at}", "crane {(at + 1) % 3}"]
+  }
+
+  marks: List<(Text, List<Mark>)> = names.map(name => (name, [dent(circle(400, 200, 60))]))
+  expect estimate(shop, job_with([], marks)) fails TooCostly {}
+  result = estimate(shop, job_with(names, marks))
+  expect result.bill.total == 240 + 150 + 150 + 75 and result.with_none_kept is none
 }

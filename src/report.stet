@@ -4,7 +4,7 @@ import unicode
 import ./billing { Charge, Task }
 import ./choosing { Action, Comparison }
 import ./damage { Damage, Tenths }
-import ./estimate { Estimate, Reason, Verdict }
+import ./estimate { Estimate, Outcome, Reason, Verdict }
 import ./inspection { Excess, Measure }
 import ./money { Money }
 import ./paintless { Assessment, Failure }
@@ -19,7 +19,9 @@ pub fn as_text(estimate: Estimate) -> Text {
     text.add("\n")
   }
 
-  text + bill_table(estimate) + "\n" + conclusion(estimate) + "\n"
+  text.add("{bill_table(estimate)}\n{conclusion(estimate)}\n")
+  if estimate.with_none_kept is some(outcome) { text.add("{describe_none_kept(outcome)}\n") }
+  text
 }
 
 fn verdict_lines(verdict: Verdict) -> List<Text> {
@@ -154,6 +156,11 @@ fn conclusion(estimate: Estimate) -> Text {
   } else {
     "TOTAL LOSS: the bill is {difference(total, threshold)} over the threshold."
   }
+}
+
+fn describe_none_kept(outcome: Outcome) -> Text {
+  verb = if outcome.is_total_loss { "is" } else { "is not" }
+  "With no panels kept, the bill would be {amount(outcome.total)}, which {verb} a total loss."
 }
 
 fn difference(larger: Money, smaller: Money) -> Text {

@@ -320,6 +320,7 @@ fn checked_last_line(seed: u64) -> Text? {
     expected.push("With no panels kept, the bill would be {bill}, which {verb} a total loss.")
   }
 
+  expect (result.with_none_kept is not none) == (expected.size == 1)
   text = as_text(result)
   last_block = text.split_text("\n\n").last() else panic("a report isn't empty")
   expect last_block.lines()[1..].map(line => "{line}") == expected

@@ -48,7 +48,8 @@ test "$(grep -c ': PAINTLESS REPAIR$' out)" = 11
 test "$(grep -c ': REPLACE$' out)" = 9
 grep -q '^Total  *8,975.00$' out
 
-# With every other panel kept, it's as quick, and has the bill that faked prices would give.
+# With every other panel kept, it's as quick, and has the bill that faked prices would give. Its
+# report also ends with the bill above.
 keep=$(seq -s , -f '"panel %g"' 0 2 18)
 sed "s/^{/{\"keep\": [$keep], /" job.json > kept.json
 timeout 2 "$PROGRAM" shop.json kept.json > out
@@ -56,4 +57,5 @@ test "$(grep -c '^panel [0-9]*[02468]: .*REPAIR$' out)" = 10
 
 sed -E 's/("panel [0-9]*[02468]": [^_]*_zones[^_]*_needs[^_]*_cost": )[0-9]+/\1999999/g' shop.json > faked.json
 "$PROGRAM" faked.json job.json > faked
+echo 'With no panels kept, the bill would be 8,975.00, which is not a total loss.' >> faked
 test "$(grep -v '^  because' out)" = "$(grep -v '^  because' faked)"

@@ -37,6 +37,19 @@ test "the same damage is judged by each panel's material" {
   expect verdict_on("hood", marks).action == :replace
 }
 
+test "tears are measured across only within the shop's gap, but their lengths along all add up" {
+  around = dent(circle(300, 200, 200))
+  (first, second, length) = each(
+    (line([(270, 200), (273, 200)]), line([(298, 200), (301, 200)]), 31),
+    (line([(270, 200), (273, 200)]), line([(299, 200), (302, 200)]), 6),
+    (line([(240, 170), (240, 230)]), line([(360, 170), (360, 230)]), 120),
+  )
+
+  verdict = verdict_on("left door", [around, tear(first), tear(second)])
+  expect verdict.damage.map(piece => Int(piece.tear_length)) == [length]
+  expect verdict.action == if length > 25 { :replace } else { :repair }
+}
+
 test "every objection is given" {
   verdict = verdict_on("hood", [dent(circle(700, 500, 200), depth: 7)])
   expect verdict.reasons == [

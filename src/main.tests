@@ -184,6 +184,44 @@ test "where two torn lines overlap, both count" with scenarios {
   with_samples(() => { expect run_on(shop_json, marks) == CommandResult { stdout } })
 }
 
+test "tears or creases that are far apart in one dent aren't measured as one" with scenarios {
+  marks = `
+    {
+      "left door": [
+        {"kind": "dent", "depth": 1, "shape": {"circle": {"center": [300, 200], "diameter": 200}}},
+        {"kind": "tear", "depth": 1, "shape": {"line": {"points": [[220, 200], [223, 200]]}}},
+        {"kind": "tear", "depth": 1, "shape": {"line": {"points": [[377, 200], [380, 200]]}}}
+      ],
+      "hood": [
+        {"kind": "dent", "depth": 1, "shape": {"circle": {"center": [400, 250], "diameter": 120}}},
+        {"kind": "crease", "depth": 1, "shape": {"line": {"points": [[345, 250], [355, 250]]}}},
+        {"kind": "crease", "depth": 1, "shape": {"line": {"points": [[440, 250], [455, 250]]}}}
+      ]
+    }
+    `
+
+  stdout = """
+    hood: REPAIR
+      marks 1 + 2 + 3: 120 mm across, 1 mm deep, creased for 15 mm
+      because a repair is allowed, and a replacement would raise the bill to 1,340.00
+
+    left door: REPAIR
+      marks 1 + 2 + 3: 200 mm across, 1 mm deep, torn for 6 mm
+      because a repair is allowed, and a replacement would raise the bill to 1,215.00
+
+    repair hood             390.00
+    repair left door        360.00
+    mix paint                75.00  once for hood, left door
+    Total                   825.00
+    Total-loss threshold  6,750.00
+
+    Not a total loss: the bill is 5,925.00 under the threshold.
+
+    """
+
+  with_samples(() => { expect run_on(shop_json, marks) == CommandResult { stdout } })
+}
+
 const door_dent = `
   {"left door": [
     {"kind": "dent", "depth": 2, "shape": {"circle": {"center": [120, 200], "diameter": 20}}}

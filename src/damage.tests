@@ -29,8 +29,22 @@ test "creases and tears in a dent keep lengths of their own" {
     tear(line([(0, 10), (5, 10)])),
     tear(line([(15, 10), (20, 10)])),
   ]
-  expect merge(marks, 0)
-    == [Damage { marks: [0, 1, 2, 3], size: 100, depth: 1, crease_length: 60, tear_length: 20 }]
+  (gap, tear_length) = each((10, 20), (9, 10))
+  expect merge(marks, gap)
+    == [Damage { marks: [0, 1, 2, 3], size: 100, depth: 1, crease_length: 60, tear_length }]
+}
+
+test "only a mark of their own kind links two others into a run" {
+  (kind, between) = (each(Kind.crease, Kind.tear), each(Kind.all))
+  marks = [(kind, 0), (kind, 60), (between, 30)].map(((drawn, x)) => Mark {
+    kind: drawn,
+    depth: 1,
+    shape: circle(x, 0, 20),
+  })
+
+  [piece] = merge(marks, 10) else panic("the marks make one piece")
+  length: Int = if kind == :crease { piece.crease_length } else { piece.tear_length }
+  expect piece.size == 80 and length == if between == kind { 80 } else { 20 }
 }
 
 type Small = Int where 0 <= it <= 40

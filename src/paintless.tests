@@ -25,6 +25,16 @@ test "marks that touch, even through a chain, are one dent, and those a millimet
   expect assessment.oversize == 1 and assessment.failure is none
 }
 
+test "in a dent, only the creases that touch are a run" {
+  (start, length) = each((10, 25), (11, 14))
+  marks = [
+    ding(circle(0, 0, 60)),
+    crease(line([(0, 0), (10, 0)])),
+    crease(line([(start, 0), (25, 0)])),
+  ]
+  expect assess(marks, terms).dents.map(found => Int(found.crease_length)) == [length]
+}
+
 test "the price is that of the first row with room, plus each dent that's oversize" {
   expect cost_of(hail([30, 30])) == 125
   expect cost_of(hail([30, 30, 30])) == 250

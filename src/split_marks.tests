@@ -10,7 +10,7 @@ import ./random_cars { hail_car, random_job, random_keep, random_mark, random_sh
 import ./sample { sample_shop }
 import ./shapes { Line, Shape }
 import ./shop { Shop }
-import ./tracing { traced_length, traced_span }
+import ./tracing { traced_length, traced_run }
 
 // Two shapes that overlap, and between them cover just what this one does.
 fn exact_halves(edit rng: Rng, shape: Shape) -> (Shape, Shape) {
@@ -73,13 +73,14 @@ fn tears_in(group: [Size], marks: [Mark]) -> List<Shape> {
   group.filter(at => marks[at].kind == :tear).map(at => marks[at].shape)
 }
 
-// The last of the four is the distance across the tears. Only the length along them may add to it.
-fn measurements(verdict: Verdict, job: Job) -> List<(Int, Int, Int, Int)> {
+// The last of the four is the distance across the longest run of tears. Only the length along the
+// tears may add to it.
+fn measurements(verdict: Verdict, job: Job, gap: Int) -> List<(Int, Int, Int, Int)> {
   var rows = List<(Int, Int, Int, Int)>()
   for piece in verdict.damage {
     tears = tears_in(piece.marks, job.marks[verdict.panel])
-    expect piece.tear_length == max(traced_span(tears), traced_length(tears))
-    rows.push((piece.size, piece.depth.units, piece.crease_length, traced_span(tears)))
+    expect piece.tear_length == max(traced_run(tears, gap), traced_length(tears))
+    rows.push((piece.size, piece.depth.units, piece.crease_length, traced_run(tears, gap)))
   }
 
   rows.sorted()
@@ -101,8 +102,12 @@ fn expect_alike(shop: Shop, job: Job, redrawn: Job) {
 
   first = estimate(stricter, job)
   expect second.bill == first.bill and second.is_total_loss == first.is_total_loss
-  expect second.verdicts.map(verdict => (verdict.task(), measurements(verdict, redrawn)))
-    == first.verdicts.map(verdict => (verdict.task(), measurements(verdict, job)))
+  expect second.verdicts.map(
+    verdict => (verdict.task(), measurements(verdict, redrawn, shop.merge_within))
+  )
+    == first.verdicts.map(
+      verdict => (verdict.task(), measurements(verdict, job, shop.merge_within))
+    )
 }
 
 test "halves that cover just what the marks did change nothing but the length along a tear" (
@@ -154,11 +159,12 @@ test "exact halves of dents change neither the count of dents nor the paintless 
   expect paintless_outcomes(second) == paintless_outcomes(first) and second.bill == first.bill
 }
 
-// Whether the reason forbids a repair, and would if tears were only measured straight across.
-fn forbids_straight_across(reason: Reason, marks: [Mark]) -> Bool {
+// Whether the reason forbids a repair, and would if runs of tears were only measured straight
+// across.
+fn forbids_straight_across(reason: Reason, marks: [Mark], gap: Int) -> Bool {
   match reason {
     :over_limit(excess) if excess.measure == :tear_length =>
-      Tenths(traced_span(tears_in(excess.marks, marks))) > excess.limit
+      Tenths(traced_run(tears_in(excess.marks, marks), gap)) > excess.limit
     :over_limit(_) | :forbidden_zone(_) => true
     :cost(_) => false
   }
@@ -172,7 +178,7 @@ test "halves that are drawn too large shrink nothing across, and allow no repair
   after = estimate(shop, redrawn(edit rng, job, is_exact: false)).verdicts
   for at, verdict in estimate(shop, job).verdicts {
     marks = job.marks[verdict.panel]
-    if verdict.reasons.any(reason => forbids_straight_across(reason, marks)) {
+    if verdict.reasons.any(reason => forbids_straight_across(reason, marks, shop.merge_within)) {
       expect after[at].action == :replace and after[at].reasons is not [:cost(_)]
     }
 
@@ -181,7 +187,7 @@ test "halves that are drawn too large shrink nothing across, and allow no repair
         piece => piece.size >= was.size
           and piece.depth >= was.depth
           and piece.crease_length >= was.crease_length
-          and piece.tear_length >= traced_span(tears_in(was.marks, marks))
+          and piece.tear_length >= traced_run(tears_in(was.marks, marks), shop.merge_within)
       )
     }
   }

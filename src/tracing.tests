@@ -115,6 +115,29 @@ pub fn traced_span(drawn: [Shape]) -> Int {
   rounded_up(longest)
 }
 
+// The positions of the shapes that chains link. Each takes the lowest label of any that's close to
+// it, until the labels have spread.
+pub fn traced_groups(drawn: [Shape], gap: Int) -> List<List<Size>> {
+  is_close = drawn.map(a => drawn.map(b => traced_gap(a, b) <= gap))
+  positions: List<Size> = List.filled_by(drawn.size, at => at)
+  var labels = copy positions
+  for _ in drawn {
+    for i in positions {
+      for j in positions {
+        if is_close[i][j] { labels[i] = min(labels[i], labels[j]) }
+      }
+    }
+  }
+
+  firsts = positions.filter(at => labels[at] == at)
+  firsts.map(first => positions.filter(at => labels[at] == first))
+}
+
+// The longest distance across any one group that the shapes make among themselves.
+pub fn traced_run(drawn: [Shape], gap: Int) -> Int {
+  traced_groups(drawn, gap).map(run => traced_span(run.map(at => drawn[at]))).max() else 0
+}
+
 // The length along the shapes that are lines. Each stroke is rounded up to a hundredth, and then
 // the sum to a whole millimeter.
 pub fn traced_length(drawn: [Shape]) -> Int {

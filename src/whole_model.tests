@@ -4,46 +4,33 @@ import random
 import ./billing { Task }
 import ./cheapest { cheapest_orders }
 import ./choosing { Action, Comparison, choose }
-import ./damage { Damage, Kind, Mark, Tenths }
+import ./damage { Damage, Mark, Tenths, merge }
+import ./drawing { dent, rectangle }
 import ./estimate { Estimate, Reason, estimate }
 import ./inspection { Excess, Measure, ZoneContact }
 import ./job { Job }
 import ./money { Money, Price }
 import ./paintless { Assessment, Failure, TooManyDents, UnsuitableMark }
-import ./random_cars { add_paintless, close_calls, hail_car, random_job, random_keep, random_shop }
+import ./random_cars {
+  add_paintless, close_calls, hail_car, random_job, random_keep, random_mark, random_shop,
+}
 import ./report { as_text }
 import ./shop { Paintless, Shop }
-import ./tracing { traced_gap, traced_length, traced_span }
+import ./tracing { traced_gap, traced_groups, traced_length, traced_run, traced_span }
 
-// Each mark takes the lowest label of any that's close to it, until the labels have spread.
 fn model_damage(marks: [Mark], gap: Int) -> List<Damage> {
-  is_close = marks.map(a => marks.map(b => traced_gap(a.shape, b.shape) <= gap))
-  positions: List<Size> = List.filled_by(marks.size, at => at)
-  var labels = copy positions
-  for _ in marks {
-    for i in positions {
-      for j in positions {
-        if is_close[i][j] { labels[i] = min(labels[i], labels[j]) }
-      }
-    }
-  }
-
-  positions.filter(at => labels[at] == at).map(first => {
-    group = positions.filter(at => labels[at] == first)
+  traced_groups(marks.map(mark => mark.shape), gap).map(group => {
     members = group.map(at => marks[at])
     tears = members.filter(mark => mark.kind == :tear).map(mark => mark.shape)
+    creases = members.filter(mark => mark.kind == :crease).map(mark => mark.shape)
     Damage {
       marks: group,
-      size: span_of_kinds(members, Kind.all),
+      size: traced_span(members.map(mark => mark.shape)),
       depth: members.map(mark => mark.depth).sorted()[members.size - 1],
-      crease_length: span_of_kinds(members, [:crease]),
-      tear_length: max(traced_span(tears), traced_length(tears)),
+      crease_length: traced_run(creases, gap),
+      tear_length: max(traced_run(tears, gap), traced_length(tears)),
     }
   })
-}
-
-fn span_of_kinds(marks: [Mark], kinds: [Kind]) -> Int {
-  traced_span(marks.filter(mark => kinds.has(mark.kind)).map(mark => mark.shape))
 }
 
 fn model_objections(shop: Shop, name: Text, marks: [Mark], damage: [Damage]) -> List<Reason> {
@@ -245,6 +232,17 @@ test "the made-up cars reach every kind of outcome" {
   }
 
   expect seen.size == 10 and seen.values().all(count => count >= 10)
+}
+
+// One large dent makes them a single piece, which seldom happens on the made-up cars.
+test "the tears and creases in a dent are measured by their runs, as the model does it" (
+  seed: u64,
+) {
+  var rng = random.new(seed)
+  var marks = List.filled_by(rng.below(12), _ => random_mark(edit rng))
+  marks.insert(rng.below(marks.size + 1), dent(rectangle(0, 0, 60, 60)))
+  gap = each(0, 1 + rng.below(20))
+  expect merge(marks, gap) == model_damage(marks, gap)
 }
 
 fn checked_hail_car(seed: u64) -> Estimate {

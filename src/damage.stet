@@ -22,8 +22,8 @@ pub data Damage {
   marks: List<Size>,    // Their positions among the panel's marks, from 0.
   size: Span,           // Across all of them.
   depth: Depth,         // Of the deepest.
-  crease_length: Span,  // Across just the creases, or 0 if there are none.
-  tear_length: Length,  // Across just the tears, or along their lines if that's more.
+  crease_length: Span,  // Across its longest run of creases, or 0 if there are none.
+  tear_length: Length,  // Across its longest run of tears, or along all their lines if that's more.
 }
 
 // Whether it's at most `span` across the two shapes. That's the same as that no two places in them
@@ -39,28 +39,61 @@ pub proof fn wider_span_holds(span: Int, wider: Int, a: Shape, b: Shape) {
   claim spans(wider, a, b)
 }
 
-// Whether the measurements take in both marks, which may be the same one.
-internal spec fn Damage.takes_in(self, a: Mark, b: Mark) -> Bool {
-  spans(@size, a.shape, b.shape)
-    and @depth >= a.depth
-    and @depth >= b.depth
-    and (a.kind != :crease or b.kind != :crease or spans(@crease_length, a.shape, b.shape))
-    and (a.kind != :tear or b.kind != :tear or spans(@tear_length, a.shape, b.shape))
+// Whether a measurement goes across both of these marks, which may be the same one. A size, which
+// has no kind, goes across any two of a piece's. A length goes across two of its kind in one run.
+pub spec fn count_together(kind: Kind?, i: Int, j: Int, marks: [Mark], gap: Millimeters) -> Bool {
+  0 <= i < marks.size
+    and 0 <= j < marks.size
+    and (kind is none
+      or (kind == marks[i].kind and kind == marks[j].kind and share_a_run(i, j, marks, gap)))
+}
+
+// Whether the span holds any two of the group's marks that count together.
+pub spec fn spans_all(
+  span: Int,
+  kind: Kind?,
+  group: [Size],
+  marks: [Mark],
+  gap: Millimeters,
+) -> Bool {
+  every i in group {
+    every j in group {
+      if count_together(kind, i, j, marks, gap) { spans(span, marks[i].shape, marks[j].shape) }
+    }
+  }
+}
+
+pub proof fn wider_span_holds_all(
+  span: Int,
+  wider: Int,
+  kind: Kind?,
+  group: [Size],
+  marks: [Mark],
+  gap: Millimeters,
+) {
+  require spans_all(span, kind, group, marks, gap), span <= wider
+  claim every i in group {
+    every j in group {
+      if count_together(kind, i, j, marks, gap) { spans(wider, marks[i].shape, marks[j].shape) }
+    }
+  } by {
+    wider_span_holds(span, wider, marks[i].shape, marks[j].shape)
+  }
 }
 
 // Whether the measurements take in all of this piece's marks, and no smaller ones would.
-internal spec fn Damage.measures(self, marks: [Mark]) -> Bool {
+internal spec fn Damage.measures(self, marks: [Mark], gap: Millimeters) -> Bool {
   opaque
-  (every at in @marks { at < marks.size })
-    and (every i in @marks {
-      every j in @marks { @takes_in(marks[i], marks[j]) }
-    })
+  (every at in @marks { at < marks.size and marks[at].depth <= @depth })
     and (any at in @marks { marks[at].depth == @depth })
-    and is_needed(@size, none, @marks, marks)
-    and is_needed(@crease_length, :crease, @marks, marks)
+    and spans_all(@size, none, @marks, marks, gap)
+    and is_needed(@size, none, @marks, marks, gap)
+    and spans_all(@crease_length, :crease, @marks, marks, gap)
+    and is_needed(@crease_length, :crease, @marks, marks, gap)
+    and spans_all(@tear_length, :tear, @marks, marks, gap)
     and @tear_length >= torn_length(@marks, marks)
     and (@tear_length == torn_length(@marks, marks)
-      or is_needed(@tear_length, :tear, @marks, marks))
+      or is_needed(@tear_length, :tear, @marks, marks, gap))
 }
 
 // What a mark adds to the length along its piece's tears, in hundredths of a millimeter.
@@ -74,25 +107,46 @@ pub spec fn torn_length(group: [Size], marks: [Mark]) -> Int {
   group.sum(at => if at < marks.size { torn_hundredths(marks[at]) } else { 0 }).ceil_div(100)
 }
 
-// Whether a smaller span wouldn't hold the group's marks, or just those of one kind if it's given.
-pub spec fn is_needed(span: Int, kind: Kind?, group: [Size], marks: [Mark]) -> Bool {
+// Whether a smaller span wouldn't hold some two of the group's marks that count together.
+pub spec fn is_needed(
+  span: Int,
+  kind: Kind?,
+  group: [Size],
+  marks: [Mark],
+  gap: Millimeters,
+) -> Bool {
   span == 0 or any i in group {
     any j in group {
-      0 <= i < marks.size
-        and 0 <= j < marks.size
-        and (kind is none or (kind == marks[i].kind and kind == marks[j].kind))
-        and not spans(span - 1, marks[i].shape, marks[j].shape)
+      count_together(kind, i, j, marks, gap) and not spans(span - 1, marks[i].shape, marks[j].shape)
     }
   }
 }
 
-// Whether none of the marks at these positions is close to any of the others.
-pub spec fn stands_apart(part: SpecSet<Int>, marks: [Mark], gap: Millimeters) -> Bool {
+pub spec fn are_close(a: Mark, b: Mark, gap: Millimeters, by_kind: Bool) -> Bool {
+  a.shape.comes_within(gap, b.shape) and (not by_kind or a.kind == b.kind)
+}
+
+// Whether none of the marks at these positions is close to any of the others, or if it's by kind,
+// to any of the others of its own kind.
+pub spec fn stands_apart(
+  part: SpecSet<Int>,
+  marks: [Mark],
+  gap: Millimeters,
+  by_kind: Bool,
+) -> Bool {
   opaque
   every j in 0..marks.size {
     every i in 0..j {
-      if marks[i].shape.comes_within(gap, marks[j].shape) { part.has(i) == part.has(j) }
+      if are_close(marks[i], marks[j], gap, by_kind) { part.has(i) == part.has(j) }
     }
+  }
+}
+
+// Whether a chain of close marks, all of one kind, links these two.
+pub spec fn share_a_run(i: Int, j: Int, marks: [Mark], gap: Millimeters) -> Bool {
+  opaque
+  every part: SpecSet<Int> {
+    if stands_apart(part, marks, gap, by_kind: true) { part.has(i) == part.has(j) }
   }
 }
 
@@ -101,7 +155,7 @@ pub spec fn stands_apart(part: SpecSet<Int>, marks: [Mark], gap: Millimeters) ->
 pub spec fn is_chained(group: [Size], marks: [Mark], gap: Millimeters) -> Bool {
   opaque
   every part: SpecSet<Int> {
-    if stands_apart(part, marks, gap) {
+    if stands_apart(part, marks, gap, by_kind: false) {
       every i in group {
         every j in group { part.has(i) == part.has(j) }
       }
@@ -135,7 +189,7 @@ pub spec fn is_merged(pieces: [Damage], marks: [Mark], gap: Millimeters) -> Bool
       }
     })
     and (every damage in pieces { is_chained(damage.marks, marks, gap) })
-    and (every damage in pieces { damage.measures(marks) })
+    and (every damage in pieces { damage.measures(marks, gap) })
 }
 
 // Marks belong together if they're within `gap` of each other, or a chain of such marks links them.
@@ -143,7 +197,7 @@ pub spec fn is_merged(pieces: [Damage], marks: [Mark], gap: Millimeters) -> Bool
 pub fn merge(marks: [Mark], gap: Millimeters) -> List<Damage> {
   claim is_merged(result, marks, gap)
 
-  groups_of(marks, gap).map(group => measured(marks, group))
+  groups_of(marks, gap).map(group => measured(marks, gap, group))
 }
 
 fn groups_of(marks: [Mark], gap: Millimeters) -> List<List<Size>> {
@@ -186,7 +240,7 @@ fn group_labels(marks: [Mark], gap: Millimeters) -> List<Size> {
   }
 
   claim every part: SpecSet<Int> {
-    if stands_apart(part, marks, gap) {
+    if stands_apart(part, marks, gap, by_kind: false) {
       every at in 0..marks.size { part.has(at) == part.has(result[at]) }
     }
   }
@@ -223,15 +277,15 @@ spec fn is_linked(
 
 spec fn links_only_chains(groups: graph.UnionFind, marks: [Mark], gap: Millimeters) -> Bool {
   every part: SpecSet<Int> {
-    if stands_apart(part, marks, gap) {
+    if stands_apart(part, marks, gap, by_kind: false) {
       every at in 0..marks.size { part.has(at) == part.has(groups.smallest_in_set(at)) }
     }
   }
 }
 
-fn measured(marks: [Mark], group: [Size]) -> Damage {
+fn measured(marks: [Mark], gap: Millimeters, group: [Size]) -> Damage {
   proved require group.size > 0 and every at in group { at < marks.size }
-  claim result.marks == group and result.measures(marks)
+  claim result.marks == group and result.measures(marks, gap)
 
   members = group.map(at => marks[at])
   Damage {
@@ -239,11 +293,11 @@ fn measured(marks: [Mark], group: [Size]) -> Damage {
     size: span_across(members),
     depth: members.map(mark => mark.depth).max() else 0,
     crease_length: span_across(members.filter(mark => mark.kind == :crease)),
-    tear_length: tear_length_of(marks, group),
+    tear_length: tear_length_of(marks, gap, group),
   }
 }
 
-fn tear_length_of(marks: [Mark], group: [Size]) -> Length {
+fn tear_length_of(marks: [Mark], gap: Millimeters, group: [Size]) -> Length {
   proved require every at in group { at < marks.size }
   claim every i in group {
     every j in group {
@@ -254,12 +308,12 @@ fn tear_length_of(marks: [Mark], group: [Size]) -> Length {
   }
 
   claim result >= torn_length(group, marks)
-  claim result == torn_length(group, marks) or is_needed(result, :tear, group, marks)
+  claim result == torn_length(group, marks) or is_needed(result, :tear, group, marks, gap)
 
   tears = group.filter(at => marks[at].kind == :tear).map(at => marks[at])
   (across, along) = (span_across(tears), length_along(tears.map(tear => tear.shape)))
   prove along == torn_length(group, marks)
-  prove is_needed(across, :tear, group, marks)
+  prove is_needed(across, :tear, group, marks, gap)
   prove every a in tears {
     every b in tears { spans(max(across, along), a.shape, b.shape) }
   } by {

@@ -1,6 +1,6 @@
-// Proves that cutting any of a panel's lines in two makes no tear count as shorter, whatever it had
-// merged with.
-import ../damage { Damage, Mark, is_merged, spans, torn_hundredths, torn_length, wider_span_holds }
+// Proves that cutting any of a panel's lines in two makes no tear or crease count as shorter,
+// whatever it had merged with.
+import ../damage { Damage, Mark, is_merged, torn_hundredths, torn_length, wider_span_holds_all }
 import ../estimate { Verdict, estimate, may_repair }
 import ../geometry { Millimeters }
 import ../job { Job }
@@ -28,7 +28,8 @@ pub spec fn is_no_less_torn(verdict: Verdict, than: Verdict, shop: Shop, job: Jo
   opaque
   (every was in than.damage {
     any piece in verdict.damage {
-      is_no_smaller(piece, was, job.marks_on(than.panel)) and piece.tear_length >= was.tear_length
+      is_no_smaller(piece, was, job.marks_on(than.panel), shop.merge_within)
+        and piece.tear_length >= was.tear_length
     }
   }) and (may_repair(shop, job, than.panel, than.damage) or verdict.action == :replace)
 }
@@ -96,15 +97,17 @@ proof fn no_piece_is_less_torn(
     is_merged(later, after, gap)
   claim every was in earlier {
     any piece in later {
-      is_no_smaller(piece, was, before) and piece.tear_length >= was.tear_length
+      is_no_smaller(piece, was, before, gap) and piece.tear_length >= was.tear_length
     }
   } by {
-    if later.first_where(piece => takes_over(piece, after, was, before)) is some(piece) {
+    if later.first_where(
+      piece => takes_over(piece, after, was, before) and is_no_smaller(piece, was, before, gap)
+    ) is some(piece) {
       earlier_length_is_held(was, before, earlier, gap, piece, after)
       cuts_add_to_what_is_held(before, after, later, gap, piece, kept, cuts)
       held_length_is_the_pieces(after, later, gap, piece)
       prove torn_length(was.marks, before) <= torn_length(piece.marks, after)
-      longer_along_is_no_less_torn(was, before, piece, after)
+      longer_along_is_no_less_torn(was, before, piece, after, gap)
     }
   }
 
@@ -112,21 +115,21 @@ proof fn no_piece_is_less_torn(
   redrawing_never_shrinks(before, earlier, after, later, gap)
 }
 
-proof fn longer_along_is_no_less_torn(was: Damage, before: [Mark], piece: Damage, after: [Mark]) {
-  require was.measures(before), piece.measures(after), is_no_smaller(piece, was, before)
+proof fn longer_along_is_no_less_torn(
+  was: Damage,
+  before: [Mark],
+  piece: Damage,
+  after: [Mark],
+  gap: Millimeters,
+) {
+  require was.measures(before, gap),
+    piece.measures(after, gap),
+    is_no_smaller(piece, was, before, gap)
   require torn_length(was.marks, before) <= torn_length(piece.marks, after)
   claim piece.tear_length >= was.tear_length
 
   if piece.tear_length < was.tear_length {
-    prove every i in was.marks {
-      every j in was.marks {
-        if before[i].kind == :tear and before[j].kind == :tear {
-          spans(was.tear_length - 1, before[i].shape, before[j].shape)
-        }
-      }
-    } by {
-      wider_span_holds(piece.tear_length, was.tear_length - 1, before[i].shape, before[j].shape)
-    }
+    wider_span_holds_all(piece.tear_length, was.tear_length - 1, :tear, was.marks, before, gap)
   }
 }
 

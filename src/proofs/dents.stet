@@ -215,7 +215,7 @@ proof fn dent_was_there(
     takes_over(dent, after, was, before) and dent.size == was.size
   }
 
-  prove dent.measures(after)
+  prove dent.measures(after, 0)
 
   half = dent.marks[0]
   if before.find_where(whole => lies_in(after[half], whole)) is some(at) {
@@ -254,7 +254,7 @@ proof fn holder_has_the_half(
 }
 
 proof fn inner_dent_is_no_larger(was: Damage, before: [Mark], dent: Damage, after: [Mark]) {
-  require was.measures(before), dent.measures(after)
+  require was.measures(before, 0), dent.measures(after, 0)
   require every at in dent.marks { at < after.size and lies_in_piece(after[at], was, before) }
   claim dent.size <= was.size
 

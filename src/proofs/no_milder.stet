@@ -1,5 +1,5 @@
 // Carries the rule about split marks through to a panel's verdict and the price of its repair.
-import ../damage { Damage, Mark, is_chained, is_merged, share_no_mark, stands_apart }
+import ../damage { Damage, Mark, is_chained, is_merged, share_no_mark, spans_all, stands_apart }
 import ../estimate { Verdict, estimate, may_repair, repair_price }
 import ../geometry { Millimeters }
 import ../inspection { is_clear_of }
@@ -10,7 +10,7 @@ import ../shop { Material, Shop }
 import ./distances { near_itself }
 import ./redrawing {
   close_marks_are_together, holds, is_no_smaller, is_redrawn, is_split, redrawing_never_shrinks,
-  spans_all, takes_over,
+  takes_over,
 }
 import ./roots { products_grow }
 
@@ -29,7 +29,7 @@ pub spec fn adds_nothing(before: [Mark], after: [Mark]) -> Bool {
   }
 }
 
-// Whether the panel could be repaired if its tears were only measured straight across.
+// Whether the panel could be repaired if its runs of tears were only measured straight across.
 pub spec fn may_repair_straight_across(shop: Shop, job: Job, name: Text, damage: [Damage]) -> Bool {
   shop.panels.get(name) is some(panel)
     and shop.materials.get(panel.material) is some(material)
@@ -38,7 +38,13 @@ pub spec fn may_repair_straight_across(shop: Shop, job: Job, name: Text, damage:
       piece.size <= material.limits.size
         and piece.depth <= material.limits.depth
         and piece.crease_length <= material.limits.crease_length
-        and spans_all(material.limits.tear_length, :tear, piece, job.marks_on(name))
+        and spans_all(
+          material.limits.tear_length,
+          :tear,
+          piece.marks,
+          job.marks_on(name),
+          shop.merge_within,
+        )
     }
 }
 
@@ -52,7 +58,9 @@ pub spec fn is_no_milder(
   opaque
   name = verdict.panel
   (every was in than.damage {
-    any piece in verdict.damage { is_no_smaller(piece, was, job.marks_on(name)) }
+    any piece in verdict.damage {
+      is_no_smaller(piece, was, job.marks_on(name), shop.merge_within)
+    }
   })
     and (may_repair_straight_across(shop, job, name, than.damage) or verdict.action == :replace)
     and if adds_nothing(job.marks_on(name), redrawn.marks_on(name)) {
@@ -230,7 +238,7 @@ pub proof fn piece_lies_in_one(
     }
   }
 
-  prove stands_apart(inside, after, gap)
+  prove stands_apart(inside, after, gap, by_kind: false)
 }
 
 proof fn half_lies_in_piece(

@@ -2,13 +2,14 @@
 // less, whatever it had merged with. The length along a tear is left out, since any shapes may be
 // drawn over a line.
 import ../damage {
-  Damage, Kind, Mark, is_chained, is_merged, is_needed, share_no_mark, spans, stands_apart,
+  Damage, Kind, Mark, are_close, count_together, is_chained, is_merged, is_needed, share_a_run,
+  share_no_mark, spans, spans_all, stands_apart,
 }
 import ../geometry { Millimeters }
 import ../plane { Place, is_near }
 import ../shapes { overlaps_itself, touching_is_within }
 import ./calipers { lie_within, spans_all_that_is_covered }
-import ./distances { near_both_ways, near_with_more_room }
+import ./distances { near_both_ways, near_itself, near_with_more_room }
 
 // Whether two marks overlap, and between them show all that `whole` does. They may be the same one.
 pub spec fn is_split(whole: Mark, a: Mark, b: Mark) -> Bool {
@@ -31,12 +32,12 @@ pub spec fn is_redrawn(before: [Mark], after: [Mark]) -> Bool {
   }
 }
 
-// `marks` are those of the second piece, whose tears are only measured straight across.
-pub spec fn is_no_smaller(piece: Damage, than: Damage, marks: [Mark]) -> Bool {
+// `marks` are those of the second piece, whose runs of tears are only measured straight across.
+pub spec fn is_no_smaller(piece: Damage, than: Damage, marks: [Mark], gap: Millimeters) -> Bool {
   piece.size >= than.size
     and piece.depth >= than.depth
     and piece.crease_length >= than.crease_length
-    and spans_all(piece.tear_length, :tear, than, marks)
+    and spans_all(piece.tear_length, :tear, than.marks, marks, gap)
 }
 
 // Whether the piece has two marks that show all of `whole`.
@@ -49,9 +50,9 @@ pub spec fn holds(piece: Damage, marks: [Mark], whole: Mark) -> Bool {
   }
 }
 
-// Whether the piece shows all of the earlier one's marks, and measures no less.
+// Whether the piece shows all of the earlier one's marks, and is no smaller across.
 pub spec fn takes_over(piece: Damage, marks: [Mark], earlier: Damage, before: [Mark]) -> Bool {
-  is_no_smaller(piece, earlier, before)
+  piece.size >= earlier.size
     and every at in earlier.marks { at < before.size and holds(piece, marks, before[at]) }
 }
 
@@ -65,13 +66,15 @@ pub proof fn redrawing_never_shrinks(
 ) {
   require is_redrawn(before, after), is_merged(earlier, before, gap), is_merged(later, after, gap)
   claim every was in earlier {
-    any piece in later { takes_over(piece, after, was, before) }
+    any piece in later {
+      takes_over(piece, after, was, before) and is_no_smaller(piece, was, before, gap)
+    }
   } by {
     first = before[was.marks[0]]
     some_piece_holds(first, before, after, later, gap)
     if later.first_where(piece => holds(piece, after, first)) is some(piece) {
       chain_is_held(was, before, piece, after, later, gap)
-      held_piece_is_no_larger(was, before, piece, after)
+      held_piece_is_no_larger(was, before, piece, after, gap)
     }
   }
 }
@@ -203,35 +206,27 @@ proof fn chain_is_held(
     neighbor_is_held(before[i], before[j], before, after, later, gap, piece)
   }
 
-  prove stands_apart(held, before, gap)
+  prove stands_apart(held, before, gap, by_kind: false)
 }
 
-proof fn held_piece_is_no_larger(was: Damage, before: [Mark], piece: Damage, after: [Mark]) {
-  require was.measures(before), piece.measures(after)
+proof fn held_piece_is_no_larger(
+  was: Damage,
+  before: [Mark],
+  piece: Damage,
+  after: [Mark],
+  gap: Millimeters,
+) {
+  require is_redrawn(before, after), was.measures(before, gap), piece.measures(after, gap)
   require every at in was.marks { at < before.size and holds(piece, after, before[at]) }
-  claim is_no_smaller(piece, was, before)
+  claim is_no_smaller(piece, was, before, gap)
 
-  held_span_is_no_larger(was.size, piece.size, none, was.marks, before, piece, after)
+  held_span_is_no_larger(was.size, piece.size, none, was.marks, before, piece, after, gap)
   held_span_is_no_larger(
-    was.crease_length, piece.crease_length, :crease, was.marks, before, piece, after,
+    was.crease_length, piece.crease_length, :crease, was.marks, before, piece, after, gap,
   )
   held_group_is_spanned(
-    piece.tear_length, piece.tear_length, :tear, was.marks, before, piece, after,
+    piece.tear_length, piece.tear_length, :tear, was.marks, before, piece, after, gap,
   )
-}
-
-spec fn counts_toward(mark: Mark, kind: Kind?) -> Bool { kind is none or kind == mark.kind }
-
-pub spec fn spans_all(span: Int, kind: Kind?, piece: Damage, marks: [Mark]) -> Bool {
-  every i in piece.marks {
-    every j in piece.marks {
-      i < marks.size
-        and j < marks.size
-        and if counts_toward(marks[i], kind) and counts_toward(marks[j], kind) {
-          spans(span, marks[i].shape, marks[j].shape)
-        }
-    }
-  }
 }
 
 proof fn held_span_is_no_larger(
@@ -242,13 +237,15 @@ proof fn held_span_is_no_larger(
   before: [Mark],
   piece: Damage,
   after: [Mark],
+  gap: Millimeters,
 ) {
-  require is_needed(was, kind, group, before), span >= 0, spans_all(span, kind, piece, after)
+  require is_redrawn(before, after), is_needed(was, kind, group, before, gap)
+  require span >= 0, spans_all(span, kind, piece.marks, after, gap)
   require every at in group { 0 <= at < before.size and holds(piece, after, before[at]) }
   claim was <= span
 
   if was > span {
-    held_group_is_spanned(span, was - 1, kind, group, before, piece, after)
+    held_group_is_spanned(span, was - 1, kind, group, before, piece, after, gap)
   }
 }
 
@@ -260,17 +257,16 @@ proof fn held_group_is_spanned(
   before: [Mark],
   piece: Damage,
   after: [Mark],
+  gap: Millimeters,
 ) {
-  require spans_all(span, kind, piece, after), span <= wider
+  require is_redrawn(before, after), spans_all(span, kind, piece.marks, after, gap), span <= wider
   require every at in group { 0 <= at < before.size and holds(piece, after, before[at]) }
   claim every i in group {
     every j in group {
-      if counts_toward(before[i], kind) and counts_toward(before[j], kind) {
-        spans(wider, before[i].shape, before[j].shape)
-      }
+      if count_together(kind, i, j, before, gap) { spans(wider, before[i].shape, before[j].shape) }
     }
   } by {
-    held_marks_are_spanned(span, wider, kind, before[i], before[j], piece, after)
+    held_marks_are_spanned(span, wider, kind, i, j, before, piece, after, gap)
   }
 }
 
@@ -278,26 +274,28 @@ proof fn held_marks_are_spanned(
   span: Int,
   wider: Int,
   kind: Kind?,
-  a: Mark,
-  b: Mark,
+  i: Size,
+  j: Size,
+  before: [Mark],
   piece: Damage,
   after: [Mark],
+  gap: Millimeters,
 ) {
-  require spans_all(span, kind, piece, after), span <= wider
-  require holds(piece, after, a),
-    holds(piece, after, b),
-    counts_toward(a, kind),
-    counts_toward(b, kind)
-  claim spans(wider, a.shape, b.shape)
+  require is_redrawn(before, after), spans_all(span, kind, piece.marks, after, gap), span <= wider
+  require count_together(kind, i, j, before, gap)
+  require holds(piece, after, before[i]), holds(piece, after, before[j])
+  claim spans(wider, before[i].shape, before[j].shape)
 
+  (a, b) = (before[i], before[j])
   prove every p: Place, q: Place {
     if a.shape.covers(p) and b.shape.covers(q) { is_near(p, q, 2 * wider) }
   } by {
-    if piece.marks.first_where(at => counts_toward(after[at], kind) and after[at].shape.covers(p))
-        is some(i) {
-      if piece.marks.first_where(at => counts_toward(after[at], kind) and after[at].shape.covers(q))
-          is some(j) {
-        spans_all_that_is_covered(span, after[i].shape, after[j].shape)
+    if piece.marks.first_where(at => shows(after, at, a.kind, p)) is some(x) {
+      if piece.marks.first_where(at => shows(after, at, b.kind, q)) is some(y) {
+        sharing_a_place_is_close(after[x], a, p, gap)
+        sharing_a_place_is_close(after[y], b, q, gap)
+        if kind is not none { run_stays_whole(i, j, before, x, y, after, gap) }
+        spans_all_that_is_covered(span, after[x].shape, after[y].shape)
         near_with_more_room(p, q, 2 * span, 2 * wider)
       }
     }
@@ -305,4 +303,134 @@ proof fn held_marks_are_spanned(
 
   // What holds every place of the two marks holds their dots too.
   spans_all_that_is_covered(wider, a.shape, b.shape)
+}
+
+spec fn shows(marks: [Mark], at: Int, kind: Kind, place: Place) -> Bool {
+  0 <= at < marks.size and marks[at].kind == kind and marks[at].shape.covers(place)
+}
+
+proof fn sharing_a_place_is_close(a: Mark, b: Mark, place: Place, gap: Millimeters) {
+  require a.kind == b.kind, a.shape.covers(place), b.shape.covers(place)
+  claim are_close(a, b, gap, by_kind: true)
+
+  near_itself(place, 2 * gap)
+}
+
+// Whether one of the later marks in this part is close to `whole`, and of its kind.
+spec fn reaches(part: SpecSet<Int>, after: [Mark], whole: Mark, gap: Millimeters) -> Bool {
+  opaque
+  any at in 0..after.size {
+    part.has(at) and are_close(after[at], whole, gap, by_kind: true)
+  }
+}
+
+// Later marks that are close to two marks of an earlier run are in one run too. A part that stood
+// apart with just one of them would reach just some of the earlier run.
+proof fn run_stays_whole(
+  i: Size,
+  j: Size,
+  before: [Mark],
+  x: Size,
+  y: Size,
+  after: [Mark],
+  gap: Millimeters,
+) {
+  require is_redrawn(before, after),
+    i < before.size,
+    j < before.size,
+    share_a_run(i, j, before, gap)
+  require x < after.size, are_close(after[x], before[i], gap, by_kind: true)
+  require y < after.size, are_close(after[y], before[j], gap, by_kind: true)
+  claim share_a_run(x, y, after, gap)
+
+  prove every part: SpecSet<Int> {
+    if stands_apart(part, after, gap, by_kind: true) { part.has(x) == part.has(y) }
+  } by {
+    reached =
+      SpecSet.of(range_list(0, before.size).filter(at => reaches(part, after, before[at], gap)))
+    prove every at in 0..before.size { reached.has(at) == reaches(part, after, before[at], gap) }
+    prove every b in 0..before.size {
+      every a in 0..b {
+        if are_close(before[a], before[b], gap, by_kind: true) { reached.has(a) == reached.has(b) }
+      }
+    } by {
+      neighbor_is_reached(part, before[a], before[b], before, after, gap)
+    }
+
+    prove stands_apart(reached, before, gap, by_kind: true)
+    any_close_mark_tells(part, x, before[i], before, after, gap)
+    any_close_mark_tells(part, y, before[j], before, after, gap)
+  }
+}
+
+proof fn neighbor_is_reached(
+  part: SpecSet<Int>,
+  a: Mark,
+  b: Mark,
+  before: [Mark],
+  after: [Mark],
+  gap: Millimeters,
+) {
+  require is_redrawn(before, after), stands_apart(part, after, gap, by_kind: true)
+  require before.has(a), before.has(b), are_close(a, b, gap, by_kind: true)
+  claim reaches(part, after, a, gap) == reaches(part, after, b, gap)
+
+  kept_mark_is_split(a)
+  prove every p: Place, q: Place {
+    if a.shape.covers(p) and b.shape.covers(q) and is_near(p, q, 2 * gap) {
+      reaches(part, after, a, gap) == reaches(part, after, b, gap)
+    }
+  } by {
+    if after.find_where(half => half.kind == a.kind and half.shape.covers(p)) is some(at) {
+      sharing_a_place_is_close(after[at], a, p, gap)
+      any_close_mark_tells(part, at, a, before, after, gap)
+      any_close_mark_tells(part, at, b, before, after, gap)
+    }
+  }
+}
+
+// The marks of its kind that are close to `whole` are all linked through its halves.
+proof fn any_close_mark_tells(
+  part: SpecSet<Int>,
+  at: Size,
+  whole: Mark,
+  before: [Mark],
+  after: [Mark],
+  gap: Millimeters,
+) {
+  require is_redrawn(before, after), stands_apart(part, after, gap, by_kind: true)
+  require before.has(whole), at < after.size, are_close(after[at], whole, gap, by_kind: true)
+  claim reaches(part, after, whole, gap) == part.has(at)
+
+  kept_mark_is_split(whole)
+  prove every i, a in after {
+    every j, b in after {
+      if is_split(whole, a, b) {
+        every x, mark in after {
+          if are_close(mark, whole, gap, by_kind: true) { part.has(x) == part.has(i) }
+        }
+      }
+    }
+  } by {
+    touching_is_within(a.shape, b.shape, gap)
+    close_marks_share_a_run(after, gap, i, j)
+    prove every x, mark in after {
+      if are_close(mark, whole, gap, by_kind: true) { part.has(x) == part.has(i) }
+    } by {
+      close_marks_share_a_run(
+        after,
+        gap,
+        x,
+        if are_close(mark, a, gap, by_kind: true) { i } else { j },
+      )
+    }
+  }
+}
+
+// `stands_apart` only speaks of a mark and a later one.
+pub proof fn close_marks_share_a_run(marks: [Mark], gap: Millimeters, i: Size, j: Size) {
+  require i < marks.size, j < marks.size, are_close(marks[i], marks[j], gap, by_kind: true)
+  claim share_a_run(i, j, marks, gap)
+
+  prove every p: Place, q: Place { is_near(p, q, 2 * gap) == is_near(q, p, 2 * gap) }
 }

@@ -66,10 +66,15 @@ proof fn tears_are_no_longer(marks: [Mark], damage: [Damage], gap: Millimeters, 
   } by {
     if damage.first_where(piece => piece.marks.has(at)) is some(piece) {
       prove torn_length(piece.marks, marks) <= limit
-      prove torn_hundredths(mark) <= 100 * limit
+      each_tear_is_within_the_sum(piece.marks, marks, at, limit)
       if mark.shape is :line(line) { rounding_shortens_no_line(line, limit) }
     }
   }
+}
+
+proof fn each_tear_is_within_the_sum(group: [Size], marks: [Mark], at: Size, limit: Int) {
+  require group.has(at), at < marks.size, torn_length(group, marks) <= limit
+  claim torn_hundredths(marks[at]) <= 100 * limit
 }
 
 proof fn rounding_shortens_no_line(line: Line, limit: Int) {

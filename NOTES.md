@@ -17,7 +17,8 @@
 7. No mix of verdicts that the shop permits and the `keep` list allows has a lower bill than the one that's
    chosen.
 8. A tear drawn as a line is never approved for repair if it's longer, along that line, than its limit.
-9. Cutting a tear's line in two on its own path, with or without an overlap, never makes it count as shorter.
+9. Cutting a tear's or a crease's line in two on its own path, with or without an overlap, never makes it count
+   as shorter.
 10. No estimate is made from a shop with a twisted zone or outline, a zone that's a closed line, or look-alike
     names.
 11. Paintless repair is never approved for broken paint, a crease, a tear, dents over its limits, or a panel
@@ -38,8 +39,9 @@
 - Size and crease length are measured straight across, as calipers would, even if a line bends. There's no
   limit on area, and only paintless repair limits the number of dents in a panel.
 - A distance across is rounded up to a whole millimeter, and includes a line's width.
-- A piece's crease length is measured across all its creases, with the gaps between them, and so is the
-  distance across its tears. Its depth is that of its deepest mark.
+- The distance across a run of tears or creases includes the gaps within it. A piece's depth is that of its
+  deepest mark.
+- Separate runs of creases don't add up, and nor do those of tears that are drawn as circles or polygons.
 - A measurement that equals its limit may be repaired. A length limit of 0 allows no crease or tear.
 - A mark that's drawn larger may lower the price by merging with a neighbor, since `repair_base` is then
   charged once and not twice. If it comes to touch a neighbor, paintless repair counts one dent fewer.

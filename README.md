@@ -83,10 +83,14 @@ The **job** ([example](examples/job.json)) has the `vehicle_value`, the insurer'
 and the `marks` on each panel. A mark has a `kind` (`dent`, `crease` or `tear`), a `depth` and a `shape`,
 and may have `"paint_intact": true`. The job may also list panels to [`keep`](#keeping-a-panel).
 
-A piece's size and crease length are measured straight across. Its **tear length** is the larger of the
-distance across its tears and their length along. The length along adds up every straight stretch of each
-tear that's drawn as a line. Each stretch is rounded up to 0.01 mm, and the sum to a whole millimeter. A
-stretch that's drawn twice counts twice. The pen's width adds nothing, and nor does a circle or a polygon.
+A piece's size is measured straight across. Its tears form a **run** when a chain of tears alone links them, each
+within `merge_within` of the next, and its creases do likewise. Its **crease length** is the greatest distance
+across any one run of creases.
+
+Its **tear length** is the larger of the greatest distance across any one run of tears, and the length along all
+of them. The length along adds up every straight stretch of each tear that's drawn as a line, whatever its run.
+Each stretch is rounded up to 0.01 mm, and the sum to a whole millimeter. A stretch that's drawn twice counts
+twice. The pen's width adds nothing, and nor does a circle or a polygon.
 
 A panel is replaced if a mark touches a zone, or if a piece of damage is over a limit. The other panels
 get the permitted mix of paintless repairs, repairs and replacements that has the lowest bill, among those
@@ -106,7 +110,8 @@ A shop is refused unless `prices` has a row, `up_to` starts at 1 or more and alw
 and every name is defined.
 
 For this work, marks that touch, directly or through a chain, are one **dent**, whatever `merge_within` is.
-A dent is measured as a piece is. Paintless repair is allowed if an ordinary repair is, and:
+A dent is measured as a piece is, but a run's marks have to touch. Paintless repair is allowed if an ordinary
+repair is, and:
 
 1. Every mark is of kind `dent`, with its paint intact.
 2. No dent is over the entry's `size` or `depth`.
@@ -212,22 +217,24 @@ src/estimate.stet, and the longer proofs are in src/proofs/.
 - Each mark is in just one piece. Two marks are in the same one exactly when a chain of marks links them,
   each within `merge_within` of the next.
 - A piece's size is the longest distance between two points of its marks, rounded up. Its crease length
-  is the same for its creases, and its depth is that of its deepest mark.
-- Its tear length is the larger of that distance for its tears and their length along.
+  is the longest between two points of one run of creases, and its depth is that of its deepest mark.
+- Its tear length is the larger of that distance for its runs of tears and the length along all its tears.
+- So two tears, or two creases, that are within `merge_within` are always measured as one. If a piece has no such
+  pair, the metal between its marks adds nothing to either length.
 
 **Paintless repair**
 - It's never approved for broken paint, a crease, a tear, a dent over the entry's size or depth, more dents
   than the price list covers, or a panel that has no entry or may not be repaired. Otherwise it's always
   one of the choices.
 - Two marks are in the same dent exactly when a chain of touching marks links them, and each dent is measured
-  as a piece is.
+  as a piece is, with runs of marks that touch.
 - A reason that's given for refusing it is true, with the right figures.
 - Its price is that of the first row with room for the dents, plus the cost of each that's oversize.
 
 **Drawing one mark as two.** Say that a mark is drawn again as two halves of its kind, which overlap and cover
 all of it, and that one is at least as deep as it was. Any number of marks may be redrawn like that.
 - No piece of damage gets a smaller size, depth or crease length, whatever it had merged with. Its tear
-  length is still at least the distance across its old tears.
+  length is still at least the distance across each of its old runs of tears.
 - A panel that had to be replaced because of a zone or a limit is still replaced, unless the only cause was a
   tear's length along.
 - If the halves cover nothing new, the price of an ordinary repair is no lower. Marks that are drawn larger
@@ -244,7 +251,7 @@ or go just once over a stretch that was drawn twice.
 **Cutting a line in two.** Say that any lines are each cut in two, with or without an overlap. The halves keep
 the line's kind, width and direction, and one is at least as deep. Each cut has to be exactly on the line,
 which a point that's rounded to a whole millimeter may not be.
-- No piece of damage gets a shorter tear length, whatever it had merged with.
+- No piece of damage gets a shorter tear length or crease length, whatever it had merged with.
 - A panel that had to be replaced because of a zone or any limit is still replaced.
 
 **The bill**
@@ -280,7 +287,7 @@ which a point that's rounded to a whole millimeter may not be.
 ## What's only tested
 - That exact halves of a mark leave paintless repair allowed, and leave the choice by cost, the bill and the
   total loss just as they were, unless a length along grows past its limit.
-- That cutting a line shortens no tear when a half is drawn from its other end.
+- That cutting a line shortens no tear or crease when a half is drawn from its other end.
 - That changing several verdicts at once wouldn't lower the bill either, and that the search for it ends.
   The tests compare it with every permitted mix, on cars of up to eight panels, or six with paintless repair
   or a `keep` list.

@@ -85,6 +85,19 @@ test "a repeated zone, or a measurement that would have to be rounded, is refuse
   })
 }
 
+test "a percentage of 1 or less is refused, since it was likely meant as a fraction"
+    with scenarios {
+  with_samples(() => {
+    field = `"total_loss_percent": `
+    write_file("bad.json", job_json.replace(field + "75", field + each("0.75", "1", "1.00", "0")))
+    expect run_command("shop.json bad.json")
+      == refusal(`bad.json: "total_loss_percent": must be more than 1 and at most 100`)
+    write_file("low.json", job_json.replace(field + "75", field + "1.01"))
+    expect run_command("shop.json low.json").stdout
+      .contains("Total-loss threshold               20.20\n")
+  })
+}
+
 fn run_on(shop: Str, marks: Str) -> CommandResult {
   write_file("s.json", shop)
   write_file("j.json", `{"vehicle_value": 9000, "total_loss_percent": 75, "marks": ` + marks + "}")

@@ -282,6 +282,12 @@ pub fn estimate(shop: Shop, job: Job) -> Estimate {
     every cost: Money { (cost >= result.threshold) == job.is_written_off_by(cost) }
   }
 
+  // A share that's written as a fraction never gets an estimate, so no trifle writes a car off.
+  claim if succeeds {
+    job.total_loss_percent > 1
+      and if result.is_total_loss { 100 * result.bill.total.units > job.vehicle_value.units }
+  }
+
   // The list is only blamed for a bill that it has raised.
   claim if succeeds and result.with_none_kept is some(other) {
     not job.keep.is_empty()

@@ -30,6 +30,7 @@
 15. A job with an empty `keep` list gets the same answers as one with no list, which cost alone decides
     wherever a repair is allowed.
 16. The report gives the bill with no panels kept exactly when the `keep` list raises the bill.
+17. No estimate is made with a `total_loss_percent` of 1 or less.
 
 ## Other rules
 - Shapes that meet at a single point touch.

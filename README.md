@@ -83,6 +83,10 @@ The **job** ([example](examples/job.json)) has the `vehicle_value`, the insurer'
 and the `marks` on each panel. A mark has a `kind` (`dent`, `crease` or `tear`), a `depth` and a `shape`,
 and may have `"paint_intact": true`. The job may also list panels to [`keep`](#keeping-a-panel).
 
+A `total_loss_percent` of 75 means 75%. It has to be more than 1 and at most 100, so a fraction such as 0.75 is
+refused. **Beware that a `vehicle_value` written 2.000 is two**, and not two thousand. It's accepted with no
+warning, and nearly any bill then writes the car off.
+
 A piece's size is measured straight across. Its tears form a **run** when a chain of tears alone links them, each
 within `merge_within` of the next, and its creases do likewise. Its **crease length** is the greatest distance
 across any one run of creases.
@@ -271,6 +275,8 @@ which a point that's rounded to a whole millimeter may not be.
   total of a mix that the shop permits, and is called a total loss by the same rule.
 
 **Mistakes**
+- No estimate is made with a percentage of 1 or less. The type `Percent` can't hold one, so reading it fails, and
+  code that builds one panics unless it asks `Percent.of` first.
 - These are always refused: a name that isn't defined, a kept name that isn't a panel's, look-alike names, a
   twisted zone or outline, a zone that's a closed line, paintless prices that are missing or out of order, and
   a zone or a mark that misses its panel. Just which spellings look alike is only tested.

@@ -7,7 +7,9 @@ import ./shop { Shop }
 must only panic explicitly
 
 pub type Hundredths = Decimal(2)
-pub type Percent = Hundredths where 0 < it <= 100
+
+// A share of 1 or less was surely meant as a fraction, such as 0.75 for 75%.
+pub type Percent = Hundredths where 1 < it <= 100
 pub type Value = Money where it > 0
 
 pub data Job {

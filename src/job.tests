@@ -9,7 +9,7 @@ test "the threshold is rounded up, so a bill below the exact share never reaches
   expect job_with([]).threshold() == 3000
   expect Job { ..job_with([]), vehicle_value: 1000.01, total_loss_percent: 62.5 }.threshold()
     == 625.01
-  expect Job { ..job_with([]), vehicle_value: 0.01, total_loss_percent: 0.01 }.threshold() == 0.01
+  expect Job { ..job_with([]), vehicle_value: 0.01, total_loss_percent: 1.01 }.threshold() == 0.01
 }
 
 test "the damaged panels are those with marks, by name" {

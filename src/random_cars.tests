@@ -111,7 +111,7 @@ pub fn random_job(edit rng: Rng) -> Job {
 
   Job {
     vehicle_value: Money.units(1 + rng.below(900_00)),
-    total_loss_percent: Hundredths.units(1 + rng.below(100_00)),
+    total_loss_percent: Hundredths.units(1_01 + rng.below(99_00)),
     marks,
   }
 }

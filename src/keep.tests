@@ -256,6 +256,56 @@ test "a replacement has to beat the repair that's chosen, and not just the other
   expect report_on(job, shop).contains("\n  because {reason}\n")
 }
 
+test "the report says when a kept panel may not be repaired" {
+  report = """
+    left door: REPLACE
+      mark 1: 50 mm across, 1 mm deep
+      because mark 1 touches a forbidden zone: impact beam
+      it was to be kept, but may not be repaired
+
+    replace left door               720.00
+    remove and refit left mirror     30.00  for left door
+    mix paint                        75.00  for left door
+    Total                           825.00
+    Total-loss threshold          1,500.00
+
+    Not a total loss: the bill is 675.00 under the threshold.
+
+    """
+
+  marks: List<(Text, List<Mark>)> = [("left door", [dent(circle(200, 460, 50))])]
+  expect report_on(job_with(["left door"], marks, vehicle_value: 2000)) == report
+}
+
+test "a list may be overruled for one panel, and raise the bill for another" {
+  report = """
+    hood: REPLACE
+      mark 1: 50 mm across, 7 mm deep
+      because the depth of mark 1 is 7 mm, and the limit is 6 mm
+      it was to be kept, but may not be repaired
+
+    left door: REPAIR
+      mark 1: 250 mm across, 3 mm deep
+      mark 2: 250 mm across, 3 mm deep
+      because it's to be kept, though a replacement would lower the bill to 1,730.00
+
+    replace hood                    890.00
+    repair left door                870.00
+    remove and refit washer jets     15.00  for hood
+    mix paint                        75.00  once for hood, left door
+    Total                         1,850.00
+    Total-loss threshold          1,730.00
+
+    TOTAL LOSS: the bill is 120.00 over the threshold.
+    With no panels kept, the bill would be 1,730.00, which is a total loss.
+
+    """
+
+  marks: List<(Text, List<Mark>)> = [dented_door(), ("hood", [dent(circle(400, 250, 50), 7)])]
+  job = job_with(["hood", "left door"], marks, vehicle_value: 1730)
+  expect report_on(Job { ..job, total_loss_percent: 100 }) == report
+}
+
 test "a listed panel is still replaced for a zone or a limit, and the rest of the list holds" {
   mark = each(
     dent(circle(700, 550, 10)),

@@ -87,6 +87,9 @@ test "the report and the JSON say what the estimate does" (seed: u64) {
         and verdict.reasons is [:cost(comparison)]
         and comparison.bill_if_replaced < result.bill.total {
       expect kept_lines.map(line => cents_in(line)) == [some(comparison.bill_if_replaced.units)]
+    } else if job.keep.has(verdict.panel) and verdict.action == :replace {
+      overruled = "  it was to be kept, but may not be repaired"
+      expect kept_lines == [overruled] and blocks[at].last() == overruled
     } else {
       expect kept_lines.is_empty()
     }

@@ -1,10 +1,7 @@
 # Notes
 
 ## Open questions
-- **What should happen to a panel on the `keep` list that may not be repaired?** The ticket says that a listed
-  panel is repaired and not replaced, but rules 1, 2 and 8 forbid that if a mark touches a zone or the damage
-  is over a limit. Those rules win: the panel is replaced, with its usual reasons, and the rest of the list
-  still holds. Nothing in the report says that it was listed. Should a line say so, or the job be refused?
+None.
 
 ## Rules that must always hold
 1. Damage that touches a forbidden zone is never approved for repair, even when repair is cheaper.
@@ -26,7 +23,8 @@
 12. Drawing one dent as two overlapping marks that cover just what it did changes neither the count of dents
     nor the paintless price.
 13. Offering paintless repair never raises a bill.
-14. A panel on the `keep` list is never replaced, unless a zone or a limit forbids its repair.
+14. A panel on the `keep` list is never replaced, unless a zone or a limit forbids its repair. The report says
+    that the list was overruled exactly when it was.
 15. A job with an empty `keep` list gets the same answers as one with no list, which cost alone decides
     wherever a repair is allowed.
 16. The report gives the bill with no panels kept exactly when the `keep` list raises the bill.

@@ -162,7 +162,12 @@ the total loss goes by that bill. A kept panel still comes off, at the usual pri
 it.
 
 **The list doesn't override a zone or a limit.** A listed panel that may not be repaired is still replaced,
-with its usual reasons and no mention of the list.
+with its usual reasons, and the rest of the list holds. Its verdict ends with:
+
+      it was to be kept, but may not be repaired
+
+In the library, just those verdicts have `is_keep_overruled` set. The JSON has `"is_keep_overruled": true` for
+them, and leaves the field out for the others.
 
 A listed panel with no marks gets no verdict, and a name that's listed twice counts once. A job is refused,
 with the name, if it lists something that isn't one of the shop's panels.
@@ -265,6 +270,7 @@ which a point that's rounded to a whole millimeter may not be.
 - No operation or part is on the bill twice, and the total is the sum of the charges. Each is at the shop's
   price, except that a replaced panel's own refit is free.
 - Whatever the prices, a panel on the `keep` list is only replaced if a zone or a limit forbids its repair.
+  A verdict has `is_keep_overruled` exactly when that has happened.
 - The bill is the lowest that the shop and the `keep` list allow, but only part of that is proved: no allowed
   change to a single verdict would lower it. A tie goes to paintless repair, and then to repair.
 - If a panel may be repaired, its reason has the true bill for each action, with the other verdicts

@@ -34,7 +34,12 @@ pub data Verdict {
 
   // Given if the panel has a paintless entry, may be repaired, and has a mark with intact paint.
   paintless: Assessment? = none,
+
+  // Whether the job lists the panel to keep, though it may not be repaired.
+  is_keep_overruled: Bool = false,
 }
+
+pub Verdict is Json { omits_defaults = true }
 
 // A verdict gives everything that forbids a repair, or else the costs that decided it.
 pub type Reason = forbidden_zone(ZoneContact) | over_limit(Excess) | cost(Comparison)
@@ -209,6 +214,13 @@ pub fn estimate(shop: Shop, job: Job) -> Estimate {
     }
   }
 
+  // The customer never loses a kept panel in silence.
+  claim if succeeds {
+    every verdict in result.verdicts {
+      verdict.is_keep_overruled == (job.keep.has(verdict.panel) and verdict.action == :replace)
+    }
+  }
+
   // Paintless repair is only chosen if the panel's dents were assessed, and nothing forbids it.
   claim if succeeds {
     every verdict in result.verdicts {
@@ -322,6 +334,7 @@ pub fn estimate(shop: Shop, job: Job) -> Estimate {
       damage: inspection.damage,
       work,
       paintless: assessments[at],
+      is_keep_overruled: job.keep.has(order.panel) and not inspection.allows_repair(),
     })
   }
 

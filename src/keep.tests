@@ -317,7 +317,11 @@ test "a listed panel is still replaced for a zone or a limit, and the rest of th
   marks: List<(Text, List<Mark>)> = [dented_door(), ("hood", [mark])]
   result = estimate(sample_shop(), job_with(["hood", "left door"], marks))
   expect result.verdicts.map(verdict => verdict.action) == [:replace, :repair]
-  expect result == estimate(sample_shop(), job_with(["left door"], marks))
+  var unlisted = estimate(sample_shop(), job_with(["left door"], marks))
+  expect not json.encode(unlisted).contains("overruled")
+  unlisted.verdicts[0].is_keep_overruled = true
+  expect result == unlisted
+  expect json.encode(result).contains(`,"is_keep_overruled":true},{"panel":"left door",`)
 }
 
 test "a kept panel's JSON has the bill each way, and the bill with none kept" {

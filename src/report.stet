@@ -40,6 +40,7 @@ fn verdict_lines(verdict: Verdict) -> List<Text> {
     lines.push("  no paintless repair: {describe_failure(failure)}")
   }
 
+  if verdict.is_keep_overruled { lines.push("  it was to be kept, but may not be repaired") }
   lines
 }
 

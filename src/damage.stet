@@ -76,8 +76,6 @@ pub proof fn wider_span_holds_all(
     every j in group {
       if count_together(kind, i, j, marks, gap) { spans(wider, marks[i].shape, marks[j].shape) }
     }
-  } by {
-    wider_span_holds(span, wider, marks[i].shape, marks[j].shape)
   }
 }
 

@@ -292,8 +292,9 @@ proof fn held_marks_are_spanned(
   } by {
     if piece.marks.first_where(at => shows(after, at, a.kind, p)) is some(x) {
       if piece.marks.first_where(at => shows(after, at, b.kind, q)) is some(y) {
-        sharing_a_place_is_close(after[x], a, p, gap)
-        sharing_a_place_is_close(after[y], b, q, gap)
+        // Each of these shares a place with its earlier mark, and so is close to it.
+        near_itself(p, 2 * gap)
+        near_itself(q, 2 * gap)
         if kind is not none { run_stays_whole(i, j, before, x, y, after, gap) }
         spans_all_that_is_covered(span, after[x].shape, after[y].shape)
         near_with_more_room(p, q, 2 * span, 2 * wider)
@@ -307,13 +308,6 @@ proof fn held_marks_are_spanned(
 
 spec fn shows(marks: [Mark], at: Int, kind: Kind, place: Place) -> Bool {
   0 <= at < marks.size and marks[at].kind == kind and marks[at].shape.covers(place)
-}
-
-proof fn sharing_a_place_is_close(a: Mark, b: Mark, place: Place, gap: Millimeters) {
-  require a.kind == b.kind, a.shape.covers(place), b.shape.covers(place)
-  claim are_close(a, b, gap, by_kind: true)
-
-  near_itself(place, 2 * gap)
 }
 
 // Whether one of the later marks in this part is close to `whole`, and of its kind.
@@ -375,14 +369,12 @@ proof fn neighbor_is_reached(
   require before.has(a), before.has(b), are_close(a, b, gap, by_kind: true)
   claim reaches(part, after, a, gap) == reaches(part, after, b, gap)
 
-  kept_mark_is_split(a)
   prove every p: Place, q: Place {
     if a.shape.covers(p) and b.shape.covers(q) and is_near(p, q, 2 * gap) {
       reaches(part, after, a, gap) == reaches(part, after, b, gap)
     }
   } by {
     if after.find_where(half => half.kind == a.kind and half.shape.covers(p)) is some(at) {
-      sharing_a_place_is_close(after[at], a, p, gap)
       any_close_mark_tells(part, at, a, before, after, gap)
       any_close_mark_tells(part, at, b, before, after, gap)
     }
@@ -431,6 +423,4 @@ proof fn any_close_mark_tells(
 pub proof fn close_marks_share_a_run(marks: [Mark], gap: Millimeters, i: Size, j: Size) {
   require i < marks.size, j < marks.size, are_close(marks[i], marks[j], gap, by_kind: true)
   claim share_a_run(i, j, marks, gap)
-
-  prove every p: Place, q: Place { is_near(p, q, 2 * gap) == is_near(q, p, 2 * gap) }
 }

@@ -60,8 +60,6 @@ pub proof fn gaps_are_not_damage(
 
   prove every shape: Shape, wider: Int {
     if spans(span, shape, shape) and span <= wider { spans(wider, shape, shape) }
-  } by {
-    wider_span_holds(span, wider, shape, shape)
   }
 }
 

@@ -1,4 +1,6 @@
 # Reviews
+Each section describes the code as it was then. A later ticket settled gaps 1, 2 and 4 of the first review, and
+gaps 2 and 3 of the second.
 
 ## 2027-01-07, after the `keep` list
 **No bug found.** The gaps below are all as a ticket, README.md or NOTES.md has them, but could hurt a user.

@@ -1,12 +1,8 @@
 import ./damage { Mark }
 import ./drawing { circle, dent, line, tear }
-import ./job { JobError, Value }
-import ./sample { sample_shop }
+import ./job { JobError }
+import ./sample { job_with, sample_shop }
 import ./shop { Panel, ShopError }
-
-fn job_with(marks: [(Text, List<Mark>)], vehicle_value: Value = 4000) -> Job {
-  Job { vehicle_value, total_loss_percent: 50, marks: Map.of_pairs(marks) }
-}
 
 fn verdict_on(panel: Str, marks: [Mark]) -> Verdict {
   estimate(sample_shop(), job_with([(panel, marks)])).verdicts[0]
@@ -68,8 +64,8 @@ test "a panel with many small dents is replaced when that's cheaper" {
 test "the car is a total loss from the cent at which the bill reaches the threshold" {
   // This costs 195.
   marks: List<(Text, List<Mark>)> = [("left door", [dent(circle(100, 100, 40))])]
-  expect estimate(sample_shop(), job_with(marks, vehicle_value: 390)).is_total_loss
-  expect not estimate(sample_shop(), job_with(marks, vehicle_value: 390.01)).is_total_loss
+  expect estimate(sample_shop(), job_with(marks, value: 390, percent: 50)).is_total_loss
+  expect not estimate(sample_shop(), job_with(marks, value: 390.01, percent: 50)).is_total_loss
 }
 
 test "a car isn't written off if some mix of repairs and replacements is under the threshold" {
@@ -86,7 +82,8 @@ test "a car isn't written off if some mix of repairs and replacements is under t
         ("left door", [dent(circle(100, 100, 20))]),
         ("left fender", [dent(circle(400, 240, 160)), dent(circle(700, 240, 160))]),
       ],
-      vehicle_value: 4500,
+      value: 4500,
+      percent: 50,
     ),
   )
 
@@ -122,7 +119,7 @@ test "what the panels are called doesn't change the bill" {
 }
 
 test "a car with no marks costs nothing" {
-  result = estimate(sample_shop(), job_with([("hood", [])], vehicle_value: 0.01))
+  result = estimate(sample_shop(), job_with([("hood", [])], value: 0.01, percent: 50))
   expect result.verdicts.is_empty() and result.bill.total == 0 and not result.is_total_loss
 }
 

@@ -1,16 +1,8 @@
 // Whole reports for cars with hail damage, from the shop in examples/hail-shop.json.
 import ./damage { Mark }
 import ./drawing { circle, crease, dent, ding, line }
-import ./estimate { estimate }
-import ./job { Job }
-import ./report { as_text }
-import ./sample { hail_shop }
-import ./shop { Part, Shop }
-
-fn report_on(marks: [(Text, List<Mark>)], shop: Shop = hail_shop()) -> Text {
-  job = Job { vehicle_value: 4000, total_loss_percent: 75, marks: Map.of_pairs(marks) }
-  as_text(estimate(shop, job))
-}
+import ./sample { hail_shop, job_with, report_on }
+import ./shop { Part }
 
 // Small dents in a row, with their paint intact.
 fn row_of(count: Size, y: Int, step: Int) -> List<Mark> {
@@ -52,12 +44,14 @@ test "a mark that rules it out is named, unless a zone does or no paint is intac
     """
 
   creased = Mark { ..crease(line([(100, 100), (140, 100)])), paint_intact: true }
-  expect report_on([
+  marks: List<(Text, List<Mark>)> = [
     ("hood", [ding(circle(300, 510, 20))]),
     ("left door", [ding(circle(100, 100, 20)), dent(circle(500, 100, 20))]),
     ("roof", [creased, dent(circle(600, 600, 20))]),
     ("roof rail", [dent(circle(100, 70, 20))]),
-  ]) == report
+  ]
+
+  expect report_on(hail_shop(), job_with(marks, value: 4000, percent: 75)) == report
 }
 
 test "the first limit that rules it out is named" {
@@ -95,11 +89,13 @@ test "the first limit that rules it out is named" {
 
     """
 
-  expect report_on([
+  marks: List<(Text, List<Mark>)> = [
     ("hood", row_of(7, y: 200, step: 100)),
     ("left door", [ding(circle(100, 100, 20), depth: 3.1), ding(circle(500, 100, 61))]),
     ("roof", [ding(circle(100, 100, 40)), ding(circle(130, 100, 40), depth: 4)]),
-  ]) == report
+  ]
+
+  expect report_on(hail_shop(), job_with(marks, value: 4000, percent: 75)) == report
 }
 
 test "two paintless repairs share the headliner" {
@@ -124,10 +120,12 @@ test "two paintless repairs share the headliner" {
 
     """
 
-  expect report_on([
+  marks: List<(Text, List<Mark>)> = [
     ("roof", row_of(2, y: 100, step: 500)),
     ("roof rail", row_of(2, y: 70, step: 500)),
-  ]) == report
+  ]
+
+  expect report_on(hail_shop(), job_with(marks, value: 4000, percent: 75)) == report
 }
 
 test "paintless repair wins a tie, and where it loses, all three bills are still given" {
@@ -153,7 +151,8 @@ test "paintless repair wins a tie, and where it loses, all three bills are still
   var shop = hail_shop()
   if edit shop.panels["left door"].paintless is some(terms) { terms.prices[0].price = 90 }
   marks = [ding(circle(100, 100, 20))]
-  expect report_on([("roof", marks), ("left door", marks)], shop) == report
+  job = job_with([("roof", marks), ("left door", marks)], value: 4000, percent: 75)
+  expect report_on(shop, job) == report
 }
 
 test "small dents that merge into too large a piece mean replacement, which covers a refit" {
@@ -181,14 +180,15 @@ test "small dents that merge into too large a piece mean replacement, which cove
   shop.parts["hood"] = Part { refit_cost: 55 }
   shop.parts["roof rail"] = Part { refit_cost: 500 }
   if edit shop.panels["roof rail"].paintless is some(terms) { terms.disturbs = ["hood"] }
-  expect report_on(
-    [("hood", row_of(5, y: 200, step: 40)), ("roof rail", [ding(circle(100, 70, 20))])],
-    shop,
-  ) == report
+  marks: List<(Text, List<Mark>)> = [
+    ("hood", row_of(5, y: 200, step: 40)),
+    ("roof rail", [ding(circle(100, 70, 20))]),
+  ]
+  expect report_on(shop, job_with(marks, value: 4000, percent: 75)) == report
 }
 
 test "the greatest size and the greatest depth may be those of different dents" {
   marks = [ding(circle(100, 100, 42)), ding(circle(300, 100, 9), depth: 2)]
-  expect report_on([("left door", marks)])
+  expect report_on(hail_shop(), job_with([("left door", marks)]))
     .contains("\n  2 dents, 1 oversize, up to 42 mm across and 2 mm deep\n")
 }

@@ -1,15 +1,10 @@
 import ./drawing { circle, dent }
-import ./sample { sample_shop }
-
-fn job_with(marks: [(Text, List<Mark>)]) -> Job {
-  Job { vehicle_value: 4000, total_loss_percent: 75, marks: Map.of_pairs(marks) }
-}
+import ./sample { job_with, sample_shop }
 
 test "the threshold is rounded up, so a bill below the exact share never reaches it" {
-  expect job_with([]).threshold() == 3000
-  expect Job { ..job_with([]), vehicle_value: 1000.01, total_loss_percent: 62.5 }.threshold()
-    == 625.01
-  expect Job { ..job_with([]), vehicle_value: 0.01, total_loss_percent: 1.01 }.threshold() == 0.01
+  expect job_with([], value: 4000, percent: 75).threshold() == 3000
+  expect job_with([], value: 1000.01, percent: 62.5).threshold() == 625.01
+  expect job_with([], value: 0.01, percent: 1.01).threshold() == 0.01
 }
 
 test "the damaged panels are those with marks, by name" {
@@ -31,9 +26,8 @@ test "a mark may hang over the edge of its panel, but may not miss it" {
 }
 
 test "only a panel may be kept, by its exact name, and it needn't have marks" {
-  Job { ..job_with([]), keep: ["hood", "hood"] }.check(sample_shop())
+  job_with([], keep: ["hood", "hood"]).check(sample_shop())
   name: Text = each("left mirror", "mix paint", "Hood", "hood ", "")
-  expect Job { ..job_with([]), keep: ["hood", name] }.check(
-    sample_shop()
-  ) fails JobError.unknown_panel(name)
+  job = job_with([], keep: ["hood", name])
+  expect job.check(sample_shop()) fails JobError.unknown_panel(name)
 }

@@ -3,17 +3,8 @@ import json
 import ./damage { Mark }
 import ./drawing { circle, dent, ding, line, tear }
 import ./estimate { estimate }
-import ./job { Job, Value }
 import ./money { Money, TooCostly }
-import ./report { as_text }
-import ./sample { hail_shop, sample_shop }
-import ./shop { Shop }
-
-fn job_with(keep: [Text], marks: [(Text, List<Mark>)], vehicle_value: Value = 8000) -> Job {
-  Job { vehicle_value, total_loss_percent: 75, marks: Map.of_pairs(marks), keep }
-}
-
-fn report_on(job: Job, shop: Shop = sample_shop()) -> Text { as_text(estimate(shop, job)) }
+import ./sample { hail_shop, job_with, report_on, sample_shop }
 
 fn dented_door(diameter: Int = 250) -> (Text, List<Mark>) {
   ("left door", [dent(circle(200, 200, diameter), 3), dent(circle(700, 200, diameter), 3)])
@@ -40,7 +31,8 @@ test "a kept panel is repaired, and the report says what a replacement would sav
 
     """
 
-  expect report_on(job_with(["left door"], [dented_door()])) == report
+  job = job_with([dented_door()], keep: ["left door"], value: 8000, percent: 75)
+  expect report_on(sample_shop(), job) == report
 }
 
 test "a name may be repeated or have no marks, and a panel that isn't listed goes by cost" {
@@ -65,12 +57,13 @@ test "a name may be repeated or have no marks, and a panel that isn't listed goe
 
     """
 
-  expect report_on(
-    job_with(
-      ["hood", "left fender", "hood"],
-      [dented_door(), ("hood", [dent(circle(400, 200, 60), 3)]), ("left fender", [])],
-    )
-  ) == report
+  marks: List<(Text, List<Mark>)> = [
+    dented_door(),
+    ("hood", [dent(circle(400, 200, 60), 3)]),
+    ("left fender", []),
+  ]
+  job = job_with(marks, keep: ["hood", "left fender", "hood"], value: 8000, percent: 75)
+  expect report_on(sample_shop(), job) == report
 }
 
 test "keeping one panel can change another's verdict" {
@@ -97,7 +90,9 @@ test "keeping one panel can change another's verdict" {
     """
 
   fender: List<Mark> = [dent(circle(250, 260, 150), 3), dent(circle(600, 230, 150), 3)]
-  expect report_on(job_with(["front bumper"], [dented_bumper(), ("left fender", fender)])) == report
+  marks: List<(Text, List<Mark>)> = [dented_bumper(), ("left fender", fender)]
+  job = job_with(marks, keep: ["front bumper"], value: 8000, percent: 75)
+  expect report_on(sample_shop(), job) == report
 }
 
 test "a kept panel still comes off where other work disturbs it" {
@@ -128,7 +123,9 @@ test "a kept panel still comes off where other work disturbs it" {
     """
 
   fender: List<Mark> = [dent(circle(500, 230, 150), 16)]
-  expect report_on(job_with(["front bumper"], [dented_bumper(), ("left fender", fender)])) == report
+  marks: List<(Text, List<Mark>)> = [dented_bumper(), ("left fender", fender)]
+  job = job_with(marks, keep: ["front bumper"], value: 8000, percent: 75)
+  expect report_on(sample_shop(), job) == report
 }
 
 test "keeping a panel can make the car a total loss" {
@@ -148,7 +145,8 @@ test "keeping a panel can make the car a total loss" {
 
     """
 
-  expect report_on(job_with(["left door"], [dented_door()], vehicle_value: 1260)) == report
+  job = job_with([dented_door()], keep: ["left door"], value: 1260, percent: 75)
+  expect report_on(sample_shop(), job) == report
 }
 
 test "the report gives the bill with no list, even where no single verdict shows a cost" {
@@ -179,7 +177,8 @@ test "the report gives the bill with no list, even where no single verdict shows
     ("front bumper", [dent(circle(200, 200, 250)), dent(circle(1500, 200, 250))]),
   ]
 
-  expect report_on(job_with(["left fender"], marks, vehicle_value: 1600)) == report
+  job = job_with(marks, keep: ["left fender"], value: 1600, percent: 75)
+  expect report_on(sample_shop(), job) == report
 }
 
 test "a kept panel gets paintless or ordinary repair, with the same line for either" {
@@ -213,8 +212,9 @@ test "a kept panel gets paintless or ordinary repair, with the same line for eit
   shop.panels["roof rail"].replacement_cost = 100
   rail = List.filled_by(3, at => ding(circle(200 + 400 * at, 75, 20)))
   door = List.filled_by(3, at => ding(circle(200 + 300 * at, 300, 20)))
-  job = job_with(["roof rail", "left door"], [("roof rail", rail), ("left door", door)])
-  expect report_on(job, shop) == report
+  marks: List<(Text, List<Mark>)> = [("roof rail", rail), ("left door", door)]
+  job = job_with(marks, keep: ["roof rail", "left door"], value: 8000, percent: 75)
+  expect report_on(shop, job) == report
 }
 
 test "a kept panel reads as any other if a replacement would cost the same" {
@@ -233,7 +233,8 @@ test "a kept panel reads as any other if a replacement would cost the same" {
 
     """
 
-  expect report_on(job_with(["left door"], [dented_door(210)])) == report
+  job = job_with([dented_door(210)], keep: ["left door"], value: 8000, percent: 75)
+  expect report_on(sample_shop(), job) == report
 }
 
 test "a replacement has to beat the repair that's chosen, and not just the other one" {
@@ -252,8 +253,8 @@ test "a replacement has to beat the repair that's chosen, and not just the other
 
   var shop = hail_shop()
   shop.panels["left door"].replacement_cost = Money.units(price)
-  job = job_with(["left door"], [("left door", [ding(circle(100, 100, 20))])])
-  expect report_on(job, shop).contains("\n  because {reason}\n")
+  job = job_with([("left door", [ding(circle(100, 100, 20))])], keep: ["left door"])
+  expect report_on(shop, job).contains("\n  because {reason}\n")
 }
 
 test "the report says when a kept panel may not be repaired" {
@@ -274,7 +275,8 @@ test "the report says when a kept panel may not be repaired" {
     """
 
   marks: List<(Text, List<Mark>)> = [("left door", [dent(circle(200, 460, 50))])]
-  expect report_on(job_with(["left door"], marks, vehicle_value: 2000)) == report
+  job = job_with(marks, keep: ["left door"], value: 2000, percent: 75)
+  expect report_on(sample_shop(), job) == report
 }
 
 test "a list may be overruled for one panel, and raise the bill for another" {
@@ -302,8 +304,8 @@ test "a list may be overruled for one panel, and raise the bill for another" {
     """
 
   marks: List<(Text, List<Mark>)> = [dented_door(), ("hood", [dent(circle(400, 250, 50), 7)])]
-  job = job_with(["hood", "left door"], marks, vehicle_value: 1730)
-  expect report_on(Job { ..job, total_loss_percent: 100 }) == report
+  job = job_with(marks, keep: ["hood", "left door"], value: 1730, percent: 100)
+  expect report_on(sample_shop(), job) == report
 }
 
 test "a listed panel is still replaced for a zone or a limit, and the rest of the list holds" {
@@ -315,9 +317,9 @@ test "a listed panel is still replaced for a zone or a limit, and the rest of th
   )
 
   marks: List<(Text, List<Mark>)> = [dented_door(), ("hood", [mark])]
-  result = estimate(sample_shop(), job_with(["hood", "left door"], marks))
+  result = estimate(sample_shop(), job_with(marks, keep: ["hood", "left door"]))
   expect result.verdicts.map(verdict => verdict.action) == [:replace, :repair]
-  var unlisted = estimate(sample_shop(), job_with(["left door"], marks))
+  var unlisted = estimate(sample_shop(), job_with(marks, keep: ["left door"]))
   expect not json.encode(unlisted).contains("overruled")
   unlisted.verdicts[0].is_keep_overruled = true
   expect result == unlisted
@@ -325,7 +327,8 @@ test "a listed panel is still replaced for a zone or a limit, and the rest of th
 }
 
 test "a kept panel's JSON has the bill each way, and the bill with none kept" {
-  result = estimate(sample_shop(), job_with(["left door"], [dented_door()]))
+  job = job_with([dented_door()], keep: ["left door"], value: 8000, percent: 75)
+  result = estimate(sample_shop(), job)
   expect json.encode(result).starts_with(
     `{"verdicts":[{"panel":"left door","action":"repair","reasons":`
       + `[{"reason":"cost","bill_if_repaired":945.00,"bill_if_replaced":825.00}],"damage":`
@@ -336,14 +339,15 @@ test "a kept panel's JSON has the bill each way, and the bill with none kept" {
 
 test "a list that costs nothing adds nothing to the JSON" {
   marks: List<(Text, List<Mark>)> = [dented_door(each(200, 210))]
-  encoded = json.encode(estimate(sample_shop(), job_with(["left door", "hood"], marks)))
-  expect encoded == json.encode(estimate(sample_shop(), job_with([], marks)))
+  encoded = json.encode(estimate(sample_shop(), job_with(marks, keep: ["left door", "hood"])))
+  expect encoded == json.encode(estimate(sample_shop(), job_with(marks)))
   expect not encoded.contains("kep") and not encoded.contains("keep")
 }
 
 test "the bill with no list is a total loss from the cent at which it reaches the threshold" {
   (value, verb) = each((1100_00, "is"), (1100_01, "is not"))
-  expect report_on(job_with(["left door"], [dented_door()], Money.units(value)))
+  job = job_with([dented_door()], keep: ["left door"], value: Money.units(value), percent: 75)
+  expect report_on(sample_shop(), job)
     .ends_with("\nWith no panels kept, the bill would be 825.00, which {verb} a total loss.\n")
 }
 
@@ -358,7 +362,7 @@ test "a job that's only too costly without its list still gets its estimate" {
   }
 
   marks: List<(Text, List<Mark>)> = names.map(name => (name, [dent(circle(400, 200, 60))]))
-  expect estimate(shop, job_with([], marks)) fails TooCostly {}
-  result = estimate(shop, job_with(names, marks))
+  expect estimate(shop, job_with(marks)) fails TooCostly {}
+  result = estimate(shop, job_with(marks, keep: names))
   expect result.bill.total == 240 + 150 + 150 + 75 and result.with_none_kept is none
 }

@@ -98,9 +98,12 @@ test "a percentage of 1 or less is refused, since it was likely meant as a fract
   })
 }
 
-fn run_on(shop: Str, marks: Str) -> CommandResult {
+// Each argument is JSON. The car is worth 9,000 and is written off at 75%, which is 6,750.
+fn run_on(shop: Str, marks: Str, keep: Str? = none) -> CommandResult {
+  var fields = `"vehicle_value": 9000, "total_loss_percent": 75, "marks": ` + marks
+  if keep is some(names) { fields += `, "keep": ` + names }
   write_file("s.json", shop)
-  write_file("j.json", `{"vehicle_value": 9000, "total_loss_percent": 75, "marks": ` + marks + "}")
+  write_file("j.json", "\{{fields}}")
   run_command("s.json j.json")
 }
 
@@ -428,10 +431,10 @@ test "the job's list of panels to keep is read, and a name that isn't a panel's 
   with_samples(() => {
     plain = run_on(shop_json, marks)
     expect plain.stdout.starts_with("left door: REPLACE\n")
-    expect run_on(shop_json, marks + `, "keep": []`) == plain
-    expect run_on(shop_json, marks + `, "keep": ["left door", "hood", "left door"]`).stdout
+    expect run_on(shop_json, marks, keep: `[]`) == plain
+    expect run_on(shop_json, marks, keep: `["left door", "hood", "left door"]`).stdout
       .starts_with("left door: REPAIR\n")
-    expect run_on(shop_json, marks + `, "keep": ["left door", "left mirror"]`)
+    expect run_on(shop_json, marks, keep: `["left door", "left mirror"]`)
       == refusal("j.json: the shop has no panel called left mirror")
   })
 }

@@ -1,6 +1,9 @@
-// The shops and the jobs from the README, for tests to share.
+// The shops and the jobs in examples/, and short ways for tests to make a job and its report.
 import json
-import ./job { Job }
+import ./damage { Mark }
+import ./estimate { estimate }
+import ./job { Job, Percent, Value }
+import ./report { as_text }
 import ./shop { Shop }
 
 pub const shop_json: Str = embed "../examples/shop.json"
@@ -21,3 +24,15 @@ pub fn sample_job() -> Job {
 pub fn hail_shop() -> Shop {
   json.decode_strict<Shop>(hail_shop_json) catch e { panic("the sample can be read: {e}") }
 }
+
+// A test that looks at the threshold or the total loss gives its own value and percentage.
+pub fn job_with(
+  marks: [(Text, List<Mark>)],
+  keep: [Text] = [],
+  value: Value = 4000,
+  percent: Percent = 75,
+) -> Job {
+  Job { vehicle_value: value, total_loss_percent: percent, marks: Map.of_pairs(marks), keep }
+}
+
+pub fn report_on(shop: Shop, job: Job) -> Text { as_text(estimate(shop, job)) }

@@ -7,7 +7,7 @@ import ./geometry { Point }
 import ./job { Job }
 import ./money { Money }
 import ./random_cars { hail_car, random_job, random_keep, random_mark, random_shop }
-import ./sample { sample_shop }
+import ./sample { job_with, sample_shop }
 import ./shapes { Line, Shape }
 import ./shop { Shop }
 import ./tracing { traced_length, traced_run }
@@ -249,23 +249,15 @@ fn sorted_tear_lengths(verdict: Verdict) -> List<Int> {
   verdict.damage.map(piece => Int(piece.tear_length)).sorted()
 }
 
-fn on_the_door(marks: [Mark]) -> Estimate {
-  estimate(sample_shop(), Job {
-    vehicle_value: 4000,
-    total_loss_percent: 50,
-    marks: Map.of_pairs([("left door", marks)]),
-  })
-}
-
 // NOTES.md allows this.
 test "halves that are drawn too large can join a neighbor, and save a base price" {
   (whole, neighbor) = (circle(100, 100, 20), dent(circle(146, 100, 20)))
-  apart = on_the_door([dent(whole), neighbor])
+  apart = estimate(sample_shop(), job_with([("left door", [dent(whole), neighbor])]))
   expect apart.verdicts[0].damage.map(piece => piece.size) == [20, 20]
   expect apart.bill.total == 2 * (60 + 30) + 75
 
   (left, right) = rough_halves(whole)
-  joined = on_the_door([dent(left), dent(right), neighbor])
+  joined = estimate(sample_shop(), job_with([("left door", [dent(left), dent(right), neighbor])]))
   expect joined.verdicts[0].damage.map(piece => piece.size) == [69]
   expect joined.bill.total == 238.50  // That is 60 + 103.50 + 75.
 }
@@ -274,6 +266,8 @@ test "halves that are drawn too large can join a neighbor, and save a base price
 test "a torn line that's drawn again as polygons has no length along it" {
   whole = line([(100, 100), (114, 100), (114, 114)])
   halves = [rectangle(100, 100, 114, 101), rectangle(113, 100, 114, 114)]
-  expect sorted_tear_lengths(on_the_door([tear(whole)]).verdicts[0]) == [28]
-  expect sorted_tear_lengths(on_the_door(halves.map(half => tear(half))).verdicts[0]) == [20]
+  as_line = estimate(sample_shop(), job_with([("left door", [tear(whole)])]))
+  as_polygons = estimate(sample_shop(), job_with([("left door", halves.map(half => tear(half)))]))
+  expect sorted_tear_lengths(as_line.verdicts[0]) == [28]
+  expect sorted_tear_lengths(as_polygons.verdicts[0]) == [20]
 }

@@ -1,7 +1,7 @@
 import ./damage { Mark }
 import ./drawing { circle, dent, line, tear }
 import ./job { JobError }
-import ./sample { job_with, sample_shop }
+import ./sample { job_with, report_on, sample_shop }
 import ./shop { Panel, ShopError }
 
 fn verdict_on(panel: Str, marks: [Mark]) -> Verdict {
@@ -130,4 +130,102 @@ test "a mistake in the shop or the job, or a cost that's too large, is a failure
   expect estimate(shop, job_with([("left door", [dent(circle(9, 9, 3))])])) fails TooCostly {}
   shop.parts.clear()
   expect estimate(shop, job_with([])) fails ShopError.unknown_part("hood", "washer jets")
+}
+
+test "of two mixes that tie in every way, the panels' names decide" {
+  report = """
+    left door: REPLACE
+      mark 1: 20 mm across, 1 mm deep
+      because a repair, though allowed, would raise the bill to 580.00
+
+    right door: REPAIR
+      mark 1: 20 mm across, 1 mm deep
+      because a repair is allowed, and a replacement would raise the bill to 700.00
+
+    replace left door       150.00
+    repair right door        90.00
+    welder                  200.00  once for left door, right door
+    Total                   440.00
+    Total-loss threshold  1,500.00
+
+    Not a total loss: the bill is 1,060.00 under the threshold.
+
+    """
+
+  var shop = sample_shop()
+  door = Panel { ..shop.panels["left door"], replacement_cost: 150, disturbs: [] }
+  for (name, to_repair, to_replace) in [
+    ("left door", "frame bench", "welder"),
+    ("right door", "welder", "frame bench"),
+  ] {
+    shop.operations[to_repair] = 200
+    shop.panels[name] = Panel { ..door, repair_needs: [to_repair], replacement_needs: [to_replace] }
+  }
+
+  marks = [dent(circle(200, 200, 20))]
+  job = job_with([("right door", marks), ("left door", marks)], value: 2000, percent: 75)
+  expect report_on(shop, job) == report
+}
+
+test "a dent that just touches a zone is replaced, and one that's just at its limits is repaired" {
+  report = """
+    front bumper: REPLACE
+      mark 1: 20 mm across, 1 mm deep
+      because mark 1 touches a forbidden zone: radar window
+
+    hood: REPAIR
+      mark 1: 150 mm across, 6 mm deep
+      because a repair is allowed, and a replacement would raise the bill to 1,635.00
+
+    replace front bumper             380.00
+    repair hood                      465.00
+    mix paint                         75.00  once for front bumper, hood
+    remove and refit front bumper      0.00  included in its replacement
+    remove and refit radar            25.00  for front bumper
+    calibrate radar                  250.00  for front bumper
+    Total                          1,195.00
+    Total-loss threshold           1,500.00
+
+    Not a total loss: the bill is 305.00 under the threshold.
+
+    """
+
+  marks: List<(Text, List<Mark>)> = [
+    ("front bumper", [dent(circle(1030, 250, 20))]),
+    ("hood", [dent(circle(400, 200, 150), depth: 6)]),
+  ]
+
+  expect report_on(sample_shop(), job_with(marks, value: 2000, percent: 75)) == report
+}
+
+// README.md warns of this.
+test "what a panel's own replacement disturbs stays on when it comes off for a neighbor" {
+  report = """
+    left fender: REPLACE
+      mark 1: 50 mm across, 20 mm deep
+      because the depth of mark 1 is 20 mm, and the limit is 15 mm
+
+    replace left fender             310.00
+    remove and refit front bumper   110.00  for left fender
+    remove and refit left headlamp   35.00  for left fender
+    mix paint                        75.00  for left fender
+    aim headlamps                    40.00  for left fender
+    Total                           570.00
+    Total-loss threshold            750.00
+
+    Not a total loss: the bill is 180.00 under the threshold.
+
+    """
+
+  var shop = sample_shop()
+  shop.parts["front bumper"].disturbs = []
+  shop.panels["front bumper"].disturbs = ["radar"]
+  marks = [dent(circle(500, 250, 50), depth: 20)]
+  expect report_on(shop, job_with([("left fender", marks)], value: 1000, percent: 75)) == report
+}
+
+test "a job is too costly if a bill that's weighed overflows, though it wouldn't be chosen" {
+  var shop = sample_shop()
+  shop.panels["left door"].replacement_cost = 92_233_720_368_547_758
+  expect estimate(shop, job_with([("left door", [dent(circle(200, 200, 20))])])) fails TooCostly {}
 }

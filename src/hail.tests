@@ -1,8 +1,8 @@
-// Whole reports for cars with hail damage, from the shop in examples/hail-shop.json.
+// Whole reports for cars with hail damage, most of them from the shop in examples/hail-shop.json.
 import ./damage { Mark }
 import ./drawing { circle, crease, dent, ding, line }
-import ./sample { hail_shop, job_with, report_on }
-import ./shop { Part }
+import ./sample { hail_shop, job_with, report_on, sample_shop }
+import ./shop { Paintless, Panel, Part, PriceRow }
 
 // Small dents in a row, with their paint intact.
 fn row_of(count: Size, y: Int, step: Int) -> List<Mark> {
@@ -191,4 +191,47 @@ test "the greatest size and the greatest depth may be those of different dents" 
   marks = [ding(circle(100, 100, 42)), ding(circle(300, 100, 9), depth: 2)]
   expect report_on(hail_shop(), job_with([("left door", marks)]))
     .contains("\n  2 dents, 1 oversize, up to 42 mm across and 2 mm deep\n")
+}
+
+test "of two mixes with paintless repair that tie in every way, the panels' names decide" {
+  report = """
+    left door: PAINTLESS REPAIR
+      1 dent, 0 oversize, up to 20 mm across and 1 mm deep
+      because the bill is 370.00 with paintless repair, 580.00 with repair and 1,115.00 with replacement
+
+    right door: REPAIR
+      mark 1: 20 mm across, 1 mm deep
+      because the bill is 560.00 with paintless repair, 370.00 with repair and 1,105.00 with replacement
+
+    paintless repair left door     80.00
+    repair right door              90.00
+    heat lamp                     200.00  once for left door, right door
+    Total                         370.00
+    Total-loss threshold        1,500.00
+
+    Not a total loss: the bill is 1,130.00 under the threshold.
+
+    """
+
+  var shop = sample_shop()
+  for (name, to_repair, to_push_out) in [
+    ("left door", "glue puller", "heat lamp"),
+    ("right door", "heat lamp", "glue puller"),
+  ] {
+    paintless = Paintless {
+      size: 60,
+      depth: 3,
+      prices: [PriceRow { up_to: 5, price: 80 }],
+      oversize_above: 30,
+      oversize_cost: 40,
+      needs: [to_push_out],
+    }
+
+    shop.operations[to_repair] = 200
+    shop.panels[name] = Panel { ..shop.panels["left door"], repair_needs: [to_repair], paintless }
+  }
+
+  marks = [ding(circle(200, 200, 20))]
+  job = job_with([("right door", marks), ("left door", marks)], value: 2000, percent: 75)
+  expect report_on(shop, job) == report
 }

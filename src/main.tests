@@ -438,3 +438,99 @@ test "the job's list of panels to keep is read, and a name that isn't a panel's 
       == refusal("j.json: the shop has no panel called left mirror")
   })
 }
+
+test "of two marks at a panel's edge, the one that misses it is named" with scenarios {
+  marks = `
+    {"left fender": [
+      {"kind": "dent", "depth": 1, "shape": {"circle": {"center": [-5, 300], "diameter": 20}}},
+      {"kind": "dent", "depth": 1, "shape": {"circle": {"center": [500, 600], "diameter": 20}}}
+    ]}
+    `
+
+  with_samples(() => {
+    expect run_on(shop_json, marks)
+      == refusal("j.json: mark 2 lies outside the outline of left fender")
+  })
+}
+
+// Other programs rely on these names, and on which fields are left out.
+test "--json prints just these fields, in this order" with scenarios {
+  job = `
+    {"vehicle_value": 2000, "total_loss_percent": 75, "keep": ["hood", "roof rail"], "marks": {
+      "hood": [
+        {"kind": "dent", "depth": 1, "paint_intact": true,
+          "shape": {"circle": {"center": [300, 510], "diameter": 20}}}
+      ],
+      "left door": [
+        {"kind": "dent", "depth": 1, "paint_intact": true,
+          "shape": {"circle": {"center": [100, 100], "diameter": 20}}},
+        {"kind": "dent", "depth": 1, "shape": {"circle": {"center": [500, 100], "diameter": 20}}}
+      ],
+      "roof rail": [
+        {"kind": "dent", "depth": 1, "paint_intact": true,
+          "shape": {"circle": {"center": [200, 75], "diameter": 20}}},
+        {"kind": "dent", "depth": 1, "paint_intact": true,
+          "shape": {"circle": {"center": [600, 75], "diameter": 20}}},
+        {"kind": "dent", "depth": 1, "paint_intact": true,
+          "shape": {"circle": {"center": [1000, 75], "diameter": 20}}}
+      ]
+    }}
+    `
+
+  expected = `
+    {"verdicts":[
+      {"panel":"hood","action":"replace",
+        "reasons":[{"reason":"forbidden_zone","mark":0,"zone":"crush line"}],
+        "damage":[{"marks":[0],"size":20,"depth":1.0,"crease_length":0,"tear_length":0}],
+        "work":[{"replace":"hood"},{"operation":"mix paint"}],
+        "is_keep_overruled":true},
+      {"panel":"left door","action":"repair",
+        "reasons":[{"reason":"cost","bill_if_repaired":1365.00,"bill_if_replaced":1905.00}],
+        "damage":[
+          {"marks":[0],"size":20,"depth":1.0,"crease_length":0,"tear_length":0},
+          {"marks":[1],"size":20,"depth":1.0,"crease_length":0,"tear_length":0}],
+        "work":[{"repair":"left door"},{"operation":"mix paint"}],
+        "paintless":{
+          "dents":[
+            {"marks":[0],"size":20,"depth":1.0,"crease_length":0,"tear_length":0},
+            {"marks":[1],"size":20,"depth":1.0,"crease_length":0,"tear_length":0}],
+          "oversize":0,
+          "failure":{"reason":"unsuitable_mark","mark":1}}},
+      {"panel":"roof rail","action":"paintless",
+        "reasons":[{"reason":"cost","bill_if_repaired":1415.00,"bill_if_replaced":1245.00,
+          "bill_if_paintless":1365.00}],
+        "damage":[
+          {"marks":[0],"size":20,"depth":1.0,"crease_length":0,"tear_length":0},
+          {"marks":[1],"size":20,"depth":1.0,"crease_length":0,"tear_length":0},
+          {"marks":[2],"size":20,"depth":1.0,"crease_length":0,"tear_length":0}],
+        "work":[{"paintless":"roof rail"},{"refit":"headliner"},{"operation":"check airbags"}],
+        "paintless":{
+          "dents":[
+            {"marks":[0],"size":20,"depth":1.0,"crease_length":0,"tear_length":0},
+            {"marks":[1],"size":20,"depth":1.0,"crease_length":0,"tear_length":0},
+            {"marks":[2],"size":20,"depth":1.0,"crease_length":0,"tear_length":0}],
+          "oversize":0}}],
+    "bill":{
+      "charges":[
+        {"task":{"replace":"hood"},"cost":890.00},
+        {"task":{"repair":"left door"},"cost":180.00},
+        {"task":{"paintless":"roof rail"},"cost":70.00},
+        {"task":{"operation":"mix paint"},"cost":75.00},
+        {"task":{"refit":"headliner"},"cost":120.00},
+        {"task":{"operation":"check airbags"},"cost":30.00}],
+      "total":1365.00},
+    "threshold":1500.00,
+    "is_total_loss":false,
+    "with_none_kept":{"total":1245.00,"is_total_loss":false}}
+    `
+
+  stdout = "{json.pretty(expected.lines().map(line => line.trim()).join(""))}\n"
+  with_samples(() => {
+    write_file(
+      "s.json",
+      hail_shop_json.replace(`"replacement_cost": 900`, `"replacement_cost": 100`),
+    )
+    write_file("j.json", job)
+    expect run_command("s.json j.json --json") == CommandResult { stdout }
+  })
+}

@@ -23,6 +23,18 @@ test "the conclusion says how far the bill is from the threshold" {
   expect report_on(sample_shop(), job).ends_with(conclusion)
 }
 
+test "a job with no marks has just the totals and the conclusion" {
+  report = """
+    Total                   0.00
+    Total-loss threshold  625.01
+
+    Not a total loss: the bill is 625.01 under the threshold.
+
+    """
+
+  expect report_on(sample_shop(), job_with([("hood", [])], value: 1000.01, percent: 62.5)) == report
+}
+
 test "a choice by cost gives the bill that was avoided" {
   small = List.filled_by(10, at => dent(circle(50 + 100 * at, 100, 15)))
   expect report_on(sample_shop(), job_with([("left door", small)]))

@@ -11,6 +11,7 @@ import ./src/inspection
 import ./src/job as jobs
 import ./src/measure
 import ./src/money
+import ./src/orders
 import ./src/paintless
 import ./src/report
 import ./src/shapes
@@ -56,7 +57,7 @@ pub type Point = geometry.Point
 pub type Estimate = estimating.Estimate
 pub type Outcome = estimating.Outcome
 pub type Verdict = estimating.Verdict
-pub type Action = choosing.Action
+pub type Action = orders.Action
 pub type Damage = damage.Damage
 pub type Reason = estimating.Reason
 pub type ZoneContact = inspection.ZoneContact

@@ -3,44 +3,40 @@
 // end up at least as good.
 import ./billing { Task, bill_for, price_of, work_for }
 import ./money { Money, Price }
+import ./orders { Choice, Order }
 import ./paintless_mix { best_paintless }
 import ./shop { Shop }
 
 must only panic explicitly
 
 // A panel that may be repaired, and all the work that either action calls for.
-data Choice { panel: Text, work: List<Task> }
+data Undecided { choice: Choice, work: List<Task> }
 
 // Orders for the panels that have been decided, and what's on their bill.
-data Plan { orders: List<Task>, replacements: Int, billed: Set<Task>, total: Money }
+data Plan { orders: List<Order>, replacements: Int, billed: Set<Task>, total: Money }
 
 // One order for each panel, in no set sequence. No others have a lower bill, or the same bill with
-// fewer replacements, or as many of those and fewer ordinary repairs. `repair_costs` has just the
-// repairs that are allowed, and a panel in `keep` gets one if it has any.
+// fewer replacements, or as many of those and fewer ordinary repairs.
 pub fn cheapest_orders(
   shop: Shop,
-  panels: [Text],
+  choices: [Choice],
   repair_costs: Map<Task, Price>,
-  keep: [Text],
-) -> List<Task> {
-  paintless = best_paintless(shop, panels, repair_costs, keep)
-  others = panels.filter(panel => not paintless.has(:paintless(panel)))
-  var undecided = others
-    .filter(panel => repair_costs.has(:repair(panel)))
-    .map(panel => Choice { panel, work: work_for(shop, [:repair(panel), :replace(panel)]) })
+) -> List<Order> {
+  paintless = best_paintless(shop, choices, repair_costs)
+  others = choices.filter(choice => not paintless.has(choice.order(:paintless)))
+  var undecided = others.filter(choice => choice.permits(:repair)).map(choice => Undecided {
+    choice,
+    work: work_for(shop, [:repair(choice.panel), :replace(choice.panel)]),
+  })
 
   forced =
-    others.filter(panel => not repair_costs.has(:repair(panel))).map(panel => Task.replace(panel))
+    others.filter(choice => not choice.permits(:repair)).map(choice => choice.order(:replace))
   var plans: List<Plan> = [plan_for(shop, paintless + forced, repair_costs)]
 
   while most_decisive(undecided, plans) is some(at) {
-    panel = undecided.remove(at).panel
-    orders: List<Task> = if keep.has(panel) {
-      [:repair(panel)]
-    } else {
-      [:repair(panel), :replace(panel)]
-    }
-
+    choice = undecided.remove(at).choice
+    orders =
+      [choice.order(:repair), choice.order(:replace)].filter(order => choice.allows(order.action))
     extended = orders.flat_map(
       order => plans.map(plan => plan_for(shop, plan.orders + [order], repair_costs))
     )
@@ -52,11 +48,11 @@ pub fn cheapest_orders(
   best.orders
 }
 
-fn plan_for(shop: Shop, orders: [Task], repair_costs: Map<Task, Price>) -> Plan {
-  bill = bill_for(shop, orders, repair_costs)
+fn plan_for(shop: Shop, orders: [Order], repair_costs: Map<Task, Price>) -> Plan {
+  bill = bill_for(shop, orders.map(order => order.task()), repair_costs)
   Plan {
     orders,
-    replacements: orders.count(order => order is :replace(_)),
+    replacements: orders.count(order => order.action == :replace),
     billed: Set.of(bill.charges.map(charge => charge.task)),
     total: bill.total,
   }
@@ -67,7 +63,7 @@ fn is_disputed(task: Task, plans: [Plan]) -> Bool {
 }
 
 // Any sequence gives the same bill, but plans stay few if what they dispute is settled soon.
-fn most_decisive(undecided: [Choice], plans: [Plan]) -> Size? {
+fn most_decisive(undecided: [Undecided], plans: [Plan]) -> Size? {
   claim if result is some(at) { at < undecided.size }
 
   undecided.find_max_by(choice => choice.work.count(task => is_disputed(task, plans)))
@@ -75,7 +71,7 @@ fn most_decisive(undecided: [Choice], plans: [Plan]) -> Size? {
 
 // The disputed work that undecided panels may need, and the most that having it already can save.
 // That's its whole price, even for a refit that a replacement made free.
-fn stakes(shop: Shop, undecided: [Choice], plans: [Plan]) -> Map<Task, Price> {
+fn stakes(shop: Shop, undecided: [Undecided], plans: [Plan]) -> Map<Task, Price> {
   tasks = undecided.flat_map(choice => choice.work.filter(task => is_disputed(task, plans)))
   Map.of(tasks, task => (task, price_of(task, shop, orders: [], repair_costs: Map())))
 }

@@ -4,22 +4,11 @@
 import ./billing { Task, bill_for, is_total_for }
 import ./cheapest { cheapest_orders }
 import ./money { Money, Price }
+import ./orders { Action, Choice, Order }
 import ./proofs/totals { totals_agree }
 import ./shop { Shop }
 
 must only panic explicitly
-
-pub type Action = paintless | repair | replace
-
-pub data Order { panel: Text, action: Action }
-
-pub fn Order.task(self) -> Task {
-  match @action {
-    :paintless => :paintless(@panel)
-    :repair => :repair(@panel)
-    :replace => :replace(@panel)
-  }
-}
 
 // Whether there's an order for each panel, and each repair that's ordered has a cost.
 pub spec fn are_permitted(orders: [Order], panels: [Text], repair_costs: Map<Task, Price>) -> Bool {
@@ -61,20 +50,39 @@ pub fn choose(
     every at in 0..result.size { is_cheaper_at(at, result, shop, repair_costs, keep) }
   }
 
-  cheapest = cheapest_orders(shop, panels, repair_costs, keep)
-  var orders = panels.map(panel => Order {
+  choices = choices_for(panels, repair_costs, keep)
+  cheapest = cheapest_orders(shop, choices, repair_costs)
+  var orders = choices.map(choice => permitted_order(choice, cheapest))
+  improve(edit orders, shop, panels, repair_costs, keep)
+  orders
+}
+
+pub fn choices_for(
+  panels: [Text],
+  repair_costs: Map<Task, Price>,
+  keep: [Text] = [],
+) -> List<Choice> {
+  panels.map(panel => Choice {
     panel,
-    action: if repair_costs.has(:paintless(panel)) and cheapest.has(:paintless(panel)) {
+    mildest: if repair_costs.has(:paintless(panel)) and repair_costs.has(:repair(panel)) {
       :paintless
-    } else if repair_costs.has(:repair(panel)) and cheapest.has(:repair(panel)) {
+    } else if repair_costs.has(:repair(panel)) {
       :repair
     } else {
       :replace
     },
+    is_kept: keep.has(panel),
   })
+}
 
-  improve(edit orders, shop, panels, repair_costs, keep)
-  orders
+// The search's order for this panel. It's always there, and permitted, but that isn't proved.
+fn permitted_order(choice: Choice, found: [Order]) -> Order {
+  claim result.panel == choice.panel and choice.permits(result.action)
+
+  match found.first_where(order => order.panel == choice.panel) {
+    some(order) if choice.permits(order.action) => order
+    else => choice.order(:replace)
+  }
 }
 
 // Changes one order at a time for as long as that helps. It finds nothing to change in the cheapest

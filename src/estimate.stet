@@ -1,11 +1,12 @@
 // The library's entry point: `estimate` judges each damaged panel of a job, and prices the result.
 import json { Json }
 import ./billing { Bill, Task, bill_for, is_total_for, is_work_for, work_for }
-import ./choosing { Action, Comparison, Order, are_permitted, choose, compare, total_of }
+import ./choosing { Comparison, are_permitted, choose, compare, total_of }
 import ./damage { Damage, is_merged }
 import ./inspection { Excess, Inspection, ZoneContact, inspect, is_clear_of, is_within_limits }
 import ./job { Job }
 import ./money { Money, Price, TooCostly }
+import ./orders { Action, Order }
 import ./paintless { Assessment, assess, count_over, paintless_cost, paintless_price }
 import ./shop { Material, Shop }
 

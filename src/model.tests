@@ -1,10 +1,11 @@
 // Checks whole estimates, for generated shops, against a slow model that shares none of the code.
-import ./choosing { Action, Comparison }
+import ./choosing { Comparison }
 import ./damage { Mark }
 import ./drawing { circle, dent, rectangle }
 import ./estimate { Estimate, estimate }
 import ./job { Job }
 import ./money { Money }
+import ./orders { Action }
 import ./shop { Limits, Material, Panel, Part, Shop }
 
 // With so few names and prices, panels often share work, and costs often tie.

@@ -3,6 +3,7 @@
 // time, and gives it up as soon as it can't beat the best so far.
 import ./billing { Task, price_of, work_for }
 import ./money { Price }
+import ./orders { Action, Choice, Order }
 import ./shop { Shop }
 
 must only panic explicitly
@@ -13,28 +14,26 @@ type Score = i128
 
 // An order for one panel, and its score without the work that follows from it. That work is given
 // by its positions in a plan's `unpaid`.
-data Option { order: Task, score: Score, work: List<Size> }
+data Option { order: Order, is_allowed: Bool, score: Score, work: List<Size> }
 
 data Plan {
-  paintless: List<Task>,
+  paintless: List<Order>,
   undecided: List<Size>,  // The panels' positions.
   unpaid: List<Score>,    // What each refit or operation would still add.
   score: Score,
 }
 
 // The paintless repairs in a mix that has the lowest bill, then the fewest replacements, and then
-// the fewest ordinary repairs. `repair_costs` has just the repairs that are allowed, and a panel in
-// `keep` gets one if it has any.
+// the fewest ordinary repairs.
 pub fn best_paintless(
   shop: Shop,
-  panels: [Text],
+  choices: [Choice],
   repair_costs: Map<Task, Price>,
-  keep: [Text],
-) -> List<Task> {
-  if not panels.any(panel => repair_costs.has(:paintless(panel))) { return [] }
+) -> List<Order> {
+  if not choices.any(choice => choice.permits(:paintless)) { return [] }
 
-  (options, start) = first_plan(shop, panels, repair_costs)
-  allowed = options.map(all => all.filter(option => not option.is_ruled_out(repair_costs, keep)))
+  (options, start) = first_plan(shop, choices, repair_costs)
+  allowed = options.map(all => all.filter(option => option.is_allowed))
   var waiting: List<Plan> = [start], best: Plan? = none
   while waiting.pop() is some(plan) {
     if best is some(leader) and plan.least_score(allowed) >= leader.score { continue }
@@ -55,23 +54,24 @@ pub fn best_paintless(
 // Each panel's options, and the plan in which none is decided.
 fn first_plan(
   shop: Shop,
-  panels: [Text],
+  choices: [Choice],
   repair_costs: Map<Task, Price>,
 ) -> (List<List<Option>>, Plan) {
   var positions = Map<Task, Size>(), options = List<List<Option>>()
-  for panel in panels {
-    repairs = [Task.paintless(panel), Task.repair(panel)].filter(order => repair_costs.has(order))
-    options.push((repairs + [Task.replace(panel)]).map(order => Option {
+  for choice in choices {
+    orders = Action.all.filter(action => choice.permits(action)).map(action => choice.order(action))
+    options.push(orders.map(order => Option {
       order,
-      score: own_score(order, shop, repair_costs, panels.size),
-      work: work_for(shop, [order])
-        .filter(task => task != order)
+      is_allowed: choice.allows(order.action),
+      score: own_score(order.task(), shop, repair_costs, choices.size),
+      work: work_for(shop, [order.task()])
+        .filter(task => task != order.task())
         .map(task => positions.get_or_insert(task, positions.size)),
     }))
   }
 
-  unpaid = positions.keys().map(task => own_score(task, shop, repair_costs, panels.size))
-  undecided: List<Size> = List.filled_by(panels.size, at => at)
+  unpaid = positions.keys().map(task => own_score(task, shop, repair_costs, choices.size))
+  undecided: List<Size> = List.filled_by(choices.size, at => at)
   (options, Plan { paintless: [], undecided, unpaid, score: 0 })
 }
 
@@ -93,10 +93,6 @@ fn own_score(task: Task, shop: Shop, repair_costs: Map<Task, Price>, panel_count
   }
 }
 
-fn Option.is_ruled_out(self, repair_costs: Map<Task, Price>, keep: [Text]) -> Bool {
-  @order is :replace(panel) and keep.has(panel) and repair_costs.has(:repair(panel))
-}
-
 fn Plan.stake_in(self, options: [Option]) -> Score {
   var stake: Score = 0
   for option in options { stake = plus(stake, option.owed(@unpaid)) }
@@ -105,7 +101,7 @@ fn Plan.stake_in(self, options: [Option]) -> Score {
 
 fn Plan.extended(self, panel: Size, option: Option) -> Plan {
   var plan = copy self
-  if option.order is :paintless(_) { plan.paintless.push(option.order) }
+  if option.order.action == :paintless { plan.paintless.push(option.order) }
   plan.undecided.retain(other => other != panel)
   for task in option.work { pay(edit plan.unpaid, task, item(@unpaid, task)) }
   plan.score = plus(@score, option.added(@unpaid))

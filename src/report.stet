@@ -2,11 +2,12 @@
 import printf
 import unicode
 import ./billing { Charge, Task }
-import ./choosing { Action, Comparison }
+import ./choosing { Comparison }
 import ./damage { Damage, Tenths }
 import ./estimate { Estimate, Outcome, Reason, Verdict }
 import ./inspection { Excess, Measure }
 import ./money { Money }
+import ./orders { Action }
 import ./paintless { Assessment, Failure }
 
 must only panic explicitly

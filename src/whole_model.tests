@@ -3,13 +3,14 @@
 import random
 import ./billing { Task }
 import ./cheapest { cheapest_orders }
-import ./choosing { Action, Comparison, choose }
+import ./choosing { Comparison, choices_for, choose }
 import ./damage { Damage, Mark, Tenths, merge }
 import ./drawing { dent, rectangle }
 import ./estimate { Estimate, Reason, estimate }
 import ./inspection { Excess, Measure, ZoneContact }
 import ./job { Job }
 import ./money { Money, Price }
+import ./orders { Action }
 import ./paintless { Assessment, Failure, TooManyDents, UnsuitableMark }
 import ./random_cars {
   add_paintless, close_calls, hail_car, random_job, random_keep, random_mark, random_shop,
@@ -410,7 +411,8 @@ fn expect_best_of_every_mix(shop: Shop, repair_costs: Map<Task, Price>, keep: [T
   expect model_rank(shop, chosen, repair_cents) == best
 
   // `choose` mends single orders afterward, which could hide a mistake in the search.
-  found = cheapest_orders(shop, panels, repair_costs, keep)
+  found = cheapest_orders(shop, choices_for(panels, repair_costs, keep), repair_costs)
+    .map(order => order.task())
   expect found.size == panels.size and ways.any(way => Set.of(way) == Set.of(found))
   expect model_rank(shop, found, repair_cents) == best
 }

@@ -2,10 +2,10 @@
 // repaired. Panels share work, so a choice is judged by the whole bill and not by one panel's
 // prices.
 import ./billing { Task, bill_for, is_total_for }
-import ./cheapest { cheapest_orders }
 import ./money { Money, Price }
 import ./orders { Action, Choice, Order }
 import ./proofs/totals { totals_agree }
+import ./search/best_mix { best_mix }
 import ./shop { Shop }
 
 must only panic explicitly
@@ -51,8 +51,8 @@ pub fn choose(
   }
 
   choices = choices_for(panels, repair_costs, keep)
-  cheapest = cheapest_orders(shop, choices, repair_costs)
-  var orders = choices.map(choice => permitted_order(choice, cheapest))
+  found = best_mix(shop, choices, repair_costs)
+  var orders = choices.map(choice => permitted_order(choice, found))
   improve(edit orders, shop, panels, repair_costs, keep)
   orders
 }
@@ -85,8 +85,8 @@ fn permitted_order(choice: Choice, found: [Order]) -> Order {
   }
 }
 
-// Changes one order at a time for as long as that helps. It finds nothing to change in the cheapest
-// orders, but it makes the claims hold whatever the search returns. It ends because each change
+// Changes one order at a time for as long as that helps. It finds nothing to change in the best
+// mix, but it makes the claims hold whatever the search returns. It ends because each change
 // lowers the total, or keeps it and moves to an action that wins ties, or else takes back a kept
 // panel's replacement for good.
 fn improve(

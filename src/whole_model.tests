@@ -2,7 +2,6 @@
 // code.
 import random
 import ./billing { Task }
-import ./cheapest { cheapest_orders }
 import ./choosing { Comparison, choices_for, choose }
 import ./damage { Damage, Mark, Tenths, merge }
 import ./drawing { dent, rectangle }
@@ -16,6 +15,7 @@ import ./random_cars {
   add_paintless, close_calls, hail_car, random_job, random_keep, random_mark, random_shop,
 }
 import ./report { as_text }
+import ./search/best_mix { best_mix }
 import ./shop { Paintless, Shop }
 import ./tracing { traced_gap, traced_groups, traced_length, traced_run, traced_span }
 
@@ -411,8 +411,8 @@ fn expect_best_of_every_mix(shop: Shop, repair_costs: Map<Task, Price>, keep: [T
   expect model_rank(shop, chosen, repair_cents) == best
 
   // `choose` mends single orders afterward, which could hide a mistake in the search.
-  found = cheapest_orders(shop, choices_for(panels, repair_costs, keep), repair_costs)
-    .map(order => order.task())
+  found =
+    best_mix(shop, choices_for(panels, repair_costs, keep), repair_costs).map(order => order.task())
   expect found.size == panels.size and ways.any(way => Set.of(way) == Set.of(found))
   expect model_rank(shop, found, repair_cents) == best
 }

@@ -14,6 +14,7 @@ import ./src/money
 import ./src/orders
 import ./src/paintless
 import ./src/report
+import ./src/results
 import ./src/shapes
 import ./src/shop as shops
 
@@ -54,12 +55,12 @@ pub type Points = shapes.Points
 pub type Point = geometry.Point
 
 // What comes back.
-pub type Estimate = estimating.Estimate
-pub type Outcome = estimating.Outcome
-pub type Verdict = estimating.Verdict
+pub type Estimate = results.Estimate
+pub type Outcome = results.Outcome
+pub type Verdict = results.Verdict
 pub type Action = orders.Action
 pub type Damage = damage.Damage
-pub type Reason = estimating.Reason
+pub type Reason = results.Reason
 pub type ZoneContact = inspection.ZoneContact
 pub type Excess = inspection.Excess
 pub type Measure = inspection.Measure

@@ -1,5 +1,7 @@
+import ./choosing { Comparison }
 import ./damage { Mark }
 import ./drawing { circle, dent, line, tear }
+import ./inspection { Excess, ZoneContact }
 import ./job { JobError }
 import ./sample { job_with, report_on, sample_shop }
 import ./shop { Panel, ShopError }

@@ -2,10 +2,11 @@
 import ./choosing { Comparison }
 import ./damage { Mark }
 import ./drawing { circle, dent, rectangle }
-import ./estimate { Estimate, estimate }
+import ./estimate { estimate }
 import ./job { Job }
 import ./money { Money }
 import ./orders { Action }
+import ./results { Estimate }
 import ./shop { Limits, Material, Panel, Part, Shop }
 
 // With so few names and prices, panels often share work, and costs often tie.

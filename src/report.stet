@@ -4,11 +4,11 @@ import unicode
 import ./billing { Charge, Task }
 import ./choosing { Comparison }
 import ./damage { Damage, Tenths }
-import ./estimate { Estimate, Outcome, Reason, Verdict }
 import ./inspection { Excess, Measure }
 import ./money { Money }
 import ./orders { Action }
 import ./paintless { Assessment, Failure }
+import ./results { Estimate, Outcome, Reason, Verdict }
 
 must only panic explicitly
 

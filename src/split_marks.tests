@@ -2,11 +2,12 @@
 import random { Rng }
 import ./damage { Mark, Tenths }
 import ./drawing { circle, dent, line, polygon, rectangle, tear }
-import ./estimate { Estimate, Reason, Verdict, estimate }
+import ./estimate { estimate }
 import ./geometry { Point }
 import ./job { Job }
 import ./money { Money }
 import ./random_cars { hail_car, random_job, random_keep, random_mark, random_shop }
+import ./results { Estimate, Reason, Verdict }
 import ./sample { job_with, sample_shop }
 import ./shapes { Line, Shape }
 import ./shop { Shop }

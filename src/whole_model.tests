@@ -5,7 +5,7 @@ import ./billing { Task }
 import ./choosing { Comparison, choices_for, choose }
 import ./damage { Damage, Mark, Tenths, merge }
 import ./drawing { dent, rectangle }
-import ./estimate { Estimate, Reason, estimate }
+import ./estimate { estimate }
 import ./inspection { Excess, Measure, ZoneContact }
 import ./job { Job }
 import ./money { Money, Price }
@@ -15,6 +15,7 @@ import ./random_cars {
   add_paintless, close_calls, hail_car, random_job, random_keep, random_mark, random_shop,
 }
 import ./report { as_text }
+import ./results { Estimate, Reason }
 import ./search/best_mix { best_mix }
 import ./shop { Paintless, Shop }
 import ./tracing { traced_gap, traced_groups, traced_length, traced_run, traced_span }

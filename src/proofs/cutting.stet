@@ -1,12 +1,14 @@
 // Proves that cutting any of a panel's lines in two makes no tear or crease count as shorter,
 // whatever it had merged with.
 import ../damage { Damage, Mark, is_merged, torn_hundredths, torn_length, wider_span_holds_all }
-import ../estimate { Verdict, estimate, may_repair }
+import ../estimate { estimate }
 import ../geometry { Millimeters }
 import ../job { Job }
 import ../plane { Place }
+import ../results { Verdict }
 import ../shapes { overlaps_itself, touching_is_within }
 import ../shop { Shop }
+import ../specs/verdicts { may_repair }
 import ./cut_lines { cut_loses_nothing, is_cut }
 import ./no_milder { is_judged, zones_stay_touched }
 import ./redrawing {

@@ -1,12 +1,14 @@
 // Proves that no paintless repair is approved where it would do harm, and that drawing dents again
 // in exact halves changes neither their count nor their price.
 import ../damage { Damage, Mark, is_merged, spans, wider_span_holds }
-import ../estimate { Verdict, allows_paintless, estimate, is_assessed }
+import ../estimate { estimate }
 import ../job { Job }
 import ../paintless { count_over, paintless_price }
 import ../plane { Place }
+import ../results { Verdict }
 import ../shapes { overlaps_itself }
 import ../shop { Paintless, Shop }
+import ../specs/verdicts { allows_paintless, is_assessed }
 import ./calipers { lie_within, spans_all_that_is_covered }
 import ./no_milder {
   adds_nothing, lies_in, lies_in_piece, piece_lies_in_one, pieces_stay_apart, stay_apart,

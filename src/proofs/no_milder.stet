@@ -1,18 +1,20 @@
 // Carries the rule about split marks through to a panel's verdict and the price of its repair.
 import ../damage { Damage, Mark, is_chained, is_merged, share_no_mark, spans_all, stands_apart }
-import ../estimate { Verdict, estimate, may_repair, repair_price }
+import ../estimate { estimate }
 import ../geometry { Millimeters }
 import ../inspection { is_clear_of }
 import ../job { Job }
 import ../plane { Blend, Place }
+import ../results { Verdict }
 import ../shapes { Line, Shape, overlaps_itself, segments_through, touching_is_within }
 import ../shop { Material, Shop }
+import ../specs/prices { repair_price }
+import ../specs/verdicts { may_repair }
 import ./distances { near_itself }
 import ./redrawing {
   close_marks_are_together, holds, is_no_smaller, is_redrawn, is_split, redrawing_never_shrinks,
   takes_over,
 }
-import ./roots { products_grow }
 
 pub spec fn lies_in(mark: Mark, whole: Mark) -> Bool {
   opaque

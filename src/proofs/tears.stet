@@ -1,11 +1,12 @@
 // Proves that no tear is repaired if its line is longer than the limit.
 import ../damage { Damage, Mark, is_merged, torn_hundredths, torn_length }
-import ../estimate { estimate, may_repair }
-import ../measure { hundredths_along, hundredths_of }
+import ../estimate { estimate }
 import ../geometry { Millimeters, Segment }
 import ../job { Job }
+import ../measure { hundredths_along, hundredths_of }
 import ../shapes { Line, segments_through }
 import ../shop { Shop }
+import ../specs/verdicts { may_repair }
 import ./roots { floor_root, products_grow, squares_grow }
 
 // How many whole steps of 1 / `per` millimeters fit along the segment.

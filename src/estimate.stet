@@ -2,10 +2,9 @@
 import ./billing { Task, bill_for, is_work_for, work_for }
 import ./choosing { choose, compare, total_of }
 import ./damage { is_merged }
-import ./inspection { Inspection, inspect }
+import ./findings { examine }
 import ./job { Job }
 import ./money { Money, Price, TooCostly }
-import ./paintless { Assessment, assess }
 import ./pricing { price_repairs }
 import ./results { Estimate, Outcome, Reason, Verdict }
 import ./shop { Shop }
@@ -141,30 +140,27 @@ pub fn estimate(shop: Shop, job: Job) -> Estimate {
   job.check(shop)
 
   panels = job.damaged_panels()
-  inspections = panels.map(name => inspect_panel(shop, job, name))
-  assessments =
-    List.filled_by(panels.size, at => assess_panel(shop, job, panels[at], inspections[at]))
-  repair_costs = price_repairs(shop, panels, inspections, assessments)
+  findings = panels.map(name => examine(shop, job, name))
+  repair_costs = price_repairs(shop, findings)
   orders = choose(shop, panels, repair_costs, job.keep)
 
   var verdicts = List<Verdict>()
-  for at, order in orders {
-    inspection = inspections[at]
-    reasons: List<Reason> = if inspection.allows_repair() {
+  for at, finding in findings {
+    (choice, order) = (finding.choice, orders[at])
+    reasons: List<Reason> = if choice.permits(:repair) {
       [:cost(compare(shop, orders, at, repair_costs))]
     } else {
-      objections(inspection)
+      finding.objections
     }
 
-    work = work_for(shop, [order.task()])
     verdicts.push(Verdict {
       panel: order.panel,
       action: order.action,
       reasons,
-      damage: inspection.damage,
-      work,
-      paintless: assessments[at],
-      is_keep_overruled: job.keep.has(order.panel) and not inspection.allows_repair(),
+      damage: finding.damage,
+      work: work_for(shop, [order.task()]),
+      paintless: finding.paintless,
+      is_keep_overruled: choice.is_kept and not choice.permits(:repair),
     })
   }
 
@@ -197,39 +193,4 @@ fn lower_total_with_none_kept(
   }
 
   if total < than { total } else { none }
-}
-
-fn inspect_panel(shop: Shop, job: Job, name: Text) -> Inspection {
-  claim job.marks.get(name) is some(marks) and is_merged(result.damage, marks, shop.merge_within)
-  claim result.allows_repair() == may_repair(shop, job, name, result.damage)
-  claim if objections(result) returns reasons {
-    are_objections(reasons, shop, job, name, result.damage)
-  }
-
-  marks = job.marks.get(name) else panic("a damaged panel has marks")
-  inspect(marks, shop.merge_within, shop.panel(name).forbidden_zones, shop.material_of(name).limits)
-}
-
-fn assess_panel(shop: Shop, job: Job, name: Text, inspection: Inspection) -> Assessment? {
-  claim if inspection.allows_repair() == may_repair(shop, job, name, inspection.damage) {
-    is_assessed(result, shop, job, name, inspection.damage)
-  }
-
-  terms = try shop.panel(name).paintless
-  marks = job.marks_on(name)
-  if not inspection.allows_repair() or not marks.any(mark => mark.paint_intact) { return none }
-  assess(marks, terms)
-}
-
-fn objections(inspection: Inspection) -> List<Reason> {
-  claim every reason: Reason {
-    result.has(reason) == match reason {
-      :forbidden_zone(contact) => inspection.zone_contacts.has(contact)
-      :over_limit(excess) => inspection.excesses.has(excess)
-      :cost(_) => false
-    }
-  }
-
-  inspection.zone_contacts.map(contact => Reason.forbidden_zone(contact))
-    + inspection.excesses.map(excess => Reason.over_limit(excess))
 }

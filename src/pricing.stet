@@ -1,58 +1,63 @@
 // Prices each panel's repairs, which unlike all other work depend on its damage.
 import ./billing { Task }
 import ./damage { Damage }
-import ./inspection { Inspection }
+import ./findings { Finding }
 import ./money { Price, TooCostly }
-import ./paintless { Assessment, count_over, paintless_cost }
+import ./paintless { count_over, paintless_cost }
 import ./shop { Material, Shop }
-import ./specs/prices { is_paintless_cost, is_repair_price, repair_price }
+import ./specs/prices { is_paintless_price, is_repair_price, repair_price }
 
 must only panic explicitly
 
-// A repair that isn't allowed gets no cost, and so can't be chosen.
-pub fn price_repairs(
-  shop: Shop,
-  panels: [Text],
-  inspections: [Inspection],
-  assessments: [Assessment?],
-) -> Map<Task, Price> {
-  require inspections.size == panels.size, assessments.size == panels.size
-  proved require panels.all_distinct(name => name)
-  proved require every at, name in panels {
-    if assessments[at] is some(assessment)
-        and shop.panels.get(name) is some(panel)
+// The price of each repair that's permitted, by its task.
+pub fn price_repairs(shop: Shop, findings: [Finding]) -> Map<Task, Price> {
+  proved require findings.all_distinct(finding => finding.choice.panel)
+  proved require every finding in findings {
+    if finding.paintless is some(assessment)
+        and shop.panels.get(finding.choice.panel) is some(panel)
         and panel.paintless is some(terms) {
       assessment.oversize == count_over(terms.oversize_above, assessment.dents)
     }
   }
 
   claim if succeeds {
-    every at, name in panels {
-      has_costs_of(result, shop, name, inspections[at], assessments[at])
-    }
+    every finding in findings { has_costs_of(result, shop, finding) }
   }
 
   var costs = Map<Task, Price>()
-  for at, name in panels {
-    invariant every done in 0..at {
-      has_costs_of(costs, shop, panels[done], inspections[done], assessments[done])
+  for at, finding in findings {
+    invariant every done in 0..at { has_costs_of(costs, shop, findings[done]) }
+    invariant every later in at..findings.size {
+      not costs.has(:repair(findings[later].choice.panel))
+        and not costs.has(:paintless(findings[later].choice.panel))
     }
 
-    invariant every later in at..panels.size {
-      not costs.has(:repair(panels[later])) and not costs.has(:paintless(panels[later]))
+    name = finding.choice.panel
+    if finding.choice.permits(:repair) {
+      costs[:repair(name)] = repair_cost(shop.material_of(name), finding.damage)
     }
 
-    if inspections[at].allows_repair() {
-      costs[:repair(name)] = repair_cost(shop.material_of(name), inspections[at].damage)
-    }
-
-    if assessments[at] is some(assessment) and assessment.failure is none {
+    if finding.choice.permits(:paintless) {
+      assessment = finding.paintless else panic("only an assessment permits paintless repair")
       terms = shop.panel(name).paintless else panic("an assessed panel has an entry")
       costs[:paintless(name)] = paintless_cost(assessment, terms)
     }
   }
 
   costs
+}
+
+// Whether just the panel's permitted repairs have costs, and those are the shop's prices.
+spec fn has_costs_of(costs: Map<Task, Price>, shop: Shop, finding: Finding) -> Bool {
+  name = finding.choice.panel
+  costs.has(:repair(name)) == finding.choice.permits(:repair)
+    and costs.has(:paintless(name)) == finding.choice.permits(:paintless)
+    and (if costs.get(:repair(name)) is some(cost) {
+      is_repair_price(cost, shop, name, finding.damage)
+    })
+    and if costs.get(:paintless(name)) is some(cost) {
+      is_paintless_price(cost, shop, name, finding.paintless)
+    }
 }
 
 fn repair_cost(material: Material, damage: [Damage]) -> Price {
@@ -66,18 +71,4 @@ fn repair_cost(material: Material, damage: [Damage]) -> Price {
   }
 
   total
-}
-
-spec fn has_costs_of(
-  costs: Map<Task, Price>,
-  shop: Shop,
-  name: Text,
-  inspection: Inspection,
-  paintless: Assessment?,
-) -> Bool {
-  costs.has(:repair(name)) == inspection.allows_repair()
-    and is_paintless_cost(costs.get(:paintless(name)), shop, name, paintless)
-    and if costs.get(:repair(name)) is some(cost) {
-      is_repair_price(cost, shop, name, inspection.damage)
-    }
 }

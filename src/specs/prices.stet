@@ -34,7 +34,12 @@ pub spec fn is_paintless_cost(
     and if cost is some(price) { is_paintless_price(price, shop, name, paintless) }
 }
 
-spec fn is_paintless_price(cost: Price, shop: Shop, name: Text, paintless: Assessment?) -> Bool {
+pub spec fn is_paintless_price(
+  cost: Price,
+  shop: Shop,
+  name: Text,
+  paintless: Assessment?,
+) -> Bool {
   opaque
   shop.panels.get(name) is some(panel)
     and panel.paintless is some(terms)

@@ -10,69 +10,19 @@ import ./shop { Shop }
 
 must only panic explicitly
 
-// Whether there's an order for each panel, and each repair that's ordered has a cost.
-pub spec fn are_permitted(orders: [Order], panels: [Text], repair_costs: Map<Task, Price>) -> Bool {
-  orders.size == panels.size and every at, order in orders {
-    order.panel == panels[at] and (order.action == :replace or repair_costs.has(order.task()))
-  }
-}
-
-// Whether the order at this position is the cheapest action that `keep` allows, given the others,
-// or its panel may not be repaired.
-pub spec fn is_cheaper_at(
-  at: Int,
-  orders: [Order],
-  shop: Shop,
-  repair_costs: Map<Task, Price>,
-  keep: [Text],
-) -> Bool {
-  opaque
-  0 <= at < orders.size
-    and (not repair_costs.has(:repair(orders[at].panel)) or every comparison: Comparison {
-      if comparison.is_true(at, orders, shop, repair_costs) {
-        comparison.favors(orders[at].action, keep.has(orders[at].panel))
-      }
-    })
-}
-
-// `repair_costs` has just the repairs that are allowed, and a paintless one only beside an ordinary
-// one. A panel in `keep` is only replaced if it has none. The orders have the lowest bill that this
-// allows. It's proved that no change to a single order would lower it, and tested for changes to
-// several.
-pub fn choose(
-  shop: Shop,
-  panels: [Text],
-  repair_costs: Map<Task, Price>,
-  keep: [Text] = [],
-) -> List<Order> {
-  claim if succeeds { are_permitted(result, panels, repair_costs) }
+// An order for each choice, with the lowest bill that they allow. It's proved that no change to a
+// single order would lower it, and tested for changes to several. `repair_costs` has to have each
+// repair that's permitted.
+pub fn choose(shop: Shop, choices: [Choice], repair_costs: Map<Task, Price>) -> List<Order> {
+  claim if succeeds { are_permitted(result, choices) }
   claim if succeeds {
-    every at in 0..result.size { is_cheaper_at(at, result, shop, repair_costs, keep) }
+    every at, choice in choices { is_cheapest_at(at, result, choice, shop, repair_costs) }
   }
 
-  choices = choices_for(panels, repair_costs, keep)
   found = best_mix(shop, choices, repair_costs)
   var orders = choices.map(choice => permitted_order(choice, found))
-  improve(edit orders, shop, panels, repair_costs, keep)
+  improve(edit orders, shop, choices, repair_costs)
   orders
-}
-
-pub fn choices_for(
-  panels: [Text],
-  repair_costs: Map<Task, Price>,
-  keep: [Text] = [],
-) -> List<Choice> {
-  panels.map(panel => Choice {
-    panel,
-    mildest: if repair_costs.has(:paintless(panel)) and repair_costs.has(:repair(panel)) {
-      :paintless
-    } else if repair_costs.has(:repair(panel)) {
-      :repair
-    } else {
-      :replace
-    },
-    is_kept: keep.has(panel),
-  })
 }
 
 // The search's order for this panel. It's always there, and permitted, but that isn't proved.
@@ -86,32 +36,33 @@ fn permitted_order(choice: Choice, found: [Order]) -> Order {
 }
 
 // Changes one order at a time for as long as that helps. It finds nothing to change in the best
-// mix, but it makes the claims hold whatever the search returns. It ends because each change
-// lowers the total, or keeps it and moves to an action that wins ties, or else takes back a kept
-// panel's replacement for good.
+// mix, but it makes the claims hold whatever the search returns. It ends because each change lowers
+// the total, or keeps it and moves to an action that wins ties, or else takes back a kept panel's
+// replacement for good.
 fn improve(
   edit orders: List<Order>,
   shop: Shop,
-  panels: [Text],
+  choices: [Choice],
   repair_costs: Map<Task, Price>,
-  keep: [Text],
 ) {
-  proved require are_permitted(orders, panels, repair_costs)
-  claim are_permitted(orders, panels, repair_costs)
+  proved require are_permitted(orders, choices)
+  claim are_permitted(orders, choices)
   claim if succeeds {
-    every at in 0..orders.size { is_cheaper_at(at, orders, shop, repair_costs, keep) }
+    every at, choice in choices { is_cheapest_at(at, orders, choice, shop, repair_costs) }
   }
 
   var is_settled = false
   while not is_settled {
     is_settled = true
-    for at, panel in panels {
+    for at, choice in choices {
       invariant if is_settled {
-        every done in 0..at { is_cheaper_at(done, orders, shop, repair_costs, keep) }
+        every done in 0..at {
+          is_cheapest_at(done, orders, choices[done], shop, repair_costs)
+        }
       }
 
-      if not repair_costs.has(:repair(panel)) { continue }
-      action = compare(shop, orders, at, repair_costs).cheaper(is_kept: keep.has(panel))
+      if not choice.permits(:repair) { continue }
+      action = compare(shop, orders, at, choice, repair_costs).cheapest(choice)
       if action != orders[at].action {
         orders[at].action = action
         is_settled = false
@@ -120,7 +71,32 @@ fn improve(
   }
 }
 
-// The whole bill with each action that's allowed on one panel, and the other orders as they are.
+// Whether there's an order for each choice, with an action that the shop permits.
+pub spec fn are_permitted(orders: [Order], choices: [Choice]) -> Bool {
+  orders.size == choices.size and every at, order in orders {
+    order.panel == choices[at].panel and choices[at].permits(order.action)
+  }
+}
+
+// Whether the order at this position is the cheapest action that its choice allows, given the
+// others, or its panel may not be repaired.
+pub spec fn is_cheapest_at(
+  at: Int,
+  orders: [Order],
+  choice: Choice,
+  shop: Shop,
+  repair_costs: Map<Task, Price>,
+) -> Bool {
+  opaque
+  0 <= at < orders.size
+    and (not choice.permits(:repair) or every comparison: Comparison {
+      if comparison.is_true(at, orders, choice.permits(:paintless), shop, repair_costs) {
+        comparison.favors(orders[at].action, choice.is_kept)
+      }
+    })
+}
+
+// The whole bill with each action that's permitted on one panel, and the other orders as they are.
 pub data Comparison {
   bill_if_repaired: Money,
   bill_if_replaced: Money,
@@ -132,13 +108,14 @@ internal spec fn Comparison.is_true(
   self,
   at: Int,
   orders: [Order],
+  permits_paintless: Bool,
   shop: Shop,
   repair_costs: Map<Task, Price>,
 ) -> Bool {
   0 <= at < orders.size
     and is_total_for(@bill_if_repaired, tasks_with(at, :repair, orders), shop, repair_costs)
     and is_total_for(@bill_if_replaced, tasks_with(at, :replace, orders), shop, repair_costs)
-    and (@bill_if_paintless is not none) == repair_costs.has(:paintless(orders[at].panel))
+    and (@bill_if_paintless is not none) == permits_paintless
     and if @bill_if_paintless is some(total) {
       is_total_for(total, tasks_with(at, :paintless, orders), shop, repair_costs)
     }
@@ -165,14 +142,14 @@ internal spec fn Comparison.favors(self, action: Action, is_kept: Bool) -> Bool 
 }
 
 // A tie keeps the car's original panel, and then its paint.
-fn Comparison.cheaper(self, is_kept: Bool) -> Action {
+fn Comparison.cheapest(self, choice: Choice) -> Action {
   (repair, bill) = if @bill_if_paintless is some(total) and total <= @bill_if_repaired {
     (Action.paintless, total)
   } else {
     (Action.repair, @bill_if_repaired)
   }
 
-  if not is_kept and @bill_if_replaced < bill { :replace } else { repair }
+  if choice.allows(:replace) and @bill_if_replaced < bill { :replace } else { repair }
 }
 
 // Whether a replacement would have a lower bill than this action, which is only so for a kept
@@ -185,17 +162,24 @@ pub fn Comparison.passes_up_a_saving(self, action: Action) -> Bool {
   }
 }
 
+// `choice` is the one that the order at this position is for.
 pub fn compare(
   shop: Shop,
   orders: [Order],
   at: Size,
+  choice: Choice,
   repair_costs: Map<Task, Price>,
 ) -> Comparison {
   require at < orders.size
-  claim if succeeds { result.is_true(at, orders, shop, repair_costs) }
+  claim if succeeds {
+    result.is_true(at, orders, choice.permits(:paintless), shop, repair_costs)
+  }
+
   claim if succeeds {
     every other: Comparison {
-      if other.is_true(at, orders, shop, repair_costs) { other == result }
+      if other.is_true(at, orders, choice.permits(:paintless), shop, repair_costs) {
+        other == result
+      }
     }
   } by {
     totals_agree(
@@ -223,7 +207,7 @@ pub fn compare(
   trial[at].action = :replace
   bill_if_replaced = total_of(shop, trial, repair_costs)
   trial[at].action = :paintless
-  bill_if_paintless: Money? = if repair_costs.has(trial[at].task()) {
+  bill_if_paintless: Money? = if choice.permits(:paintless) {
     total_of(shop, trial, repair_costs)
   } else {
     none

@@ -1,7 +1,16 @@
 import random
-import ./random_cars { add_paintless, close_calls, random_keep }
+import ./random_cars { add_paintless, choices_for, close_calls, random_keep }
 import ./sample { hail_shop, sample_shop }
 import ./shop { Panel, Part }
+
+fn orders_for(
+  shop: Shop,
+  panels: [Text],
+  repair_costs: Map<Task, Price>,
+  keep: [Text] = [],
+) -> List<Order> {
+  choose(shop, choices_for(panels, repair_costs, keep), repair_costs)
+}
 
 // A panel with no repair cost may not be repaired.
 fn actions(
@@ -14,7 +23,7 @@ fn actions(
     if cost is some(price) { repair_costs[:repair(name)] = price }
   }
 
-  choose(shop, panels.map(((name, _)) => name), repair_costs, keep).map(order => order.action)
+  orders_for(shop, panels.map(((name, _)) => name), repair_costs, keep).map(order => order.action)
 }
 
 test "the cheaper action wins, counting the work that follows, and a tie is repaired" {
@@ -49,9 +58,9 @@ test "forty panels that share work have the same bill in any sequence" {
   var rng = random.new(u64(each(0..5)))
   (shop, repair_costs) = close_calls(edit rng, 40)
   var panels = shop.panels.keys()
-  total = total_of(shop, choose(shop, panels, repair_costs), repair_costs)
+  total = total_of(shop, orders_for(shop, panels, repair_costs), repair_costs)
   rng.shuffle(edit panels)
-  expect total_of(shop, choose(shop, panels, repair_costs), repair_costs) == total
+  expect total_of(shop, orders_for(shop, panels, repair_costs), repair_costs) == total
 }
 
 // If the large panel were decided last, every mix of the small ones would be kept until then.
@@ -79,7 +88,7 @@ fn hail_actions(panels: [(Text, Price, Price)], keep: [Text] = []) -> List<Actio
     repair_costs[:repair(name)] = ordinary
   }
 
-  choose(hail_shop(), panels.map(((name, _, _)) => name), repair_costs, keep)
+  orders_for(hail_shop(), panels.map(((name, _, _)) => name), repair_costs, keep)
     .map(order => order.action)
 }
 
@@ -102,9 +111,9 @@ test "twenty panels with three actions each have the same bill in any sequence" 
   var (shop, repair_costs) = close_calls(edit rng, 20)
   add_paintless(edit rng, edit shop, edit repair_costs)
   var panels = shop.panels.keys()
-  total = total_of(shop, choose(shop, panels, repair_costs), repair_costs)
+  total = total_of(shop, orders_for(shop, panels, repair_costs), repair_costs)
   rng.shuffle(edit panels)
-  expect total_of(shop, choose(shop, panels, repair_costs), repair_costs) == total
+  expect total_of(shop, orders_for(shop, panels, repair_costs), repair_costs) == total
 }
 
 test "a kept panel is repaired at any price, but only if a repair is allowed" {
@@ -129,7 +138,7 @@ test "kept panels get the orders that a faked price would, down to the last ties
   var (shop, repair_costs) = close_calls(edit rng, 1 + rng.below(12))
   if each(false, true) { add_paintless(edit rng, edit shop, edit repair_costs) }
   (panels, keep) = (shop.panels.keys(), random_keep(edit rng, shop))
-  orders = choose(shop, panels, repair_costs, keep)
+  orders = orders_for(shop, panels, repair_costs, keep)
   for name in keep { shop.panels[name].replacement_cost = 1_000_000 }
-  expect choose(shop, panels, repair_costs) == orders
+  expect orders_for(shop, panels, repair_costs) == orders
 }

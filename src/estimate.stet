@@ -1,10 +1,11 @@
 // The library's entry point: `estimate` judges each damaged panel of a job, and prices the result.
-import ./billing { Task, bill_for, is_work_for, work_for }
-import ./choosing { choose, compare, total_of }
+import ./billing { Task, bill_for, is_total_for, is_work_for, work_for }
+import ./choosing { are_permitted, choose, compare, total_of }
 import ./damage { is_merged }
 import ./findings { examine }
 import ./job { Job }
 import ./money { Money, Price, TooCostly }
+import ./orders { Choice, Order }
 import ./pricing { price_repairs }
 import ./results { Estimate, Outcome, Reason, Verdict }
 import ./shop { Shop }
@@ -94,7 +95,7 @@ pub fn estimate(shop: Shop, job: Job) -> Estimate {
       are_repair_costs(costs, result.verdicts, shop, job)
         and result.bill.is_priced(result.verdicts.map(verdict => verdict.task()), shop, costs)
         and every at, verdict in result.verdicts {
-          not costs.has(:repair(verdict.panel))
+          not may_repair(shop, job, verdict.panel, verdict.damage)
             or follows_costs(
               verdict,
               at,
@@ -105,12 +106,7 @@ pub fn estimate(shop: Shop, job: Job) -> Estimate {
             )
         }
         and if result.with_none_kept is some(other) {
-          is_permitted_total(
-            other.total,
-            result.verdicts.map(verdict => verdict.panel),
-            shop,
-            costs,
-          )
+          is_permitted_total(other.total, result.verdicts, shop, job, costs)
         }
     }
   }
@@ -139,16 +135,16 @@ pub fn estimate(shop: Shop, job: Job) -> Estimate {
   shop.check()
   job.check(shop)
 
-  panels = job.damaged_panels()
-  findings = panels.map(name => examine(shop, job, name))
+  findings = job.damaged_panels().map(name => examine(shop, job, name))
+  choices = findings.map(finding => finding.choice)
   repair_costs = price_repairs(shop, findings)
-  orders = choose(shop, panels, repair_costs, job.keep)
+  orders = choose(shop, choices, repair_costs)
 
   var verdicts = List<Verdict>()
   for at, finding in findings {
     (choice, order) = (finding.choice, orders[at])
     reasons: List<Reason> = if choice.permits(:repair) {
-      [:cost(compare(shop, orders, at, repair_costs))]
+      [:cost(compare(shop, orders, at, choice, repair_costs))]
     } else {
       finding.objections
     }
@@ -168,7 +164,7 @@ pub fn estimate(shop: Shop, job: Job) -> Estimate {
   bill = bill_for(shop, verdicts.map(verdict => verdict.task()), repair_costs)
   threshold = job.threshold()
   is_total_loss = bill.total >= threshold
-  with_none_kept = lower_total_with_none_kept(shop, panels, repair_costs, job.keep, bill.total)
+  with_none_kept = lower_total_with_none_kept(shop, choices, repair_costs, bill.total)
     .map(total => Outcome { total, is_total_loss: total >= threshold })
   Estimate { verdicts, bill, threshold, is_total_loss, with_none_kept }
 }
@@ -176,19 +172,22 @@ pub fn estimate(shop: Shop, job: Job) -> Estimate {
 // The list can change other panels' verdicts too, so this takes a search of its own.
 fn lower_total_with_none_kept(
   shop: Shop,
-  panels: [Text],
+  choices: [Choice],
   repair_costs: Map<Task, Price>,
-  keep: [Text],
   than: Money,
 ) -> Money? {
   claim if result is some(total) {
-    not keep.is_empty() and total < than and is_permitted_total(total, panels, shop, repair_costs)
+    total < than and choices.any(choice => choice.is_kept) and any orders: [Order] {
+      are_permitted(orders, choices)
+        and is_total_for(total, orders.map(order => order.task()), shop, repair_costs)
+    }
   }
 
-  if not keep.any(name => repair_costs.has(:repair(name))) { return none }  // This only saves time.
+  if choices.all(choice => choice.allows(:replace)) { return none }  // This only saves time.
 
   // If the job would be refused without its list, it has no other bill.
-  total = total_of(shop, choose(shop, panels, repair_costs), repair_costs) catch TooCostly {} {
+  unlisted = choices.map(choice => Choice { ..choice, is_kept: false })
+  total = total_of(shop, choose(shop, unlisted, repair_costs), repair_costs) catch TooCostly {} {
     return none
   }
 

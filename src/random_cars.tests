@@ -6,6 +6,7 @@ import ./damage { Kind, Mark, Tenths }
 import ./drawing { rectangle }
 import ./job { Hundredths, Job }
 import ./money { Money, Price }
+import ./orders { Choice }
 import ./shapes { Shape }
 import ./shop { Limits, Material, Paintless, Panel, Part, PriceRow, Shop }
 import ./tracing { Form, Sketch, traced_loop, traced_twist }
@@ -169,6 +170,26 @@ pub fn add_paintless(edit rng: Rng, edit shop: Shop, edit repair_costs: Map<Task
       disturbs: some_of(edit rng, part_names),
     }
   }
+}
+
+// For tests that make up repair costs, and have no marks. Just the repairs that have a cost are
+// permitted.
+pub fn choices_for(
+  names: [Text],
+  repair_costs: Map<Task, Price>,
+  keep: [Text] = [],
+) -> List<Choice> {
+  names.map(panel => Choice {
+    panel,
+    mildest: if repair_costs.has(:paintless(panel)) {
+      :paintless
+    } else if repair_costs.has(:repair(panel)) {
+      :repair
+    } else {
+      :replace
+    },
+    is_kept: keep.has(panel),
+  })
 }
 
 fn random_terms(edit rng: Rng) -> Paintless {

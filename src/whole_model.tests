@@ -2,7 +2,7 @@
 // code.
 import random
 import ./billing { Task }
-import ./choosing { Comparison, choices_for, choose }
+import ./choosing { Comparison, choose }
 import ./damage { Damage, Mark, Tenths, merge }
 import ./drawing { dent, rectangle }
 import ./estimate { estimate }
@@ -12,7 +12,8 @@ import ./money { Money, Price }
 import ./orders { Action }
 import ./paintless { Assessment, Failure, TooManyDents, UnsuitableMark }
 import ./random_cars {
-  add_paintless, close_calls, hail_car, random_job, random_keep, random_mark, random_shop,
+  add_paintless, choices_for, close_calls, hail_car, random_job, random_keep, random_mark,
+  random_shop,
 }
 import ./report { as_text }
 import ./results { Estimate, Reason }
@@ -406,14 +407,14 @@ fn expect_best_of_every_mix(shop: Shop, repair_costs: Map<Task, Price>, keep: [T
     if repair_costs.has(:repair(name)) { ways.retain(way => not way.has(:replace(name))) }
   }
 
-  chosen = choose(shop, panels, repair_costs, keep).map(order => order.task())
+  choices = choices_for(panels, repair_costs, keep)
+  chosen = choose(shop, choices, repair_costs).map(order => order.task())
   expect ways.has(chosen)
   best = ways.map(way => model_rank(shop, way, repair_cents)).min()
   expect model_rank(shop, chosen, repair_cents) == best
 
   // `choose` mends single orders afterward, which could hide a mistake in the search.
-  found =
-    best_mix(shop, choices_for(panels, repair_costs, keep), repair_costs).map(order => order.task())
+  found = best_mix(shop, choices, repair_costs).map(order => order.task())
   expect found.size == panels.size and ways.any(way => Set.of(way) == Set.of(found))
   expect model_rank(shop, found, repair_cents) == best
 }

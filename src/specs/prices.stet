@@ -1,6 +1,5 @@
 // The terms in which claims say what each repair costs, and that the verdicts follow those costs.
 import ../billing { Task, is_total_for }
-import ../choosing { are_permitted }
 import ../damage { Damage }
 import ../job { Job }
 import ../money { Money, Price }
@@ -76,20 +75,31 @@ pub spec fn follows_costs(
 ) -> Bool {
   opaque
   verdict.reasons is [:cost(comparison)]
-    and comparison.is_true(at, orders, shop, costs)
+    and comparison.is_true(at, orders, allows_paintless(verdict.paintless), shop, costs)
     and comparison.favors(verdict.action, keep.has(verdict.panel))
 }
 
 // Whether some mix of the actions that the shop permits on these panels comes to this total.
 pub spec fn is_permitted_total(
   total: Money,
-  panels: [Text],
+  verdicts: [Verdict],
   shop: Shop,
+  job: Job,
   costs: Map<Task, Price>,
 ) -> Bool {
   opaque
   any orders: [Order] {
-    are_permitted(orders, panels, costs)
-      and is_total_for(total, orders.map(order => order.task()), shop, costs)
+    is_total_for(total, orders.map(order => order.task()), shop, costs)
+      and orders.size == verdicts.size
+      and every at, order in orders { is_permitted(order, verdicts[at], shop, job) }
+  }
+}
+
+// Whether the shop would permit this order in place of the verdict's own.
+spec fn is_permitted(order: Order, verdict: Verdict, shop: Shop, job: Job) -> Bool {
+  order.panel == verdict.panel and match order.action {
+    :paintless => allows_paintless(verdict.paintless)
+    :repair => may_repair(shop, job, verdict.panel, verdict.damage)
+    :replace => true
   }
 }

@@ -2,8 +2,12 @@
 import graph
 import json { Json }
 import ./geometry { Millimeters }
-import ./measure { Length, Span, dots_of, fit_in, hundredths_along, length_along, span_of }
+import ./measure { Length, Span, dots_of, length_along, span_of }
 import ./shapes { Shape }
+import ./specs/measuring {
+  count_together, is_measured, is_needed, spans, spans_all, torn_length, wider_span_holds_all,
+}
+import ./specs/merging { are_close, is_chained, is_merged, share_a_run, stands_apart }
 
 must only panic explicitly
 
@@ -24,170 +28,6 @@ pub data Damage {
   depth: Depth,         // Of the deepest.
   crease_length: Span,  // Across its longest run of creases, or 0 if there are none.
   tear_length: Length,  // Across its longest run of tears, or along all their lines if that's more.
-}
-
-// Whether it's at most `span` across the two shapes. That's the same as that no two places in them
-// are further apart (proofs/calipers.stet).
-pub spec fn spans(span: Int, a: Shape, b: Shape) -> Bool {
-  every one in dots_of(a) {
-    every other in dots_of(b) { fit_in(span, one, other) }
-  }
-}
-
-pub proof fn wider_span_holds(span: Int, wider: Int, a: Shape, b: Shape) {
-  require spans(span, a, b), span <= wider
-  claim spans(wider, a, b)
-}
-
-// Whether a measurement goes across both of these marks, which may be the same one. A size, which
-// has no kind, goes across any two of a piece's. A length goes across two of its kind in one run.
-pub spec fn count_together(kind: Kind?, i: Int, j: Int, marks: [Mark], gap: Millimeters) -> Bool {
-  0 <= i < marks.size
-    and 0 <= j < marks.size
-    and (kind is none
-      or (kind == marks[i].kind and kind == marks[j].kind and share_a_run(i, j, marks, gap)))
-}
-
-// Whether the span holds any two of the group's marks that count together.
-pub spec fn spans_all(
-  span: Int,
-  kind: Kind?,
-  group: [Size],
-  marks: [Mark],
-  gap: Millimeters,
-) -> Bool {
-  every i in group {
-    every j in group {
-      if count_together(kind, i, j, marks, gap) { spans(span, marks[i].shape, marks[j].shape) }
-    }
-  }
-}
-
-pub proof fn wider_span_holds_all(
-  span: Int,
-  wider: Int,
-  kind: Kind?,
-  group: [Size],
-  marks: [Mark],
-  gap: Millimeters,
-) {
-  require spans_all(span, kind, group, marks, gap), span <= wider
-  claim every i in group {
-    every j in group {
-      if count_together(kind, i, j, marks, gap) { spans(wider, marks[i].shape, marks[j].shape) }
-    }
-  }
-}
-
-// Whether the measurements take in all of this piece's marks, and no smaller ones would.
-internal spec fn Damage.measures(self, marks: [Mark], gap: Millimeters) -> Bool {
-  opaque
-  (every at in @marks { at < marks.size and marks[at].depth <= @depth })
-    and (any at in @marks { marks[at].depth == @depth })
-    and spans_all(@size, none, @marks, marks, gap)
-    and is_needed(@size, none, @marks, marks, gap)
-    and spans_all(@crease_length, :crease, @marks, marks, gap)
-    and is_needed(@crease_length, :crease, @marks, marks, gap)
-    and spans_all(@tear_length, :tear, @marks, marks, gap)
-    and @tear_length >= torn_length(@marks, marks)
-    and (@tear_length == torn_length(@marks, marks)
-      or is_needed(@tear_length, :tear, @marks, marks, gap))
-}
-
-// What a mark adds to the length along its piece's tears, in hundredths of a millimeter.
-pub spec fn torn_hundredths(mark: Mark) -> Int {
-  if mark.kind == :tear { hundredths_along(mark.shape) } else { 0 }
-}
-
-// The length along the group's tears, rounded up to a whole millimeter.
-pub spec fn torn_length(group: [Size], marks: [Mark]) -> Int {
-  opaque
-  group.sum(at => if at < marks.size { torn_hundredths(marks[at]) } else { 0 }).ceil_div(100)
-}
-
-// Whether a smaller span wouldn't hold some two of the group's marks that count together.
-pub spec fn is_needed(
-  span: Int,
-  kind: Kind?,
-  group: [Size],
-  marks: [Mark],
-  gap: Millimeters,
-) -> Bool {
-  span == 0 or any i in group {
-    any j in group {
-      count_together(kind, i, j, marks, gap) and not spans(span - 1, marks[i].shape, marks[j].shape)
-    }
-  }
-}
-
-pub spec fn are_close(a: Mark, b: Mark, gap: Millimeters, by_kind: Bool) -> Bool {
-  a.shape.comes_within(gap, b.shape) and (not by_kind or a.kind == b.kind)
-}
-
-// Whether none of the marks at these positions is close to any of the others, or if it's by kind,
-// to any of the others of its own kind.
-pub spec fn stands_apart(
-  part: SpecSet<Int>,
-  marks: [Mark],
-  gap: Millimeters,
-  by_kind: Bool,
-) -> Bool {
-  opaque
-  every j in 0..marks.size {
-    every i in 0..j {
-      if are_close(marks[i], marks[j], gap, by_kind) { part.has(i) == part.has(j) }
-    }
-  }
-}
-
-// Whether a chain of close marks, all of one kind, links these two.
-pub spec fn share_a_run(i: Int, j: Int, marks: [Mark], gap: Millimeters) -> Bool {
-  opaque
-  every part: SpecSet<Int> {
-    if stands_apart(part, marks, gap, by_kind: true) { part.has(i) == part.has(j) }
-  }
-}
-
-// Whether a chain of close marks links any two of the group. That's so just if no part that stands
-// apart has one of them without the other.
-pub spec fn is_chained(group: [Size], marks: [Mark], gap: Millimeters) -> Bool {
-  opaque
-  every part: SpecSet<Int> {
-    if stands_apart(part, marks, gap, by_kind: false) {
-      every i in group {
-        every j in group { part.has(i) == part.has(j) }
-      }
-    }
-  }
-}
-
-// Whether no mark is in two pieces, or twice in one.
-pub spec fn share_no_mark(pieces: [Damage]) -> Bool {
-  opaque
-  (every piece in pieces { piece.marks.all_distinct(at => at) }) and every j in 0..pieces.size {
-    every i in 0..j {
-      every at in pieces[i].marks { not pieces[j].marks.has(at) }
-    }
-  }
-}
-
-// Whether each mark is in one piece, two marks are in the same one just if a chain of close marks
-// links them, and each piece is measured exactly.
-pub spec fn is_merged(pieces: [Damage], marks: [Mark], gap: Millimeters) -> Bool {
-  opaque
-  (every at in 0..marks.size {
-    any damage in pieces { damage.marks.has(at) }
-  })
-    and share_no_mark(pieces)
-    and (every j in 0..marks.size {
-      every i in 0..j {
-        if marks[i].shape.comes_within(gap, marks[j].shape) {
-          any damage in pieces { damage.marks.has(i) and damage.marks.has(j) }
-        }
-      }
-    })
-    and (every damage in pieces { is_chained(damage.marks, marks, gap) })
-    and (every damage in pieces { damage.measures(marks, gap) })
 }
 
 // Marks belong together if they're within `gap` of each other, or a chain of such marks links them.
@@ -322,7 +162,7 @@ proof fn labels_tell_runs(labels: [Size], marks: [Mark], gap: Millimeters) {
 fn measured(marks: [Mark], gap: Millimeters, group: [Size], runs: [Size]) -> Damage {
   proved require group.size > 0 and every at in group { at < marks.size }
   proved require tell_runs(runs, marks, gap)
-  claim result.marks == group and result.measures(marks, gap)
+  claim result.marks == group and is_measured(result, marks, gap)
 
   members = group.map(at => marks[at])
   Damage {

@@ -1,7 +1,6 @@
 // The library's entry point: `estimate` judges each damaged panel of a job, and prices the result.
 import ./billing { Task, bill_for, is_total_for, is_work_for, work_for }
 import ./choosing { are_permitted, choose, compare, total_of }
-import ./damage { is_merged }
 import ./findings { Finding, examine }
 import ./job { Job }
 import ./money { Money, Price, TooCostly }
@@ -9,6 +8,7 @@ import ./orders { Choice, Order }
 import ./pricing { price_repairs }
 import ./results { Estimate, Outcome, Reason, Verdict }
 import ./shop { Shop }
+import ./specs/merging { is_merged }
 import ./specs/prices { are_repair_costs, follows_costs, is_permitted_total }
 import ./specs/verdicts { allows_paintless, are_objections, is_assessed, may_repair }
 

@@ -1,12 +1,13 @@
 // Gathers the facts about one damaged panel, and settles which actions the shop permits on it. Cost
 // plays no part here.
-import ./damage { Damage, is_merged }
+import ./damage { Damage }
 import ./inspection { Inspection, inspect }
 import ./job { Job }
 import ./orders { Action, Choice }
 import ./paintless { Assessment, assess }
 import ./results { Reason }
 import ./shop { Shop }
+import ./specs/merging { is_merged }
 import ./specs/verdicts { allows_paintless, are_objections, is_assessed, may_repair }
 
 must only panic explicitly

@@ -1,8 +1,9 @@
 // Finds what stands in the way of repairing one panel. Cost plays no part here.
-import ./damage { Damage, Mark, Tenths, is_merged, merge }
+import ./damage { Damage, Mark, Tenths, merge }
 import ./geometry { Millimeters }
 import ./shapes { Shape }
 import ./shop { Limits }
+import ./specs/merging { is_merged }
 
 must only panic explicitly
 

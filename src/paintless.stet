@@ -1,10 +1,11 @@
 // Counts a panel's dents, finds whether they can be pushed out from behind, and prices that. It
 // doesn't look at zones or the material's limits, which have to allow an ordinary repair too.
 import json { Json }
-import ./damage { Damage, Mark, Tenths, is_merged, merge }
+import ./damage { Damage, Mark, Tenths, merge }
 import ./inspection { Excess }
 import ./money { Price, TooCostly }
-import ./shop { Paintless, PriceRow }
+import ./shop { Paintless }
+import ./specs/merging { is_merged }
 
 must only panic explicitly
 

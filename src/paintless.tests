@@ -1,5 +1,6 @@
 import ./drawing { circle, crease, dent, ding, line, tear }
 import ./money { Money }
+import ./shop { PriceRow }
 
 const terms = Paintless {
   size: 60,

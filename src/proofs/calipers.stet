@@ -1,13 +1,11 @@
 // Proves that measuring across the dots of two shapes is the same as measuring across all the
 // places that they cover.
-import ../damage { spans }
-import ../geometry { Point, Segment, any_reaches, winding_number }
+import ../geometry { Segment, any_reaches, winding_number }
 import ../measure { Dot, dots_of, fit_in }
-import ../plane { Blend, Place, between, is_near, is_short }
+import ../plane { Blend, Place, between, is_near }
 import ../shapes { Shape, covered_by_pen_or_fill }
-import ./distances {
-  near_both_ways, near_in_between, near_itself, near_through, short_when_unscaled,
-}
+import ../specs/measuring { spans }
+import ./distances { near_both_ways, near_in_between, near_through, short_when_unscaled }
 import ./roots { floor_root, products_grow, squares_grow }
 import ./winding { is_ring, winding_changes_on_the_ring }
 

@@ -1,10 +1,11 @@
 // Proves that a line which is cut in two on its own path is covered by its halves, and is no longer
 // than they are together.
-import ../damage { Mark, torn_hundredths }
+import ../damage { Mark }
 import ../geometry { Point, Segment, ends_lie_on }
 import ../measure { hundredths_along, hundredths_of }
 import ../plane { Blend, Place, is_near, is_short }
 import ../shapes { Line, Shape, segments_through }
+import ../specs/measuring { torn_hundredths }
 import ./distances {
   near_itself, same_place, short_when_added, short_when_scaled, short_when_unscaled,
 }

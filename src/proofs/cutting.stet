@@ -1,6 +1,6 @@
 // Proves that cutting any of a panel's lines in two makes no tear or crease count as shorter,
 // whatever it had merged with.
-import ../damage { Damage, Mark, is_merged, torn_hundredths, torn_length, wider_span_holds_all }
+import ../damage { Damage, Mark }
 import ../estimate { estimate }
 import ../geometry { Millimeters }
 import ../job { Job }
@@ -8,6 +8,8 @@ import ../plane { Place }
 import ../results { Verdict }
 import ../shapes { overlaps_itself, touching_is_within }
 import ../shop { Shop }
+import ../specs/measuring { is_measured, torn_hundredths, torn_length, wider_span_holds_all }
+import ../specs/merging { is_merged }
 import ../specs/verdicts { may_repair }
 import ./cut_lines { cut_loses_nothing, is_cut }
 import ./no_milder { is_judged, zones_stay_touched }
@@ -124,8 +126,8 @@ proof fn longer_along_is_no_less_torn(
   after: [Mark],
   gap: Millimeters,
 ) {
-  require was.measures(before, gap),
-    piece.measures(after, gap),
+  require is_measured(was, before, gap),
+    is_measured(piece, after, gap),
     is_no_smaller(piece, was, before, gap)
   require torn_length(was.marks, before) <= torn_length(piece.marks, after)
   claim piece.tear_length >= was.tear_length

@@ -1,6 +1,6 @@
 // Proves that no paintless repair is approved where it would do harm, and that drawing dents again
 // in exact halves changes neither their count nor their price.
-import ../damage { Damage, Mark, is_merged, spans, wider_span_holds }
+import ../damage { Damage, Mark }
 import ../estimate { estimate }
 import ../job { Job }
 import ../paintless { count_over, paintless_price }
@@ -8,6 +8,8 @@ import ../plane { Place }
 import ../results { Verdict }
 import ../shapes { overlaps_itself }
 import ../shop { Paintless, Shop }
+import ../specs/measuring { is_measured, spans, wider_span_holds }
+import ../specs/merging { is_merged }
 import ../specs/verdicts { allows_paintless, is_assessed }
 import ./calipers { lie_within, spans_all_that_is_covered }
 import ./no_milder {
@@ -217,7 +219,7 @@ proof fn dent_was_there(
     takes_over(dent, after, was, before) and dent.size == was.size
   }
 
-  prove dent.measures(after, 0)
+  prove is_measured(dent, after, 0)
 
   half = dent.marks[0]
   if before.find_where(whole => lies_in(after[half], whole)) is some(at) {
@@ -256,7 +258,7 @@ proof fn holder_has_the_half(
 }
 
 proof fn inner_dent_is_no_larger(was: Damage, before: [Mark], dent: Damage, after: [Mark]) {
-  require was.measures(before, 0), dent.measures(after, 0)
+  require is_measured(was, before, 0), is_measured(dent, after, 0)
   require every at in dent.marks { at < after.size and lies_in_piece(after[at], was, before) }
   claim dent.size <= was.size
 

@@ -1,5 +1,5 @@
 // Carries the rule about split marks through to a panel's verdict and the price of its repair.
-import ../damage { Damage, Mark, is_chained, is_merged, share_no_mark, spans_all, stands_apart }
+import ../damage { Damage, Mark }
 import ../estimate { estimate }
 import ../geometry { Millimeters }
 import ../inspection { is_clear_of }
@@ -8,6 +8,8 @@ import ../plane { Blend, Place }
 import ../results { Verdict }
 import ../shapes { Line, Shape, overlaps_itself, segments_through, touching_is_within }
 import ../shop { Material, Shop }
+import ../specs/measuring { spans_all }
+import ../specs/merging { is_chained, is_merged, share_no_mark, stands_apart }
 import ../specs/prices { repair_price }
 import ../specs/verdicts { may_repair }
 import ./distances { near_itself }

@@ -1,15 +1,14 @@
 // Proves that drawing any of a panel's marks as two that overlap makes no piece of damage measure
 // less, whatever it had merged with. The length along a tear is left out, since any shapes may be
 // drawn over a line.
-import ../damage {
-  Damage, Kind, Mark, are_close, count_together, is_chained, is_merged, is_needed, share_a_run,
-  share_no_mark, spans, spans_all, stands_apart,
-}
+import ../damage { Damage, Kind, Mark }
 import ../geometry { Millimeters }
 import ../plane { Place, is_near }
 import ../shapes { overlaps_itself, touching_is_within }
-import ./calipers { lie_within, spans_all_that_is_covered }
-import ./distances { near_both_ways, near_itself, near_with_more_room }
+import ../specs/measuring { count_together, is_measured, is_needed, spans, spans_all }
+import ../specs/merging { are_close, is_chained, is_merged, share_a_run, stands_apart }
+import ./calipers { spans_all_that_is_covered }
+import ./distances { near_itself, near_with_more_room }
 
 // Whether two marks overlap, and between them show all that `whole` does. They may be the same one.
 pub spec fn is_split(whole: Mark, a: Mark, b: Mark) -> Bool {
@@ -216,7 +215,7 @@ proof fn held_piece_is_no_larger(
   after: [Mark],
   gap: Millimeters,
 ) {
-  require is_redrawn(before, after), was.measures(before, gap), piece.measures(after, gap)
+  require is_redrawn(before, after), is_measured(was, before, gap), is_measured(piece, after, gap)
   require every at in was.marks { at < before.size and holds(piece, after, before[at]) }
   claim is_no_smaller(piece, was, before, gap)
 

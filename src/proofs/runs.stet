@@ -1,11 +1,10 @@
 // Proves what runs mean for the marks as they were drawn: sound metal between far-off tears or
 // creases isn't counted as damage, and close ones are never measured apart.
-import ../damage {
-  Damage, Kind, Mark, are_close, is_merged, share_a_run, spans, stands_apart, torn_length,
-  wider_span_holds,
-}
+import ../damage { Damage, Kind, Mark }
 import ../geometry { Millimeters }
 import ../shapes { Shape }
+import ../specs/measuring { is_measured, spans, torn_length }
+import ../specs/merging { are_close, is_merged, share_a_run, stands_apart }
 import ./redrawing { close_marks_are_together, close_marks_share_a_run }
 
 // Whether each of the piece's marks of this kind fits in the span, and has no other of its kind
@@ -47,7 +46,7 @@ pub proof fn gaps_are_not_damage(
     piece.tear_length <= max(span, torn_length(piece.marks, marks))
   }
 
-  prove piece.measures(marks, gap)
+  prove is_measured(piece, marks, gap)
   prove every i in piece.marks {
     every j in piece.marks {
       if is_alone(i, marks, gap) and share_a_run(i, j, marks, gap) { i == j }

@@ -1,9 +1,11 @@
 // Proves that two overlapping marks measure no less across than a lone dent, if they stick out as
 // far as it does. They needn't cover it, as they must for the wider rule in redrawing.stet.
-import ../damage { Damage, Mark, is_merged, spans, wider_span_holds }
+import ../damage { Damage, Mark }
 import ../geometry { Millimeters }
 import ../measure { Dot, dots_of, fit_in }
 import ../shapes { Shape, touching_is_within }
+import ../specs/measuring { spans, wider_span_holds }
+import ../specs/merging { is_merged }
 import ./roots { bounds_add, is_at_most, shadow_is_shorter }
 
 pub spec data Direction { x: Int, y: Int }

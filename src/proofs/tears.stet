@@ -1,11 +1,13 @@
 // Proves that no tear is repaired if its line is longer than the limit.
-import ../damage { Damage, Mark, is_merged, torn_hundredths, torn_length }
+import ../damage { Damage, Mark }
 import ../estimate { estimate }
 import ../geometry { Millimeters, Segment }
 import ../job { Job }
 import ../measure { hundredths_along, hundredths_of }
 import ../shapes { Line, segments_through }
 import ../shop { Shop }
+import ../specs/measuring { torn_hundredths, torn_length }
+import ../specs/merging { is_merged }
 import ../specs/verdicts { may_repair }
 import ./roots { floor_root, products_grow, squares_grow }
 

@@ -1,0 +1,74 @@
+// The terms in which claims say which marks make one piece of damage, or one run.
+import ../damage { Damage, Mark }
+import ../geometry { Millimeters }
+import ./measuring { is_measured }
+
+// Whether each mark is in one piece, two marks are in the same one just if a chain of close marks
+// links them, and each piece is measured exactly.
+pub spec fn is_merged(pieces: [Damage], marks: [Mark], gap: Millimeters) -> Bool {
+  opaque
+  (every at in 0..marks.size {
+    any damage in pieces { damage.marks.has(at) }
+  })
+    and share_no_mark(pieces)
+    and (every j in 0..marks.size {
+      every i in 0..j {
+        if marks[i].shape.comes_within(gap, marks[j].shape) {
+          any damage in pieces { damage.marks.has(i) and damage.marks.has(j) }
+        }
+      }
+    })
+    and (every damage in pieces { is_chained(damage.marks, marks, gap) })
+    and (every damage in pieces { is_measured(damage, marks, gap) })
+}
+
+// Whether no mark is in two pieces, or twice in one.
+pub spec fn share_no_mark(pieces: [Damage]) -> Bool {
+  opaque
+  (every piece in pieces { piece.marks.all_distinct(at => at) }) and every j in 0..pieces.size {
+    every i in 0..j {
+      every at in pieces[i].marks { not pieces[j].marks.has(at) }
+    }
+  }
+}
+
+// Whether a chain of close marks links any two of the group. That's so just if no part that stands
+// apart has one of them without the other.
+pub spec fn is_chained(group: [Size], marks: [Mark], gap: Millimeters) -> Bool {
+  opaque
+  every part: SpecSet<Int> {
+    if stands_apart(part, marks, gap, by_kind: false) {
+      every i in group {
+        every j in group { part.has(i) == part.has(j) }
+      }
+    }
+  }
+}
+
+// Whether a chain of close marks, all of one kind, links these two.
+pub spec fn share_a_run(i: Int, j: Int, marks: [Mark], gap: Millimeters) -> Bool {
+  opaque
+  every part: SpecSet<Int> {
+    if stands_apart(part, marks, gap, by_kind: true) { part.has(i) == part.has(j) }
+  }
+}
+
+// Whether none of the marks at these positions is close to any of the others, or if it's by kind,
+// to any of the others of its own kind.
+pub spec fn stands_apart(
+  part: SpecSet<Int>,
+  marks: [Mark],
+  gap: Millimeters,
+  by_kind: Bool,
+) -> Bool {
+  opaque
+  every j in 0..marks.size {
+    every i in 0..j {
+      if are_close(marks[i], marks[j], gap, by_kind) { part.has(i) == part.has(j) }
+    }
+  }
+}
+
+pub spec fn are_close(a: Mark, b: Mark, gap: Millimeters, by_kind: Bool) -> Bool {
+  a.shape.comes_within(gap, b.shape) and (not by_kind or a.kind == b.kind)
+}

@@ -242,7 +242,7 @@ pub proof fn piece_lies_in_one(
     }
   }
 
-  prove stands_apart(inside, after, gap, by_kind: false)
+  prove stands_apart(inside, after, gap, :pieces)
 }
 
 proof fn half_lies_in_piece(

@@ -205,7 +205,7 @@ proof fn chain_is_held(
     neighbor_is_held(before[i], before[j], before, after, later, gap, piece)
   }
 
-  prove stands_apart(held, before, gap, by_kind: false)
+  prove stands_apart(held, before, gap, :pieces)
 }
 
 proof fn held_piece_is_no_larger(
@@ -312,9 +312,7 @@ spec fn shows(marks: [Mark], at: Int, kind: Kind, place: Place) -> Bool {
 // Whether one of the later marks in this part is close to `whole`, and of its kind.
 spec fn reaches(part: SpecSet<Int>, after: [Mark], whole: Mark, gap: Millimeters) -> Bool {
   opaque
-  any at in 0..after.size {
-    part.has(at) and are_close(after[at], whole, gap, by_kind: true)
-  }
+  any at in 0..after.size { part.has(at) and are_close(after[at], whole, gap, :runs) }
 }
 
 // Later marks that are close to two marks of an earlier run are in one run too. A part that stood
@@ -332,25 +330,25 @@ proof fn run_stays_whole(
     i < before.size,
     j < before.size,
     share_a_run(i, j, before, gap)
-  require x < after.size, are_close(after[x], before[i], gap, by_kind: true)
-  require y < after.size, are_close(after[y], before[j], gap, by_kind: true)
+  require x < after.size, are_close(after[x], before[i], gap, :runs)
+  require y < after.size, are_close(after[y], before[j], gap, :runs)
   claim share_a_run(x, y, after, gap)
 
   prove every part: SpecSet<Int> {
-    if stands_apart(part, after, gap, by_kind: true) { part.has(x) == part.has(y) }
+    if stands_apart(part, after, gap, :runs) { part.has(x) == part.has(y) }
   } by {
     reached =
       SpecSet.of(range_list(0, before.size).filter(at => reaches(part, after, before[at], gap)))
     prove every at in 0..before.size { reached.has(at) == reaches(part, after, before[at], gap) }
     prove every b in 0..before.size {
       every a in 0..b {
-        if are_close(before[a], before[b], gap, by_kind: true) { reached.has(a) == reached.has(b) }
+        if are_close(before[a], before[b], gap, :runs) { reached.has(a) == reached.has(b) }
       }
     } by {
       neighbor_is_reached(part, before[a], before[b], before, after, gap)
     }
 
-    prove stands_apart(reached, before, gap, by_kind: true)
+    prove stands_apart(reached, before, gap, :runs)
     any_close_mark_tells(part, x, before[i], before, after, gap)
     any_close_mark_tells(part, y, before[j], before, after, gap)
   }
@@ -364,8 +362,8 @@ proof fn neighbor_is_reached(
   after: [Mark],
   gap: Millimeters,
 ) {
-  require is_redrawn(before, after), stands_apart(part, after, gap, by_kind: true)
-  require before.has(a), before.has(b), are_close(a, b, gap, by_kind: true)
+  require is_redrawn(before, after), stands_apart(part, after, gap, :runs)
+  require before.has(a), before.has(b), are_close(a, b, gap, :runs)
   claim reaches(part, after, a, gap) == reaches(part, after, b, gap)
 
   prove every p: Place, q: Place {
@@ -389,8 +387,8 @@ proof fn any_close_mark_tells(
   after: [Mark],
   gap: Millimeters,
 ) {
-  require is_redrawn(before, after), stands_apart(part, after, gap, by_kind: true)
-  require before.has(whole), at < after.size, are_close(after[at], whole, gap, by_kind: true)
+  require is_redrawn(before, after), stands_apart(part, after, gap, :runs)
+  require before.has(whole), at < after.size, are_close(after[at], whole, gap, :runs)
   claim reaches(part, after, whole, gap) == part.has(at)
 
   kept_mark_is_split(whole)
@@ -398,7 +396,7 @@ proof fn any_close_mark_tells(
     every j, b in after {
       if is_split(whole, a, b) {
         every x, mark in after {
-          if are_close(mark, whole, gap, by_kind: true) { part.has(x) == part.has(i) }
+          if are_close(mark, whole, gap, :runs) { part.has(x) == part.has(i) }
         }
       }
     }
@@ -406,20 +404,15 @@ proof fn any_close_mark_tells(
     touching_is_within(a.shape, b.shape, gap)
     close_marks_share_a_run(after, gap, i, j)
     prove every x, mark in after {
-      if are_close(mark, whole, gap, by_kind: true) { part.has(x) == part.has(i) }
+      if are_close(mark, whole, gap, :runs) { part.has(x) == part.has(i) }
     } by {
-      close_marks_share_a_run(
-        after,
-        gap,
-        x,
-        if are_close(mark, a, gap, by_kind: true) { i } else { j },
-      )
+      close_marks_share_a_run(after, gap, x, if are_close(mark, a, gap, :runs) { i } else { j })
     }
   }
 }
 
 // `stands_apart` only speaks of a mark and a later one.
 pub proof fn close_marks_share_a_run(marks: [Mark], gap: Millimeters, i: Size, j: Size) {
-  require i < marks.size, j < marks.size, are_close(marks[i], marks[j], gap, by_kind: true)
+  require i < marks.size, j < marks.size, are_close(marks[i], marks[j], gap, :runs)
   claim share_a_run(i, j, marks, gap)
 }

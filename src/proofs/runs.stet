@@ -25,10 +25,7 @@ pub spec fn are_short_and_alone(
 
 pub spec fn is_alone(i: Size, marks: [Mark], gap: Millimeters) -> Bool {
   i < marks.size and every j, other in marks {
-    if are_close(marks[i], other, gap, by_kind: true)
-        or are_close(other, marks[i], gap, by_kind: true) {
-      j == i
-    }
+    if are_close(marks[i], other, gap, :runs) or are_close(other, marks[i], gap, :runs) { j == i }
   }
 }
 
@@ -52,9 +49,7 @@ pub proof fn gaps_are_not_damage(
       if is_alone(i, marks, gap) and share_a_run(i, j, marks, gap) { i == j }
     }
   } by {
-    prove if is_alone(i, marks, gap) {
-      stands_apart(SpecSet.of([Int(i)]), marks, gap, by_kind: true)
-    }
+    prove if is_alone(i, marks, gap) { stands_apart(SpecSet.of([Int(i)]), marks, gap, :runs) }
   }
 
   prove every shape: Shape, wider: Int {

@@ -37,7 +37,7 @@ pub spec fn share_no_mark(pieces: [Damage]) -> Bool {
 pub spec fn is_chained(group: [Size], marks: [Mark], gap: Millimeters) -> Bool {
   opaque
   every part: SpecSet<Int> {
-    if stands_apart(part, marks, gap, by_kind: false) {
+    if stands_apart(part, marks, gap, :pieces) {
       every i in group {
         every j in group { part.has(i) == part.has(j) }
       }
@@ -49,26 +49,28 @@ pub spec fn is_chained(group: [Size], marks: [Mark], gap: Millimeters) -> Bool {
 pub spec fn share_a_run(i: Int, j: Int, marks: [Mark], gap: Millimeters) -> Bool {
   opaque
   every part: SpecSet<Int> {
-    if stands_apart(part, marks, gap, by_kind: true) { part.has(i) == part.has(j) }
+    if stands_apart(part, marks, gap, :runs) { part.has(i) == part.has(j) }
   }
 }
 
-// Whether none of the marks at these positions is close to any of the others, or if it's by kind,
-// to any of the others of its own kind.
+// Whether none of the marks at these positions is close to any of the others.
 pub spec fn stands_apart(
   part: SpecSet<Int>,
   marks: [Mark],
   gap: Millimeters,
-  by_kind: Bool,
+  grouping: Grouping,
 ) -> Bool {
   opaque
   every j in 0..marks.size {
     every i in 0..j {
-      if are_close(marks[i], marks[j], gap, by_kind) { part.has(i) == part.has(j) }
+      if are_close(marks[i], marks[j], gap, grouping) { part.has(i) == part.has(j) }
     }
   }
 }
 
-pub spec fn are_close(a: Mark, b: Mark, gap: Millimeters, by_kind: Bool) -> Bool {
-  a.shape.comes_within(gap, b.shape) and (not by_kind or a.kind == b.kind)
+// Marks of any kind can be linked into a piece, but only those of one kind into a run.
+pub spec type Grouping = pieces | runs
+
+pub spec fn are_close(a: Mark, b: Mark, gap: Millimeters, grouping: Grouping) -> Bool {
+  a.shape.comes_within(gap, b.shape) and (grouping == :pieces or a.kind == b.kind)
 }

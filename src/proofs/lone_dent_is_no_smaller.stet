@@ -1,5 +1,5 @@
 // Proves that two overlapping marks measure no less across than a lone dent, if they stick out as
-// far as it does. They needn't cover it, as they must for the wider rule in redrawing.stet.
+// far as it does. They needn't cover it, as they must in halves_shrink_no_piece.stet.
 import ../damage { Damage, Mark }
 import ../geometry { Millimeters }
 import ../measure { Dot, dots_of, fit_in }
@@ -28,7 +28,7 @@ pub spec fn reach_around(a: Shape, b: Shape, whole: Shape) -> Bool {
 
 // `before` is the damage that `whole` makes by itself. `after` is the damage on a panel where marks
 // i and j stand for it, among any others. Every verdict's damage is proved to meet `is_merged`.
-pub proof fn splitting_never_shrinks(
+pub proof fn lone_dent_is_no_smaller(
   whole: Mark,
   before: [Damage],
   marks: [Mark],

@@ -56,7 +56,7 @@ pub spec fn takes_over(piece: Damage, marks: [Mark], earlier: Damage, before: [M
 }
 
 // Every verdict's damage is proved to meet `is_merged`.
-pub proof fn redrawing_never_shrinks(
+pub proof fn halves_shrink_no_piece(
   before: [Mark],
   earlier: [Damage],
   after: [Mark],

@@ -5,7 +5,7 @@ import ../geometry { Millimeters }
 import ../shapes { Shape }
 import ../specs/measuring { is_measured, spans, torn_length }
 import ../specs/merging { are_close, is_merged, share_a_run, stands_apart }
-import ./redrawing { close_marks_are_together, close_marks_share_a_run }
+import ./halves_shrink_no_piece { close_marks_are_together, close_marks_share_a_run }
 
 // Whether each of the piece's marks of this kind fits in the span, and has no other of its kind
 // close by.

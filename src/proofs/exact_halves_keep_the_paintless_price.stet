@@ -12,12 +12,12 @@ import ../specs/measuring { is_measured, spans, wider_span_holds }
 import ../specs/merging { is_merged }
 import ../specs/verdicts { allows_paintless, is_assessed }
 import ./calipers { lie_within, spans_all_that_is_covered }
-import ./no_milder {
-  adds_nothing, lies_in, lies_in_piece, piece_lies_in_one, pieces_stay_apart, stay_apart,
-}
-import ./redrawing {
-  close_marks_are_together, holds, is_redrawn, near_places_are_together, redrawing_never_shrinks,
+import ./halves_shrink_no_piece {
+  close_marks_are_together, halves_shrink_no_piece, holds, is_redrawn, near_places_are_together,
   takes_over,
+}
+import ./halves_soften_no_verdict {
+  adds_nothing, lies_in, lies_in_piece, piece_lies_in_one, pieces_stay_apart, stay_apart,
 }
 
 // This speaks only of the marks as they were drawn, and not of what was measured.
@@ -171,7 +171,7 @@ proof fn dents_pair_off(before: [Mark], earlier: [Damage], after: [Mark], later:
   require is_merged(earlier, before, 0), is_merged(later, after, 0)
   claim pair_off(before, earlier, after, later)
 
-  redrawing_never_shrinks(before, earlier, after, later, 0)
+  halves_shrink_no_piece(before, earlier, after, later, 0)
   pieces_stay_apart(before, earlier, after, later, 0)
   dents_stay_whole(before, earlier, after, later)
   prove every dent in later {
@@ -226,7 +226,7 @@ proof fn dent_was_there(
     if earlier.first_where(was => was.marks.has(at)) is some(was) {
       piece_lies_in_one(before, earlier, was, after, dent, 0)
       inner_dent_is_no_larger(was, before, dent, after)
-      redrawing_never_shrinks(before, earlier, after, later, 0)
+      halves_shrink_no_piece(before, earlier, after, later, 0)
       if later.first_where(other => takes_over(other, after, was, before)) is some(other) {
         holder_has_the_half(before[at], half, after, later, dent, other)
       }

@@ -11,12 +11,12 @@ import ../shop { Shop }
 import ../specs/measuring { is_measured, torn_hundredths, torn_length, wider_span_holds_all }
 import ../specs/merging { is_merged }
 import ../specs/verdicts { may_repair }
-import ./cut_lines { cut_loses_nothing, is_cut }
-import ./no_milder { is_judged, zones_stay_touched }
-import ./redrawing {
-  close_marks_are_together, holds, is_no_smaller, is_redrawn, is_split, kept_mark_is_split,
-  near_places_are_together, redrawing_never_shrinks, takes_over,
+import ./cut_line_loses_nothing { cut_line_loses_nothing, is_cut }
+import ./halves_shrink_no_piece {
+  close_marks_are_together, halves_shrink_no_piece, holds, is_no_smaller, is_redrawn, is_split,
+  kept_mark_is_split, near_places_are_together, takes_over,
 }
+import ./halves_soften_no_verdict { is_judged, zones_stay_touched }
 
 pub spec data Cut { whole: Mark, first: Mark, second: Mark }
 
@@ -81,7 +81,7 @@ proof fn cut_marks_are_redrawn(before: [Mark], after: [Mark], kept: [Mark], cuts
   claim every cut in cuts {
     after.has(cut.first) and after.has(cut.second) and is_split(cut.whole, cut.first, cut.second)
   } by {
-    cut_loses_nothing(cut.whole, cut.first, cut.second)
+    cut_line_loses_nothing(cut.whole, cut.first, cut.second)
   }
 
   claim is_redrawn(before, after)
@@ -116,7 +116,7 @@ proof fn no_piece_is_less_torn(
   }
 
   cut_marks_are_redrawn(before, after, kept, cuts)
-  redrawing_never_shrinks(before, earlier, after, later, gap)
+  halves_shrink_no_piece(before, earlier, after, later, gap)
 }
 
 proof fn longer_along_is_no_less_torn(
@@ -229,7 +229,7 @@ proof fn cuts_add_to_what_is_held(
     held_length(piece, after, cut.whole)
       <= held_length(piece, after, cut.first) + held_length(piece, after, cut.second)
   } by {
-    cut_loses_nothing(cut.whole, cut.first, cut.second)
+    cut_line_loses_nothing(cut.whole, cut.first, cut.second)
     kept_mark_is_split(cut.first)
     kept_mark_is_split(cut.second)
     if holds(piece, after, cut.whole)

@@ -1,4 +1,5 @@
-// Carries the rule about split marks through to a panel's verdict and the price of its repair.
+// Proves that drawing marks as overlapping halves allows no repair that a zone or a measurement
+// across forbade, and that halves which cover nothing new make no repair cheaper.
 import ../damage { Damage, Mark }
 import ../estimate { estimate }
 import ../geometry { Millimeters }
@@ -13,8 +14,8 @@ import ../specs/merging { is_chained, is_merged, share_no_mark, stands_apart }
 import ../specs/prices { repair_price }
 import ../specs/verdicts { may_repair }
 import ./distances { near_itself }
-import ./redrawing {
-  close_marks_are_together, holds, is_no_smaller, is_redrawn, is_split, redrawing_never_shrinks,
+import ./halves_shrink_no_piece {
+  close_marks_are_together, halves_shrink_no_piece, holds, is_no_smaller, is_redrawn, is_split,
   takes_over,
 }
 
@@ -74,7 +75,7 @@ pub spec fn is_no_milder(
     }
 }
 
-pub proof fn splitting_is_no_milder(shop: Shop, job: Job, redrawn: Job, name: Text) {
+pub proof fn halves_soften_no_verdict(shop: Shop, job: Job, redrawn: Job, name: Text) {
   require is_redrawn(job.marks_on(name), redrawn.marks_on(name))
   claim if estimate(shop, job) returns first and estimate(shop, redrawn) returns second {
     every was in first.verdicts {
@@ -125,7 +126,7 @@ proof fn verdict_is_no_milder(
 
   claim is_no_milder(verdict, was, shop, job, redrawn)
 
-  redrawing_never_shrinks(before, was.damage, after, verdict.damage, shop.merge_within)
+  halves_shrink_no_piece(before, was.damage, after, verdict.damage, shop.merge_within)
   if shop.panels.get(name) is some(panel) {
     zones_stay_touched(before, after, panel.forbidden_zones)
   }

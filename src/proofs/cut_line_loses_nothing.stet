@@ -9,7 +9,7 @@ import ../specs/measuring { torn_hundredths }
 import ./distances {
   near_itself, same_place, short_when_added, short_when_scaled, short_when_unscaled,
 }
-import ./redrawing { is_split }
+import ./halves_shrink_no_piece { is_split }
 
 spec fn lies_on(point: Point, from: Point, to: Point) -> Bool {
   Segment { from, to }.reaches(point.place(), 0)
@@ -47,7 +47,7 @@ pub spec fn is_cut(whole: Mark, a: Mark, b: Mark) -> Bool {
     and is_cut_line(line, first, second)
 }
 
-pub proof fn cut_loses_nothing(whole: Mark, a: Mark, b: Mark) {
+pub proof fn cut_line_loses_nothing(whole: Mark, a: Mark, b: Mark) {
   require is_cut(whole, a, b)
   claim is_split(whole, a, b)
   claim torn_hundredths(a) + torn_hundredths(b) >= torn_hundredths(whole)

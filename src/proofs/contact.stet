@@ -5,7 +5,6 @@ import ../plane { Blend, between, is_short, turn }
 import ./distances {
   near_both_ways, near_in_between, near_itself, near_through, near_with_more_room, step_toward,
 }
-import ./roots { squares_grow }
 import ./winding {
   enters, is_blocked, is_chain, is_ring, overlapping_rings_meet, winding_changes_on_the_ring,
 }

@@ -5,11 +5,11 @@ import ../geometry { Point, Segment, ends_lie_on }
 import ../measure { hundredths_along, hundredths_of }
 import ../plane { Blend, Place, is_near, is_short }
 import ../shapes { Line, Shape, segments_through }
+import ../specs/halves { adds_nothing, is_redrawn, is_split }
 import ../specs/measuring { torn_hundredths }
 import ./distances {
   near_itself, same_place, short_when_added, short_when_scaled, short_when_unscaled,
 }
-import ./halves_shrink_no_piece { is_split }
 
 spec fn lies_on(point: Point, from: Point, to: Point) -> Bool {
   Segment { from, to }.reaches(point.place(), 0)
@@ -275,7 +275,8 @@ proof fn part_is_no_longer(from: Point, cut: Point, to: Point) {
   rounded_length_is_least(from, cut, length)
 }
 
-// The rule isn't empty: any two points of the grid on a level line cut it, if they're in order.
+// The rules about cuts aren't empty: any two points of the grid on a level line cut it, if they're
+// in order.
 pub proof fn level_line_can_be_cut(
   line: Line,
   first: Line,
@@ -303,4 +304,34 @@ proof fn level_point_lies_on(point: Point, from: Point, to: Point) {
   blend = Blend { first: to.x - point.x, second: point.x - from.x }
   near_itself(point.place(), 0)
   near_when_scaled(point.place(), to.x - from.x, Segment { from, to }.at(blend), point.place(), 0)
+}
+
+// The rules about halves aren't empty: cutting a line at any of its bends meets their conditions.
+pub proof fn cut_line_is_split(
+  whole: Mark,
+  a: Mark,
+  b: Mark,
+  line: Line,
+  first: Line,
+  second: Line,
+  at: Size,
+) {
+  require whole.shape == :line(line), 0 < at < line.points.size - 1
+  require a == Mark { ..whole, shape: :line(first) }, b == Mark { ..whole, shape: :line(second) }
+  require first.width == line.width, first.points == line.points[..at + 1]
+  require second.width == line.width, second.points == line.points[at..]
+  claim is_redrawn([whole], [a, b]) and adds_nothing([whole], [a, b])
+
+  (ours, theirs) = (segments_through(first.points), segments_through(second.points))
+  prove segments_through(line.points) == ours + theirs
+  bend = line.points[at].place()
+  near_itself(bend, 0)
+  near_itself(bend, line.width)
+  prove ours[at - 1].at(Blend { first: 0, second: 1 }) == bend and a.shape.covers(bend)
+  prove theirs[0].at(Blend { first: 1, second: 0 }) == bend and b.shape.covers(bend)
+  prove every place: Place {
+    whole.shape.covers(place) == (a.shape.covers(place) or b.shape.covers(place))
+  }
+
+  prove is_split(whole, a, b)
 }

@@ -8,13 +8,14 @@ import ../plane { Place }
 import ../results { Verdict }
 import ../shapes { overlaps_itself, touching_is_within }
 import ../shop { Shop }
+import ../specs/halves { is_no_smaller, is_redrawn, is_split }
 import ../specs/measuring { is_measured, torn_hundredths, torn_length, wider_span_holds_all }
 import ../specs/merging { is_merged }
 import ../specs/verdicts { may_repair }
+import ./close_marks_are_measured_as_one { close_marks_are_together }
 import ./cut_line_loses_nothing { cut_line_loses_nothing, is_cut }
 import ./halves_shrink_no_piece {
-  close_marks_are_together, halves_shrink_no_piece, holds, is_no_smaller, is_redrawn, is_split,
-  kept_mark_is_split, near_places_are_together, takes_over,
+  halves_shrink_no_piece, holds, kept_mark_is_split, near_places_are_together, takes_over,
 }
 import ./halves_soften_no_verdict { is_judged, zones_stay_touched }
 

@@ -1,6 +1,6 @@
 // Lemmas about lengths and distances, which all come from the triangle inequality.
 import ../plane { Blend, Place, between, is_near, is_short, turn }
-import ./roots { products_grow, shadow_is_shorter, squares_grow }
+import ./roots { shadow_is_shorter, squares_grow }
 
 pub proof fn short_when_scaled(x: Int, y: Int, length: Int, scale: Int) {
   require scale >= 0, is_short(x, y, length)

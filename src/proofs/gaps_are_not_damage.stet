@@ -1,11 +1,9 @@
-// Proves what runs mean for the marks as they were drawn: sound metal between far-off tears or
-// creases isn't counted as damage, and close ones are never measured apart.
+// Proves that sound metal between far-off tears or creases isn't counted in their length.
 import ../damage { Damage, Kind, Mark }
 import ../geometry { Millimeters }
 import ../shapes { Shape }
 import ../specs/measuring { is_measured, spans, torn_length }
 import ../specs/merging { are_close, is_merged, share_a_run, stands_apart }
-import ./halves_shrink_no_piece { close_marks_are_together, close_marks_share_a_run }
 
 // Whether each of the piece's marks of this kind fits in the span, and has no other of its kind
 // close by.
@@ -55,25 +53,4 @@ pub proof fn gaps_are_not_damage(
   prove every shape: Shape, wider: Int {
     if spans(span, shape, shape) and span <= wider { spans(wider, shape, shape) }
   }
-}
-
-pub proof fn close_marks_are_measured_as_one(
-  marks: [Mark],
-  pieces: [Damage],
-  gap: Millimeters,
-  i: Size,
-  j: Size,
-) {
-  require is_merged(pieces, marks, gap), i < marks.size, j < marks.size
-  require marks[i].kind == marks[j].kind, marks[i].shape.comes_within(gap, marks[j].shape)
-  claim any piece in pieces {
-    piece.marks.has(i) and match marks[i].kind {
-      :dent => spans(piece.size, marks[i].shape, marks[j].shape)
-      :crease => spans(piece.crease_length, marks[i].shape, marks[j].shape)
-      :tear => spans(piece.tear_length, marks[i].shape, marks[j].shape)
-    }
-  }
-
-  close_marks_are_together(marks, pieces, gap, i, j)
-  close_marks_share_a_run(marks, gap, i, j)
 }

@@ -5,39 +5,12 @@ import ../damage { Damage, Kind, Mark }
 import ../geometry { Millimeters }
 import ../plane { Place, is_near }
 import ../shapes { overlaps_itself, touching_is_within }
+import ../specs/halves { is_no_smaller, is_redrawn, is_split }
 import ../specs/measuring { count_together, is_measured, is_needed, spans, spans_all }
 import ../specs/merging { are_close, is_chained, is_merged, share_a_run, stands_apart }
 import ./calipers { spans_all_that_is_covered }
+import ./close_marks_are_measured_as_one { close_marks_are_together, close_marks_share_a_run }
 import ./distances { near_itself, near_with_more_room }
-
-// Whether two marks overlap, and between them show all that `whole` does. They may be the same one.
-pub spec fn is_split(whole: Mark, a: Mark, b: Mark) -> Bool {
-  opaque
-  a.kind == whole.kind
-    and b.kind == whole.kind
-    and max(a.depth, b.depth) >= whole.depth
-    and a.shape.overlaps(b.shape)
-    and every place: Place {
-      if whole.shape.covers(place) { a.shape.covers(place) or b.shape.covers(place) }
-    }
-}
-
-// Whether each mark was kept or split. The order may change, and there may be new marks too.
-pub spec fn is_redrawn(before: [Mark], after: [Mark]) -> Bool {
-  every whole in before {
-    after.has(whole) or any a in after {
-      any b in after { is_split(whole, a, b) }
-    }
-  }
-}
-
-// `marks` are those of the second piece, whose runs of tears are only measured straight across.
-pub spec fn is_no_smaller(piece: Damage, than: Damage, marks: [Mark], gap: Millimeters) -> Bool {
-  piece.size >= than.size
-    and piece.depth >= than.depth
-    and piece.crease_length >= than.crease_length
-    and spans_all(piece.tear_length, :tear, than.marks, marks, gap)
-}
 
 // Whether the piece has two marks that show all of `whole`.
 pub spec fn holds(piece: Damage, marks: [Mark], whole: Mark) -> Bool {
@@ -82,21 +55,6 @@ pub proof fn kept_mark_is_split(mark: Mark) {
   claim is_split(mark, mark, mark)
 
   overlaps_itself(mark.shape)
-}
-
-// `is_merged` only speaks of a mark and a later one.
-pub proof fn close_marks_are_together(
-  marks: [Mark],
-  pieces: [Damage],
-  gap: Millimeters,
-  i: Size,
-  j: Size,
-) {
-  require is_merged(pieces, marks, gap), i < marks.size, j < marks.size
-  require marks[i].shape.comes_within(gap, marks[j].shape)
-  claim every piece in pieces { piece.marks.has(i) == piece.marks.has(j) }
-
-  prove every p: Place, q: Place { is_near(p, q, 2 * gap) == is_near(q, p, 2 * gap) }
 }
 
 proof fn some_piece_holds(
@@ -409,10 +367,4 @@ proof fn any_close_mark_tells(
       close_marks_share_a_run(after, gap, x, if are_close(mark, a, gap, :runs) { i } else { j })
     }
   }
-}
-
-// `stands_apart` only speaks of a mark and a later one.
-pub proof fn close_marks_share_a_run(marks: [Mark], gap: Millimeters, i: Size, j: Size) {
-  require i < marks.size, j < marks.size, are_close(marks[i], marks[j], gap, :runs)
-  claim share_a_run(i, j, marks, gap)
 }

@@ -5,34 +5,16 @@ import ../estimate { estimate }
 import ../geometry { Millimeters }
 import ../inspection { is_clear_of }
 import ../job { Job }
-import ../plane { Blend, Place }
 import ../results { Verdict }
-import ../shapes { Line, Shape, overlaps_itself, segments_through, touching_is_within }
+import ../shapes { Shape, overlaps_itself, touching_is_within }
 import ../shop { Material, Shop }
+import ../specs/halves { adds_nothing, is_no_smaller, is_redrawn, lies_in }
 import ../specs/measuring { spans_all }
 import ../specs/merging { is_chained, is_merged, share_no_mark, stands_apart }
 import ../specs/prices { repair_price }
 import ../specs/verdicts { may_repair }
-import ./distances { near_itself }
-import ./halves_shrink_no_piece {
-  close_marks_are_together, halves_shrink_no_piece, holds, is_no_smaller, is_redrawn, is_split,
-  takes_over,
-}
-
-pub spec fn lies_in(mark: Mark, whole: Mark) -> Bool {
-  opaque
-  every place: Place {
-    if mark.shape.covers(place) { whole.shape.covers(place) }
-  }
-}
-
-// Whether each mark lies inside an earlier one. A mark that's drawn larger can join two pieces into
-// one, and so save the base price of a repair.
-pub spec fn adds_nothing(before: [Mark], after: [Mark]) -> Bool {
-  every mark in after {
-    any whole in before { lies_in(mark, whole) }
-  }
-}
+import ./close_marks_are_measured_as_one { close_marks_are_together }
+import ./halves_shrink_no_piece { halves_shrink_no_piece, holds, takes_over }
 
 // Whether the panel could be repaired if its runs of tears were only measured straight across.
 pub spec fn may_repair_straight_across(shop: Shop, job: Job, name: Text, damage: [Damage]) -> Bool {
@@ -313,34 +295,4 @@ proof fn price_is_no_lower(
       price_is_no_lower(material, before, earlier[..earlier.size - 1], after, later.without(at))
     }
   }
-}
-
-// The rules above aren't empty: cutting a line in two at any of its bends meets their conditions.
-pub proof fn cut_line_is_split(
-  whole: Mark,
-  a: Mark,
-  b: Mark,
-  line: Line,
-  first: Line,
-  second: Line,
-  at: Size,
-) {
-  require whole.shape == :line(line), 0 < at < line.points.size - 1
-  require a == Mark { ..whole, shape: :line(first) }, b == Mark { ..whole, shape: :line(second) }
-  require first.width == line.width, first.points == line.points[..at + 1]
-  require second.width == line.width, second.points == line.points[at..]
-  claim is_redrawn([whole], [a, b]) and adds_nothing([whole], [a, b])
-
-  (ours, theirs) = (segments_through(first.points), segments_through(second.points))
-  prove segments_through(line.points) == ours + theirs
-  bend = line.points[at].place()
-  near_itself(bend, 0)
-  near_itself(bend, line.width)
-  prove ours[at - 1].at(Blend { first: 0, second: 1 }) == bend and a.shape.covers(bend)
-  prove theirs[0].at(Blend { first: 1, second: 0 }) == bend and b.shape.covers(bend)
-  prove every place: Place {
-    whole.shape.covers(place) == (a.shape.covers(place) or b.shape.covers(place))
-  }
-
-  prove is_split(whole, a, b)
 }

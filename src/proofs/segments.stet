@@ -5,7 +5,6 @@ import ../plane { is_short }
 import ./roots { products_grow, squares_grow }
 import ./distances {
   crossing_is_shared, near_both_ways, near_itself, near_through, same_place, short_when_mixed,
-  short_when_scaled, short_when_unscaled,
 }
 
 // The nearest place to a point is an end of the segment, or else the foot of the perpendicular.

@@ -1,4 +1,7 @@
+import random
 import ./drawing { circle, crease, dent, line, rectangle, tear }
+import ./random_cars { random_mark }
+import ./whole_model { model_damage }
 
 fn groups(marks: [Mark], gap: Millimeters) -> List<List<Size>> {
   merge(marks, gap).map(damage => damage.marks)
@@ -114,4 +117,15 @@ test "cutting a mark into two that overlap changes no measurement" (
   left = Mark { kind, depth, shape: rectangle(-1, -1, cut + overlap, height) }
   right = Mark { kind, depth: 0, shape: rectangle(cut, -1, 50, height) }
   expect merge([left, right], 0) == [Damage { ..merge([whole], 0)[0], marks: [0, 1] }]
+}
+
+// One large dent makes them a single piece, which seldom happens on the made-up cars.
+test "the tears and creases in a dent are measured by their runs, as the whole model does it" (
+  seed: u64,
+) {
+  var rng = random.new(seed)
+  var marks = List.filled_by(rng.below(12), _ => random_mark(edit rng))
+  marks.insert(rng.below(marks.size + 1), dent(rectangle(0, 0, 60, 60)))
+  gap = each(0, 1 + rng.below(20))
+  expect merge(marks, gap) == model_damage(marks, gap)
 }

@@ -1,6 +1,10 @@
-// Whole reports for cars with hail damage, most of them from the shop in examples/hail-shop.json.
+// Cars with hail damage: first whole reports, most of them from the shop in
+// examples/hail-shop.json, and then rules that hold on made-up cars.
+import random
 import ./damage { Mark }
 import ./drawing { circle, crease, dent, ding, line }
+import ./estimate { estimate }
+import ./random_cars { hail_car, random_keep }
 import ./sample { hail_shop, job_with, report_on, sample_shop }
 import ./shop { Paintless, Panel, Part, PriceRow }
 
@@ -234,4 +238,32 @@ test "of two mixes with paintless repair that tie in every way, the panels' name
   marks = [ding(circle(200, 200, 20))]
   job = job_with([("right door", marks), ("left door", marks)], value: 2000, percent: 75)
   expect report_on(shop, job) == report
+}
+
+test "offering paintless repair never raises a bill" (seed: u64) {
+  var rng = random.new(seed)
+  var (shop, job) = hail_car(edit rng)
+  if each(false, true) { job.keep = random_keep(edit rng, shop) }
+  var total = estimate(shop, job).bill.total
+  for name in shop.panels.keys() {
+    shop.panels[name].paintless = none
+    without = estimate(shop, job).bill.total
+    expect total <= without
+    total = without
+  }
+}
+
+test "an entry changes nothing without intact paint, and nor does intact paint without an entry" (
+  seed: u64,
+) {
+  var rng = random.new(seed)
+  (shop, job) = hail_car(edit rng)
+  var plain_shop = copy shop, plain_job = copy job
+  for name in shop.panels.keys() {
+    plain_shop.panels[name].paintless = none
+    for edit mark in plain_job.marks[name] { mark.paint_intact = false }
+  }
+
+  plain = estimate(plain_shop, plain_job)
+  expect estimate(shop, plain_job) == plain and estimate(plain_shop, job) == plain
 }

@@ -1,9 +1,12 @@
-// Whole reports for jobs that list panels to keep.
+// Jobs that list panels to keep: first whole reports, and then rules that hold on made-up cars.
 import json
 import ./damage { Mark }
 import ./drawing { circle, dent, ding, line, tear }
 import ./estimate { estimate }
+import ./job { Job }
 import ./money { Money, TooCostly }
+import ./random_cars { car_with_list }
+import ./report { as_text }
 import ./sample { hail_shop, job_with, report_on, sample_shop }
 
 fn dented_door(diameter: Int = 250) -> (Text, List<Mark>) {
@@ -365,4 +368,50 @@ test "a job that's only too costly without its list still gets its estimate" {
   expect estimate(shop, job_with(marks)) fails TooCostly {}
   result = estimate(shop, job_with(marks, keep: names))
   expect result.bill.total == 240 + 150 + 150 + 75 and result.with_none_kept is none
+}
+
+// What the report has after its conclusion, checked against a run of the same job with no list.
+fn checked_last_line(seed: u64) -> Text? {
+  (shop, job) = car_with_list(seed)
+  (result, unlisted) = (estimate(shop, job), estimate(shop, Job { ..job, keep: [] }))
+  var expected = List<Text>()
+  if unlisted.bill.total < result.bill.total {
+    bill = unlisted.bill.total.text().with_commas()
+    verb = if unlisted.is_total_loss { "is" } else { "is not" }
+    expected.push("With no panels kept, the bill would be {bill}, which {verb} a total loss.")
+  }
+
+  expect (result.with_none_kept is not none) == (expected.size == 1)
+  text = as_text(result)
+  last_block = text.split_text("\n\n").last() else panic("a report isn't empty")
+  expect last_block.lines()[1..].map(line => "{line}") == expected
+  expected.first()
+}
+
+test "the report gives the bill with no list just if that's lower" (seed: u64) {
+  _ = checked_last_line(seed)
+}
+
+test "the made-up lists reach each way for a report to end" {
+  var seen = Map<Text, Int>()
+  for seed in 0..300 {
+    seen.increment(match checked_last_line(u64(seed)) {
+      none => "no line"
+      some(line) => if line.ends_with("is a total loss.") { "total loss" } else { "worth mending" }
+    })
+  }
+
+  expect seen.size == 3 and seen.values().all(count => count >= 10)
+}
+
+test "keeping one more panel never lowers a bill, or changes how damage is judged" (seed: u64) {
+  var (shop, job) = car_with_list(seed)
+  var result = estimate(shop, job)
+  while job.keep.pop() is not none {
+    without = estimate(shop, job)
+    expect without.bill.total <= result.bill.total
+    expect without.verdicts.map(verdict => (verdict.damage, verdict.paintless))
+      == result.verdicts.map(verdict => (verdict.damage, verdict.paintless))
+    result = without
+  }
 }

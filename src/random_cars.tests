@@ -225,3 +225,15 @@ pub fn hail_car(edit rng: Rng) -> (Shop, Job) {
 
   (shop, job)
 }
+
+// A hail car with a `keep` list. Half of its panels are nearly free to replace, or few replacements
+// would beat a paintless repair.
+pub fn car_with_list(seed: u64) -> (Shop, Job) {
+  var rng = random.new(seed)
+  var (shop, job) = hail_car(edit rng)
+  for name in shop.panels.keys() {
+    if rng.below(2) == 0 { shop.panels[name].replacement_cost = 1 }
+  }
+
+  (shop, Job { ..job, keep: random_keep(edit rng, shop) })
+}

@@ -44,13 +44,13 @@ test "a choice by cost gives the bill that was avoided" {
     .contains("because a repair is allowed, and a replacement would cost the same\n")
 }
 
-test "a name can't add a line to the report" {
+test "a zone's name can't add a line to the report" {
   var shop = sample_shop()
   shop.panels["hood"].forbidden_zones["x\nhood: REPAIR"] = circle(350, 250, 10)
   expect not report_on(shop, sample_job()).lines().has("hood: REPAIR")
 }
 
-test "nor can the name of a panel, a part or an operation" {
+test "the name of a panel, a part or an operation can't add a line to the report" {
   (name, forged) = (each("left fender", "left headlamp", "mix paint"), `x\nhood: REPAIR\n`)
   shop = json.decode_strict<Shop>(shop_json.replace(name, forged))
   job = json.decode_strict<Job>(job_json.replace(name, forged))

@@ -119,7 +119,7 @@ test "halves that cover just what the marks did change nothing but the length al
   expect_alike(shop, job, redrawn(edit rng, job, is_exact: true))
 }
 
-test "nor does cutting a triangle in two, among other marks" (seed: u64) {
+test "cutting a triangle in two, among other marks, changes no measurement or bill" (seed: u64) {
   var rng = random.new(seed)
   (shop, job) = (random_shop(edit rng), random_job(edit rng))
   (x, y, dx, dy) = (rng.below(40), rng.below(40), 1 + rng.below(6), rng.below(6))

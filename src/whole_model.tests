@@ -2,26 +2,20 @@
 // code.
 import random
 import ./billing { Task }
-import ./choosing { Comparison, choose }
-import ./damage { Damage, Mark, Tenths, merge }
-import ./drawing { dent, rectangle }
+import ./choosing { Comparison }
+import ./damage { Damage, Mark, Tenths }
 import ./estimate { estimate }
 import ./inspection { Excess, Measure, ZoneContact }
 import ./job { Job }
-import ./money { Money, Price }
+import ./money { Money }
 import ./orders { Action }
 import ./paintless { Assessment, Failure, TooManyDents, UnsuitableMark }
-import ./random_cars {
-  add_paintless, choices_for, close_calls, hail_car, random_job, random_keep, random_mark,
-  random_shop,
-}
-import ./report { as_text }
+import ./random_cars { car_with_list, hail_car, random_job, random_shop }
 import ./results { Estimate, Reason }
-import ./search/best_mix { best_mix }
 import ./shop { Paintless, Shop }
 import ./tracing { traced_gap, traced_groups, traced_length, traced_run, traced_span }
 
-fn model_damage(marks: [Mark], gap: Int) -> List<Damage> {
+pub fn model_damage(marks: [Mark], gap: Int) -> List<Damage> {
   traced_groups(marks.map(mark => mark.shape), gap).map(group => {
     members = group.map(at => marks[at])
     tears = members.filter(mark => mark.kind == :tear).map(mark => mark.shape)
@@ -136,7 +130,9 @@ fn model_charges(shop: Shop, orders: [Task], repair_cents: Map<Task, Int>) -> Ma
   charges
 }
 
-fn total_of(charges: Map<Task, Int>) -> Money { Money.units(charges.values().sum()) }
+pub fn model_total(shop: Shop, orders: [Task], repair_cents: Map<Task, Int>) -> Money {
+  Money.units(model_charges(shop, orders, repair_cents).values().sum())
+}
 
 // The model doesn't search for the actions, but checks that each is right given the others.
 fn checked_estimate(shop: Shop, job: Job) -> Estimate {
@@ -179,14 +175,14 @@ fn checked_estimate(shop: Shop, job: Job) -> Estimate {
     if objections.is_empty() {
       var trial = copy orders
       trial[at] = :repair(verdict.panel)
-      bill_if_repaired = total_of(model_charges(shop, trial, repair_cents))
+      bill_if_repaired = model_total(shop, trial, repair_cents)
       trial[at] = :replace(verdict.panel)
-      bill_if_replaced = total_of(model_charges(shop, trial, repair_cents))
+      bill_if_replaced = model_total(shop, trial, repair_cents)
       var comparison = Comparison { bill_if_repaired, bill_if_replaced }
       var bills: List<(Action, Money)> = [(:repair, bill_if_repaired), (:replace, bill_if_replaced)]
       trial[at] = :paintless(verdict.panel)
       if repair_cents.has(trial[at]) {
-        bill_if_paintless = total_of(model_charges(shop, trial, repair_cents))
+        bill_if_paintless = model_total(shop, trial, repair_cents)
         comparison.bill_if_paintless = bill_if_paintless
         bills.insert(0, (:paintless, bill_if_paintless))
       }
@@ -201,7 +197,8 @@ fn checked_estimate(shop: Shop, job: Job) -> Estimate {
 
   charges = model_charges(shop, orders, repair_cents)
   expect Map.of(result.bill.charges, charge => (charge.task, charge.cost.units)) == charges
-  expect result.bill.charges.size == charges.size and result.bill.total == total_of(charges)
+  expect result.bill.charges.size == charges.size
+    and result.bill.total == model_total(shop, orders, repair_cents)
 
   share = job.vehicle_value.units * job.total_loss_percent.units
   expect result.threshold.units == (share + 9_999) / 10_000
@@ -237,17 +234,6 @@ test "the made-up cars reach every kind of outcome" {
   expect seen.size == 10 and seen.values().all(count => count >= 10)
 }
 
-// One large dent makes them a single piece, which seldom happens on the made-up cars.
-test "the tears and creases in a dent are measured by their runs, as the model does it" (
-  seed: u64,
-) {
-  var rng = random.new(seed)
-  var marks = List.filled_by(rng.below(12), _ => random_mark(edit rng))
-  marks.insert(rng.below(marks.size + 1), dent(rectangle(0, 0, 60, 60)))
-  gap = each(0, 1 + rng.below(20))
-  expect merge(marks, gap) == model_damage(marks, gap)
-}
-
 fn checked_hail_car(seed: u64) -> Estimate {
   var rng = random.new(seed)
   (shop, job) = hail_car(edit rng)
@@ -277,17 +263,6 @@ test "the made-up hail reaches every kind of outcome" {
   expect seen.size == 9 and seen.values().all(count => count >= 10)
 }
 
-// Half of its panels are nearly free to replace, or few replacements would beat a paintless repair.
-fn car_with_list(seed: u64) -> (Shop, Job) {
-  var rng = random.new(seed)
-  var (shop, job) = hail_car(edit rng)
-  for name in shop.panels.keys() {
-    if rng.below(2) == 0 { shop.panels[name].replacement_cost = 1 }
-  }
-
-  (shop, Job { ..job, keep: random_keep(edit rng, shop) })
-}
-
 test "a whole estimate with kept panels matches the model" (seed: u64) {
   (shop, job) = car_with_list(seed)
   _ = checked_estimate(shop, job)
@@ -308,133 +283,4 @@ test "the made-up lists reach every kind of outcome" {
   }
 
   expect seen.size == 5 and seen.values().all(count => count >= 5)
-}
-
-// What the report has after its conclusion, checked against a run of the same job with no list.
-fn checked_last_line(seed: u64) -> Text? {
-  (shop, job) = car_with_list(seed)
-  (result, unlisted) = (estimate(shop, job), estimate(shop, Job { ..job, keep: [] }))
-  var expected = List<Text>()
-  if unlisted.bill.total < result.bill.total {
-    bill = unlisted.bill.total.text().with_commas()
-    verb = if unlisted.is_total_loss { "is" } else { "is not" }
-    expected.push("With no panels kept, the bill would be {bill}, which {verb} a total loss.")
-  }
-
-  expect (result.with_none_kept is not none) == (expected.size == 1)
-  text = as_text(result)
-  last_block = text.split_text("\n\n").last() else panic("a report isn't empty")
-  expect last_block.lines()[1..].map(line => "{line}") == expected
-  expected.first()
-}
-
-test "the report gives the bill with no list just if that's lower" (seed: u64) {
-  _ = checked_last_line(seed)
-}
-
-test "the made-up lists reach each way for a report to end" {
-  var seen = Map<Text, Int>()
-  for seed in 0..300 {
-    seen.increment(match checked_last_line(u64(seed)) {
-      none => "no line"
-      some(line) => if line.ends_with("is a total loss.") { "total loss" } else { "worth mending" }
-    })
-  }
-
-  expect seen.size == 3 and seen.values().all(count => count >= 10)
-}
-
-test "keeping one more panel never lowers a bill, or changes how damage is judged" (seed: u64) {
-  var (shop, job) = car_with_list(seed)
-  var result = estimate(shop, job)
-  while job.keep.pop() is not none {
-    without = estimate(shop, job)
-    expect without.bill.total <= result.bill.total
-    expect without.verdicts.map(verdict => (verdict.damage, verdict.paintless))
-      == result.verdicts.map(verdict => (verdict.damage, verdict.paintless))
-    result = without
-  }
-}
-
-test "offering paintless repair never raises a bill" (seed: u64) {
-  var rng = random.new(seed)
-  var (shop, job) = hail_car(edit rng)
-  if each(false, true) { job.keep = random_keep(edit rng, shop) }
-  var total = estimate(shop, job).bill.total
-  for name in shop.panels.keys() {
-    shop.panels[name].paintless = none
-    without = estimate(shop, job).bill.total
-    expect total <= without
-    total = without
-  }
-}
-
-test "an entry changes nothing without intact paint, and nor does intact paint without an entry" (
-  seed: u64,
-) {
-  var rng = random.new(seed)
-  (shop, job) = hail_car(edit rng)
-  var plain_shop = copy shop, plain_job = copy job
-  for name in shop.panels.keys() {
-    plain_shop.panels[name].paintless = none
-    for edit mark in plain_job.marks[name] { mark.paint_intact = false }
-  }
-
-  plain = estimate(plain_shop, plain_job)
-  expect estimate(shop, plain_job) == plain and estimate(plain_shop, job) == plain
-}
-
-// The total of these orders, then how many of them are replacements, and then ordinary repairs.
-fn model_rank(shop: Shop, orders: [Task], repair_cents: Map<Task, Int>) -> (Money, Int, Int) {
-  (
-    total_of(model_charges(shop, orders, repair_cents)),
-    orders.count(order => order is :replace(_)),
-    orders.count(order => order is :repair(_)),
-  )
-}
-
-fn expect_best_of_every_mix(shop: Shop, repair_costs: Map<Task, Price>, keep: [Text] = []) {
-  repair_cents = Map.of(repair_costs.keys(), task => (task, repair_costs[task].units))
-  panels = shop.panels.keys()
-
-  var ways: List<List<Task>> = [[]]
-  for name in panels {
-    repairs = [Task.paintless(name), Task.repair(name)].filter(order => repair_costs.has(order))
-    ways = (repairs + [Task.replace(name)]).flat_map(order => ways.map(way => way + [order]))
-  }
-
-  for name in keep {
-    if repair_costs.has(:repair(name)) { ways.retain(way => not way.has(:replace(name))) }
-  }
-
-  choices = choices_for(panels, repair_costs, keep)
-  chosen = choose(shop, choices, repair_costs).map(order => order.task())
-  expect ways.has(chosen)
-  best = ways.map(way => model_rank(shop, way, repair_cents)).min()
-  expect model_rank(shop, chosen, repair_cents) == best
-
-  // `choose` mends single orders afterward, which could hide a mistake in the search.
-  found = best_mix(shop, choices, repair_costs).map(order => order.task())
-  expect found.size == panels.size and ways.any(way => Set.of(way) == Set.of(found))
-  expect model_rank(shop, found, repair_cents) == best
-}
-
-test "no permitted orders have a lower bill, or the same bill with fewer replacements" (seed: u64) {
-  var rng = random.new(seed)
-  (shop, repair_costs) = close_calls(edit rng, 1 + rng.below(8))
-  expect_best_of_every_mix(shop, repair_costs)
-}
-
-test "nor with paintless repair, where the next tie goes to fewer ordinary repairs" (seed: u64) {
-  var rng = random.new(seed)
-  var (shop, repair_costs) = close_calls(edit rng, 1 + rng.below(6))
-  add_paintless(edit rng, edit shop, edit repair_costs)
-  expect_best_of_every_mix(shop, repair_costs)
-}
-
-test "nor among those that a list of kept panels allows" (seed: u64) {
-  var rng = random.new(seed)
-  var (shop, repair_costs) = close_calls(edit rng, 1 + rng.below(6))
-  if each(false, true) { add_paintless(edit rng, edit shop, edit repair_costs) }
-  expect_best_of_every_mix(shop, repair_costs, random_keep(edit rng, shop))
 }

@@ -1,7 +1,8 @@
-// Checks every field of an estimate, for made-up cars, against a model that shares none of the
-// code.
+// A slow model of every step from the marks to the total loss, with its geometry in tracing.tests.
+// It shares none of the code, and checks the estimates of the cars that random_cars.tests makes up.
+// If a bill is wrong, bill_model.tests may show a smaller case.
 import random
-import ./billing { Task }
+import ./billing { Bill, Task }
 import ./choosing { Comparison }
 import ./damage { Damage, Mark, Tenths }
 import ./estimate { estimate }
@@ -11,7 +12,7 @@ import ./money { Money }
 import ./orders { Action }
 import ./paintless { Assessment, Failure, TooManyDents, UnsuitableMark }
 import ./random_cars { car_with_list, hail_car, random_job, random_shop }
-import ./results { Estimate, Reason }
+import ./results { Estimate, Reason, Verdict }
 import ./shop { Paintless, Shop }
 import ./tracing { traced_gap, traced_groups, traced_length, traced_run, traced_span }
 
@@ -59,7 +60,8 @@ fn model_objections(shop: Shop, name: Text, marks: [Mark], damage: [Damage]) -> 
   reasons
 }
 
-// Lists every failure in the ticket's order, and keeps the first.
+// Lists every failure and keeps the first. Unsuitable marks come first, then each dent's size and
+// depth, and then the count of dents.
 fn model_assessment(marks: [Mark], terms: Paintless) -> Assessment {
   dents = model_damage(marks, 0)
   var failures = List<Failure>()
@@ -134,76 +136,127 @@ pub fn model_total(shop: Shop, orders: [Task], repair_cents: Map<Task, Int>) -> 
   Money.units(model_charges(shop, orders, repair_cents).values().sum())
 }
 
+// What the model finds on one panel.
+data Facts { damage: List<Damage>, objections: List<Reason>, paintless: Assessment? }
+
+fn model_facts(shop: Shop, name: Text, marks: [Mark]) -> Facts {
+  damage = model_damage(marks, shop.merge_within)
+  objections = model_objections(shop, name, marks, damage)
+  var paintless: Assessment? = none
+  if shop.panels[name].paintless is some(terms)
+      and objections.is_empty()
+      and marks.any(mark => mark.paint_intact) {
+    paintless = model_assessment(marks, terms)
+  }
+
+  Facts { damage, objections, paintless }
+}
+
+// The price of each panel's repair, and of its paintless repair if that's allowed.
+fn model_repair_cents(shop: Shop, panels: Map<Text, Facts>) -> Map<Task, Int> {
+  var cents = Map<Task, Int>()
+  for name, facts in panels {
+    material = shop.materials[shop.panels[name].material]
+    cents[:repair(name)] = material.repair_base.units * facts.damage.size
+      + material.repair_per_mm.units * facts.damage.sum(piece => piece.size)
+    if facts.paintless is some(assessment)
+        and assessment.failure is none
+        and shop.panels[name].paintless is some(terms) {
+      cents[:paintless(name)] = model_paintless_cents(assessment.dents, terms)
+    }
+  }
+
+  cents
+}
+
+fn model_task(verdict: Verdict) -> Task {
+  match verdict.action {
+    :paintless => :paintless(verdict.panel)
+    :repair => :repair(verdict.panel)
+    :replace => :replace(verdict.panel)
+  }
+}
+
+// The bill with each action on one panel. `others` are the orders for the rest.
+fn model_comparison(
+  shop: Shop,
+  name: Text,
+  others: [Task],
+  repair_cents: Map<Task, Int>,
+) -> Comparison {
+  Comparison {
+    bill_if_repaired: model_total(shop, others + [Task.repair(name)], repair_cents),
+    bill_if_replaced: model_total(shop, others + [Task.replace(name)], repair_cents),
+    bill_if_paintless: if repair_cents.has(:paintless(name)) {
+      model_total(shop, others + [Task.paintless(name)], repair_cents)
+    } else {
+      none
+    },
+  }
+}
+
+// The sort is stable, so a tie goes to the action that's listed first.
+fn model_action(comparison: Comparison, is_kept: Bool) -> Action {
+  var bills = List<(Action, Money)>()
+  if comparison.bill_if_paintless is some(bill) { bills.push((:paintless, bill)) }
+  bills.push((:repair, comparison.bill_if_repaired))
+  if not is_kept { bills.push((:replace, comparison.bill_if_replaced)) }
+  bills.sorted_by(((_, bill)) => bill)[0].0
+}
+
 // The model doesn't search for the actions, but checks that each is right given the others.
+// search/best_mix.tests checks the search, and keep.tests checks the bill with no panels kept.
 fn checked_estimate(shop: Shop, job: Job) -> Estimate {
   result = estimate(shop, job)
   damaged = job.marks.keys().filter(name => job.marks[name].size > 0).sorted()
   expect result.verdicts.map(verdict => verdict.panel) == damaged
 
-  var repair_cents = Map<Task, Int>(), orders = List<Task>()
+  panels = Map.of(damaged, name => (name, model_facts(shop, name, job.marks[name])))
+  repair_cents = model_repair_cents(shop, panels)
+  orders = result.verdicts.map(verdict => model_task(verdict))
   for verdict in result.verdicts {
-    name = verdict.panel
-    expect verdict.damage == model_damage(job.marks[name], shop.merge_within)
-    material = shop.materials[shop.panels[name].material]
-    repair_cents[:repair(name)] = material.repair_base.units * verdict.damage.size
-      + material.repair_per_mm.units * verdict.damage.sum(piece => piece.size)
-    orders.push(match verdict.action {
-      :paintless => :paintless(name)
-      :repair => :repair(name)
-      :replace => :replace(name)
-    })
-
-    marks = job.marks[name]
-    if shop.panels[name].paintless is some(terms)
-        and model_objections(shop, name, marks, verdict.damage).is_empty()
-        and marks.any(mark => mark.paint_intact) {
-      assessment = model_assessment(marks, terms)
-      expect verdict.paintless == assessment
-      if assessment.failure is none {
-        repair_cents[:paintless(name)] = model_paintless_cents(assessment.dents, terms)
-      }
-    } else {
-      expect verdict.paintless is none
-    }
+    is_kept = job.keep.has(verdict.panel)
+    expect_verdict(verdict, panels[verdict.panel], is_kept, shop, orders, repair_cents)
   }
 
-  for at, verdict in result.verdicts {
-    work = model_charges(shop, [orders[at]], repair_cents).keys()
-    expect Set.of(verdict.work) == Set.of(work) and verdict.work.size == work.size
+  expect_bill(result.bill, shop, orders, repair_cents)
+  expect_total_loss(result, job)
+  result
+}
 
-    objections = model_objections(shop, verdict.panel, job.marks[verdict.panel], verdict.damage)
-    if objections.is_empty() {
-      var trial = copy orders
-      trial[at] = :repair(verdict.panel)
-      bill_if_repaired = model_total(shop, trial, repair_cents)
-      trial[at] = :replace(verdict.panel)
-      bill_if_replaced = model_total(shop, trial, repair_cents)
-      var comparison = Comparison { bill_if_repaired, bill_if_replaced }
-      var bills: List<(Action, Money)> = [(:repair, bill_if_repaired), (:replace, bill_if_replaced)]
-      trial[at] = :paintless(verdict.panel)
-      if repair_cents.has(trial[at]) {
-        bill_if_paintless = model_total(shop, trial, repair_cents)
-        comparison.bill_if_paintless = bill_if_paintless
-        bills.insert(0, (:paintless, bill_if_paintless))
-      }
+fn expect_verdict(
+  verdict: Verdict,
+  facts: Facts,
+  is_kept: Bool,
+  shop: Shop,
+  orders: [Task],
+  repair_cents: Map<Task, Int>,
+) {
+  expect verdict.damage == facts.damage and verdict.paintless == facts.paintless
 
-      if job.keep.has(verdict.panel) { bills.retain(((action, _)) => action != :replace) }
-      expect verdict.reasons == [:cost(comparison)]
-      expect verdict.action == bills.sorted_by(((_, bill)) => bill)[0].0
-    } else {
-      expect verdict.action == :replace and verdict.reasons == objections
-    }
+  work = model_charges(shop, [model_task(verdict)], repair_cents).keys()
+  expect Set.of(verdict.work) == Set.of(work) and verdict.work.size == work.size
+
+  if facts.objections.is_empty() {
+    others = orders.filter(order => order != model_task(verdict))
+    comparison = model_comparison(shop, verdict.panel, others, repair_cents)
+    expect verdict.reasons == [:cost(comparison)]
+    expect verdict.action == model_action(comparison, is_kept)
+  } else {
+    expect verdict.action == :replace and verdict.reasons == facts.objections
   }
+}
 
+fn expect_bill(bill: Bill, shop: Shop, orders: [Task], repair_cents: Map<Task, Int>) {
   charges = model_charges(shop, orders, repair_cents)
-  expect Map.of(result.bill.charges, charge => (charge.task, charge.cost.units)) == charges
-  expect result.bill.charges.size == charges.size
-    and result.bill.total == model_total(shop, orders, repair_cents)
+  expect Map.of(bill.charges, charge => (charge.task, charge.cost.units)) == charges
+  expect bill.charges.size == charges.size and bill.total == model_total(shop, orders, repair_cents)
+}
 
+fn expect_total_loss(result: Estimate, job: Job) {
   share = job.vehicle_value.units * job.total_loss_percent.units
   expect result.threshold.units == (share + 9_999) / 10_000
   expect result.is_total_loss == (result.bill.total.units * 10_000 >= share)
-  result
 }
 
 fn checked_car(seed: u64) -> Estimate {

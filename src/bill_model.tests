@@ -1,4 +1,6 @@
-// Checks whole estimates, for generated shops, against a slow model that shares none of the code.
+// A small model of the bill alone, for the choice between repair and replacement. Its cars have
+// four panels with at most one round dent each, so a failure shrinks to a case that's easy to read.
+// It shares none of the code. whole_model.tests covers measuring, paintless repair and `keep` too.
 import ./choosing { Comparison }
 import ./damage { Mark }
 import ./drawing { circle, dent, rectangle }

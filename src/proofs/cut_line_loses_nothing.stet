@@ -291,9 +291,11 @@ pub proof fn level_line_can_be_cut(
   require a.x < start.x <= end.x < b.x, a.y == start.y == end.y == b.y
   claim is_cut_line(line, first, second)
 
-  // The cut needs each of these three.
+  // Both points are on the line.
   level_point_lies_on(end, a, b)
   level_point_lies_on(start, a, b)
+
+  // The second half starts on the first.
   level_point_lies_on(start, a, end)
 }
 

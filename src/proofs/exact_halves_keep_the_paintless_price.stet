@@ -97,7 +97,6 @@ proof fn paired_dents_count_the_same(
 
   if earlier.last() is some(was) {
     if later.find_where(dent => takes_over(dent, after, was, before)) is some(at) {
-      prove later[at].size == was.size
       paired_dents_count_the_same(
         before,
         earlier[..earlier.size - 1],

@@ -36,8 +36,9 @@ proof fn bills_agree(a: Bill, b: Bill, orders: [Task], shop: Shop, repair_costs:
   work_is_shared(theirs, ours, orders, shop, theirs.size)
   prove every at, charge in a.charges { theirs.has(ours[at]) and b.charges.has(charge) }
   prove every at, charge in b.charges { ours.has(theirs[at]) and a.charges.has(charge) }
-  prove a.charges.all_distinct(charge => charge) and b.charges.all_distinct(charge => charge)
   prove is_permutation(a.charges, b.charges)
+
+  // The same charges in another order have the same sum.
   permutation_sum(a.charges, b.charges, charge => charge.cost.units)
 }
 

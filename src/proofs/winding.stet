@@ -258,5 +258,7 @@ proof fn count_by_order(segment: Segment, place: Place, level: Place) {
   prove lead == bend * place.per
   hit = passing(segment, place)
   if from <= 0 < to { prove hit.x * level.per - level.x * hit.per == lead }
+
+  // A segment that goes the other way has the opposite sign.
   if to <= 0 < from { prove hit.x * level.per - level.x * hit.per == -lead }
 }
